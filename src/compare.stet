@@ -1,0 +1,139 @@
+// Compares a returned copy with the office copy, by what each has changed since the checkout.
+import ./contents { Contents, Digest, parents }
+
+// What becomes of the returned copy's version of a file. Deleting a file is a change like any
+// other.
+pub table Verdict | label: Str {
+  untouched       | "untouched"
+  safe_to_adopt   | "safe to adopt"
+  conflicting     | "conflicting"
+}
+
+// One file's three versions. Each is none if that side has no such file.
+pub data Versions { base: Digest?, office: Digest?, returned: Digest? }
+
+fn Versions.verdict(self) -> Verdict {
+  if @returned == @base { return :untouched }
+  if @office == @base or @office == @returned { :safe_to_adopt } else { :conflicting }
+}
+
+// `base` is what the copy held when it left the office.
+pub data Sides { base: Contents, office: Contents, returned: Contents }
+
+pub fn Sides.versions(self, path: Str) -> Versions {
+  claim result.base == @base.files.get(path)
+  claim result.office == @office.files.get(path)
+  claim result.returned == @returned.files.get(path)
+
+  Versions {
+    base: @base.files.get(path),
+    office: @office.files.get(path),
+    returned: @returned.files.get(path),
+  }
+}
+
+// Returns the returned copy's files that have no room in the office, because one side has a file
+// where the other needs a folder.
+fn Sides.clashes(self) -> Set<Text> {
+  var staying = Set<Text>(), needed_folders = Set<Text>()
+  for path, _ in @office.files {
+    versions = @versions(path)
+    if versions.returned is none and versions.verdict() is :safe_to_adopt { continue }
+    staying.add(path)
+    needed_folders.extend(parents(path))
+  }
+
+  Set.of(@returned.files.keys().filter(path => {
+    needed_folders.has(path) or parents(path).any(parent => staying.has(parent))
+  }))
+}
+
+pub type Comparison { pub readonly sides: Sides, pub readonly clashes: Set<Text> }
+
+pub fn Comparison.new(take sides: Sides) -> Comparison {
+  clashes = sides.clashes()
+  Comparison { sides, clashes }
+}
+
+pub fn Comparison.verdict(self, path: Str) -> Verdict {
+  spec file = @sides.versions(path)
+  spec changed_on_both_sides = file.returned != file.base and file.office != file.base
+  claim (result is :untouched) == (file.returned == file.base)
+  claim if changed_on_both_sides and file.office != file.returned { result is :conflicting }
+  claim if result is :conflicting {
+    (changed_on_both_sides and file.office != file.returned) or @clashes.has(path)
+  }
+
+  match @sides.versions(path).verdict() {
+    :safe_to_adopt if @clashes.has(path) => :conflicting
+    verdict => verdict
+  }
+}
+
+// Returns the files with this verdict, sorted, among those that the copy has now or left with.
+pub fn Comparison.paths(self, wanted: Verdict) -> List<Text> {
+  claim every path: Text {
+    result.has(path)
+      == ((@sides.base.files.has(path) or @sides.returned.files.has(path))
+        and @verdict(path) == wanted)
+  }
+
+  deleted = @sides.base.files.keys().filter(path => not @sides.returned.files.has(path))
+  all = (@sides.returned.files.keys() + deleted).sorted()
+  prove every path: Text {
+    all.has(path) == (@sides.base.files.has(path) or @sides.returned.files.has(path))
+  }
+
+  all.filter(path => @verdict(path) == wanted)
+}
+
+// Returns the office's files, with every change that's safe to adopt.
+pub fn Comparison.merged_files(self) -> Map<Text, Digest> {
+  claim every path: Text {
+    file = @sides.versions(path)
+    result.get(path) == if @verdict(path) is :safe_to_adopt { file.returned } else { file.office }
+  }
+
+  var files = copy @sides.office.files
+  adopted = @paths(:safe_to_adopt)
+  for at, path in adopted {
+    invariant every other: Text {
+      side = if adopted[..at].has(other) { @sides.returned } else { @sides.office }
+      files.get(other) == side.files.get(other)
+    }
+
+    if @sides.returned.files.get(path) is some(digest) {
+      files[path] = digest
+    } else {
+      _ = files.swap_remove(path)
+    }
+  }
+
+  files
+}
+
+// Whatever the verdicts are, a merge undoes nothing that was done in the office, and every change
+// in the returned copy either reaches the office or is listed as conflicting.
+pub proof fn no_work_is_lost(comparison: Comparison, path: Text) {
+  spec file = comparison.sides.versions(path)
+  claim if file.office != file.base { comparison.merged_files().get(path) == file.office }
+  claim if file.returned != file.base {
+    comparison.merged_files().get(path) == file.returned or comparison.paths(:conflicting).has(path)
+  }
+}
+
+// Returns what the office copy holds after a check-in. A folder stays unless one side removed it
+// and nothing is left in it, or a file has taken its place.
+pub fn Comparison.merged(self) -> Contents {
+  files = @merged_files()
+  (base, office, returned) = (@sides.base.folders, @sides.office.folders, @sides.returned.folders)
+  var folders = Set<Text>()
+  for path, _ in files { folders.extend(parents(path)) }
+  for path in office.union(returned) {
+    was_removed = base.has(path) and not (office.has(path) and returned.has(path))
+    chain = parents(path) + [path]
+    if not was_removed and not chain.any(folder => files.has(folder)) { folders.extend(chain) }
+  }
+
+  Contents { files, folders }
+}
