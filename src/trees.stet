@@ -1,0 +1,80 @@
+// Reads and copies folders of files. Everything goes through an open folder, so no link is
+// followed.
+import codec
+import file_details
+import io
+import sha256
+import ./contents { Contents, Digest }
+
+// A checked-out copy names its claim in this file, which isn't one of the client's.
+pub const ticket_name = ".books-ticket.json"
+
+// Who may use a file that `copy_file` makes.
+pub type Access =
+  | as_source
+  | read_only
+  | as_in(folder: read io.Folder, path: Str)  // like that file, or like any new one if it's missing
+
+// Hashes every file, whatever its size and times say.
+pub fn scan(folder: io.Folder) -> Contents { survey(folder, path => digest_of(folder, path)) }
+
+pub fn digest_of(folder: io.Folder, path: Str) -> Digest {
+  read_hashing(folder.open(path), _ => {})
+}
+
+// Copies a whole tree into an empty folder, without syncing it, and returns what it wrote there.
+pub fn copy_all(from: io.Folder, to: io.Folder, access: Access) -> Contents {
+  copied = survey(from, path => copy_file(from, path, to, access))
+  for path in copied.folders { to.make_folders(path, durable: false) }
+  copied
+}
+
+// Like `copy_file`, but fails if the file is no longer the one that was compared.
+pub fn copy_version(from: io.Folder, path: Str, version: Digest, to: io.Folder, access: Access) {
+  if copy_file(from, path, to, access) != version { fail from.error(path, :changed) }
+}
+
+// Copies a file to the same path in another folder, without syncing it, and returns the digest of
+// the bytes that it wrote. The modification time is kept for people to see.
+fn copy_file(from: io.Folder, path: Str, to: io.Folder, access: Access) -> Digest {
+  source = from.open(path)
+  details = file_details.metadata_of(source)
+  if path.cut_last('/') is (parent, some(_)) { to.make_folders(parent, durable: false) }
+  target = match access {
+    :as_source => to.create_new(path, none, details.mode & 0o777)
+    :read_only => to.create_new(path, none, details.mode & 0o555)
+    :as_in(folder, model) => {
+      is_file = folder.stat(model)?.kind == :file
+      to.create_new(path, if is_file { model } else { none }, replacing_in: folder)
+    }
+  }
+
+  digest = read_hashing(source, chunk => target.add(chunk))
+  file_details.set_metadata(target, modified: details.modified)
+  target.close()
+  digest
+}
+
+fn survey(folder: io.Folder, digest: fn(Str) -> Digest fails io.Error) -> Contents {
+  var found = Contents {}
+  for entry in folder.walk(enter: _ => true) {
+    match entry.stat.kind {
+      :folder => found.folders.add(entry.name)
+      :file => if entry.name != ticket_name { found.files[entry.name] = digest(entry.name) }
+      :link => fail folder.error(entry.name, :link)
+      else => fail folder.error(entry.name, :not_file)
+    }
+  }
+
+  found
+}
+
+fn read_hashing(file: io.File, each_chunk: fn([u8]) fails io.Error) -> Digest {
+  var hash = sha256.Sha256.new()
+  file.fail_if_changed(() => file.read_with(chunk => {
+    hash.add(chunk)
+    each_chunk(chunk)
+  }))
+
+  codec.hex(hash.digest())
+}

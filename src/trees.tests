@@ -1,0 +1,43 @@
+import system { FakeDisk }
+
+with Fs, Disk, FileInfo, FileControl = FakeDisk.new()
+
+const digest_of_abc = "ba7816bf8f01cfea414140de5dae2223b00361a396177a9cb410ff61f20015ad"
+
+fn sample() -> io.Folder {
+  folder = io.Folder.open_or_create("from")
+  folder.make_folders("2026/empty")
+  folder.save("2026/vat.csv", "abc", mode: 0o640)
+  folder.save(ticket_name, "not the client's")
+  folder
+}
+
+test "a scan has every file's digest and every folder, but not the ticket" {
+  expect scan(sample()) == Contents {
+    files: Map.of_pairs([("2026/vat.csv", digest_of_abc)]),
+    folders: Set.of(["2026", "2026/empty"]),
+  }
+}
+
+test "a copy holds the same, and a read-only one can't be written" (is_read_only: Bool) {
+  (from, to) = (sample(), io.Folder.open_or_create("to"))
+  expect copy_all(from, to, if is_read_only { :read_only } else { :as_source }) == scan(from)
+  expect scan(to) == scan(from)
+  expect file_details.metadata_in(to, "2026/vat.csv")?.mode
+    == if is_read_only { 0o440 } else { 0o640 }
+}
+
+test "a file that changed after it was compared isn't passed off as that version" {
+  (from, to) = (sample(), io.Folder.open_or_create("to"))
+  from.save("2026/vat.csv", "abd")
+  expect copy_version(from, "2026/vat.csv", digest_of_abc, to, :as_source) fails io.Error {
+    reason: :changed,
+    ..,
+  }
+}
+
+test "a link is refused, and not followed" {
+  folder = sample()
+  file_details.make_symlink_below(folder, "shortcut", "2026/vat.csv")
+  expect scan(folder) fails io.Error { reason: :link, path: "from/shortcut", .. }
+}
