@@ -4,13 +4,16 @@ import json { Json }
 pub type Number = Int where it >= 1
 
 // The token is random. It tells this claim from one with the same number in another office.
-pub data Claim is Json { number: Number, token: Text, holder: Text, since: Moment }
+pub data Claim { number: Number, token: Text, holder: Text, since: Moment }
 
 pub type Ending = checked_in(at: Moment) | revoked(at: Moment, reason: Text)
 
+pub Claim is Json { is_saved = true }
+pub Ending is Json { is_saved = true }
+
 pub data Record { made: Claim, ending: Ending? = none }
 
-pub type Refusal = already_out(Claim) | not_current(Number) | not_the_accountant
+pub type Refusal = already_out(Claim) | not_current(Number)
 
 // Every claim that a client has had, oldest first.
 pub type Ledger { pub readonly records: List<Record> = [] }

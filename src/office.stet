@@ -1,0 +1,117 @@
+// The office is a folder with a subfolder for each client. Beside those it has:
+//
+//     _reviews/                    review folders, for people to work through and remove
+//     .books/office.json           who the accountant is
+//     .books/clients/CLIENT/       N.claim.json for each claim, and N.ended.json once it's over
+//
+// Those records are created once and never changed, so they can be read without a lock.
+import file_details
+import io
+import json { Json }
+import unix
+import ./claims { Claim, Ending, Ledger }
+import ./messages { Damaged, Refused }
+
+pub const reviews_folder = "_reviews"
+const clients_folder = ".books/clients"
+const setup_file = ".books/office.json"
+
+data Setup { accountant_user_id: Int }
+
+Setup is Json { is_saved = true }
+
+pub type Office { pub readonly folder: io.Folder, pub readonly accountant_user_id: Int }
+
+// Makes an existing folder an office, with this user as its accountant.
+pub fn set_up(path: Path) {
+  folder = open_shared(path)
+  folder.make_folders(clients_folder)
+  folder.make_folders(reviews_folder)
+  setup = Setup { accountant_user_id: unix.Process.user() }
+  folder.save_new(setup_file, json.encode(setup)) catch io.Error { reason: :exists, .. } {
+    fail Refused { message: "{folder.name} is already an office" }
+  }
+}
+
+pub fn Office.open(path: Path) -> Office {
+  folder = open_shared(path)
+  if not folder.exists(setup_file) {
+    fail Refused { message: "{folder.name} isn't an office. The accountant makes it one with init" }
+  }
+
+  setup = read_record<Setup>(folder, setup_file)
+  Office { folder, accountant_user_id: setup.accountant_user_id }
+}
+
+// Colleagues take turns with the same records, so whatever this run makes has to be as open as the
+// office's own folder is, and no more, whatever this user's umask says.
+fn open_shared(path: Path) -> io.Folder {
+  folder = io.Folder.open_to_edit(path)
+  _ = ProcessControl.umask(~file_details.metadata_of(folder).mode & 0o077)
+  folder
+}
+
+pub fn read_record<T: Json + Owned>(folder: io.Folder, path: Str) -> T {
+  json.decode_saved<T>(folder.read(path)) catch json.Error(problem) {
+    fail Damaged { path: folder.name_of(path), problem: "{problem}" }
+  }
+}
+
+pub fn records_folder(client: Str) -> Text { "{clients_folder}/{client}" }
+
+pub fn claim_file(client: Str, number: Int) -> Text {
+  "{records_folder(client)}/{number}.claim.json"
+}
+
+pub fn ending_file(client: Str, number: Int) -> Text {
+  "{records_folder(client)}/{number}.ended.json"
+}
+
+fn is_client_name(name: Str) -> Bool {
+  not (name.is_empty() or name.starts_with(".") or name.has('/') or name == reviews_folder)
+}
+
+pub fn Office.has_copy_of(self, client: Str) -> Bool {
+  is_client_name(client) and @folder.stat(client)?.kind == :folder
+}
+
+// A client whose folder has been moved away still has its claims.
+pub fn Office.require_client(self, client: Str) {
+  if @has_copy_of(client) { return }
+  if is_client_name(client) and @folder.exists(records_folder(client)) { return }
+  fail Refused { message: "there's no client named {client}" }
+}
+
+pub fn Office.clients(self) -> List<Text> {
+  var names = Set.of(@folder.list_names(clients_folder).filter(name => is_client_name(name)))
+  for name in @folder.list_names() {
+    if @has_copy_of(name) { names.add(name) }
+  }
+
+  names.keys().sorted()
+}
+
+// Replays a client's records through the ledger's rules, so a set that breaks them is never used.
+pub fn Office.ledger(self, client: Str) -> Ledger {
+  records = records_folder(client)
+  names = @folder.list_names(records) catch io.Error { reason: :missing, .. } { [] }
+  newest = names.filter_map(name => name.cut('.').0.to_int()).max() else 0
+  var ledger = Ledger.new()
+  for number in 1..=newest {
+    path = claim_file(client, number)
+    saved = read_record<Claim>(@folder, path)
+    replayed = ledger.check_out(saved.token, saved.holder, saved.since) catch _ {
+      fail Damaged { path: @folder.name_of(path), problem: "the claim before it never ended" }
+    }
+
+    if replayed != saved {
+      fail Damaged { path: @folder.name_of(path), problem: "wrong number" }
+    }
+
+    if @folder.exists(ending_file(client, number)) {
+      ledger.end(saved.number, read_record<Ending>(@folder, ending_file(client, number)))
+    }
+  }
+
+  ledger
+}
