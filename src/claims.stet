@@ -23,6 +23,8 @@ pub type Ledger { pub readonly records: List<Record> = [] }
 
 pub fn Ledger.new() -> Ledger { Ledger {} }
 
+pub fn Ledger.next_number(self) -> Number { @records.size + 1 }
+
 pub fn Ledger.current(self) -> Claim? {
   claim (result is none) == every record in @records { record.ending is not none }
   claim if result is some(found) { @records.has(Record { made: found, ending: none }) }
@@ -52,7 +54,7 @@ pub fn Ledger.check_out(edit self, token: Str, holder: Str, now: Moment) -> Clai
   claim if fails { @records == old @records }
 
   if @current() is some(held) { fail Refusal.already_out(held) }
-  made = Claim { number: @records.size + 1, token, holder, since: now }
+  made = Claim { number: @next_number(), token, holder, since: now }
   @records.push(Record { made })
   made
 }

@@ -4,6 +4,7 @@ import io
 import settings
 import system
 import ./claims
+import ./lending
 import ./messages { Damaged, Refused, holding, shown }
 import ./office { Office }
 import ./status
@@ -15,10 +16,19 @@ data Options {
 }
 
 type Command =
-  | init                   // make the folder an office, with you as its accountant
-  | status(client: Text?)  // list who has which client, or one client's claims
+  | init                              // make the folder an office, with you as its accountant
+  | status(client: Text?)             // list who has which client, or one client's claims
+  | checkout(client: Text, Checkout)  // claim a client, and take a copy to work on
+
+type Name = Text where not it.is_blank(), "can't be blank"
+
+data Checkout {
+  by: Name,        // the bookkeeper who takes it
+  into: cli.File,  // the folder to put the copy in
+}
 
 Options is cli.Cli { office as "--office DIR", command as "COMMAND" }
+Checkout is cli.Cli { by as "--by NAME", into as "--into DIR" }
 
 table Exit | code: u8 {
   done     | 0
@@ -35,6 +45,10 @@ fn run(office_path: Path, command: Command) -> Exit {
     }
     :status(none) => print(status.of_all(Office.open(office_path)))
     :status(some(client)) => print(status.of_client(Office.open(office_path), client))
+    :checkout(client, options) => {
+      made = lending.check_out(Office.open(office_path), client, options.by, options.into.path())
+      Console.print("{shown(client)} is {holding(made)}.")
+    }
   }
 
   :done

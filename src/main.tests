@@ -1,11 +1,16 @@
 // These tests run the real main on a simulated machine.
-import server/scenarios { CommandResult, run_command, write_file }
+import tasks
+import server/scenarios {
+  CommandResult, check_concurrent, main_host, read_file, run_command, write_file,
+}
 
 const first_files: [(Str, [u8])] = [
   ("office/acme/ledger", "ledger 0"),
   ("office/acme/notes", "notes 0"),
   ("office/acme/2026/vat", "vat 0"),
   ("office/birch/ledger", "birch 0"),
+  ("ann/diary", ""),
+  ("bob/diary", ""),
 ]
 
 fn with_office(scene: fn()) {
@@ -44,5 +49,95 @@ test "a folder that wasn't set up isn't taken for an office" with scenarios {
     expect run_command("--office nowhere status")
       == CommandResult { exit_code: 3, stderr: "books: nowhere: no such file or folder\n" }
     expect run_command("BOOKS_OFFICE= status").exit_code == 2
+  })
+}
+
+const ann_checks_out = "checkout acme --by Ann --into ann"
+const bob_checks_out = "checkout acme --by Bob --into bob"
+
+fn succeed(command: Str) -> Text {
+  result = run_command(command)
+  expect (result.exit_code, result.stderr) == (0, "")
+  result.stdout
+}
+
+// Returns a line for each file below a folder, with its text, leaving out a copy's ticket.
+fn files_in(folder: Str) -> List<Text> {
+  main_host()
+    .edit_disk(disk => disk.files.filter_map((path, bytes) => {
+      name = try path.strip_prefix("{folder}/")
+      if name == ".books-ticket.json" { none } else { "{name}: {bytes.utf8_lossy()}" }
+    }))
+    .sorted()
+}
+
+const first_acme: List<Text> = ["2026/vat: vat 0", "ledger: ledger 0", "notes: notes 0"]
+
+test "a checkout copies the client, and keeps everyone else out" with scenarios {
+  with_office(() => {
+    expect succeed(ann_checks_out).starts_with("acme is out to Ann since 20")
+    expect files_in("ann/acme") == first_acme
+    for command in [bob_checks_out, ann_checks_out] {
+      second = run_command(command)
+      expect second.exit_code == 1 and second.stderr.starts_with("books: that client is out to Ann")
+    }
+
+    expect files_in("bob") == ["diary: "]
+    expect succeed("checkout birch --by Bob --into bob").ends_with("(claim 1).\n")
+  })
+}
+
+test "a checkout that can't make its copy makes no claim" with scenarios {
+  with_office(() => {
+    write_file("ann/acme/ledger", "old work")
+    expect run_command(ann_checks_out)
+      == refused("ann/acme already exists. Move it out of the way first")
+    expect read_file("ann/acme/ledger") == "old work"
+    expect run_command("checkout acme --by Ann --into office/birch")
+      == refused("a copy has to be outside the office")
+    expect run_command("checkout acme --by ' ' --into bob").exit_code == 2
+    expect succeed("status acme") == "acme: in the office\n"
+  })
+}
+
+test "of three checkouts at once, exactly one wins" with scenarios {
+  with_office(() => {
+    commands = [ann_checks_out, bob_checks_out, ann_checks_out]
+    codes = simulate(only: [], () => tasks.map_index(3, at => run_command(commands[at]).exit_code))
+    expect codes.sorted() == [0, 1, 1]
+
+    (winner, loser) = if codes[1] == 0 { ("bob", "ann") } else { ("ann", "bob") }
+    expect files_in("{winner}/acme") == first_acme
+    expect files_in(loser) == ["diary: "]
+    expect succeed("status acme").lower_ascii().starts_with("acme: out to {winner}")
+  })
+}
+
+test "whatever cuts a checkout off, the same command finishes it under one claim" with scenarios {
+  with_office(() => {
+    first = simulate(() => run_command(ann_checks_out))
+    if read_file("ann/acme/ledger") is none {
+      expect first.exit_code != 0
+      _ = succeed(ann_checks_out)
+    }
+
+    main_host().power_loss()
+    if read_file("ann/acme/ledger") is none {
+      // The run was cut off before it could sync the copy's name.
+      expect first.exit_code != 0
+      _ = succeed(ann_checks_out)
+    }
+
+    expect files_in("ann/acme") == first_acme
+    expect succeed("status").lines()[0].ends_with("(claim 1)")
+  })
+}
+
+test "damaged records stop a checkout" with scenarios {
+  with_office(() => {
+    _ = succeed(ann_checks_out)
+    write_file("office/.books/clients/acme/1.claim.json", each("", "\{}"))
+    result = run_command(bob_checks_out)
+    expect result.exit_code == 3 and result.stderr.contains("1.claim.json is damaged")
   })
 }

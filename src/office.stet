@@ -20,7 +20,7 @@ data Setup { accountant_user_id: Int }
 
 Setup is Json { is_saved = true }
 
-pub type Office { pub readonly folder: io.Folder, pub readonly accountant_user_id: Int }
+pub type Office { path: Path, pub readonly folder: io.Folder, pub readonly accountant_user_id: Int }
 
 // Makes an existing folder an office, with this user as its accountant.
 pub fn set_up(path: Path) {
@@ -40,7 +40,7 @@ pub fn Office.open(path: Path) -> Office {
   }
 
   setup = read_record<Setup>(folder, setup_file)
-  Office { folder, accountant_user_id: setup.accountant_user_id }
+  Office { path, folder, accountant_user_id: setup.accountant_user_id }
 }
 
 // Colleagues take turns with the same records, so whatever this run makes has to be as open as the
@@ -80,6 +80,13 @@ pub fn Office.require_client(self, client: Str) {
   if @has_copy_of(client) { return }
   if is_client_name(client) and @folder.exists(records_folder(client)) { return }
   fail Refused { message: "there's no client named {client}" }
+}
+
+// A copy inside the office would pass for a client, or for some of a client's files.
+pub fn Office.require_outside(self, place: Path) {
+  if io.is_within(place, @path) {
+    fail Refused { message: "a copy has to be outside the office" }
+  }
 }
 
 pub fn Office.clients(self) -> List<Text> {

@@ -29,3 +29,17 @@ books 0 init
 has_mode office/.books/clients 2770
 books 0 status
 printed 'acme: in the office'
+
+# Of twenty processes at once, one gets the client.
+for n in $(seq 20); do
+  mkdir "desk$n"
+  ("$PROGRAM" checkout acme --by "Clerk $n" --into "desk$n" 2> /dev/null && code=0 || code=$?
+   echo "$code" >> codes) > /dev/null &
+done
+wait
+[ "$(grep -cx 0 codes) $(grep -cx 1 codes)" = '1 19' ] || fail "exit codes: $(cat codes)"
+mv desk*/acme first-copy
+rmdir desk*
+has_mode first-copy 700
+has_mode office/.books/clients/acme/lock 660
+diff -r -x .books-ticket.json office/acme first-copy

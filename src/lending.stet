@@ -1,0 +1,69 @@
+// Takes copies out of the office.
+import codec
+import io
+import ./claims { Claim, Refusal }
+import ./desk { Desk }
+import ./messages { Refused }
+import ./office { Office }
+import ./ticket { Ticket }
+import ./trees
+
+// Claims a client, and makes a copy that's named after it in the folder `into`. The copy is whole
+// before the claim is made, and only gets its name afterward. If a run is cut off between those
+// two, the same command finishes it.
+pub fn check_out(office: Office, client: Str, holder: Str, into: Path) -> Claim {
+  var desk = Desk.open(office, client)
+  delivery = Delivery.open(office, into, client)
+  if desk.ledger.current() is some(held) {
+    is_unfinished = held.holder == holder and delivery.drafted_ticket()?.token == held.token
+    if not is_unfinished { fail Refusal.already_out(held) }
+    delivery.finish()
+    return held
+  }
+
+  ticket = Ticket { client, number: desk.ledger.next_number(), token: codec.hex(Random.bytes(16)) }
+  taken = delivery.draft(draft => {
+    ticket.save_in(draft)
+    trees.copy_all(desk.office_copy(), draft, :as_source)
+  })
+
+  made = desk.check_out(ticket.token, holder, taken)
+  delivery.finish()
+  made
+}
+
+// A copy on its way to `name`. It's made under a hidden name, so nobody works in half of one.
+type Delivery { into: io.Folder, name: Text, lock: io.Lock }
+
+fn Delivery.open(office: Office, path: Path, name: Str) -> Delivery {
+  office.require_outside(path)
+  into = io.Folder.open_to_edit(path)
+  lock = into.lock()
+  Delivery { into, name, lock }
+}
+
+fn Delivery.draft_name(self) -> Text { ".{@name}.books-draft" }
+
+fn Delivery.drafted_ticket(self) -> Ticket? {
+  if @into.exists(@draft_name()) { Ticket.found_in(@into.subfolder(@draft_name())) } else { none }
+}
+
+fn Delivery.draft<T: Owned>(self, fill: fn(io.Folder) -> T fails io.Error) -> T {
+  if @into.exists(@name) {
+    fail Refused { message: "{@into.name_of(@name)} already exists. Move it out of the way first" }
+  }
+
+  draft = @draft_name()
+  @into.remove_tree(draft)
+  @into.make_folders(draft, mode: 0o700)
+  {
+    filled = fill(@into.subfolder(draft))
+    @into.sync_tree(draft)
+    filled
+  } catch failure {
+    @into.remove_tree(draft) catch left { Log.line("books: couldn't tidy up {left}") }
+    fail failure
+  }
+}
+
+fn Delivery.finish(self) { @into.rename_new(@draft_name(), @name) }

@@ -1,0 +1,18 @@
+// The file that ties a checked-out copy to its claim, wherever the copy is moved to.
+import io
+import json { Json }
+import ./claims { Number }
+import ./office { read_record }
+import ./trees { ticket_name }
+
+pub data Ticket { client: Text, number: Number, token: Text }
+
+Ticket is Json { is_saved = true }
+
+pub fn Ticket.save_in(self, folder: io.Folder) {
+  folder.save_new(ticket_name, json.encode(self), mode: 0o444)
+}
+
+pub fn Ticket.found_in(folder: io.Folder) -> Ticket? {
+  if folder.exists(ticket_name) { read_record<Ticket>(folder, ticket_name) } else { none }
+}
