@@ -32,6 +32,17 @@ pub fn check_out(office: Office, client: Str, holder: Str, into: Path) -> Claim 
   made
 }
 
+// Returns where the copy is. It has no ticket, so it can never be checked in.
+pub fn copy_read_only(office: Office, client: Str, into: Path) -> Text {
+  claim Desk.check_out never called
+
+  desk = Desk.open(office, client)
+  delivery = Delivery.open(office, into, "{client}-read-only")
+  _ = delivery.draft(draft => trees.copy_all(desk.office_copy(), draft, :read_only))
+  delivery.finish()
+  delivery.into.name_of(delivery.name)
+}
+
 // A copy on its way to `name`. It's made under a hidden name, so nobody works in half of one.
 type Delivery { into: io.Folder, name: Text, lock: io.Lock }
 

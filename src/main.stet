@@ -16,9 +16,10 @@ data Options {
 }
 
 type Command =
-  | init                              // make the folder an office, with you as its accountant
-  | status(client: Text?)             // list who has which client, or one client's claims
-  | checkout(client: Text, Checkout)  // claim a client, and take a copy to work on
+  | init                               // make the folder an office, with you as its accountant
+  | status(client: Text?)              // list who has which client, or one client's claims
+  | checkout(client: Text, Checkout)   // claim a client, and take a copy to work on
+  | read_only(client: Text, ReadOnly)  // take a read-only copy, even of a client that's out
 
 type Name = Text where not it.is_blank(), "can't be blank"
 
@@ -27,8 +28,13 @@ data Checkout {
   into: cli.File,  // the folder to put the copy in
 }
 
+data ReadOnly {
+  into: cli.File,  // the folder to put the copy in
+}
+
 Options is cli.Cli { office as "--office DIR", command as "COMMAND" }
 Checkout is cli.Cli { by as "--by NAME", into as "--into DIR" }
+ReadOnly is cli.Cli { into as "--into DIR" }
 
 table Exit | code: u8 {
   done     | 0
@@ -48,6 +54,10 @@ fn run(office_path: Path, command: Command) -> Exit {
     :checkout(client, options) => {
       made = lending.check_out(Office.open(office_path), client, options.by, options.into.path())
       Console.print("{shown(client)} is {holding(made)}.")
+    }
+    :read_only(client, options) => {
+      name = lending.copy_read_only(Office.open(office_path), client, options.into.path())
+      Console.print("A read-only copy is in {shown(name)}.")
     }
   }
 

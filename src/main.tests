@@ -141,3 +141,17 @@ test "damaged records stop a checkout" with scenarios {
     expect result.exit_code == 3 and result.stderr.contains("1.claim.json is damaged")
   })
 }
+
+test "a colleague can take a read-only copy, whether or not the client is out" with scenarios {
+  with_office(() => {
+    if each(true, false) {
+      _ = succeed(ann_checks_out)
+      write_file("ann/acme/ledger", "ledger ann")
+    }
+
+    before = succeed("status acme")
+    expect succeed("read-only acme --into bob") == "A read-only copy is in bob/acme-read-only.\n"
+    expect files_in("bob/acme-read-only") == first_acme
+    expect succeed("status acme") == before
+  })
+}

@@ -43,3 +43,8 @@ rmdir desk*
 has_mode first-copy 700
 has_mode office/.books/clients/acme/lock 660
 diff -r -x .books-ticket.json office/acme first-copy
+
+mkdir bob
+books 0 read-only acme --into bob
+has_mode bob/acme-read-only/2026/vat 440
+diff -r office/acme bob/acme-read-only
