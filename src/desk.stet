@@ -2,9 +2,9 @@
 // which doesn't.
 import io
 import json
-import ./claims { Claim, Ledger }
+import ./claims { Claim, Ending, Ledger, Number }
 import ./contents { Contents }
-import ./office { Office, claim_file, records_folder }
+import ./office { Office, claim_file, ending_file, records_folder }
 
 pub type Desk {
   pub readonly office: read Office,
@@ -38,6 +38,11 @@ pub fn Desk.check_out(edit self, token: Str, holder: Str, taken: Contents) -> Cl
   @office.folder.save(@list_file(made, "taken"), json.encode(taken))
   @office.folder.save_new(claim_file(@client, made.number), json.encode(made))
   made
+}
+
+pub fn Desk.end(edit self, number: Number, ending: Ending) {
+  @ledger.end(number, ending)
+  @office.folder.save_new(ending_file(@client, number), json.encode(ending))
 }
 
 // A list is named by the token, so that a run that fails to make its claim can't overwrite

@@ -1,7 +1,8 @@
-// Takes copies out of the office.
+// Lets copies out of the office, and revokes claims on them.
 import codec
 import io
-import ./claims { Claim, Refusal }
+import unix { Process }
+import ./claims { Claim, Number, Refusal }
 import ./desk { Desk }
 import ./messages { Refused }
 import ./office { Office }
@@ -41,6 +42,20 @@ pub fn copy_read_only(office: Office, client: Str, into: Path) -> Text {
   _ = delivery.draft(draft => trees.copy_all(desk.office_copy(), draft, :read_only))
   delivery.finish()
   delivery.into.name_of(delivery.name)
+}
+
+// The claim is named by its number, so that one made a moment ago isn't revoked in its place.
+pub fn revoke(office: Office, client: Str, number: Number, reason: Str) {
+  claim before Desk.end(_, ended, _) {
+    ended == number and last Process.user returned user and user == office.accountant_user_id
+  }
+
+  if Process.user() != office.accountant_user_id {
+    fail Refused { message: "only the accountant can revoke a claim" }
+  }
+
+  var desk = Desk.open(office, client)
+  desk.end(number, :revoked(Clock.now(), reason))
 }
 
 // A copy on its way to `name`. It's made under a hidden name, so nobody works in half of one.

@@ -20,6 +20,8 @@ type Command =
   | status(client: Text?)              // list who has which client, or one client's claims
   | checkout(client: Text, Checkout)   // claim a client, and take a copy to work on
   | read_only(client: Text, ReadOnly)  // take a read-only copy, even of a client that's out
+  // end a claim without its copy (accountant only)
+  | revoke(client: Text, number: claims.Number, Revoke)
 
 type Name = Text where not it.is_blank(), "can't be blank"
 
@@ -32,9 +34,14 @@ data ReadOnly {
   into: cli.File,  // the folder to put the copy in
 }
 
+data Revoke {
+  reason: Text = "",  // why, for the client's history
+}
+
 Options is cli.Cli { office as "--office DIR", command as "COMMAND" }
 Checkout is cli.Cli { by as "--by NAME", into as "--into DIR" }
 ReadOnly is cli.Cli { into as "--into DIR" }
+Revoke is cli.Cli { reason as "--reason TEXT" }
 
 table Exit | code: u8 {
   done     | 0
@@ -58,6 +65,10 @@ fn run(office_path: Path, command: Command) -> Exit {
     :read_only(client, options) => {
       name = lending.copy_read_only(Office.open(office_path), client, options.into.path())
       Console.print("A read-only copy is in {shown(name)}.")
+    }
+    :revoke(client, number, options) => {
+      lending.revoke(Office.open(office_path), client, number, options.reason)
+      Console.print("Claim {number} is revoked, and {shown(client)} can be checked out again.")
     }
   }
 

@@ -155,3 +155,28 @@ test "a colleague can take a read-only copy, whether or not the client is out" w
     expect succeed("status acme") == before
   })
 }
+
+test "a revoked claim frees the client, and stays in its history" with scenarios {
+  with_office(() => {
+    expect run_command("revoke acme 1") == refused("claim 1 isn't out")
+    _ = succeed(ann_checks_out)
+    expect succeed("revoke acme 1 --reason 'away until May'")
+      == "Claim 1 is revoked, and acme can be checked out again.\n"
+    expect succeed(bob_checks_out).ends_with("(claim 2).\n")
+    expect run_command("revoke acme 1") == refused("claim 1 isn't out")
+
+    [now, first, second] = succeed("status acme").lines() else panic("expected three lines")
+    expect now.starts_with("acme: out to Bob")
+    expect first.starts_with("  claim 1: Ann") and first.ends_with(": away until May")
+    expect second.starts_with("  claim 2: Bob") and second.ends_with("still out")
+  })
+}
+
+test "only the accountant can revoke" with scenarios {
+  with_office(() => {
+    _ = succeed(ann_checks_out)
+    write_file("office/.books/office.json", `{"accountant_user_id":4242}`)
+    expect run_command("revoke acme 1") == refused("only the accountant can revoke a claim")
+    expect succeed("status").starts_with("acme: out to Ann")
+  })
+}

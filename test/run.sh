@@ -48,3 +48,7 @@ mkdir bob
 books 0 read-only acme --into bob
 has_mode bob/acme-read-only/2026/vat 440
 diff -r office/acme bob/acme-read-only
+
+books 0 revoke acme 1 --reason 'off sick'
+books 0 checkout acme --by Bob --into bob
+printed '(claim 2)'
