@@ -1,10 +1,12 @@
 // One run's turn at a client. The turn is an flock, which ends with the process. A claim is a file,
 // which doesn't.
+import codec
 import io
 import json
-import ./claims { Claim, Ending, Ledger, Number }
+import ./claims { Claim, Ending, Ledger, Number, Record }
 import ./contents { Contents }
-import ./office { Office, claim_file, ending_file, records_folder }
+import ./office { Office, claim_file, ending_file, read_record, records_folder }
+import ./trees
 
 pub type Desk {
   pub readonly office: read Office,
@@ -45,8 +47,30 @@ pub fn Desk.end(edit self, number: Number, ending: Ending) {
   @office.folder.save_new(ending_file(@client, number), json.encode(ending))
 }
 
+// Returns what a claim's copy held when it left the office.
+pub fn Desk.base_of(self, record: Record) -> Contents {
+  read_record<Contents>(@office.folder, @list_file(record.made, "taken"))
+}
+
 // A list is named by the token, so that a run that fails to make its claim can't overwrite
 // another's.
 fn Desk.list_file(self, made: Claim, event: Str) -> Text {
   "{records_folder(@client)}/lists/{made.token}.{event}.json"
+}
+
+// Calls `work` with the path of a new folder in the office, which is as private as the client's
+// own. Unless `work` moves it away, it's removed afterward, along with any that a crash left.
+pub fn Desk.with_scratch<E>(self, work: fn(Str) fails E | io.Error) {
+  area = "{records_folder(@client)}/scratch"
+  scratch = "{area}/{codec.hex(Random.bytes(8))}"
+  @office.folder.make_folders(area)
+  {
+    trees.make_folder_like(@office_copy(), @office.folder, scratch)
+    work(scratch)
+  } catch failure {
+    trees.tidy(@office.folder, area)
+    fail failure
+  }
+
+  trees.tidy(@office.folder, area)
 }

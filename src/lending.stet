@@ -87,7 +87,7 @@ fn Delivery.draft<T: Owned>(self, fill: fn(io.Folder) -> T fails io.Error) -> T 
     @into.sync_tree(draft)
     filled
   } catch failure {
-    @into.remove_tree(draft) catch left { Log.line("books: couldn't tidy up {left}") }
+    trees.tidy(@into, draft)
     fail failure
   }
 }

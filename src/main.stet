@@ -3,6 +3,7 @@ import cli
 import io
 import settings
 import system
+import ./checkin
 import ./claims
 import ./lending
 import ./messages { Damaged, Refused, holding, shown }
@@ -19,6 +20,7 @@ type Command =
   | init                               // make the folder an office, with you as its accountant
   | status(client: Text?)              // list who has which client, or one client's claims
   | checkout(client: Text, Checkout)   // claim a client, and take a copy to work on
+  | checkin(folder: cli.File)          // bring a copy back, whether or not its claim was revoked
   | read_only(client: Text, ReadOnly)  // take a read-only copy, even of a client that's out
   // end a claim without its copy (accountant only)
   | revoke(client: Text, number: claims.Number, Revoke)
@@ -43,11 +45,12 @@ Checkout is cli.Cli { by as "--by NAME", into as "--into DIR" }
 ReadOnly is cli.Cli { into as "--into DIR" }
 Revoke is cli.Cli { reason as "--reason TEXT" }
 
-table Exit | code: u8 {
-  done     | 0
-  refused  | 1
-  misused  | 2
-  failed   | 3
+table Exit     | code: u8 {
+  done         | 0
+  refused      | 1
+  misused      | 2
+  failed       | 3
+  needs_review | 4
 }
 
 fn run(office_path: Path, command: Command) -> Exit {
@@ -61,6 +64,14 @@ fn run(office_path: Path, command: Command) -> Exit {
     :checkout(client, options) => {
       made = lending.check_out(Office.open(office_path), client, options.by, options.into.path())
       Console.print("{shown(client)} is {holding(made)}.")
+    }
+    :checkin(folder) => {
+      outcome = checkin.check_in(Office.open(office_path), folder.path())
+      print(outcome.lines)
+      if outcome.review is some(review) {
+        Console.print("To review: {shown(review)}")
+        return :needs_review
+      }
     }
     :read_only(client, options) => {
       name = lending.copy_read_only(Office.open(office_path), client, options.into.path())

@@ -1,7 +1,7 @@
 // These tests run the real main on a simulated machine.
 import tasks
 import server/scenarios {
-  CommandResult, check_concurrent, main_host, read_file, run_command, write_file,
+  CommandResult, check_concurrent, main_host, read_file, remove_file, run_command, write_file,
 }
 
 const first_files: [(Str, [u8])] = [
@@ -178,5 +178,97 @@ test "only the accountant can revoke" with scenarios {
     write_file("office/.books/office.json", `{"accountant_user_id":4242}`)
     expect run_command("revoke acme 1") == refused("only the accountant can revoke a claim")
     expect succeed("status").starts_with("acme: out to Ann")
+  })
+}
+
+// Ann and the office each change acme, and both change its ledger.
+fn diverge() {
+  _ = succeed(ann_checks_out)
+  write_file("ann/acme/ledger", "ledger ann")
+  write_file("ann/acme/2027/vat", "vat ann")
+  remove_file("ann/acme/notes")
+  write_file("office/acme/ledger", "ledger office")
+  write_file("office/acme/letter", "letter office")
+}
+
+// Returns the path of each review folder.
+fn reviews() -> List<Text> {
+  succeed("status").lines().filter_map(line => Text(try line.strip_prefix("To review: ")))
+}
+
+fn review_files(review: Str) -> List<Text> {
+  files_in(review).filter(line => not line.starts_with("REPORT.txt"))
+}
+
+const findings: List<Text> = [
+  "conflicting    ledger (changed in the copy, changed in the office)",
+  "safe to adopt  2027/vat (added)",
+  "safe to adopt  notes (deleted)",
+  "1 untouched, 2 safe to adopt, 1 conflicting",
+]
+
+const revoked_review: List<Text> = [
+  "conflicting/office/ledger: ledger office",
+  "conflicting/returned/ledger: ledger ann",
+  "safe-to-adopt/2027/vat: vat ann",
+]
+
+test "a revoked copy is sorted into one review, and changes nothing else" with scenarios {
+  with_office(() => {
+    diverge()
+    _ = succeed("revoke acme 1")
+    before = (files_in("office/acme"), files_in("ann"), succeed("status acme"))
+    result = run_command("checkin ann/acme")
+    expect run_command("checkin ann/acme") == result
+
+    [review] = reviews() else panic("expected one review")
+    expect result.exit_code == 4
+    expect result.stdout.ends_with("{findings.join("\n")}\nTo review: {review}\n")
+    expect review_files(review) == revoked_review
+    expect read_file("{review}/REPORT.txt")?.contains("untouched      2026/vat\n") == true
+    expect (files_in("office/acme"), files_in("ann"), succeed("status acme")) == before
+  })
+}
+
+test "a revoked copy leaves a newer claim out, and more work gets a new review" with scenarios {
+  with_office(() => {
+    diverge()
+    _ = succeed("revoke acme 1")
+    _ = succeed(bob_checks_out)
+    expect run_command("checkin ann/acme").stdout.contains("The client is now out to Bob")
+    write_file("ann/acme/ledger", "ledger ann again")
+    expect run_command("checkin ann/acme").exit_code == 4
+    expect reviews().size == 2
+    expect succeed("status").starts_with("acme: out to Bob")
+  })
+}
+
+test "a copy that has no claim from this office is refused" with scenarios {
+  with_office(() => {
+    _ = succeed("read-only acme --into bob")
+    expect run_command("checkin bob/acme-read-only")
+      == refused("bob/acme-read-only isn't a checked-out copy")
+
+    write_file("other/acme/ledger", "another firm's")
+    _ = succeed("--office other init")
+    _ = succeed("--office other {bob_checks_out}")
+    _ = succeed(ann_checks_out)
+    expect run_command("checkin bob/acme") == refused("this office didn't issue that copy's claim")
+    expect files_in("office/acme") == first_acme
+  })
+}
+
+test "whatever cuts a review off, it's whole or absent, and a retry makes it" with scenarios {
+  with_office(() => {
+    diverge()
+    _ = succeed("revoke acme 1")
+    before = files_in("office/acme")
+    first = simulate(() => run_command("checkin ann/acme"))
+    expect reviews().all(review => review_files(review) == revoked_review)
+    if first.exit_code != 4 { expect run_command("checkin ann/acme").exit_code == 4 }
+
+    main_host().power_loss()
+    expect reviews().map(review => review_files(review)) == [revoked_review]
+    expect files_in("office/acme") == before
   })
 }

@@ -12,7 +12,7 @@ import unix
 import ./claims { Claim, Ending, Ledger }
 import ./messages { Damaged, Refused }
 
-pub const reviews_folder = "_reviews"
+const reviews_folder = "_reviews"
 const clients_folder = ".books/clients"
 const setup_file = ".books/office.json"
 
@@ -96,6 +96,21 @@ pub fn Office.clients(self) -> List<Text> {
   }
 
   names.keys().sorted()
+}
+
+pub fn Office.review_path(self, name: Str) -> Text { @folder.name_of("{reviews_folder}/{name}") }
+
+// Moves a synced folder in among the reviews. If one has that name already, it has the same
+// findings and someone may be working in it, so it stays.
+pub fn Office.publish_review(self, draft: Str, name: Str) {
+  @folder.make_folders(reviews_folder)
+  @folder.rename_new(draft, "{reviews_folder}/{name}") catch io.Error { reason: :exists, .. } {
+    @folder.sync(reviews_folder)
+  }
+}
+
+pub fn Office.reviews(self) -> List<Text> {
+  @folder.list_names(reviews_folder) catch io.Error { reason: :missing, .. } { [] }
 }
 
 // Replays a client's records through the ledger's rules, so a set that breaks them is never used.

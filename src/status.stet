@@ -6,6 +6,7 @@ import ./office { Office }
 pub fn of_all(office: Office) -> List<Text> {
   var lines = List<Text>()
   for client in office.clients() { lines.push(summary(office, client, office.ledger(client))) }
+  for name in office.reviews() { lines.push("To review: {shown(office.review_path(name))}") }
   lines
 }
 

@@ -55,6 +55,19 @@ fn copy_file(from: io.Folder, path: Str, to: io.Folder, access: Access) -> Diges
   digest
 }
 
+// Makes a folder with the group, mode and ACL of `model`, except that its owner can always fill it.
+pub fn make_folder_like(model: io.Folder, parent: io.Folder, path: Str) {
+  parent.make_folders(path, durable: false)
+  made = parent.subfolder(path)
+  if not file_details.copy_permissions(model, made) { fail model.error("", :denied) }
+  file_details.set_metadata(made, mode: (file_details.metadata_of(model).mode & 0o7777) | 0o700)
+}
+
+// Removes scratch work. What's left does no harm, so a failure is only reported.
+pub fn tidy(folder: io.Folder, path: Str) {
+  folder.remove_tree(path, durable: false) catch left { Log.line("books: couldn't tidy up {left}") }
+}
+
 fn survey(folder: io.Folder, digest: fn(Str) -> Digest fails io.Error) -> Contents {
   var found = Contents {}
   for entry in folder.walk(enter: _ => true) {

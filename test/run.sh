@@ -52,3 +52,17 @@ diff -r office/acme bob/acme-read-only
 books 0 revoke acme 1 --reason 'off sick'
 books 0 checkout acme --by Bob --into bob
 printed '(claim 2)'
+
+# The revoked copy comes back. It has an edit that kept the file's size and time, and a file that
+# has only a new time. It's refused while a program has its books open.
+echo 'ledger 1' > first-copy/ledger
+touch -r office/acme/ledger first-copy/ledger
+touch -d 2040-01-01 first-copy/2026/vat
+exec 3>> first-copy/ledger
+books 1 checkin first-copy
+printed 'first-copy/ledger is open in another program'
+exec 3>&-
+books 4 checkin first-copy
+printed '1 untouched, 1 safe to adopt, 0 conflicting'
+cmp first-copy/ledger office/_reviews/*/safe-to-adopt/ledger
+diff -r office/acme bob/acme-read-only

@@ -1,0 +1,95 @@
+// A review folder has the files that a person has to decide about:
+//
+//     REPORT.txt                 every file's verdict
+//     safe-to-adopt/             changes that weren't applied, because their claim had ended
+//     conflicting/office/        the office's version of each conflicting file
+//     conflicting/returned/      the returned copy's
+import codec
+import io
+import json
+import sha256
+import ./compare { Comparison, Verdict }
+import ./contents { Contents, Digest }
+import ./messages { shown }
+import ./trees
+
+// `preface` opens the report, and says whose copy this is and what was done with it.
+pub data Review {
+  comparison: read Comparison,
+  office_copy: read io.Folder,
+  returned_copy: read io.Folder,
+  preface: List<Text>,
+  has_safe_files: Bool,
+}
+
+// The same findings get the same name, so bringing a copy back twice makes one review.
+pub fn Review.name(self, client: Str, number: Int) -> Text {
+  sides = @comparison.sides
+  findings = concat([@report(), json.encode(sides.office), json.encode(sides.returned)])
+  "{client}-claim-{number}-{codec.hex(sha256.sha256(findings)[..6])}"
+}
+
+// Fills an empty folder, without syncing it.
+pub fn Review.write(self, folder: io.Folder) {
+  sides = @comparison.sides
+  conflicts = @comparison.paths(:conflicting)
+  folder.save("REPORT.txt", @report(), durable: false)
+  @keep(conflicts, @office_copy, sides.office, folder, "conflicting/office")
+  @keep(conflicts, @returned_copy, sides.returned, folder, "conflicting/returned")
+  if @has_safe_files {
+    @keep(
+      @comparison.paths(:safe_to_adopt),
+      @returned_copy,
+      sides.returned,
+      folder,
+      "safe-to-adopt",
+    )
+  }
+}
+
+// Copies one side's versions of these files. It has none for a file that it deleted.
+fn Review.keep(self, paths: [Text], from: io.Folder, held: Contents, review: io.Folder, part: Str) {
+  if paths.is_empty() { return }
+  review.make_folders(part, durable: false)
+  to = review.subfolder(part)
+  for path in paths {
+    version = held.files.get(path) else continue
+    trees.copy_version(from, path, version, to, :as_in(@office_copy, path))
+  }
+}
+
+fn Review.report(self) -> Text {
+  lines = @preface + [""] + listing(@comparison, Verdict.all.reversed()) + [tally(@comparison)]
+  lines.join("\n") + "\n"
+}
+
+// Returns a line for each file that has one of these verdicts.
+pub fn listing(comparison: Comparison, verdicts: [Verdict]) -> List<Text> {
+  verdicts.flat_map(verdict => comparison.paths(verdict).map(path => {
+    "{verdict.label.pad_end(14)} {shown(path)}{explanation(comparison, path)}"
+  }))
+}
+
+pub fn tally(comparison: Comparison) -> Text {
+  Verdict.all.map(verdict => "{comparison.paths(verdict).size} {verdict.label}").join(", ")
+}
+
+fn explanation(comparison: Comparison, path: Str) -> Text {
+  file = comparison.sides.versions(path)
+  (in_copy, in_office) = (change(file.base, file.returned), change(file.base, file.office))
+  match comparison.verdict(path) {
+    :untouched if file.office == file.base => ""
+    :untouched => " ({in_office} in the office)"
+    :safe_to_adopt if file.office == file.returned => " ({in_copy} alike on both sides)"
+    :safe_to_adopt => " ({in_copy})"
+    :conflicting if comparison.clashes.has(path) =>
+      " (one side has a file where the other has a folder)"
+    :conflicting => " ({in_copy} in the copy, {in_office} in the office)"
+  }
+}
+
+table change(before: Digest?, after: Digest?) -> Str {
+  none | _    => "added"
+  _    | none => "deleted"
+  _    | _    => "changed"
+}
