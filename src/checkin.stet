@@ -6,32 +6,52 @@ import ./contents { Contents }
 import ./desk { Desk }
 import ./messages { Refused, history_line, holding, shown }
 import ./office { Office }
+import ./replacing
 import ./review { Review }
 import ./ticket { Ticket }
 import ./trees
 
-// `review` is the folder that someone has to look at, if there is one.
-pub data Outcome { lines: List<Text>, review: Text? }
+// `reviews` names the review folders that someone has to look at.
+pub data Outcome { lines: List<Text>, reviews: List<Text> }
 
 pub fn check_in(office: Office, path: Path) -> Outcome {
   office.require_outside(path)
   returned_copy = io.Folder.open_to_read(path)
   ticket = Ticket.found_in(returned_copy)
     else fail Refused { message: "{returned_copy.name} isn't a checked-out copy" }
-  desk = Desk.open(office, ticket.client)
+
+  var desk = Desk.open(office, ticket.client)
   record = desk.ledger.find(ticket.number, ticket.token)
     else fail Refused { message: "this office didn't issue that copy's claim" }
-  if record.ending is none {
-    fail Refused { message: "claim {ticket.number} is still out" }
+
+  returned = scan_closed_files(returned_copy)
+  if record.ending is some(:checked_in(_)) and returned == desk.list(record.made, :returned) {
+    line = "Claim {ticket.number} is already checked in, and this copy has nothing new."
+    return Outcome { lines: [line], reviews: desk.reviews }
   }
 
-  comparison = Comparison.new(Sides {
-    base: desk.base_of(record),
-    office: trees.scan(desk.office_copy()),
-    returned: scan_closed_files(returned_copy),
-  })
+  office_copy = desk.office_copy()
+  base = desk.list(record.made, :taken)
+  comparison = Comparison.new(Sides { base, office: trees.scan(office_copy), returned })
+  is_current = record.ending is none
+  preface = if is_current { checked_in_preface(desk, record) } else { ended_preface(desk, record) }
+  prepared = Review {
+    comparison,
+    office_copy,
+    returned_copy,
+    preface,
+    has_safe_files: not is_current,
+  }
 
-  set_aside(desk, record, comparison, returned_copy)
+  if is_current {
+    desk.save_list(record.made, :returned, comparison.sides.returned)
+    replacing.replace_office_copy(edit desk, ticket, prepared)
+  } else {
+    set_aside(edit desk, prepared, prepared.name(desk.client, ticket.number))
+  }
+
+  changes = review.listing(comparison, [:conflicting, :safe_to_adopt])
+  Outcome { lines: preface + changes + [review.tally(comparison)], reviews: desk.reviews }
 }
 
 // Books that are still open in a program may be half saved.
@@ -46,34 +66,27 @@ fn scan_closed_files(folder: io.Folder) -> Contents {
   found
 }
 
-// Prepares a review of a copy whose claim has ended.
-fn set_aside(
-  desk: Desk,
-  record: Record,
-  comparison: Comparison,
-  returned_copy: io.Folder,
-) -> Outcome {
-  var preface: List<Text> = [
+fn set_aside(edit desk: Desk, prepared: Review, name: Str) {
+  scratch = desk.fill_scratch(path => prepared.write(desk.office.folder.subfolder(path)))
+  desk.publish_review(scratch, name)
+}
+
+fn checked_in_preface(desk: Desk, record: Record) -> List<Text> {
+  [
+    "{shown(desk.client)}, claim {record.made.number}: {shown(record.made.holder)}, checked in",
+    "The office copy now has every change that was safe to adopt.",
+  ]
+}
+
+fn ended_preface(desk: Desk, record: Record) -> List<Text> {
+  var lines: List<Text> = [
     "{shown(desk.client)}, {history_line(record)}",
     "That claim has ended, so the office copy was left as it is.",
   ]
 
   if desk.ledger.current() is some(held) {
-    preface.push("The client is now {holding(held)}, and that copy's changes weren't compared.")
+    lines.push("The client is now {holding(held)}, and that copy's changes weren't compared.")
   }
 
-  office_copy = desk.office_copy()
-  prepared = Review { comparison, office_copy, returned_copy, preface, has_safe_files: true }
-  name = prepared.name(desk.client, record.made.number)
-  desk.with_scratch(scratch => {
-    prepared.write(desk.office.folder.subfolder(scratch))
-    desk.office.folder.sync_tree(scratch)
-    desk.office.publish_review(scratch, name)
-  })
-
-  Outcome { lines: preface + findings(comparison), review: desk.office.review_path(name) }
-}
-
-fn findings(comparison: Comparison) -> List<Text> {
-  review.listing(comparison, [:conflicting, :safe_to_adopt]) + [review.tally(comparison)]
+  lines
 }

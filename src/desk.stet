@@ -3,20 +3,25 @@
 import codec
 import io
 import json
-import ./claims { Claim, Ending, Ledger, Number, Record }
+import ./claims { Claim, Ending, Ledger, Number }
 import ./contents { Contents }
 import ./office { Office, claim_file, ending_file, read_record, records_folder }
+import ./replacing
 import ./trees
 
+// `reviews` names the review folders that were published in this turn.
 pub type Desk {
   pub readonly office: read Office,
   pub readonly client: Text,
   pub readonly ledger: Ledger,
+  pub readonly reviews: List<Text> = [],
   lock: io.File,
 }
 
-// Waits until no other run is working on this client.
+// Waits until no other run is working on this client, and settles any check-in that was cut off.
 pub fn Desk.open(office: Office, client: Str) -> Desk {
+  claim if succeeds { result.client == client }
+
   office.require_client(client)
   records = records_folder(client)
   office.folder.make_folders(records)
@@ -28,7 +33,10 @@ pub fn Desk.open(office: Office, client: Str) -> Desk {
 
   // A run that was killed may have left a record unsynced, and this one is about to rely on it.
   office.folder.sync(records)
-  Desk { office, client, ledger: office.ledger(client), lock }
+  var desk = Desk { office, client, ledger: office.ledger(client), lock }
+  replacing.settle(edit desk)
+  desk.clear_scratch()
+  desk
 }
 
 pub fn Desk.office_copy(self) -> io.Folder { @office.folder.subfolder(@client) }
@@ -37,7 +45,7 @@ pub fn Desk.office_copy(self) -> io.Folder { @office.folder.subfolder(@client) }
 // so two runs can't both make it, even on a disk whose locks don't work.
 pub fn Desk.check_out(edit self, token: Str, holder: Str, taken: Contents) -> Claim {
   made = @ledger.check_out(token, holder, Clock.now())
-  @office.folder.save(@list_file(made, "taken"), json.encode(taken))
+  @save_list(made, :taken, taken)
   @office.folder.save_new(claim_file(@client, made.number), json.encode(made))
   made
 }
@@ -47,30 +55,55 @@ pub fn Desk.end(edit self, number: Number, ending: Ending) {
   @office.folder.save_new(ending_file(@client, number), json.encode(ending))
 }
 
-// Returns what a claim's copy held when it left the office.
-pub fn Desk.base_of(self, record: Record) -> Contents {
-  read_record<Contents>(@office.folder, @list_file(record.made, "taken"))
+// A list records what a claim's copy held when it was taken, or when it was checked in.
+pub type ListKind = taken | returned
+
+pub fn Desk.list(self, made: Claim, kind: ListKind) -> Contents {
+  read_record<Contents>(@office.folder, @list_file(made, kind))
+}
+
+pub fn Desk.save_list(self, made: Claim, kind: ListKind, held: Contents) {
+  @office.folder.save(@list_file(made, kind), json.encode(held))
 }
 
 // A list is named by the token, so that a run that fails to make its claim can't overwrite
 // another's.
-fn Desk.list_file(self, made: Claim, event: Str) -> Text {
-  "{records_folder(@client)}/lists/{made.token}.{event}.json"
+fn Desk.list_file(self, made: Claim, kind: ListKind) -> Text {
+  "{records_folder(@client)}/lists/{made.token}.{kind.name}.json"
 }
 
-// Calls `work` with the path of a new folder in the office, which is as private as the client's
-// own. Unless `work` moves it away, it's removed afterward, along with any that a crash left.
-pub fn Desk.with_scratch<E>(self, work: fn(Str) fails E | io.Error) {
-  area = "{records_folder(@client)}/scratch"
-  scratch = "{area}/{codec.hex(Random.bytes(8))}"
-  @office.folder.make_folders(area)
+// Makes a folder in the office that's as private as the client's own, has `fill` fill it, syncs it
+// and returns its path. Unless it's moved away, it's removed in the next turn.
+pub fn Desk.fill_scratch(self, fill: fn(Str) fails io.Error) -> Text {
+  scratch = @new_scratch_path()
   {
     trees.make_folder_like(@office_copy(), @office.folder, scratch)
-    work(scratch)
+    fill(scratch)
+    @office.folder.sync_tree(scratch)
   } catch failure {
-    trees.tidy(@office.folder, area)
+    @clear_scratch()
     fail failure
   }
 
-  trees.tidy(@office.folder, area)
+  scratch
 }
+
+// The folder first leaves its place in one step, so a crash can't leave half of it there.
+pub fn Desk.discard(self, path: Str) {
+  @office.folder.rename_new(path, @new_scratch_path())
+  @clear_scratch()
+}
+
+pub fn Desk.publish_review(edit self, draft: Str, name: Str) {
+  @office.publish_review(draft, name)
+  @reviews.push(name)
+  @clear_scratch()
+}
+
+fn Desk.new_scratch_path(self) -> Text {
+  @office.folder.make_folders(@scratch_folder())
+  "{@scratch_folder()}/{codec.hex(Random.bytes(8))}"
+}
+
+fn Desk.clear_scratch(self) { trees.tidy(@office.folder, @scratch_folder()) }
+fn Desk.scratch_folder(self) -> Text { "{records_folder(@client)}/scratch" }

@@ -66,12 +66,10 @@ fn run(office_path: Path, command: Command) -> Exit {
       Console.print("{shown(client)} is {holding(made)}.")
     }
     :checkin(folder) => {
-      outcome = checkin.check_in(Office.open(office_path), folder.path())
-      print(outcome.lines)
-      if outcome.review is some(review) {
-        Console.print("To review: {shown(review)}")
-        return :needs_review
-      }
+      opened = Office.open(office_path)
+      outcome = checkin.check_in(opened, folder.path())
+      print(outcome.lines + status.of_reviews(opened, outcome.reviews))
+      if not outcome.reviews.is_empty() { return :needs_review }
     }
     :read_only(client, options) => {
       name = lending.copy_read_only(Office.open(office_path), client, options.into.path())

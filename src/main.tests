@@ -1,7 +1,8 @@
 // These tests run the real main on a simulated machine.
 import tasks
 import server/scenarios {
-  CommandResult, check_concurrent, main_host, read_file, remove_file, run_command, write_file,
+  CommandResult, check_all_or_nothing, check_concurrent, main_host, read_file, remove_file,
+  run_command, write_file,
 }
 
 const first_files: [(Str, [u8])] = [
@@ -61,14 +62,20 @@ fn succeed(command: Str) -> Text {
   result.stdout
 }
 
-// Returns a line for each file below a folder, with its text, leaving out a copy's ticket.
-fn files_in(folder: Str) -> List<Text> {
-  main_host()
-    .edit_disk(disk => disk.files.filter_map((path, bytes) => {
-      name = try path.strip_prefix("{folder}/")
-      if name == ".books-ticket.json" { none } else { "{name}: {bytes.utf8_lossy()}" }
-    }))
-    .sorted()
+// Returns a line for each file below a folder, with its text, leaving out a copy's ticket. It walks
+// the folder, because the fake disk's own map has a hard-linked file under only one of its names.
+fn files_in(path: Str) -> List<Text> {
+  main_host().run_function(() => {
+    {
+      folder = io.Folder.open_to_read(".").subfolder(path)
+      folder
+        .walk(enter: _ => true)
+        .filter(entry => entry.stat.kind is :file and entry.name != ".books-ticket.json")
+        .map(entry => "{entry.name}: {folder.read_text(entry.name)}")
+    } catch failure {
+      panic("{failure}")
+    }
+  })
 }
 
 const first_acme: List<Text> = ["2026/vat: vat 0", "ledger: ledger 0", "notes: notes 0"]
@@ -270,5 +277,69 @@ test "whatever cuts a review off, it's whole or absent, and a retry makes it" wi
     main_host().power_loss()
     expect reviews().map(review => review_files(review)) == [revoked_review]
     expect files_in("office/acme") == before
+  })
+}
+
+const merged_acme: List<Text> = [
+  "2026/vat: vat 0",
+  "2027/vat: vat ann",
+  "ledger: ledger office",
+  "letter: letter office",
+]
+
+test "the current claim replaces the office copy, once" with scenarios {
+  with_office(() => {
+    _ = succeed(ann_checks_out)
+    write_file("ann/acme/ledger", "ledger ann")
+    remove_file("ann/acme/notes")
+    expect succeed("checkin ann/acme") == """
+      acme, claim 1: Ann, checked in
+      The office copy now has every change that was safe to adopt.
+      safe to adopt  ledger (changed)
+      safe to adopt  notes (deleted)
+      1 untouched, 2 safe to adopt, 0 conflicting
+
+      """
+    expect files_in("office/acme") == files_in("ann/acme")
+    expect succeed("status") == "acme: in the office\nbirch: in the office\n"
+    expect succeed("checkin ann/acme")
+      == "Claim 1 is already checked in, and this copy has nothing new.\n"
+
+    write_file("ann/acme/2026/vat", "an afterthought")
+    expect run_command("checkin ann/acme").exit_code == 4
+    expect read_file("office/acme/2026/vat") == "vat 0"
+  })
+}
+
+test "a check-in keeps both versions of a file that the office changed too" with scenarios {
+  with_office(() => {
+    main_host().edit_disk(disk => disk.supports_links = each(true, false))
+    diverge()
+    result = run_command("checkin ann/acme")
+    [review] = reviews() else panic("expected one review")
+    expect result.exit_code == 4
+    expect result.stdout.ends_with("{findings.join("\n")}\nTo review: {review}\n")
+    expect files_in("office/acme") == merged_acme
+    expect review_files(review) == revoked_review[..2]
+  })
+}
+
+test "whatever cuts a check-in off, it happened entirely or not at all" with scenarios {
+  with_office(() => {
+    diverge()
+    before = files_in("office/acme")
+    first = simulate(() => run_command("checkin ann/acme"))
+    if each(true, false) { main_host().power_loss() }
+
+    if succeed("status").starts_with("acme: out to Ann") {
+      expect first.exit_code != 4
+      expect files_in("office/acme") == before and reviews().is_empty()
+      expect run_command("checkin ann/acme").exit_code == 4
+    }
+
+    main_host().power_loss()
+    expect succeed("status").starts_with("acme: in the office")
+    expect files_in("office/acme") == merged_acme
+    expect reviews().map(review => review_files(review)) == [revoked_review[..2]]
   })
 }

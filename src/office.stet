@@ -59,6 +59,8 @@ pub fn read_record<T: Json + Owned>(folder: io.Folder, path: Str) -> T {
 
 pub fn records_folder(client: Str) -> Text { "{clients_folder}/{client}" }
 
+pub fn pending_folder(client: Str) -> Text { "{records_folder(client)}/pending" }
+
 pub fn claim_file(client: Str, number: Int) -> Text {
   "{records_folder(client)}/{number}.claim.json"
 }

@@ -1,19 +1,32 @@
 // Says who has which client.
 import ./claims { Ledger }
+import ./desk { Desk }
 import ./messages { history_line, holding, shown }
-import ./office { Office }
+import ./office { Office, pending_folder }
 
 pub fn of_all(office: Office) -> List<Text> {
   var lines = List<Text>()
-  for client in office.clients() { lines.push(summary(office, client, office.ledger(client))) }
-  for name in office.reviews() { lines.push("To review: {shown(office.review_path(name))}") }
-  lines
+  for client in office.clients() {
+    lines.push(summary(office, client, ledger_of(office, client)))
+  }
+
+  lines + of_reviews(office, office.reviews())
+}
+
+pub fn of_reviews(office: Office, names: [Text]) -> List<Text> {
+  names.map(name => "To review: {shown(office.review_path(name))}")
 }
 
 pub fn of_client(office: Office, client: Str) -> List<Text> {
   office.require_client(client)
-  ledger = office.ledger(client)
+  ledger = ledger_of(office, client)
   [summary(office, client, ledger)] + ledger.records.map(record => "  {history_line(record)}")
+}
+
+// Only waits for the client's turn if a check-in is pending, since that may have ended its claim.
+fn ledger_of(office: Office, client: Str) -> Ledger {
+  if not office.folder.exists(pending_folder(client)) { return office.ledger(client) }
+  Desk.open(office, client).ledger
 }
 
 fn summary(office: Office, client: Str, ledger: Ledger) -> Text {

@@ -65,7 +65,27 @@ pub fn make_folder_like(model: io.Folder, parent: io.Folder, path: Str) {
 
 // Removes scratch work. What's left does no harm, so a failure is only reported.
 pub fn tidy(folder: io.Folder, path: Str) {
-  folder.remove_tree(path, durable: false) catch left { Log.line("books: couldn't tidy up {left}") }
+  {
+    folder.remove_tree(path, durable: false) catch io.Error { reason: :denied, .. } {
+      make_writable(folder.subfolder(path))
+      folder.remove_tree(path, durable: false)
+    }
+  } catch left {
+    Log.line("books: couldn't tidy up {left}")
+  }
+}
+
+// Lets files be removed from a tree's read-only folders, as far as those are this user's.
+fn make_writable(top: io.Folder) {
+  for entry in top.walk(enter: _ => true) {
+    if entry.stat.kind is not :folder { continue }
+    below = top.subfolder(entry.name)
+    mode = file_details.metadata_of(below).mode & 0o7777
+    _ = file_details.set_metadata(
+      below,
+      mode: mode | 0o700,
+    ) catch io.Error { reason: :denied, .. } {}
+  }
 }
 
 fn survey(folder: io.Folder, digest: fn(Str) -> Digest fails io.Error) -> Contents {

@@ -66,3 +66,20 @@ books 4 checkin first-copy
 printed '1 untouched, 1 safe to adopt, 0 conflicting'
 cmp first-copy/ledger office/_reviews/*/safe-to-adopt/ledger
 diff -r office/acme bob/acme-read-only
+
+# Bob adopts it, and checks in. The office's permissions stay, and so does an untouched file.
+cp office/_reviews/*/safe-to-adopt/ledger bob/acme/ledger
+rm -r office/_reviews/*
+odd_name=$(printf 'caf\351\nmenu')
+echo 'receipt' > "bob/acme/$odd_name"
+chmod 640 office/acme/ledger
+chmod 2550 office/acme/2026
+inode=$(stat -c %i office/acme/2026/vat)
+books 0 checkin bob/acme
+diff -r -x .books-ticket.json office/acme bob/acme
+has_mode office/acme 2775
+has_mode office/acme/2026 2550
+has_mode office/acme/ledger 640
+has_mode "office/acme/$odd_name" 660
+[ "$(stat -c %i office/acme/2026/vat)" = "$inode" ] || fail 'an untouched file was replaced'
+chmod u+w office/acme/2026

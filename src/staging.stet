@@ -1,0 +1,51 @@
+// Builds the next office copy beside the present one.
+import file_details
+import io
+import ./compare { Comparison }
+import ./desk { Desk }
+import ./trees
+
+// Makes the folder `tree` in the office, with the merge of the two copies in it. It isn't synced.
+pub fn build(desk: Desk, comparison: Comparison, returned_copy: io.Folder, tree: Str) {
+  (root, office_copy) = (desk.office.folder, desk.office_copy())
+  (before, merged) = (comparison.sides.office, comparison.merged())
+  trees.make_folder_like(office_copy, root, tree)
+  next = root.subfolder(tree)
+
+  folders = merged.folders.keys().sorted()
+  for path in folders {
+    if before.folders.has(path) {
+      trees.make_folder_like(office_copy.subfolder(path), next, path)
+    } else {
+      next.make_folders(path, durable: false)
+    }
+  }
+
+  for path, version in merged.files {
+    if before.files.get(path) != version {
+      trees.copy_version(returned_copy, path, version, next, :as_in(office_copy, path))
+    } else if not try_to_link(root, "{desk.client}/{path}", "{tree}/{path}") {
+      trees.copy_version(office_copy, path, version, next, :as_in(office_copy, path))
+    }
+  }
+
+  // A read-only folder, such as a closed year's, could only be filled while it was writable.
+  for path in reverse folders {
+    if not before.folders.has(path) { continue }
+    mode = file_details.metadata_of(office_copy.subfolder(path)).mode & 0o7777
+    if mode & 0o700 != 0o700 { file_details.set_metadata(next, path, mode: mode) }
+  }
+}
+
+// With a hard link, a file that stays is still the same file, even to a program that has it open.
+// Some disks have no links, and Linux may refuse one to a colleague's file.
+fn try_to_link(root: io.Folder, from: Str, at: Str) -> Bool {
+  file_details.make_hard_link_in(root, from, at) catch io.Error {
+    reason: :denied | :unsupported,
+    ..,
+  } {
+    return false
+  }
+
+  true
+}
