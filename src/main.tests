@@ -1,4 +1,5 @@
 // These tests run the real main on a simulated machine.
+import sim
 import tasks
 import server/scenarios {
   CommandResult, check_all_or_nothing, check_concurrent, main_host, read_file, remove_file,
@@ -341,5 +342,35 @@ test "whatever cuts a check-in off, it happened entirely or not at all" with sce
     expect succeed("status").starts_with("acme: in the office")
     expect files_in("office/acme") == merged_acme
     expect reviews().map(review => review_files(review)) == [revoked_review[..2]]
+  })
+}
+
+// Runs `command`, and calls `meddle` before one of its file operations, for each of them in turn.
+fn interrupt(command: Str, meddle: concurrent fn()) -> CommandResult {
+  most = 400
+  operation = each(1..=most)
+  (result, meddled) =
+    sim.pause_at_file_operation(operation, 1m, () => run_command(command), _ => meddle())
+  if operation == most { expect meddled is none }  // So no operation was left out.
+  if meddled is none { meddle() }
+  result
+}
+
+test "an edit made in the office during a check-in is never lost" with scenarios {
+  set_time_limit(120s)
+  with_office(() => {
+    _ = succeed(ann_checks_out)
+    write_file("ann/acme/ledger", "ledger ann")
+    path = each("ledger", "notes", "new")
+    result = interrupt("checkin ann/acme", () => write_file("office/acme/{path}", "late edit"))
+
+    if read_file("office/acme/{path}") != "late edit" {
+      expect result.exit_code == 4
+      expect reviews().map(review => files_in(review)) == [["{path}: late edit"]]
+    }
+
+    // The check-in stops if a file changes as it's read, and then the claim is still out.
+    if result.exit_code == 3 { expect succeed("status").starts_with("acme: out to Ann") }
+    expect read_file("ann/acme/ledger") == "ledger ann"
   })
 }

@@ -7,9 +7,12 @@
 //
 // Whoever next has the client's turn can tell from there whether the exchange happened, and finish
 // the check-in or forget it.
+import codec
 import json { Json }
 import ./claims { Number }
+import ./contents { Contents }
 import ./desk { Desk }
+import ./late_edits
 import ./office { pending_folder, read_record }
 import ./review { Review }
 import ./staging
@@ -17,7 +20,7 @@ import ./ticket { Ticket }
 import ./trees
 
 // A folder keeps its inode when it's moved, so that's what shows where the next office copy is.
-data Plan { number: Number, next_inode: Int, review_name: Text }
+data Plan { number: Number, next_inode: Int, replaced: Contents, review_name: Text }
 
 Plan is Json { is_saved = true }
 
@@ -48,6 +51,7 @@ fn prepare(desk: Desk, number: Number, review: Review) {
       number,
       next_inode: root.subfolder("{scratch}/tree").stat()?.inode
         else panic("an open folder has a stat"),
+      replaced: review.comparison.sides.office,
       review_name: review.name(desk.client, number),
     }
 
@@ -74,12 +78,30 @@ pub fn settle(edit desk: Desk) {
   // The run that made the exchange may have been killed before it could sync it.
   root.sync()
   root.sync(pending)
-  if root.stat(desk.client)?.inode == plan.next_inode {
+  has_landed = root.stat(desk.client)?.inode == plan.next_inode
+  if has_landed {
     if root.exists("{pending}/review") { desk.publish_review("{pending}/review", plan.review_name) }
     if desk.ledger.current()?.number == plan.number {
       desk.end(plan.number, :checked_in(Clock.now()))
     }
   }
 
+  rescue(edit desk, plan, "{pending}/tree", has_landed)
   desk.discard(pending)
+}
+
+// If there's an old office copy at `path`, this publishes whatever would be lost with it. That's
+// all of it if its replacement isn't in place, as when someone has moved folders since a crash.
+fn rescue(edit desk: Desk, plan: Plan, path: Str, has_landed: Bool) {
+  root = desk.office.folder
+  found = root.stat(path) else return
+  if found.inode == plan.next_inode { return }
+  if has_landed and not late_edits.sift(root.subfolder(path), plan.replaced, desk.office_copy()) {
+    return
+  }
+
+  desk.publish_review(
+    path,
+    "{desk.client}-claim-{plan.number}-rescued-{codec.hex(Random.bytes(6))}",
+  )
 }

@@ -76,7 +76,7 @@ pub fn tidy(folder: io.Folder, path: Str) {
 }
 
 // Lets files be removed from a tree's read-only folders, as far as those are this user's.
-fn make_writable(top: io.Folder) {
+pub fn make_writable(top: io.Folder) {
   for entry in top.walk(enter: _ => true) {
     if entry.stat.kind is not :folder { continue }
     below = top.subfolder(entry.name)

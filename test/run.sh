@@ -83,3 +83,15 @@ has_mode office/acme/ledger 640
 has_mode "office/acme/$odd_name" 660
 [ "$(stat -c %i office/acme/2026/vat)" = "$inode" ] || fail 'an untouched file was replaced'
 chmod u+w office/acme/2026
+
+# A program in the office has the ledger open while a check-in replaces it, and writes afterward.
+mkdir ann
+books 0 checkout acme --by Ann --into ann
+echo 'ledger 2' > ann/acme/ledger
+exec 3>> office/acme/ledger
+books 4 checkin ann/acme
+echo 'late entry' >&3
+exec 3>&-
+cmp ann/acme/ledger office/acme/ledger
+[ "$(cd office/_reviews/*rescued* && ls && tail -n 1 ledger)" = 'ledger
+late entry' ] || fail 'the late entry was lost'
