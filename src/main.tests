@@ -326,7 +326,9 @@ test "a check-in keeps both versions of a file that the office changed too" with
 }
 
 test "whatever cuts a check-in off, it happened entirely or not at all" with scenarios {
+  set_time_limit(120s)
   with_office(() => {
+    main_host().edit_disk(disk => disk.supports_swaps = each(true, false))
     diverge()
     before = files_in("office/acme")
     first = simulate(() => run_command("checkin ann/acme"))
@@ -372,5 +374,20 @@ test "an edit made in the office during a check-in is never lost" with scenarios
     // The check-in stops if a file changes as it's read, and then the claim is still out.
     if result.exit_code == 3 { expect succeed("status").starts_with("acme: out to Ann") }
     expect read_file("ann/acme/ledger") == "ledger ann"
+  })
+}
+
+test "a folder made in the client's place after a crash doesn't cost the old copy" with scenarios {
+  with_office(() => {
+    main_host().edit_disk(disk => disk.supports_swaps = false)
+    _ = succeed(ann_checks_out)
+    _ = interrupt("checkin ann/acme", () => {
+      if read_file("office/.books/clients/acme/pending/displaced/ledger") is none { return }
+      main_host().kill()
+      write_file("office/acme/new", "a fresh start")
+    })
+
+    kept = reviews().map(review => files_in(review)) + [files_in("office/acme")]
+    expect kept.any(files => Set.of(files).has_all(Set.of(first_acme)))
   })
 }

@@ -3,6 +3,7 @@
 //
 //     plan.json     a Plan
 //     tree/         the next office copy, and after the exchange, the old one
+//     displaced/    the old one instead, on a disk that needs two renames
 //     review/       both versions of each conflicting file, if there are any
 //
 // Whoever next has the client's turn can tell from there whether the exchange happened, and finish
@@ -33,7 +34,11 @@ pub fn replace_office_copy(edit desk: Desk, ticket: Ticket, review: Review) {
     and held.token == ticket.token
 
   prepare(desk, ticket.number, review)
-  exchange(desk)
+  exchange(desk) catch failure {
+    settle(edit desk)  // This puts back an office copy that was displaced.
+    fail failure
+  }
+
   settle(edit desk)
   if desk.ledger.current() is not none { fail desk.office.folder.error(desk.client, :changed) }
 }
@@ -62,10 +67,12 @@ fn prepare(desk: Desk, number: Number, review: Review) {
 }
 
 fn exchange(desk: Desk) {
-  root = desk.office.folder
-  if not root.swap("{pending_folder(desk.client)}/tree", desk.client) {
-    fail root.error(desk.client, :unsupported)
-  }
+  (root, pending) = (desk.office.folder, pending_folder(desk.client))
+  if root.swap("{pending}/tree", desk.client) { return }
+
+  // Some disks, such as NFS, can't exchange. A crash between these two is undone by `settle`.
+  root.rename_new(desk.client, "{pending}/displaced")
+  root.rename_new("{pending}/tree", desk.client)
 }
 
 // Finishes a pending check-in if its exchange happened, and otherwise forgets it. This can be cut
@@ -74,6 +81,10 @@ pub fn settle(edit desk: Desk) {
   (root, pending) = (desk.office.folder, pending_folder(desk.client))
   if not root.exists(pending) { return }
   plan = read_record<Plan>(root, "{pending}/plan.json")
+
+  if root.exists("{pending}/displaced") and not root.exists(desk.client) {
+    root.rename_new("{pending}/displaced", desk.client)
+  }
 
   // The run that made the exchange may have been killed before it could sync it.
   root.sync()
@@ -86,7 +97,7 @@ pub fn settle(edit desk: Desk) {
     }
   }
 
-  rescue(edit desk, plan, "{pending}/tree", has_landed)
+  for name in ["tree", "displaced"] { rescue(edit desk, plan, "{pending}/{name}", has_landed) }
   desk.discard(pending)
 }
 
