@@ -2,8 +2,7 @@
 import sim
 import tasks
 import server/scenarios {
-  CommandResult, check_all_or_nothing, check_concurrent, main_host, read_file, remove_file,
-  run_command, write_file,
+  CommandResult, check_concurrent, main_host, read_file, remove_file, run_command, write_file,
 }
 
 const first_files: [(Str, [u8])] = [
@@ -389,5 +388,151 @@ test "a folder made in the client's place after a crash doesn't cost the old cop
 
     kept = reviews().map(review => files_in(review)) + [files_in("office/acme")]
     expect kept.any(files => Set.of(files).has_all(Set.of(first_acme)))
+  })
+}
+
+// Runs two commands at once, in many orders, and returns their exit codes.
+fn race(first: Str, second: Str) -> List<Int> {
+  commands = [first, second]
+  simulate(only: [], () => tasks.map_index(2, at => run_command(commands[at]).exit_code))
+}
+
+test "of a check-in and a revocation at once, only one ends the claim" with scenarios {
+  with_office(() => {
+    _ = succeed(ann_checks_out)
+    write_file("ann/acme/ledger", "ledger ann")
+    codes = race("checkin ann/acme", "revoke acme 1")
+    if codes == [0, 1] {
+      expect files_in("office/acme") == files_in("ann/acme")
+    } else {
+      expect codes == [4, 0] and succeed("status acme").contains("revoked")
+      expect files_in("office/acme") == first_acme
+      expect reviews().map(review => review_files(review)) == [["safe-to-adopt/ledger: ledger ann"]]
+    }
+  })
+}
+
+test "a copy that's taken during a check-in is all old or all new" with scenarios {
+  with_office(() => {
+    diverge()
+    before = files_in("office/acme")
+    expect race("checkin ann/acme", "read-only acme --into bob") == [4, 0]
+    expect [before, merged_acme].has(files_in("bob/acme-read-only"))
+  })
+}
+
+test "of two duplicates of a copy, one is checked in and the other reviewed" with scenarios {
+  with_office(() => {
+    _ = succeed(ann_checks_out)
+    write_file("bob/acme/.books-ticket.json", read_file("ann/acme/.books-ticket.json") else "")
+    write_file("ann/acme/ledger", "ledger ann")
+    write_file("bob/acme/ledger", "ledger bob")
+    codes = race("checkin ann/acme", "checkin bob/acme")
+    expect codes.sorted() == [0, 4]
+
+    (winner, loser) = if codes[0] == 0 { ("ann", "bob") } else { ("bob", "ann") }
+    expect files_in("office/acme") == files_in("{winner}/acme")
+    expect reviews().map(review => review_files(review)) == [
+      ["conflicting/office/ledger: ledger {winner}", "conflicting/returned/ledger: ledger {loser}"],
+    ]
+  })
+}
+
+// The model below is written from the spec, and calls none of the program's code. A folder is a map
+// from a name to its text, and nothing is hashed.
+type FileName = ledger | notes | letter
+type Version = first | second | deleted
+
+type Step =
+  | check_out
+  | revoke
+  | edit_office(FileName, Version)
+  | edit_copy(which: u8, FileName, Version)
+  | check_in(which: u8)
+
+data ModelCopy { base: Map<Text, Text>, files: Map<Text, Text>, handed_in: Map<Text, Text>? = none }
+
+fn edit_file(folder: Str, edit files: Map<Text, Text>, name: Str, version: Version) {
+  if version is :deleted {
+    remove_file("{folder}/{name}")
+    _ = files.swap_remove(name)
+  } else {
+    write_file("{folder}/{name}", version.name)
+    files[name] = version.name
+  }
+}
+
+fn as_lines(files: Map<Text, Text>) -> List<Text> {
+  files.map((name, text) => "{name}: {text}").sorted()
+}
+
+// Checks a copy in, and changes `in_office` as the spec says that should.
+fn check_in_both(folder: Str, held: ModelCopy, is_current: Bool, edit in_office: Map<Text, Text>) {
+  result = run_command("checkin {folder}")
+  if held.handed_in == held.files {
+    expect result.exit_code == 0
+    return
+  }
+
+  var kept = Map<Text, Text>(), has_conflict = false
+  for each_name in FileName.all {
+    name = each_name.name
+    (was, mine, theirs) = (held.base.get(name), held.files.get(name), copy in_office.get(name))
+    if mine == was { continue }
+    if theirs != was and theirs != mine {
+      has_conflict = true
+      if theirs is some(text) { kept["conflicting/office/{name}"] = text }
+      if mine is some(text) { kept["conflicting/returned/{name}"] = text }
+    } else if mine is some(text) {
+      if is_current { in_office[name] = text } else { kept["safe-to-adopt/{name}"] = text }
+    } else if is_current {
+      _ = in_office.swap_remove(name)
+    }
+  }
+
+  expect result.exit_code == if is_current and not has_conflict { 0 } else { 4 }
+  if result.exit_code == 4 {
+    review = result.stdout.lines().last()?.strip_prefix("To review: ") else panic("no review")
+    expect review_files(review) == as_lines(kept)
+  }
+}
+
+test "any history agrees with a plain model" (steps: List<Step>) with scenarios {
+  set_time_limit(120s)
+  with_office(() => {
+    var in_office: Map<Text, Text> = Map.of_pairs([("ledger", "birch 0")])
+    var copies = List<ModelCopy>(), is_out = false
+    for step in [Step.check_out] + steps {
+      match step {
+        :check_out => {
+          write_file("desk{copies.size}/diary", "")
+          result = run_command("checkout birch --by Ann --into desk{copies.size}")
+          expect result.exit_code == if is_out { 1 } else { 0 }
+          if not is_out { copies.push(ModelCopy { base: in_office, files: in_office }) }
+          is_out = true
+        }
+        :revoke => {
+          expect run_command("revoke birch {copies.size}").exit_code == if is_out { 0 } else { 1 }
+          is_out = false
+        }
+        :edit_office(name, version) => edit_file("office/birch", edit in_office, name.name, version)
+        :edit_copy(which, name, version) => {
+          at = copies.size - 1 - Int(which) % copies.size
+          edit_file("desk{at}/birch", edit copies[at].files, name.name, version)
+        }
+        :check_in(which) => {
+          at = copies.size - 1 - Int(which) % copies.size
+          is_current = is_out and at == copies.size - 1
+          check_in_both("desk{at}/birch", copies[at], is_current, edit in_office)
+          if is_current {
+            (is_out, copies[at].handed_in) = (false, copy copies[at].files)
+          }
+        }
+      }
+
+      expect files_in("office/birch") == as_lines(in_office)
+    }
+
+    for at, held in copies { expect files_in("desk{at}/birch") == as_lines(held.files) }
   })
 }
