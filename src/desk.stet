@@ -20,7 +20,9 @@ pub type Desk {
 
 // Waits until no other run is working on this client, and settles any check-in that was cut off.
 pub fn Desk.open(office: Office, client: Str) -> Desk {
-  claim if succeeds { result.client == client }
+  claim if succeeds {
+    result.client == client and result.office.accountant_user_id == office.accountant_user_id
+  }
 
   office.require_client(client)
   records = records_folder(client)

@@ -46,8 +46,8 @@ pub fn copy_read_only(office: Office, client: Str, into: Path) -> Text {
 
 // The claim is named by its number, so that one made a moment ago isn't revoked in its place.
 pub fn revoke(office: Office, client: Str, number: Number, reason: Str) {
-  claim before Desk.end(_, ended, _) {
-    ended == number and last Process.user returned user and user == office.accountant_user_id
+  claim before Desk.end(_, ended, ending) {
+    if ending is :revoked(_, _) { ended == number }
   }
 
   if Process.user() != office.accountant_user_id {

@@ -3,12 +3,26 @@ import cli
 import io
 import settings
 import system
+import unix { Process }
 import ./checkin
 import ./claims
+import ./desk { Desk }
 import ./lending
 import ./messages { Damaged, Refused, holding, shown }
 import ./office { Office }
+import ./replacing
 import ./status
+
+// No command revokes a claim unless the accountant runs it.
+claim before Desk.end(desk, _, ending) {
+  if ending is :revoked(_, _) {
+    last Process.user returned user and user == desk.office.accountant_user_id
+  }
+}
+
+// Only the function that requires the current claim's ticket exchanges the office copy.
+claim never uses replacing.exchange except [replacing.replace_office_copy]
+claim never uses io.Folder.swap except [replacing.exchange]
 
 // Lends a client's folder to one bookkeeper at a time.
 data Options {
