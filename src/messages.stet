@@ -12,7 +12,12 @@ pub data Damaged { path: Text, problem: Text }
 // Names come from other people, so they mustn't be able to start a line or steer a terminal.
 pub fn shown(name: Str) -> Text { printf.replace_control_chars(name) }
 
-pub fn when(moment: Moment) -> Text { time.format(Moment.from_seconds(moment.seconds())) }
+fn when(moment: Moment) -> Text {
+  clock = time.time_of_day(moment)
+  "{time.date(moment)} {clock.hour.zero_pad(2)}:{clock.minute.zero_pad(2)} UTC"
+}
+
+expect when(Moment.from_seconds(1_800_000_000)) == "2027-01-15 08:00 UTC"
 
 pub fn holding(held: Claim) -> Text {
   "out to {shown(held.holder)} since {when(held.since)} (claim {held.number})"
