@@ -107,11 +107,15 @@ pub fn Office.review_path(self, name: Str) -> Text { @folder.name_of("{reviews_f
 pub fn Office.publish_review(self, draft: Str, name: Str) {
   @folder.make_folders(reviews_folder)
   @folder.rename_new(draft, "{reviews_folder}/{name}") catch io.Error { reason: :exists, .. } {
-    @folder.sync(reviews_folder)
+    @sync_reviews()
   }
 }
 
+// A run may have been killed after it published a review, and before it synced that.
+pub fn Office.sync_reviews(self) { @folder.sync(reviews_folder) }
+
 pub fn Office.reviews(self) -> List<Text> {
+  @sync_reviews()
   @folder.list_names(reviews_folder) catch io.Error { reason: :missing, .. } { [] }
 }
 

@@ -86,7 +86,8 @@ pub fn settle(edit desk: Desk) {
     root.rename_new("{pending}/displaced", desk.client)
   }
 
-  // The run that made the exchange may have been killed before it could sync it.
+  // An earlier run may have been killed before it could sync what it moved out of `pending`.
+  desk.office.sync_reviews()
   root.sync()
   root.sync(pending)
   has_landed = root.stat(desk.client)?.inode == plan.next_inode
