@@ -19,3 +19,32 @@
 4. A file's contents decide whether it changed. Its timestamps never do.
 5. Only the accountant can revoke a claim, and a claim that has ended never comes back.
 6. After a crash or a power cut, the office copy is the old one or the new one, and never a mix.
+   On a disk that can't exchange two folders, it may be missing until the next command restores it.
+
+## Other rules
+- A client is any folder directly in the office, except hidden ones and `_reviews`. Its claims go by
+  that name, so don't rename a client that's out.
+- A copy is tied to its claim by its `.books-ticket.json`. It can be moved or renamed, and anyone who
+  has it can check it in. The name after `--by` is only for people to read.
+- A copy can't be made in, or checked in from, the office itself. It's private to whoever took it,
+  never replaces an existing folder, and isn't changed or removed by a check-in.
+- Adding and deleting a file count as changes, and a rename is one of each. A change of permissions
+  doesn't count. The same change on both sides is safe to adopt.
+- A file that only the office changed is untouched, and one that only the office added isn't listed.
+- A file conflicts if the other side has a file in the place of one of its folders, or has files in
+  a folder of its name. Empty folders are lent and checked in, but aren't shown in a review.
+- A check-in with conflicts still applies the safe changes and ends the claim.
+- A copy that's edited after its check-in is treated like a revoked one, and compared with what it
+  held at its checkout.
+- Bringing a copy back again with the same findings reuses its review folder as it stands. Remove
+  the folder to have it made afresh.
+- A check-in is refused while a program has one of the copy's files open for writing.
+- An office file that's edited during a check-in, or is open for writing when it's replaced, goes
+  to `_reviews/CLIENT-claim-N-rescued-…` if it isn't in the new office copy.
+- Linux only says that a file is open for writing if it's on a local disk, and you own it or are
+  root. A program that has any other office file open when it's replaced loses what it writes later.
+- A check-in keeps the permissions of the office's files and folders, though whatever it makes anew
+  belongs to whoever ran it. New files, and the tool's records, are as open as the office's folder.
+  A review folder is as open as the client's.
+- The office keeps the digests of old versions, and not the versions, so it isn't a backup.
+- Commands on one client take turns, and wait as long as that takes. Times are shown in UTC.
