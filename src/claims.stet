@@ -35,6 +35,8 @@ pub fn Ledger.current(self) -> Claim? {
 
 // Returns none unless this ledger issued that very claim.
 pub fn Ledger.find(self, number: Number, token: Str) -> Record? {
+  claim (result is none)
+    == every record in @records { record.made.number != number or record.made.token != token }
   claim if result is some(found) {
     @records.has(found) and found.made.number == number and found.made.token == token
   }

@@ -1,5 +1,5 @@
 // Compares a returned copy with the office copy, by what each has changed since the checkout.
-import ./contents { Contents, Digest, parents }
+import ./contents { Contents, Digest, is_below, parents }
 
 // What becomes of the returned copy's version of a file. Deleting a file is a change like any
 // other.
@@ -32,25 +32,74 @@ pub fn Sides.versions(self, path: Str) -> Versions {
   }
 }
 
+// An office file stays unless the copy deleted that very version.
+spec fn Sides.stays(self, path: Str) -> Bool {
+  @office.files.has(path)
+    and (@returned.files.has(path) or @office.files.get(path) != @base.files.get(path))
+}
+
+// The copy has this file, and one that stays in the office is above or below it.
+pub spec fn Sides.has_no_room(self, path: Str) -> Bool {
+  @returned.files.has(path) and any other, _ in @office.files {
+    @stays(other) and (is_below(path, other) or is_below(other, path))
+  }
+}
+
+// The rule for a verdict, from the three sides alone.
+pub spec fn Sides.is_in_conflict(self, path: Str) -> Bool {
+  file = @versions(path)
+  file.returned != file.base
+    and ((file.office != file.base and file.office != file.returned) or @has_no_room(path))
+}
+
+// The version of a file that a check-in has to leave in the office.
+pub spec fn Sides.merged_version(self, path: Str) -> Digest? {
+  file = @versions(path)
+  if file.returned == file.base or @is_in_conflict(path) { file.office } else { file.returned }
+}
+
 // Returns the returned copy's files that have no room in the office, because one side has a file
 // where the other needs a folder.
 fn Sides.clashes(self) -> Set<Text> {
+  claim every path: Text { result.has(path) == @has_no_room(path) }
+
   var staying = Set<Text>(), needed_folders = Set<Text>()
   for path, _ in @office.files {
+    invariant every other: Text {
+      staying.has(other) == (@stays(other) and not _rest.has(other))
+    }
+
+    invariant every folder: Text {
+      needed_folders.has(folder) == any other in staying { is_below(other, folder) }
+    }
+
     versions = @versions(path)
     if versions.returned is none and versions.verdict() is :safe_to_adopt { continue }
     staying.add(path)
     needed_folders.extend(parents(path))
   }
 
-  Set.of(@returned.files.keys().filter(path => {
-    needed_folders.has(path) or parents(path).any(parent => staying.has(parent))
-  }))
+  var found = Set<Text>()
+  for path, _ in @returned.files {
+    invariant every other: Text {
+      found.has(other) == (@has_no_room(other) and not _rest.has(other))
+    }
+
+    is_below_a_file = parents(path).any(parent => staying.has(parent))
+    prove is_below_a_file == any other in staying { is_below(path, other) }
+    prove (needed_folders.has(path) or is_below_a_file) == @has_no_room(path)
+    if needed_folders.has(path) or is_below_a_file { found.add(path) }
+  }
+
+  found
 }
 
 pub type Comparison { pub readonly sides: Sides, pub readonly clashes: Set<Text> }
+  claim every path: Text { @clashes.has(path) == @sides.has_no_room(path) }
 
 pub fn Comparison.new(take sides: Sides) -> Comparison {
+  claim identical(result.sides, old sides)
+
   clashes = sides.clashes()
   Comparison { sides, clashes }
 }
@@ -60,9 +109,7 @@ pub fn Comparison.verdict(self, path: Str) -> Verdict {
   spec changed_on_both_sides = file.returned != file.base and file.office != file.base
   claim (result is :untouched) == (file.returned == file.base)
   claim if changed_on_both_sides and file.office != file.returned { result is :conflicting }
-  claim if result is :conflicting {
-    (changed_on_both_sides and file.office != file.returned) or @clashes.has(path)
-  }
+  claim (result is :conflicting) == @sides.is_in_conflict(path)
 
   match @sides.versions(path).verdict() {
     :safe_to_adopt if @clashes.has(path) => :conflicting
@@ -112,19 +159,16 @@ pub fn Comparison.merged_files(self) -> Map<Text, Digest> {
   files
 }
 
-// Whatever the verdicts are, a merge undoes nothing that was done in the office, and every change
-// in the returned copy either reaches the office or is listed as conflicting.
-pub proof fn no_work_is_lost(comparison: Comparison, path: Text) {
-  spec file = comparison.sides.versions(path)
-  claim if file.office != file.base { comparison.merged_files().get(path) == file.office }
-  claim if file.returned != file.base {
-    comparison.merged_files().get(path) == file.returned or comparison.paths(:conflicting).has(path)
-  }
-}
-
 // Returns what the office copy holds after a check-in. A folder stays unless one side removed it
 // and nothing is left in it, or a file has taken its place.
 pub fn Comparison.merged(self) -> Contents {
+  claim every path: Text { result.files.get(path) == @sides.merged_version(path) }
+  claim every path, _ in result.files {
+    every folder: Text {
+      if is_below(path, folder) { result.folders.has(folder) }
+    }
+  }
+
   files = @merged_files()
   (base, office, returned) = (@sides.base.folders, @sides.office.folders, @sides.returned.folders)
   var folders = Set<Text>()
@@ -136,4 +180,31 @@ pub fn Comparison.merged(self) -> Contents {
   }
 
   Contents { files, folders }
+}
+
+// Whatever the verdicts are, a merge undoes nothing that was done in the office, and every change
+// in the returned copy either reaches the office or is listed as conflicting.
+pub proof fn no_work_is_lost(comparison: Comparison, path: Text) {
+  spec file = comparison.sides.versions(path)
+  claim if file.office != file.base { comparison.merged().files.get(path) == file.office }
+  claim if file.returned != file.base {
+    comparison.merged().files.get(path) == file.returned or comparison.paths(:conflicting).has(path)
+  }
+}
+
+// If the office's files didn't change, the bookkeeper's work goes in whole, with nothing to review.
+pub proof fn undisturbed_work_is_adopted(comparison: Comparison, path: Text) {
+  spec sides = comparison.sides
+
+  require sides.office.files == sides.base.files and sides.returned.has_room_for_all()
+
+  claim comparison.verdict(path) is not :conflicting
+  claim comparison.merged().files.get(path) == sides.returned.files.get(path)
+}
+
+// A merge of two real folders never puts one file below another, which no disk could hold.
+pub proof fn merged_files_fit(comparison: Comparison) {
+  require comparison.sides.office.has_room_for_all()
+  require comparison.sides.returned.has_room_for_all()
+  claim comparison.merged().has_room_for_all()
 }

@@ -9,10 +9,28 @@ pub data Contents { files: Map<Text, Digest> = Map(), folders: Set<Text> = Set()
 
 pub Contents is Json { is_saved = true }
 
+// a/b/c is below a and a/b, but not below itself, and ab isn't below a.
+pub spec fn is_below(path: [u8], folder: [u8]) -> Bool {
+  folder.size < path.size and path[folder.size] == '/' and path[..folder.size] == folder
+}
+
+// No file is where another needs a folder, as is true of any folder on a disk.
+pub spec fn Contents.has_room_for_all(self) -> Bool {
+  every path, _ in @files {
+    every other, _ in @files { not is_below(path, other) }
+  }
+}
+
 // Returns the folders that a path is in, outermost first.
 pub fn parents(path: Str) -> List<Text> {
+  claim every folder: Text { result.has(folder) == is_below(path, folder) }
+
   var found = List<Text>()
   for at, byte in path.bytes {
+    invariant every folder: Text {
+      found.has(folder) == (folder.size < at and is_below(path, folder))
+    }
+
     if byte == '/' { found.push(path[..at]) }
   }
 
