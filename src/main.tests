@@ -14,7 +14,7 @@ const first_files: [(Str, [u8])] = [
   ("bob/diary", ""),
 ]
 
-fn with_office(scene: fn()) {
+pub fn with_office(scene: fn()) {
   scenarios.run(
     main,
     autostart: false,
@@ -56,7 +56,7 @@ test "a folder that wasn't set up isn't taken for an office" with scenarios {
 const ann_checks_out = "checkout acme --by Ann --into ann"
 const bob_checks_out = "checkout acme --by Bob --into bob"
 
-fn succeed(command: Str) -> Text {
+pub fn succeed(command: Str) -> Text {
   result = run_command(command)
   expect (result.exit_code, result.stderr) == (0, "")
   result.stdout
@@ -64,7 +64,7 @@ fn succeed(command: Str) -> Text {
 
 // Returns a line for each file below a folder, with its text, leaving out a copy's ticket. It walks
 // the folder, because the fake disk's own map has a hard-linked file under only one of its names.
-fn files_in(path: Str) -> List<Text> {
+pub fn files_in(path: Str) -> List<Text> {
   main_host().run_function(() => {
     {
       folder = io.Folder.open_to_read(".").subfolder(path)
@@ -199,11 +199,11 @@ fn diverge() {
 }
 
 // Returns the path of each review folder.
-fn reviews() -> List<Text> {
+pub fn reviews() -> List<Text> {
   succeed("status").lines().filter_map(line => Text(try line.strip_prefix("To review: ")))
 }
 
-fn review_files(review: Str) -> List<Text> {
+pub fn review_files(review: Str) -> List<Text> {
   files_in(review).filter(line => not line.starts_with("REPORT.txt"))
 }
 
@@ -435,104 +435,5 @@ test "of two duplicates of a copy, one is checked in and the other reviewed" wit
     expect reviews().map(review => review_files(review)) == [
       ["conflicting/office/ledger: ledger {winner}", "conflicting/returned/ledger: ledger {loser}"],
     ]
-  })
-}
-
-// The model below is written from the spec, and calls none of the program's code. A folder is a map
-// from a name to its text, and nothing is hashed.
-type FileName = ledger | notes | letter
-type Version = first | second | deleted
-
-type Step =
-  | check_out
-  | revoke
-  | edit_office(FileName, Version)
-  | edit_copy(which: u8, FileName, Version)
-  | check_in(which: u8)
-
-data ModelCopy { base: Map<Text, Text>, files: Map<Text, Text>, handed_in: Map<Text, Text>? = none }
-
-fn edit_file(folder: Str, edit files: Map<Text, Text>, name: Str, version: Version) {
-  if version is :deleted {
-    remove_file("{folder}/{name}")
-    _ = files.swap_remove(name)
-  } else {
-    write_file("{folder}/{name}", version.name)
-    files[name] = version.name
-  }
-}
-
-fn as_lines(files: Map<Text, Text>) -> List<Text> {
-  files.map((name, text) => "{name}: {text}").sorted()
-}
-
-// Checks a copy in, and changes `in_office` as the spec says that should.
-fn check_in_both(folder: Str, held: ModelCopy, is_current: Bool, edit in_office: Map<Text, Text>) {
-  result = run_command("checkin {folder}")
-  if held.handed_in == held.files {
-    expect result.exit_code == 0
-    return
-  }
-
-  var kept = Map<Text, Text>(), has_conflict = false
-  for each_name in FileName.all {
-    name = each_name.name
-    (was, mine, theirs) = (held.base.get(name), held.files.get(name), copy in_office.get(name))
-    if mine == was { continue }
-    if theirs != was and theirs != mine {
-      has_conflict = true
-      if theirs is some(text) { kept["conflicting/office/{name}"] = text }
-      if mine is some(text) { kept["conflicting/returned/{name}"] = text }
-    } else if mine is some(text) {
-      if is_current { in_office[name] = text } else { kept["safe-to-adopt/{name}"] = text }
-    } else if is_current {
-      _ = in_office.swap_remove(name)
-    }
-  }
-
-  expect result.exit_code == if is_current and not has_conflict { 0 } else { 4 }
-  if result.exit_code == 4 {
-    review = result.stdout.lines().last()?.strip_prefix("To review: ") else panic("no review")
-    expect review_files(review) == as_lines(kept)
-  }
-}
-
-test "any history agrees with a plain model" (steps: List<Step>) with scenarios {
-  set_time_limit(120s)
-  with_office(() => {
-    var in_office: Map<Text, Text> = Map.of_pairs([("ledger", "birch 0")])
-    var copies = List<ModelCopy>(), is_out = false
-    for step in [Step.check_out] + steps {
-      match step {
-        :check_out => {
-          write_file("desk{copies.size}/diary", "")
-          result = run_command("checkout birch --by Ann --into desk{copies.size}")
-          expect result.exit_code == if is_out { 1 } else { 0 }
-          if not is_out { copies.push(ModelCopy { base: in_office, files: in_office }) }
-          is_out = true
-        }
-        :revoke => {
-          expect run_command("revoke birch {copies.size}").exit_code == if is_out { 0 } else { 1 }
-          is_out = false
-        }
-        :edit_office(name, version) => edit_file("office/birch", edit in_office, name.name, version)
-        :edit_copy(which, name, version) => {
-          at = copies.size - 1 - Int(which) % copies.size
-          edit_file("desk{at}/birch", edit copies[at].files, name.name, version)
-        }
-        :check_in(which) => {
-          at = copies.size - 1 - Int(which) % copies.size
-          is_current = is_out and at == copies.size - 1
-          check_in_both("desk{at}/birch", copies[at], is_current, edit in_office)
-          if is_current {
-            (is_out, copies[at].handed_in) = (false, copy copies[at].files)
-          }
-        }
-      }
-
-      expect files_in("office/birch") == as_lines(in_office)
-    }
-
-    for at, held in copies { expect files_in("desk{at}/birch") == as_lines(held.files) }
   })
 }

@@ -1,0 +1,298 @@
+// Runs whole histories on the real main and on a plain model, and compares them after each step.
+// The model is written from SPEC.md and NOTES.md. It calls none of the program's code, and hashes
+// nothing.
+import file_details
+import io
+import system
+import server/scenarios { main_host, run_command, write_file }
+import ./main { review_files, reviews, succeed, with_office }
+
+type Client = acme | birch
+
+// Each of these can be a file or a folder, so they often get in each other's way.
+table Place | path: Str {
+  ledger    | "ledger"
+  notes     | "notes"
+  year      | "2026"
+  vat       | "2026/vat"
+  receipts  | "2026/receipts"
+  receipt   | "2026/receipts/1"
+}
+
+// A file holds its case's name. Those have one length, so a file's size never shows a change.
+type Item = draft | final | folder | nothing
+
+// Neither of these may affect a verdict.
+table Looks | modified: Int | mode: Int {
+  usual     | 1_800_000_000 | 0o644
+  odd       | 4_000_000_000 | 0o600
+}
+
+data Edit { place: Place, item: Item, looks: Looks = :usual }
+
+// `which` counts back from the client's newest copy.
+type Step =
+  | check_out(Client)
+  | read_only(Client)
+  | revoke(Client, which: u8)
+  | edit_office(Client, Edit)
+  | edit_copy(Client, which: u8, List<Edit>)
+  | check_in(Client, which: u8)
+
+// Each file's path and text, and each folder's path.
+data Tree { files: Map<Text, Text> = Map(), folders: Set<Text> = Set() }
+
+fn is_in(path: Str, folder: Str) -> Bool { path.starts_with("{folder}/") }
+
+fn folders_above(path: Str) -> List<Text> {
+  Place.all.filter(place => is_in(path, place.path)).map(place => Text(place.path))
+}
+
+// Makes an edit on the disk and in the model. Whatever is in its way is removed.
+fn Tree.change(edit self, top: Str, change: Edit) {
+  (path, item) = (change.place.path, change.item)
+  is_kept = if item is :folder { @folders.has(path) } else { item != :nothing and @files.has(path) }
+  gone = folders_above(path).first_where(above => @files.has(above)) else Text(path)
+  if not is_kept {
+    @files.retain((name, _) => name != gone and not is_in(name, gone))
+    @folders.retain(name => name != gone and not is_in(name, gone))
+  }
+
+  @folders.extend(folders_above(path))
+  match item {
+    :draft | :final => @files[path] = item.name
+    :folder => @folders.add(path)
+    :nothing => {}
+  }
+
+  on_disk(top, folder => {
+    if not is_kept { folder.remove_tree(gone) }
+    for above in folders_above(path) { folder.make_folders(above) }
+    if item is :folder { folder.make_folders(path) }
+    if item is :draft | :final {
+      // Writing in place would show if two folders shared this file through a hard link.
+      file = folder.open_to_write(path)
+      file.resize(0)
+      file.write_at(0, item.name)
+      modified = system.FileTime.from_seconds(change.looks.modified)
+      file_details.set_metadata(folder, path, mode: change.looks.mode, modified: modified)
+    }
+  })
+}
+
+fn on_disk<T: Owned>(top: Str, work: fn(io.Folder) -> T fails io.Error) -> T {
+  main_host().run_function(() => {
+    work(io.Folder.open_to_edit(".").subfolder(top)) catch failure { panic("{failure}") }
+  })
+}
+
+fn tree_at(top: Str) -> Tree {
+  on_disk(top, folder => {
+    var tree = Tree {}
+    for entry in folder.walk(enter: _ => true) {
+      if entry.stat.kind is :folder {
+        tree.folders.add(entry.name)
+      } else if entry.name != ".books-ticket.json" {
+        tree.files[entry.name] = folder.read_text(entry.name)
+      }
+    }
+
+    tree
+  })
+}
+
+data Lent { path: Text, base: Tree, now: Tree, handed_in: Tree? = none }
+
+// What a check-in finds, and what the office would hold if the claim were current.
+data Findings { safe: List<Text>, conflicts: List<Text>, merged: Tree }
+
+// Tries the copy's changes on the office's files one by one, with its deletions first.
+fn findings(lent: Lent, office: Tree) -> Findings {
+  var found = Findings { safe: [], conflicts: [], merged: Tree { files: office.files } }
+  edit files = found.merged.files
+  for place in Place.all.sorted_by(place => lent.now.files.has(place.path)) {
+    path = place.path
+    (was, mine) = (lent.base.files.get(path), lent.now.files.get(path))
+    if mine == was { continue }
+    theirs = office.files.get(path)
+    is_blocked = mine is not none and files.any((name, _) => is_in(name, path) or is_in(path, name))
+    if is_blocked or (theirs != was and theirs != mine) {
+      found.conflicts.push(path)
+    } else {
+      found.safe.push(path)
+      if mine is some(text) { files[path] = text } else { _ = files.swap_remove(path) }
+    }
+  }
+
+  found.merged.folders = merged_folders(lent, office, found.merged.files)
+  found
+}
+
+fn merged_folders(lent: Lent, office: Tree, files: Map<Text, Text>) -> Set<Text> {
+  var wanted = files.keys()
+  for place in Place.all {
+    path = place.path
+    (was, mine) = (lent.base.folders.has(path), lent.now.folders.has(path))
+    is_wanted = if mine == was { office.folders.has(path) } else { mine }
+    if is_wanted and not files.any((name, _) => name == path or is_in(path, name)) {
+      wanted.push("{path}/")
+    }
+  }
+
+  Set.of(wanted.flat_map(path => folders_above(path)))
+}
+
+// Returns the lines that `review_files` should give for these paths in one part of a review.
+fn kept(part: Str, paths: [Text], side: Tree) -> List<Text> {
+  paths.filter_map(path => "{part}/{path}: {try side.files.get(path)}")
+}
+
+fn listed(output: Str, label: Str) -> List<Text> {
+  output.lines().filter_map(line => Text((try line.strip_prefix(label)).trim().cut(' ').0))
+}
+
+// One client. `copies` has one for each claim, oldest first.
+data Books { office: Tree, copies: List<Lent> = [], is_out: Bool = false }
+
+fn Books.position(self, which: u8) -> Int { @copies.size - 1 - Int(which) % @copies.size }
+
+data World {
+  clients: List<Books>,
+  read_only_copies: Map<Text, Tree> = Map(),
+  reviews: Map<Text, List<Text>> = Map(),
+  desks: Int = 0,
+}
+
+fn World.new() -> World {
+  World { clients: Client.all.map(client => Books { office: tree_at("office/{client.name}") }) }
+}
+
+fn World.new_desk(edit self) -> Text {
+  @desks += 1
+  write_file("desk{@desks}/diary", "")
+  "desk{@desks}"
+}
+
+fn World.check_in(edit self, client: Client, which: u8) {
+  edit books = @clients[Int(client)]
+  at = books.position(which)
+  is_current = books.is_out and at == books.copies.size - 1
+  edit lent = books.copies[at]
+  result = run_command("checkin {lent.path}")
+  expect result.stderr == ""
+  if lent.handed_in == lent.now {
+    expect result.exit_code == 0
+    return
+  }
+
+  found = findings(lent, books.office)
+  expect listed(result.stdout, "safe to adopt") == found.safe.sorted()
+  expect listed(result.stdout, "conflicting") == found.conflicts.sorted()
+  expect result.exit_code == if is_current and found.conflicts.is_empty() { 0 } else { 4 }
+  if result.exit_code == 4 {
+    review = listed(result.stdout, "To review:").last() else panic("no review")
+    files = kept("conflicting/office", found.conflicts, books.office)
+      + kept("conflicting/returned", found.conflicts, lent.now)
+      + kept("safe-to-adopt", if is_current { [] } else { found.safe }, lent.now)
+    expect review_files(review).sorted() == files.sorted()
+    @reviews[review] = files.sorted()
+  }
+
+  if is_current {
+    lent.handed_in = lent.now
+    books.office = found.merged
+    books.is_out = false
+  }
+}
+
+fn World.run(edit self, step: Step) {
+  match step {
+    :check_out(client) => {
+      desk = @new_desk()
+      edit books = @clients[Int(client)]
+      result = run_command("checkout {client.name} --by Ann --into {desk}")
+      expect result.exit_code == if books.is_out { 1 } else { 0 }
+      if not books.is_out {
+        path = "{desk}/{client.name}"
+        books.copies.push(Lent { path, base: books.office, now: books.office })
+      }
+
+      books.is_out = true
+    }
+    :read_only(client) => {
+      desk = @new_desk()
+      path = "{desk}/{client.name}-read-only"
+      _ = succeed("read-only {client.name} --into {desk}")
+      expect run_command("checkin {path}").exit_code == 1
+      @read_only_copies[path] = @clients[Int(client)].office
+    }
+    :revoke(client, which) => {
+      edit books = @clients[Int(client)]
+      number = books.position(which) + 1
+      is_current = books.is_out and number == books.copies.size
+      expect run_command("revoke {client.name} {number}").exit_code
+        == if is_current { 0 } else { 1 }
+      if is_current { books.is_out = false }
+    }
+    :edit_office(client, change) =>
+      @clients[Int(client)].office.change("office/{client.name}", change)
+    :edit_copy(client, which, changes) => {
+      edit books = @clients[Int(client)]
+      edit lent = books.copies[books.position(which)]
+      for change in changes { lent.now.change(lent.path, change) }
+    }
+    :check_in(client, which) => @check_in(client, which)
+  }
+
+  for client in Client.all {
+    expect tree_at("office/{client.name}") == @clients[Int(client)].office
+  }
+}
+
+// Nothing may have touched a copy or a review since it was made, and no claim may have strayed.
+fn World.check_the_rest(self) {
+  for client in Client.all {
+    books = @clients[Int(client)]
+    for lent in books.copies { expect tree_at(lent.path) == lent.now }
+    history = succeed("status {client.name}").lines().map(line => Text(line))
+    expect history[0].contains("out to") == books.is_out
+    expect history[1..].map(line => line.contains("checked in"))
+      == books.copies.map(lent => lent.handed_in is not none)
+  }
+
+  for path, tree in @read_only_copies { expect tree_at(path) == tree }
+  expect reviews().sorted() == @reviews.keys().sorted()
+  for review, files in @reviews { expect review_files(review).sorted() == files }
+}
+
+fn play(steps: [Step]) {
+  with_office(() => {
+    var world = World.new()
+    for step in steps { world.run(step) }
+    world.check_the_rest()
+  })
+}
+
+test "any history agrees with a plain model" (steps: List<Step>) with scenarios {
+  set_time_limit(120s)
+
+  // Both clients start and end with a copy, so that no edit goes uncompared.
+  play(
+    Client.all.map(client => Step.check_out(client))
+      + steps
+      + Client.all.map(client => Step.check_in(client, 0))
+  )
+}
+
+test "every pair of edits to one subfolder agrees with the model" with scenarios {
+  places = [Place.year, :receipts, :receipt]
+  play([
+    :edit_office(:birch, Edit { place: :receipts, item: each(Item.draft, :folder, :nothing) }),
+    :edit_office(:birch, Edit { place: each(Place.year, :ledger), item: :draft }),
+    :check_out(:birch),
+    :edit_office(:birch, Edit { place: each(places), item: each(Item.draft, :folder, :nothing) }),
+    :edit_copy(:birch, 0, [Edit { place: each(places), item: each(Item.all) }]),
+    each(Step.revoke(:birch, 0), :read_only(:birch)),
+    :check_in(:birch, 0),
+  ])
+}
