@@ -3,9 +3,9 @@
 import codec
 import io
 import json
-import ./claims { Claim, Ending, Ledger, Number }
+import ./claims { Claim, Ending, Ledger, Number, Refusal }
 import ./contents { Contents }
-import ./office { Office, claim_file, ending_file, read_record, records_folder }
+import ./office { Office, claim_file, create_record, ending_file, read_record, records_folder }
 import ./replacing
 import ./trees
 
@@ -46,15 +46,26 @@ pub fn Desk.office_copy(self) -> io.Folder { @office.folder.subfolder(@client) }
 // Makes the next claim, on a copy that holds `taken`. Its file is created only if the name is free,
 // so two runs can't both make it, even on a disk whose locks don't work.
 pub fn Desk.check_out(edit self, token: Str, holder: Str, taken: Contents) -> Claim {
+  claim if succeeds {
+    create_record(path: claim_file(@client, result.number), text: json.encode(result)) returned _
+  }
+
   made = @ledger.check_out(token, holder, Clock.now())
   @save_list(made, :taken, taken)
-  @office.folder.save_new(claim_file(@client, made.number), json.encode(made))
+  path = claim_file(@client, made.number)
+  create_record(@office.folder, path, json.encode(made)) catch io.Error { reason: :exists, .. } {
+    fail Refusal.already_out(read_record<Claim>(@office.folder, path))
+  }
+
   made
 }
 
+// An ending is created in the same way, so of two that race, the first one stands.
 pub fn Desk.end(edit self, number: Number, ending: Ending) {
+  claim if succeeds { create_record(path: ending_file(@client, number), text: json.encode(ending)) returned _ }
+
   @ledger.end(number, ending)
-  @office.folder.save_new(ending_file(@client, number), json.encode(ending))
+  create_record(@office.folder, ending_file(@client, number), json.encode(ending))
 }
 
 // A list records what a claim's copy held when it was taken, or when it was checked in.

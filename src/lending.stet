@@ -28,7 +28,12 @@ pub fn check_out(office: Office, client: Str, holder: Str, into: Path) -> Claim 
     trees.copy_all(desk.office_copy(), draft, :as_source)
   })
 
-  made = desk.check_out(ticket.token, holder, taken)
+  // Where locks don't work, another checkout may have won while this one was copying.
+  made = desk.check_out(ticket.token, holder, taken) catch Refusal(refusal) {
+    trees.tidy(delivery.into, delivery.draft_name())
+    fail refusal
+  }
+
   delivery.finish()
   made
 }
@@ -55,7 +60,9 @@ pub fn revoke(office: Office, client: Str, number: Number, reason: Str) {
   }
 
   var desk = Desk.open(office, client)
-  desk.end(number, :revoked(Clock.now(), reason))
+  desk.end(number, :revoked(Clock.now(), reason)) catch io.Error { reason: :exists, .. } {
+    fail Refusal.not_current(number)
+  }
 }
 
 // A copy on its way to `name`. It's made under a hidden name, so nobody works in half of one.

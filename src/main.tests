@@ -1,6 +1,7 @@
 // These tests run the real main on a simulated machine.
 import sim
 import tasks
+import unix { FileControl }
 import server/scenarios {
   CommandResult, check_concurrent, main_host, read_file, remove_file, run_command, write_file,
 }
@@ -14,9 +15,11 @@ const first_files: [(Str, [u8])] = [
   ("bob/diary", ""),
 ]
 
-pub fn with_office(scene: fn()) {
+pub fn with_office(scene: fn()) { with_office_running(main, scene) }
+
+fn with_office_running(program: concurrent fn() -> u8, scene: fn()) {
   scenarios.run(
-    main,
+    program,
     autostart: false,
     settings: ["BOOKS_OFFICE=office"],
     files: first_files,
@@ -347,14 +350,13 @@ test "whatever cuts a check-in off, it happened entirely or not at all" with sce
 }
 
 // Runs `command`, and calls `meddle` before one of its file operations, for each of them in turn.
-fn interrupt(command: Str, meddle: concurrent fn()) -> CommandResult {
+fn interrupt<T: Owned>(command: Str, meddle: concurrent fn() -> T) -> (CommandResult, T) {
   most = 400
   operation = each(1..=most)
   (result, meddled) =
     sim.pause_at_file_operation(operation, 1m, () => run_command(command), _ => meddle())
   if operation == most { expect meddled is none }  // So no operation was left out.
-  if meddled is none { meddle() }
-  result
+  (result, meddled else meddle())
 }
 
 test "an edit made in the office during a check-in is never lost" with scenarios {
@@ -363,7 +365,7 @@ test "an edit made in the office during a check-in is never lost" with scenarios
     _ = succeed(ann_checks_out)
     write_file("ann/acme/ledger", "ledger ann")
     path = each("ledger", "notes", "new")
-    result = interrupt("checkin ann/acme", () => write_file("office/acme/{path}", "late edit"))
+    (result, _) = interrupt("checkin ann/acme", () => write_file("office/acme/{path}", "late edit"))
 
     if read_file("office/acme/{path}") != "late edit" {
       expect result.exit_code == 4
@@ -435,5 +437,79 @@ test "of two duplicates of a copy, one is checked in and the other reviewed" wit
     expect reviews().map(review => review_files(review)) == [
       ["conflicting/office/ledger: ledger {winner}", "conflicting/returned/ledger: ledger {loser}"],
     ]
+  })
+}
+
+// Grants every lock at once, as a share does whose locks only hold on each machine.
+data BrokenLocks {}
+
+BrokenLocks is FileControl {
+  fn flock(self, _file: system.OpenFile, _mode: system.Lock) -> FileControl.flock { :done }
+
+  forward reopen, check_write_access_in, open_append, append, set_crash_log, set_crash_file
+  forward make_pipe_in, remove_in, remove_folder_in, rename_new_in, swap_in, link_in, symlink_in
+  forward any_link_in, chmod_in, chown_in, set_times_in, sync_filesystem, send_to_drive
+  forward set_attribute, clone_file
+}
+
+// NFS, where that's likeliest, also has no rename that refuses to replace.
+fn without_locks(scene: fn()) {
+  with_office_running(
+    () => with FileControl = BrokenLocks {} { main() },
+    () => {
+      main_host().edit_disk(disk => disk.supports_new_renames = each(true, false))
+      scene()
+    },
+  )
+}
+
+// Takes the exit codes of Ann's checkout and Bob's.
+fn expect_one_winner(codes: [Int]) {
+  expect codes.sorted() == [0, 1]
+  (winner, loser) = if codes[0] == 0 { ("ann", "bob") } else { ("bob", "ann") }
+  expect succeed("status acme").lower_ascii().starts_with("acme: out to {winner}")
+  expect files_in(loser) == ["diary: "]
+  expect succeed("checkin {winner}/acme").ends_with("3 untouched, 0 safe to adopt, 0 conflicting\n")
+}
+
+test "without locks, a checkout that's overtaken is refused, and keeps no copy" with scenarios {
+  without_locks(() => {
+    (ann, bob) = interrupt(ann_checks_out, () => run_command(bob_checks_out))
+    expect_one_winner([ann.exit_code, bob.exit_code])
+    if bob.exit_code == 0 {
+      expect ann.stderr.starts_with("books: that client is out to Bob")
+    }
+  })
+}
+
+test "without locks, exactly one of two checkouts at once wins" with scenarios {
+  without_locks(() => expect_one_winner(race(ann_checks_out, bob_checks_out)))
+}
+
+test "without locks, a claim's ending is never overwritten" with scenarios {
+  set_time_limit(120s)
+  without_locks(() => {
+    _ = succeed(ann_checks_out)
+    (rival, its_ending, if_late) =
+      each(("revoke acme 1 --reason fast", "UTC: fast", 1), ("checkin ann/acme", "checked in", 4))
+
+    (slow, fast) = interrupt("revoke acme 1 --reason slow", () => run_command(rival))
+    history = succeed("status acme")
+    if slow.exit_code == 0 {
+      expect fast.exit_code == if_late and history.ends_with("UTC: slow\n")
+    } else {
+      expect slow == refused("claim 1 isn't out")
+      expect fast.exit_code == 0 and history.contains(its_ending)
+    }
+  })
+}
+
+test "a disk that says it has no locks stops a check-in before it changes anything" with scenarios {
+  with_office(() => {
+    diverge()
+    before = (files_in("office/acme"), succeed("status"))
+    main_host().edit_disk(disk => disk.has_flock = false)
+    expect run_command("checkin ann/acme").exit_code == 3
+    expect (files_in("office/acme"), succeed("status")) == before
   })
 }

@@ -5,12 +5,14 @@
 //     .books/clients/CLIENT/       N.claim.json for each claim, and N.ended.json once it's over
 //
 // Those records are created once and never changed, so they can be read without a lock.
+import codec
 import file_details
 import io
 import json { Json }
 import unix
 import ./claims { Claim, Ending, Ledger }
 import ./messages { Damaged, Refused }
+import ./trees
 
 const reviews_folder = "_reviews"
 const clients_folder = ".books/clients"
@@ -28,7 +30,7 @@ pub fn set_up(path: Path) {
   folder.make_folders(clients_folder)
   folder.make_folders(reviews_folder)
   setup = Setup { accountant_user_id: unix.Process.user() }
-  folder.save_new(setup_file, json.encode(setup)) catch io.Error { reason: :exists, .. } {
+  create_record(folder, setup_file, json.encode(setup)) catch io.Error { reason: :exists, .. } {
     fail Refused { message: "{folder.name} is already an office" }
   }
 }
@@ -54,6 +56,23 @@ fn open_shared(path: Path) -> io.Folder {
 pub fn read_record<T: Json + Owned>(folder: io.Folder, path: Str) -> T {
   json.decode_saved<T>(folder.read(path)) catch json.Error(problem) {
     fail Damaged { path: folder.name_of(path), problem: "{problem}" }
+  }
+}
+
+// Fails with :exists if the name is taken. `save_new` alone won't do, since it drafts under a fixed
+// name that only a lock protects. Where locks don't work, one run could publish another's draft.
+pub fn create_record(folder: io.Folder, path: Str, text: Str) {
+  claim if succeeds {
+    any io.Folder.rename_new(_, draft, to, _, _) returned _ {
+      to == path and io.Folder.save_new(path: draft, data: text.bytes) returned _
+    }
+  }
+
+  draft = "{path.cut_last('/').0}/.{codec.hex(Random.bytes(16))}.draft"
+  folder.save_new(draft, text, durable: false)
+  folder.rename_new(draft, path) catch failure {
+    trees.tidy(folder, draft)
+    fail failure
   }
 }
 
