@@ -39,6 +39,7 @@ pub fn check_in(office: Office, path: Path) -> Outcome {
     comparison,
     office_copy,
     returned_copy,
+    access: :as_in_office(office.root, ticket.client),
     preface,
     has_safe_files: not is_current,
   }
@@ -67,7 +68,7 @@ fn scan_closed_files(folder: io.Folder) -> Contents {
 }
 
 fn set_aside(edit desk: Desk, prepared: Review, name: Str) {
-  scratch = desk.fill_scratch(path => prepared.write(desk.office.folder.subfolder(path)))
+  scratch = desk.fill_scratch(path => prepared.write(desk.office.records.subfolder(path)))
   desk.publish_review(scratch, name)
 }
 

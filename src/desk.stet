@@ -26,21 +26,22 @@ pub fn Desk.open(office: Office, client: Str) -> Desk {
 
   office.require_client(client)
   records = records_folder(client)
-  office.folder.make_folders(records)
-  office.folder.make_folders("{records}/lists")
+  office.records.make_folders(records)
+  office.records.make_folders("{records}/lists")
 
   // This is a file because a lock on a folder wouldn't keep out other machines on a shared disk.
-  lock = office.folder.open_to_write("{records}/lock")
+  lock = office.records.open_to_write("{records}/lock")
   lock.lock()
 
   // A run that was killed may have left a record unsynced, and this one is about to rely on it.
-  office.folder.sync(records)
+  office.records.sync(records)
   var desk = Desk { office, client, ledger: office.ledger(client), lock }
   replacing.settle(edit desk)
   desk.clear_scratch()
   desk
 }
 
+// The folder is open only to read.
 pub fn Desk.office_copy(self) -> io.Folder { @office.folder.subfolder(@client) }
 
 // Makes the next claim, on a copy that holds `taken`. Its file is created only if the name is free,
@@ -53,8 +54,8 @@ pub fn Desk.check_out(edit self, token: Str, holder: Str, taken: Contents) -> Cl
   made = @ledger.check_out(token, holder, Clock.now())
   @save_list(made, :taken, taken)
   path = claim_file(@client, made.number)
-  create_record(@office.folder, path, json.encode(made)) catch io.Error { reason: :exists, .. } {
-    fail Refusal.already_out(read_record<Claim>(@office.folder, path))
+  create_record(@office.records, path, json.encode(made)) catch io.Error { reason: :exists, .. } {
+    fail Refusal.already_out(read_record<Claim>(@office.records, path))
   }
 
   made
@@ -62,21 +63,23 @@ pub fn Desk.check_out(edit self, token: Str, holder: Str, taken: Contents) -> Cl
 
 // An ending is created in the same way, so of two that race, the first one stands.
 pub fn Desk.end(edit self, number: Number, ending: Ending) {
-  claim if succeeds { create_record(path: ending_file(@client, number), text: json.encode(ending)) returned _ }
+  claim if succeeds {
+    create_record(path: ending_file(@client, number), text: json.encode(ending)) returned _
+  }
 
   @ledger.end(number, ending)
-  create_record(@office.folder, ending_file(@client, number), json.encode(ending))
+  create_record(@office.records, ending_file(@client, number), json.encode(ending))
 }
 
 // A list records what a claim's copy held when it was taken, or when it was checked in.
 pub type ListKind = taken | returned
 
 pub fn Desk.list(self, made: Claim, kind: ListKind) -> Contents {
-  read_record<Contents>(@office.folder, @list_file(made, kind))
+  read_record<Contents>(@office.records, @list_file(made, kind))
 }
 
 pub fn Desk.save_list(self, made: Claim, kind: ListKind, held: Contents) {
-  @office.folder.save(@list_file(made, kind), json.encode(held))
+  @office.records.save(@list_file(made, kind), json.encode(held))
 }
 
 // A list is named by the token, so that a run that fails to make its claim can't overwrite
@@ -85,14 +88,14 @@ fn Desk.list_file(self, made: Claim, kind: ListKind) -> Text {
   "{records_folder(@client)}/lists/{made.token}.{kind.name}.json"
 }
 
-// Makes a folder in the office that's as private as the client's own, has `fill` fill it, syncs it
-// and returns its path. Unless it's moved away, it's removed in the next turn.
+// Makes a folder among the records that's as private as the client's own, has `fill` fill it, syncs
+// it and returns its path. Unless it's moved away, it's removed in the next turn.
 pub fn Desk.fill_scratch(self, fill: fn(Str) fails io.Error) -> Text {
   scratch = @new_scratch_path()
   {
-    trees.make_folder_like(@office_copy(), @office.folder, scratch)
+    trees.make_folder_like(@office_copy(), @office.records, scratch)
     fill(scratch)
-    @office.folder.sync_tree(scratch)
+    @office.records.sync_tree(scratch)
   } catch failure {
     @clear_scratch()
     fail failure
@@ -103,7 +106,7 @@ pub fn Desk.fill_scratch(self, fill: fn(Str) fails io.Error) -> Text {
 
 // The folder first leaves its place in one step, so a crash can't leave half of it there.
 pub fn Desk.discard(self, path: Str) {
-  @office.folder.rename_new(path, @new_scratch_path())
+  @office.records.rename_new(path, @new_scratch_path())
   @clear_scratch()
 }
 
@@ -114,9 +117,9 @@ pub fn Desk.publish_review(edit self, draft: Str, name: Str) {
 }
 
 fn Desk.new_scratch_path(self) -> Text {
-  @office.folder.make_folders(@scratch_folder())
+  @office.records.make_folders(@scratch_folder())
   "{@scratch_folder()}/{codec.hex(Random.bytes(8))}"
 }
 
-fn Desk.clear_scratch(self) { trees.tidy(@office.folder, @scratch_folder()) }
+fn Desk.clear_scratch(self) { trees.tidy(@office.records, @scratch_folder()) }
 fn Desk.scratch_folder(self) -> Text { "{records_folder(@client)}/scratch" }

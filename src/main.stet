@@ -11,6 +11,7 @@ import ./lending
 import ./messages { Damaged, Refused, holding, shown }
 import ./office { Office }
 import ./replacing
+import ./root { Root }
 import ./status
 
 // No command revokes a claim unless the accountant runs it.
@@ -21,8 +22,8 @@ claim before Desk.end(desk, _, ending) {
 }
 
 // Only the function that requires the current claim's ticket exchanges the office copy.
-claim never uses replacing.exchange except [replacing.replace_office_copy]
-claim never uses io.Folder.swap except [replacing.exchange]
+claim never uses Root.exchange except [replacing.replace_office_copy]
+claim never uses io.Folder.swap except [Root.exchange]
 
 // Lends a client's folder to one bookkeeper at a time.
 data Options {

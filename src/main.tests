@@ -513,3 +513,17 @@ test "a disk that says it has no locks stops a check-in before it changes anythi
     expect (files_in("office/acme"), succeed("status")) == before
   })
 }
+
+test "the folders that an Office lends out can't change an office copy" with scenarios {
+  with_office(() => {
+    main_host().run_function(() => {
+      opened = Office.open("office") catch _ { panic("the office was set up") }
+      expect opened.folder.save("acme/ledger", "x") fails io.Error { reason: :denied, .. }
+      expect opened.folder.subfolder("acme").remove("notes") fails io.Error { reason: :denied, .. }
+      expect opened.records.save("../acme/ledger", "x") fails io.Error { reason: :invalid, .. }
+      expect opened.root.reviews().remove_tree("../acme") fails io.Error { reason: :invalid, .. }
+    })
+
+    expect files_in("office/acme") == first_acme
+  })
+}

@@ -6,51 +6,53 @@
 //
 // Those records are created once and never changed, so they can be read without a lock.
 import codec
-import file_details
 import io
 import json { Json }
 import unix
 import ./claims { Claim, Ending, Ledger }
 import ./messages { Damaged, Refused }
+import ./root { Root, records_name, reviews_name }
 import ./trees
 
-const reviews_folder = "_reviews"
-const clients_folder = ".books/clients"
-const setup_file = ".books/office.json"
+// These paths, and the others that this module gives, are relative to .books.
+const clients_folder = "clients"
+const setup_file = "office.json"
 
 data Setup { accountant_user_id: Int }
 
 Setup is Json { is_saved = true }
 
-pub type Office { path: Path, pub readonly folder: io.Folder, pub readonly accountant_user_id: Int }
+pub type Office {
+  path: Path,
+  pub readonly folder: io.Folder,   // the whole office, open only to read
+  pub readonly records: io.Folder,  // .books, open to edit
+  pub readonly root: Root,
+  pub readonly accountant_user_id: Int,
+}
 
 // Makes an existing folder an office, with this user as its accountant.
 pub fn set_up(path: Path) {
-  folder = open_shared(path)
-  folder.make_folders(clients_folder)
-  folder.make_folders(reviews_folder)
+  top = Root.open(path)
+  top.make_records()
+  top.make_reviews()
+  records = top.records()
+  records.make_folders(clients_folder)
   setup = Setup { accountant_user_id: unix.Process.user() }
-  create_record(folder, setup_file, json.encode(setup)) catch io.Error { reason: :exists, .. } {
-    fail Refused { message: "{folder.name} is already an office" }
+  create_record(records, setup_file, json.encode(setup)) catch io.Error { reason: :exists, .. } {
+    fail Refused { message: "{io.Folder.open_to_read(path).name} is already an office" }
   }
 }
 
 pub fn Office.open(path: Path) -> Office {
-  folder = open_shared(path)
-  if not folder.exists(setup_file) {
+  folder = io.Folder.open_to_read(path)
+  if not folder.exists("{records_name}/{setup_file}") {
     fail Refused { message: "{folder.name} isn't an office. The accountant makes it one with init" }
   }
 
-  setup = read_record<Setup>(folder, setup_file)
-  Office { path, folder, accountant_user_id: setup.accountant_user_id }
-}
-
-// Colleagues take turns with the same records, so whatever this run makes has to be as open as the
-// office's own folder is, and no more, whatever this user's umask says.
-fn open_shared(path: Path) -> io.Folder {
-  folder = io.Folder.open_to_edit(path)
-  _ = ProcessControl.umask(~file_details.metadata_of(folder).mode & 0o077)
-  folder
+  top = Root.open(path)
+  records = top.records()
+  setup = read_record<Setup>(records, setup_file)
+  Office { path, folder, records, root: top, accountant_user_id: setup.accountant_user_id }
 }
 
 pub fn read_record<T: Json + Owned>(folder: io.Folder, path: Str) -> T {
@@ -68,7 +70,8 @@ pub fn create_record(folder: io.Folder, path: Str, text: Str) {
     }
   }
 
-  draft = "{path.cut_last('/').0}/.{codec.hex(Random.bytes(16))}.draft"
+  beside = if path.cut_last('/') is (parent, some(_)) { "{parent}/" } else { "" }
+  draft = "{beside}.{codec.hex(Random.bytes(16))}.draft"
   folder.save_new(draft, text, durable: false)
   folder.rename_new(draft, path) catch failure {
     trees.tidy(folder, draft)
@@ -89,7 +92,7 @@ pub fn ending_file(client: Str, number: Int) -> Text {
 }
 
 fn is_client_name(name: Str) -> Bool {
-  not (name.is_empty() or name.starts_with(".") or name.has('/') or name == reviews_folder)
+  not (name.is_empty() or name.starts_with(".") or name.has('/') or name == reviews_name)
 }
 
 pub fn Office.has_copy_of(self, client: Str) -> Bool {
@@ -99,7 +102,7 @@ pub fn Office.has_copy_of(self, client: Str) -> Bool {
 // A client whose folder has been moved away still has its claims.
 pub fn Office.require_client(self, client: Str) {
   if @has_copy_of(client) { return }
-  if is_client_name(client) and @folder.exists(records_folder(client)) { return }
+  if is_client_name(client) and @records.exists(records_folder(client)) { return }
   fail Refused { message: "there's no client named {client}" }
 }
 
@@ -111,7 +114,7 @@ pub fn Office.require_outside(self, place: Path) {
 }
 
 pub fn Office.clients(self) -> List<Text> {
-  var names = Set.of(@folder.list_names(clients_folder).filter(name => is_client_name(name)))
+  var names = Set.of(@records.list_names(clients_folder).filter(name => is_client_name(name)))
   for name in @folder.list_names() {
     if @has_copy_of(name) { names.add(name) }
   }
@@ -119,44 +122,43 @@ pub fn Office.clients(self) -> List<Text> {
   names.keys().sorted()
 }
 
-pub fn Office.review_path(self, name: Str) -> Text { @folder.name_of("{reviews_folder}/{name}") }
+pub fn Office.review_path(self, name: Str) -> Text { @folder.name_of("{reviews_name}/{name}") }
 
 // Moves a synced folder in among the reviews. If one has that name already, it has the same
 // findings and someone may be working in it, so it stays.
 pub fn Office.publish_review(self, draft: Str, name: Str) {
-  @folder.make_folders(reviews_folder)
-  @folder.rename_new(draft, "{reviews_folder}/{name}") catch io.Error { reason: :exists, .. } {
+  @root.make_reviews()
+  @records.rename_new(draft, name, into: @root.reviews()) catch io.Error { reason: :exists, .. } {
     @sync_reviews()
   }
 }
 
 // A run may have been killed after it published a review, and before it synced that.
-pub fn Office.sync_reviews(self) { @folder.sync(reviews_folder) }
+pub fn Office.sync_reviews(self) { @root.sync(reviews_name) }
 
 pub fn Office.reviews(self) -> List<Text> {
   @sync_reviews()
-  @folder.list_names(reviews_folder) catch io.Error { reason: :missing, .. } { [] }
+  @folder.list_names(reviews_name) catch io.Error { reason: :missing, .. } { [] }
 }
 
 // Replays a client's records through the ledger's rules, so a set that breaks them is never used.
 pub fn Office.ledger(self, client: Str) -> Ledger {
-  records = records_folder(client)
-  names = @folder.list_names(records) catch io.Error { reason: :missing, .. } { [] }
+  names = @records.list_names(records_folder(client)) catch io.Error { reason: :missing, .. } { [] }
   newest = names.filter_map(name => name.cut('.').0.to_int()).max() else 0
   var ledger = Ledger.new()
   for number in 1..=newest {
     path = claim_file(client, number)
-    saved = read_record<Claim>(@folder, path)
+    saved = read_record<Claim>(@records, path)
     replayed = ledger.check_out(saved.token, saved.holder, saved.since) catch _ {
-      fail Damaged { path: @folder.name_of(path), problem: "the claim before it never ended" }
+      fail Damaged { path: @records.name_of(path), problem: "the claim before it never ended" }
     }
 
     if replayed != saved {
-      fail Damaged { path: @folder.name_of(path), problem: "wrong number" }
+      fail Damaged { path: @records.name_of(path), problem: "wrong number" }
     }
 
-    if @folder.exists(ending_file(client, number)) {
-      ledger.end(saved.number, read_record<Ending>(@folder, ending_file(client, number)))
+    if @records.exists(ending_file(client, number)) {
+      ledger.end(saved.number, read_record<Ending>(@records, ending_file(client, number)))
     }
   }
 

@@ -34,7 +34,7 @@ pub fn replace_office_copy(edit desk: Desk, ticket: Ticket, review: Review) {
     and held.token == ticket.token
 
   prepare(desk, ticket.number, review)
-  exchange(desk) catch failure {
+  desk.office.root.exchange(desk.client, pending_folder(desk.client)) catch failure {
     settle(edit desk)  // This puts back an office copy that was displaced.
     fail failure
   }
@@ -44,55 +44,47 @@ pub fn replace_office_copy(edit desk: Desk, ticket: Ticket, review: Review) {
 }
 
 fn prepare(desk: Desk, number: Number, review: Review) {
-  root = desk.office.folder
+  records = desk.office.records
   prepared = desk.fill_scratch(scratch => {
     staging.build(desk, review.comparison, review.returned_copy, "{scratch}/tree")
     if not review.comparison.paths(:conflicting).is_empty() {
-      trees.make_folder_like(review.office_copy, root, "{scratch}/review")
-      review.write(root.subfolder("{scratch}/review"))
+      trees.make_folder_like(review.office_copy, records, "{scratch}/review")
+      review.write(records.subfolder("{scratch}/review"))
     }
 
     plan = Plan {
       number,
-      next_inode: root.subfolder("{scratch}/tree").stat()?.inode
+      next_inode: records.subfolder("{scratch}/tree").stat()?.inode
         else panic("an open folder has a stat"),
       replaced: review.comparison.sides.office,
       review_name: review.name(desk.client, number),
     }
 
-    root.save("{scratch}/plan.json", json.encode(plan), durable: false)
+    records.save("{scratch}/plan.json", json.encode(plan), durable: false)
   })
 
-  root.rename_new(prepared, pending_folder(desk.client))
-}
-
-fn exchange(desk: Desk) {
-  (root, pending) = (desk.office.folder, pending_folder(desk.client))
-  if root.swap("{pending}/tree", desk.client) { return }
-
-  // Some disks, such as NFS, can't exchange. A crash between these two is undone by `settle`.
-  root.rename_new(desk.client, "{pending}/displaced")
-  root.rename_new("{pending}/tree", desk.client)
+  records.rename_new(prepared, pending_folder(desk.client))
 }
 
 // Finishes a pending check-in if its exchange happened, and otherwise forgets it. This can be cut
 // off anywhere and run again.
 pub fn settle(edit desk: Desk) {
-  (root, pending) = (desk.office.folder, pending_folder(desk.client))
-  if not root.exists(pending) { return }
-  plan = read_record<Plan>(root, "{pending}/plan.json")
+  (records, pending) = (desk.office.records, pending_folder(desk.client))
+  if not records.exists(pending) { return }
+  plan = read_record<Plan>(records, "{pending}/plan.json")
 
-  if root.exists("{pending}/displaced") and not root.exists(desk.client) {
-    root.rename_new("{pending}/displaced", desk.client)
-  }
+  desk.office.root.put_back(desk.client, pending)
 
   // An earlier run may have been killed before it could sync what it moved out of `pending`.
   desk.office.sync_reviews()
-  root.sync()
-  root.sync(pending)
-  has_landed = root.stat(desk.client)?.inode == plan.next_inode
+  desk.office.root.sync()
+  records.sync(pending)
+  has_landed = desk.office.folder.stat(desk.client)?.inode == plan.next_inode
   if has_landed {
-    if root.exists("{pending}/review") { desk.publish_review("{pending}/review", plan.review_name) }
+    if records.exists("{pending}/review") {
+      desk.publish_review("{pending}/review", plan.review_name)
+    }
+
     if desk.ledger.current()?.number == plan.number {
       desk.end(plan.number, :checked_in(Clock.now()))
     }
@@ -105,11 +97,12 @@ pub fn settle(edit desk: Desk) {
 // If there's an old office copy at `path`, this publishes whatever would be lost with it. That's
 // all of it if its replacement isn't in place, as when someone has moved folders since a crash.
 fn rescue(edit desk: Desk, plan: Plan, path: Str, has_landed: Bool) {
-  root = desk.office.folder
-  found = root.stat(path) else return
+  records = desk.office.records
+  found = records.stat(path) else return
   if found.inode == plan.next_inode { return }
-  if has_landed and not late_edits.sift(root.subfolder(path), plan.replaced, desk.office_copy()) {
-    return
+  if has_landed {
+    has_late_edits = late_edits.sift(records.subfolder(path), plan.replaced, desk.office_copy())
+    if not has_late_edits { return }
   }
 
   desk.publish_review(

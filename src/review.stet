@@ -18,6 +18,7 @@ pub data Review {
   comparison: read Comparison,
   office_copy: read io.Folder,
   returned_copy: read io.Folder,
+  access: trees.Access,
   preface: List<Text>,
   has_safe_files: Bool,
 }
@@ -54,7 +55,7 @@ fn Review.keep(self, paths: [Text], from: io.Folder, held: Contents, review: io.
   to = review.subfolder(part)
   for path in paths {
     version = held.files.get(path) else continue
-    trees.copy_version(from, path, version, to, :as_in(@office_copy, path))
+    trees.copy_version(from, path, version, to, @access)
   }
 }
 

@@ -3,14 +3,15 @@ import file_details
 import io
 import ./compare { Comparison }
 import ./desk { Desk }
+import ./root { Root }
 import ./trees
 
-// Makes the folder `tree` in the office, with the merge of the two copies in it. It isn't synced.
+// Makes the folder `tree` among the records, with the two copies' merge in it. It isn't synced.
 pub fn build(desk: Desk, comparison: Comparison, returned_copy: io.Folder, tree: Str) {
-  (root, office_copy) = (desk.office.folder, desk.office_copy())
+  (records, office_copy) = (desk.office.records, desk.office_copy())
   (before, merged) = (comparison.sides.office, comparison.merged())
-  trees.make_folder_like(office_copy, root, tree)
-  next = root.subfolder(tree)
+  trees.make_folder_like(office_copy, records, tree)
+  next = records.subfolder(tree)
 
   folders = merged.folders.keys().sorted()
   for path in folders {
@@ -21,11 +22,12 @@ pub fn build(desk: Desk, comparison: Comparison, returned_copy: io.Folder, tree:
     }
   }
 
+  access = trees.Access.as_in_office(desk.office.root, desk.client)
   for path, version in merged.files {
     if before.files.get(path) != version {
-      trees.copy_version(returned_copy, path, version, next, :as_in(office_copy, path))
-    } else if not try_to_link(root, "{desk.client}/{path}", "{tree}/{path}") {
-      trees.copy_version(office_copy, path, version, next, :as_in(office_copy, path))
+      trees.copy_version(returned_copy, path, version, next, access)
+    } else if not try_to_link(desk.office.root, "{desk.client}/{path}", "{tree}/{path}") {
+      trees.copy_version(office_copy, path, version, next, access)
     }
   }
 
@@ -39,13 +41,7 @@ pub fn build(desk: Desk, comparison: Comparison, returned_copy: io.Folder, tree:
 
 // With a hard link, a file that stays is still the same file, even to a program that has it open.
 // Some disks have no links, and Linux may refuse one to a colleague's file.
-fn try_to_link(root: io.Folder, from: Str, at: Str) -> Bool {
-  file_details.make_hard_link_in(root, from, at) catch io.Error {
-    reason: :denied | :unsupported,
-    ..,
-  } {
-    return false
-  }
-
+fn try_to_link(root: Root, from: Str, at: Str) -> Bool {
+  root.link(from, at) catch io.Error { reason: :denied | :unsupported, .. } { return false }
   true
 }

@@ -25,7 +25,7 @@ pub fn of_client(office: Office, client: Str) -> List<Text> {
 
 // Only waits for the client's turn if a check-in is pending, since that may have ended its claim.
 fn ledger_of(office: Office, client: Str) -> Ledger {
-  if not office.folder.exists(pending_folder(client)) { return office.ledger(client) }
+  if not office.records.exists(pending_folder(client)) { return office.ledger(client) }
   Desk.open(office, client).ledger
 }
 

@@ -7,6 +7,7 @@ import sha256
 import system
 import unix { FileControl, FileInfo }
 import ./contents { Contents, Digest }
+import ./root { Root }
 
 // A checked-out copy names its claim in this file, which isn't one of the client's.
 pub const ticket_name = ".books-ticket.json"
@@ -15,7 +16,7 @@ pub const ticket_name = ".books-ticket.json"
 pub type Access =
   | as_source
   | read_only
-  | as_in(folder: read io.Folder, path: Str)  // like that file, or like any new one if it's missing
+  | as_in_office(root: read Root, client: Str)  // like that client's file of the same name
 
 // Hashes every file, whatever its size and times say.
 pub fn scan(folder: io.Folder) -> Contents { survey(folder, path => digest_of(folder, path)) }
@@ -45,10 +46,7 @@ fn copy_file(from: io.Folder, path: Str, to: io.Folder, access: Access) -> Diges
   target = match access {
     :as_source => to.create_new(path, none, details.mode & 0o777)
     :read_only => to.create_new(path, none, details.mode & 0o555)
-    :as_in(folder, model) => {
-      is_file = folder.stat(model)?.kind == :file
-      to.create_new(path, if is_file { model } else { none }, replacing_in: folder)
-    }
+    :as_in_office(root, client) => root.create_like("{client}/{path}", to, path)
   }
 
   digest = read_hashing(source, chunk => target.add(chunk))

@@ -1,0 +1,58 @@
+// Holds the only handle that can change a client's office copy, and never lends it out. No path can
+// lead out of an open folder, so the two subfolders that it does lend can't reach an office copy.
+import file_details
+import io
+
+pub const records_name = ".books"
+pub const reviews_name = "_reviews"
+
+pub type Root { folder: io.Folder }
+
+// Colleagues take turns with the same records, so whatever this run makes has to be as open as the
+// office's own folder is, and no more, whatever this user's umask says.
+pub fn Root.open(path: Path) -> Root {
+  folder = io.Folder.open_to_edit(path)
+  _ = ProcessControl.umask(~file_details.metadata_of(folder).mode & 0o077)
+  Root { folder }
+}
+
+pub fn Root.make_records(self) { @folder.make_folders(records_name) }
+pub fn Root.records(self) -> io.Folder { @folder.subfolder(records_name) }
+
+pub fn Root.make_reviews(self) { @folder.make_folders(reviews_name) }
+pub fn Root.reviews(self) -> io.Folder { @folder.subfolder(reviews_name) }
+
+pub fn Root.sync(self, path: Str = "") { @folder.sync(path) }
+
+// Gives an office file a second name, among the records.
+pub fn Root.link(self, file: Str, at: Str) {
+  file_details.make_hard_link_in(@folder, file, "{records_name}/{at}")
+}
+
+// Creates a file in `to` with an office file's permissions, or a new file's if there's no such
+// file.
+pub fn Root.create_like(self, model: Str, to: io.Folder, path: Str) -> io.File {
+  is_file = @folder.stat(model)?.kind == :file
+  to.create_new(path, if is_file { model } else { none }, replacing_in: @folder)
+}
+
+// Makes the folder `tree` in `pending`, which is among the records, the client's office copy.
+pub fn Root.exchange(self, client: Str, pending: Str) {
+  next = "{records_name}/{pending}/tree"
+  if @folder.swap(next, client) { return }
+
+  // Some disks, such as NFS, can't exchange. A crash between these two is undone by `put_back`.
+  @folder.rename_new(client, displaced(pending))
+  @folder.rename_new(next, client)
+}
+
+// Undoes half an exchange, if the client's place is still empty.
+pub fn Root.put_back(self, client: Str, pending: Str) {
+  claim never uses files except [files.read, io.Folder.rename_new]
+
+  if @folder.exists(displaced(pending)) and not @folder.exists(client) {
+    @folder.rename_new(displaced(pending), client)
+  }
+}
+
+fn displaced(pending: Str) -> Text { "{records_name}/{pending}/displaced" }
