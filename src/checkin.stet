@@ -15,6 +15,12 @@ import ./trees
 pub data Outcome { lines: List<Text>, reviews: List<Text> }
 
 pub fn check_in(office: Office, path: Path) -> Outcome {
+  // The ticket that replaces the office copy is the one that came back, and not one from the
+  // ledger.
+  claim before replacing.replace_office_copy(_, shown_ticket, _) {
+    last Ticket.found_in returned some(found) and found == shown_ticket
+  }
+
   office.require_outside(path)
   returned_copy = io.Folder.open_to_read(path)
   ticket = Ticket.found_in(returned_copy)

@@ -24,6 +24,9 @@ pub fn Desk.open(office: Office, client: Str) -> Desk {
     result.client == client and result.office.accountant_user_id == office.accountant_user_id
   }
 
+  // A ledger that was read before the turn began could be out of date.
+  claim before Office.ledger(_, name) { name == client and io.File.lock returned _ }
+
   office.require_client(client)
   records = records_folder(client)
   office.records.make_folders(records)

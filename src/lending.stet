@@ -13,6 +13,11 @@ import ./trees
 // before the claim is made, and only gets its name afterward. If a run is cut off between those
 // two, the same command finishes it.
 pub fn check_out(office: Office, client: Str, holder: Str, into: Path) -> Claim {
+  // Nobody is handed a copy unless this run made the claim, or found its ticket in the draft.
+  claim before Delivery.finish(_) {
+    Desk.check_out returned _ or Delivery.drafted_ticket returned some(_)
+  }
+
   var desk = Desk.open(office, client)
   delivery = Delivery.open(office, into, client)
   if desk.ledger.current() is some(held) {
@@ -55,6 +60,8 @@ pub fn revoke(office: Office, client: Str, number: Number, reason: Str) {
     if ending is :revoked(_, _) { ended == number }
   }
 
+  claim if succeeds { Desk.end(number: number) returned _ }
+
   if Process.user() != office.accountant_user_id {
     fail Refused { message: "only the accountant can revoke a claim" }
   }
@@ -69,6 +76,8 @@ pub fn revoke(office: Office, client: Str, number: Number, reason: Str) {
 type Delivery { into: io.Folder, name: Text, lock: io.Lock }
 
 fn Delivery.open(office: Office, path: Path, name: Str) -> Delivery {
+  claim before io.Folder.open_to_edit(opened) { io.is_within(path: opened) returned false }
+
   office.require_outside(path)
   into = io.Folder.open_to_edit(path)
   lock = into.lock()

@@ -1,9 +1,10 @@
 // The command line, and the exit code for each outcome.
 import cli
+import file_details
 import io
 import settings
 import system
-import unix { Process }
+import unix { FileControl, Process }
 import ./checkin
 import ./claims
 import ./desk { Desk }
@@ -13,6 +14,7 @@ import ./office { Office }
 import ./replacing
 import ./root { Root }
 import ./status
+import ./ticket { Ticket }
 
 // No command revokes a claim unless the accountant runs it.
 claim before Desk.end(desk, _, ending) {
@@ -21,9 +23,53 @@ claim before Desk.end(desk, _, ending) {
   }
 }
 
-// Only the function that requires the current claim's ticket exchanges the office copy.
+// Nothing else can write to an office copy. Every change goes through an open file or folder, and
+// the only folders that are opened to edit are the Root and a place outside the office.
+claim never uses files except [
+  files.read,
+  io.Folder.open_to_edit,
+  io.Folder.lock,
+  io.Folder.sync,
+  io.Folder.sync_tree,
+  io.Folder.make_folders,
+  io.Folder.create_new,
+  io.Folder.save,
+  io.Folder.save_new,
+  io.Folder.open_to_write,
+  io.Folder.rename_new,
+  io.Folder.swap,
+  io.Folder.remove,
+  io.Folder.remove_tree,
+  io.Folder.remove_folder_if_empty,
+  io.File.lock,
+  io.File.add,
+  io.File.close,
+  file_details.make_hard_link_in,
+  file_details.set_metadata,
+  file_details.copy_permissions,
+  FileControl.set_attribute,
+]
+
+claim never uses io.Folder.open_to_edit except [Root.open, lending.Delivery.open]
+
+// Only the function that requires the current claim's ticket exchanges the office copy, and only
+// the one that settles a check-in puts an old one back.
 claim never uses Root.exchange except [replacing.replace_office_copy]
 claim never uses io.Folder.swap except [Root.exchange]
+claim never uses Root.put_back except [replacing.settle]
+
+// No claim or ending is overwritten. Besides the exchange, these are the only two calls above that
+// can change what an existing file holds. The second also keeps hard links to office files safe.
+claim before io.Folder.save(_, path, _, _, _) {
+  not path.ends_with(".claim.json") and not path.ends_with(".ended.json")
+}
+
+claim before io.Folder.open_to_write(_, path, _, _, _) { path.ends_with("/lock") }
+
+// Claims and endings are saved by the two methods that put them through the ledger's rules.
+claim never uses office.create_record except [office.set_up, Desk.check_out, Desk.end]
+claim never uses io.Folder.save_new except [office.create_record, Ticket.save_in]
+claim never uses Desk.end except [lending.revoke, replacing.settle]
 
 // Lends a client's folder to one bookkeeper at a time.
 data Options {

@@ -16,6 +16,7 @@ import ./desk { Desk }
 import ./late_edits
 import ./office { pending_folder, read_record }
 import ./review { Review }
+import ./root { Root }
 import ./staging
 import ./ticket { Ticket }
 import ./trees
@@ -32,6 +33,9 @@ pub fn replace_office_copy(edit desk: Desk, ticket: Ticket, review: Review) {
   proved require desk.ledger.current() is some(held)
     and held.number == ticket.number
     and held.token == ticket.token
+  claim before Root.exchange(_, client, pending) {
+    client == ticket.client and pending == pending_folder(client) and prepare returned _
+  }
 
   prepare(desk, ticket.number, review)
   desk.office.root.exchange(desk.client, pending_folder(desk.client)) catch failure {
