@@ -527,3 +527,61 @@ test "the folders that an Office lends out can't change an office copy" with sce
     expect files_in("office/acme") == first_acme
   })
 }
+
+test "removing the folder of reviews stops nothing" with scenarios {
+  with_office(() => {
+    has_conflict = each(true, false)
+    if has_conflict { diverge() } else { _ = succeed(ann_checks_out) }
+    main_host().run_function(() => io.remove_tree("office/_reviews") catch _ { panic("no folder") })
+    expect reviews().is_empty()
+    expect run_command("checkin ann/acme").exit_code == if has_conflict { 4 } else { 0 }
+    expect reviews().map(review => review_files(review))
+      == if has_conflict { [revoked_review[..2]] } else { [] }
+    _ = succeed(bob_checks_out)
+  })
+}
+
+test "a revoked claim doesn't come back if its records are lost or mixed up" with scenarios {
+  with_office(() => {
+    diverge()
+    _ = succeed("revoke acme 1")
+    _ = succeed(bob_checks_out)
+    records = "office/.books/clients/acme"
+    match each("lost ending", "lost claim", "copied claim") {
+      "lost ending" => remove_file("{records}/1.ended.json")
+      "lost claim" => remove_file("{records}/1.claim.json")
+      else => write_file("{records}/2.claim.json", read_file("{records}/1.claim.json") else "")
+    }
+
+    before = files_in("office/acme")
+    expect run_command("checkin ann/acme").exit_code == 3
+    expect files_in("office/acme") == before
+  })
+}
+
+test "a ticket that's altered to name another claim is refused" with scenarios {
+  with_office(() => {
+    diverge()
+    _ = succeed("revoke acme 1")
+    _ = succeed(bob_checks_out)
+    _ = succeed("checkout birch --by Bob --into bob")
+    before = files_in("office")
+    path = "ann/acme/.books-ticket.json"
+    (was, now) = each((`"number":1`, `"number":2`), ("acme", "birch"))
+    ticket = read_file(path) else panic("a copy has a ticket")
+    remove_file(path)
+    write_file(path, ticket.replace(was, now))
+
+    expect run_command("checkin ann/acme") == refused("this office didn't issue that copy's claim")
+    expect files_in("office") == before
+  })
+}
+
+test "a copy that's been moved into the office can't be checked in" with scenarios {
+  with_office(() => {
+    _ = succeed(ann_checks_out)
+    write_file("office/birch/.books-ticket.json", read_file("ann/acme/.books-ticket.json") else "")
+    expect run_command("checkin office/birch") == refused("a copy has to be outside the office")
+    expect files_in("office/acme") == first_acme
+  })
+}

@@ -95,3 +95,22 @@ exec 3>&-
 cmp ann/acme/ledger office/acme/ledger
 [ "$(cd office/_reviews/*rescued* && ls && tail -n 1 ledger)" = 'ledger
 late entry' ] || fail 'the late entry was lost'
+
+# A review is no more open than its client's folder, and the folder of reviews can be removed.
+rm -r office/_reviews ann/acme
+chmod 2750 office/acme
+books 0 checkout acme --by Ann --into ann
+echo 'ledger 3' > ann/acme/ledger
+echo 'ledger 4' > office/acme/ledger
+books 0 status
+books 4 checkin ann/acme
+has_mode office/_reviews/acme-claim-4-* 2750
+has_mode office/_reviews/acme-claim-4-*/conflicting/returned/ledger 640
+
+# A pipe is refused by name, and nothing waits on it.
+mkfifo office/acme/pipe
+rm -r bob/acme
+books 3 checkout acme --by Bob --into bob
+printed 'office/acme/pipe'
+books 0 status acme
+printed 'acme: in the office'
