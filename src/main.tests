@@ -3,7 +3,8 @@ import sim
 import tasks
 import unix { FileControl }
 import server/scenarios {
-  CommandResult, check_concurrent, main_host, read_file, remove_file, run_command, write_file,
+  CommandResult, check_concurrent, main_host, read_file, remove_file, run_command, start_command,
+  write_file,
 }
 
 const first_files: [(Str, [u8])] = [
@@ -330,11 +331,17 @@ test "a check-in keeps both versions of a file that the office changed too" with
 test "whatever cuts a check-in off, it happened entirely or not at all" with scenarios {
   set_time_limit(120s)
   with_office(() => {
-    main_host().edit_disk(disk => disk.supports_swaps = each(true, false))
+    can_exchange = each(true, false)
+    main_host().edit_disk(disk => disk.supports_swaps = can_exchange)
     diverge()
     before = files_in("office/acme")
     first = simulate(() => run_command("checkin ann/acme"))
     if each(true, false) { main_host().power_loss() }
+
+    // People open the office copy directly, before any command has settled it.
+    if can_exchange or main_host().edit_disk(disk => disk.is_folder("office/acme")) {
+      expect [before, merged_acme].has(files_in("office/acme"))
+    }
 
     if succeed("status").starts_with("acme: out to Ann") {
       expect first.exit_code != 4
@@ -390,6 +397,77 @@ test "a folder made in the client's place after a crash doesn't cost the old cop
 
     kept = reviews().map(review => files_in(review)) + [files_in("office/acme")]
     expect kept.any(files => Set.of(files).has_all(Set.of(first_acme)))
+  })
+}
+
+test "whatever cuts off the settling of a killed check-in, nothing is lost" with scenarios {
+  set_time_limit(120s)
+  with_office(() => {
+    old_copy = each("tree", "displaced")
+    main_host().edit_disk(disk => disk.supports_swaps = old_copy == "tree")
+    diverge()
+
+    // The check-in is killed just after its exchange, and the old copy has a late edit.
+    _ = start_command("checkin ann/acme")
+    while read_file("office/acme/2027/vat") is none { _ = tasks.sleep(1ms) }
+    main_host().kill()
+    expect read_file("office/.books/clients/acme/1.ended.json") is none
+    write_file("office/.books/clients/acme/pending/{old_copy}/late", "late edit")
+    main_host().run_function(() => io.sync_tree("office") catch _ { panic("couldn't sync") })
+
+    _ = simulate(() => run_command("status"))
+    if each(true, false) { main_host().power_loss() }
+    expect succeed("status acme").contains("checked in")
+    main_host().power_loss()
+    expect files_in("office/acme") == merged_acme
+    [conflicts, rescued] =
+      reviews().sorted_by(name => name.contains("rescued")) else panic("expected two")
+    expect review_files(conflicts) == revoked_review[..2]
+    expect files_in(rescued) == ["late: late edit"]
+  })
+}
+
+test "whatever cuts a revocation off, one that was relied on lasts" with scenarios {
+  with_office(() => {
+    diverge()
+    before = files_in("office/acme")
+    first = simulate(() => run_command("revoke acme 1"))
+    if first.exit_code != 0 { expect run_command("revoke acme 1").exit_code is 0 | 1 }
+
+    main_host().power_loss()
+    expect succeed("status acme").contains("revoked")
+    expect run_command("checkin ann/acme").exit_code == 4
+    expect files_in("office/acme") == before
+  })
+}
+
+test "an edit made in the copy during its check-in is adopted, or found next time" with scenarios {
+  set_time_limit(120s)
+  with_office(() => {
+    _ = succeed(ann_checks_out)
+    write_file("ann/acme/ledger", "ledger ann")
+    path = each("ledger", "new")
+    _ = interrupt("checkin ann/acme", () => write_file("ann/acme/{path}", "late edit"))
+
+    again = run_command("checkin ann/acme")
+    if read_file("office/acme/{path}") == "late edit" {
+      expect again.exit_code == 0 and files_in("office/acme") == files_in("ann/acme")
+    } else {
+      [review] = reviews() else panic("expected one review")
+      expect again.exit_code == 4
+      expect review_files(review).any(line => line.ends_with("/{path}: late edit"))
+    }
+  })
+}
+
+test "an edit made in the office during a checkout isn't undone by the check-in" with scenarios {
+  set_time_limit(120s)
+  with_office(() => {
+    path = each("ledger", "new")
+    (first, _) = interrupt(ann_checks_out, () => write_file("office/acme/{path}", "late edit"))
+    if first.exit_code != 0 { _ = succeed(ann_checks_out) }
+    expect succeed("checkin ann/acme").ends_with(" 0 safe to adopt, 0 conflicting\n")
+    expect read_file("office/acme/{path}") == "late edit"
   })
 }
 
