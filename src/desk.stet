@@ -50,6 +50,7 @@ pub fn Desk.office_copy(self) -> io.Folder { @office.folder.subfolder(@client) }
 // Makes the next claim, on a copy that holds `taken`. Its file is created only if the name is free,
 // so two runs can't both make it, even on a disk whose locks don't work.
 pub fn Desk.check_out(edit self, token: Str, holder: Str, taken: Contents) -> Claim {
+  claim before create_record(_, _, _) { Ledger.check_out returned _ }
   claim if succeeds {
     create_record(path: claim_file(@client, result.number), text: json.encode(result)) returned _
   }
@@ -66,6 +67,7 @@ pub fn Desk.check_out(edit self, token: Str, holder: Str, taken: Contents) -> Cl
 
 // An ending is created in the same way, so of two that race, the first one stands.
 pub fn Desk.end(edit self, number: Number, ending: Ending) {
+  claim before create_record(_, _, _) { Ledger.end(number: number) returned _ }
   claim if succeeds {
     create_record(path: ending_file(@client, number), text: json.encode(ending)) returned _
   }
