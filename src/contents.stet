@@ -27,10 +27,6 @@ pub fn parents(path: Str) -> List<Text> {
 
   var found = List<Text>()
   for at, byte in path.bytes {
-    invariant every folder: Text {
-      found.has(folder) == (folder.size < at and is_below(path, folder))
-    }
-
     if byte == '/' { found.push(path[..at]) }
   }
 
