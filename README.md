@@ -5,7 +5,8 @@ copy comes back. It's a Linux command. Build it with `stet release -o out/books`
 your PATH.
 
 ## Using it
-The office is a folder that the staff's group can write to, with a subfolder for each client.
+The office is a folder that the staff's group can write to, with a subfolder for each client. If it's
+on a network share, that has to pass file locks between machines.
 
 ```sh
 mkdir -m 2770 office && mkdir office/acme ann bob
@@ -50,23 +51,49 @@ checked in since, check the revoked copy in again for a fresh review.
 NOTES.md has the finer rules.
 
 ## What's proved
+**Claims**
 - A client's ledger never has two claims out. It grants a checkout exactly when none is out, and it
-  never reopens a claim or rewrites how one ended. Saving and loading it are only tested.
-- The function that exchanges the office copy is only called with the current claim's number and
-  token. That nothing else writes to the office copy is only tested.
-- No command revokes a claim unless it's run by the user who's recorded as the accountant.
-- Given the digests of the three versions, a file is untouched exactly when the copy didn't change
-  it, and it conflicts whenever the two sides changed it differently. The planned merge undoes no
-  change of the office's, and each change of the copy's is either in it or listed as conflicting.
-  Timestamps aren't among its inputs. Hashing the files, finding a file that's in a folder's way, and
-  writing the merge and the review to disk are only tested.
+  never reopens a claim or rewrites how one ended. It recognizes exactly the tickets that it issued.
+- A checkout's new claim, or a claim's ending, is saved only once the ledger has allowed it, and only
+  under a name that's free. No command overwrites either file. That none is removed, and that they
+  load back as the same ledger, are only tested. Refusing a name that's taken is the disk's job.
+- No command revokes a claim unless it's run by the user who's recorded as the accountant. That the
+  accountant always can is only tested.
+
+**The office copy**
+- It's only exchanged for a returned copy whose ticket has that client's name, and the number and
+  token of the current claim, in a ledger that was read after taking the client's lock. That the lock
+  keeps other runs out is up to the disk.
+- Nothing else can write to it, as far as the compiler can check. Every change goes through an open
+  file or folder, and only two places open a folder to edit. One is the destination of a copy, which
+  is first checked to be outside the office. The other is src/root.stet, whose one other change to an
+  office copy is to put the old one back in an empty place, as a check-in is settled.
+- That stops at src/root.stet itself, which is short enough to read. The rest of the program gets the
+  office open only to read, and .books and _reviews open to edit, and std enforces those bounds at
+  run time. That a copy's destination may be a folder above the office and still does it no harm, and
+  that the permissions of hard-linked office files are left alone, aren't proved.
+
+**Verdicts and the merge,** given the digests of the three versions, and no timestamps
+- A file is untouched exactly when the copy didn't change it. It conflicts exactly when the copy
+  changed it, and the office either changed it differently or keeps a file above or below it.
+- The merge that a check-in builds from has the copy's version of each safe change, and the office's
+  version of every other file. So it undoes no change of the office's, and each change of the copy's
+  is either in it or listed as conflicting.
+- If the office's files didn't change, nothing conflicts and the merge has exactly the copy's files.
+- The merge never puts a file below another, and it has every folder that its files need.
+- Hashing the files, passing the right three versions in, which empty folders stay, and writing the
+  merge and the review to disk are only tested.
 
 ## What's only tested
-- On a simulated machine: simultaneous checkouts have one winner; a check-in races safely with a
-  revocation, a copy or another check-in; a kill, a power cut or a disk error during a checkout or a
-  check-in loses nothing; an edit in the office during a check-in is kept; and generated histories
-  agree with a plain model.
-- On a real disk: twenty checkouts at once, misleading timestamps, open files, modes and ACLs, and
-  killing the check-in of 10,000 files. By hand, a client with 100,000 files and 2.3 GB took 12 s to
-  check out and 21 s to check in, in 90 MB of memory.
+- On a simulated machine, with working locks: simultaneous checkouts have one winner; a check-in
+  races safely with a revocation, a copy or another check-in; a kill, a power cut or a disk error
+  loses nothing during a checkout, a revocation, a check-in or the settling of one; and an edit in
+  the office or the copy while a command runs is kept.
+- With locks that keep nobody out: two checkouts still have one winner, and the first ending of a
+  claim stands. test/no_locks.sh also tries the checkouts on a real disk, if strace can run there.
+- Generated histories agree with a plain model, in src/model.tests. They have two clients,
+  subfolders, empty folders, files in a folder's way, read-only copies and misleading timestamps.
+- On a real disk: twenty checkouts at once, misleading timestamps, open files, pipes, modes and ACLs,
+  and killing the check-in of 10,000 files. By hand, a client with 100,000 files and 2.3 GB took 12 s
+  to check out and 21 s to check in, in 90 MB of memory.
 - Not tried: a real network share, or several real user accounts.
