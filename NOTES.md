@@ -11,13 +11,14 @@
 - **What about symbolic links, pipes and devices?** They'd mean something else on another machine,
   so a folder that has one is refused, and the message names it.
 - **Must it work on a share whose locks only hold on each machine?** We assume not, apart from
-  checkouts. There two checkouts still have one winner, and no claim or ending is overwritten. But a
-  check-in that overlaps another command on its client isn't safe, so rules 2, 3 and 6 need locks.
-  The tool can't detect such a share. One that says it has no locks makes a command fail.
+  checkouts. There two checkouts still have one winner, and no claim or ending is overwritten, if
+  the share has hard links or can refuse to rename over a file. But a check-in that overlaps another
+  command on its client isn't safe, so rules 2, 3 and 6 need locks. The tool can't detect such a
+  share. One that says it has no locks makes a command fail.
 
 ## Rules that must always hold
 1. A client is out to one bookkeeper at a time, until it's checked in or revoked. Of two checkouts
-   at once, exactly one wins, on any disk that has hard links or can refuse to rename over a file.
+   at once, exactly one wins.
 2. Only the current claim can replace the office copy.
 3. Nobody's work is lost: a file that was changed on both sides is kept in both versions.
 4. A file's contents decide whether it changed. Its timestamps never do.

@@ -83,11 +83,16 @@ pub fn records_folder(client: Str) -> Text { "{clients_folder}/{client}" }
 
 pub fn pending_folder(client: Str) -> Text { "{records_folder(client)}/pending" }
 
+// The rule in main.stet against overwriting these two goes by their suffixes.
 pub fn claim_file(client: Str, number: Int) -> Text {
+  claim result.ends_with(".claim.json")
+
   "{records_folder(client)}/{number}.claim.json"
 }
 
 pub fn ending_file(client: Str, number: Int) -> Text {
+  claim result.ends_with(".ended.json")
+
   "{records_folder(client)}/{number}.ended.json"
 }
 
