@@ -663,3 +663,32 @@ test "a copy that's been moved into the office can't be checked in" with scenari
     expect files_in("office/acme") == first_acme
   })
 }
+
+fn set_mode(path: Str, mode: Int) {
+  main_host().run_function(() => {
+    file_details.set_metadata(io.Folder.open_to_edit("."), path, mode: mode) catch failure {
+      panic("{failure}")
+    }
+  })
+}
+
+fn mode_of(path: Str) -> Int {
+  main_host().run_function(() => {
+    found = file_details.metadata_in(io.Folder.open_to_read("."), path) catch _ { none }
+    found?.mode else panic("can't find {path}")
+  })
+}
+
+test "a conflict in a private subfolder stays private in the review" with scenarios {
+  with_office(() => {
+    set_mode("office/acme/2026", 0o700)
+    _ = succeed(ann_checks_out)
+    write_file("ann/acme/2026/vat", "vat ann")
+    write_file("office/acme/2026/vat", "vat office")
+    expect run_command("checkin ann/acme").exit_code == 4
+
+    [review] = reviews() else panic("expected one review")
+    expect mode_of("{review}/conflicting/office/2026") == 0o700
+    expect mode_of("{review}/conflicting/returned/2026") == 0o700
+  })
+}
