@@ -6,6 +6,7 @@ import server/scenarios {
   CommandResult, check_concurrent, main_host, read_file, remove_file, run_command, start_command,
   write_file,
 }
+import ./contents
 
 const first_files: [(Str, [u8])] = [
   ("office/acme/ledger", "ledger 0"),
@@ -690,5 +691,41 @@ test "a conflict in a private subfolder stays private in the review" with scenar
     [review] = reviews() else panic("expected one review")
     expect mode_of("{review}/conflicting/office/2026") == 0o700
     expect mode_of("{review}/conflicting/returned/2026") == 0o700
+  })
+}
+
+// Returns, as a mode's bits, whether the group and others can get from `top` to a file and read it.
+fn readers(top: Str, path: Str) -> Int {
+  folders = [Text(top)] + contents.parents(path).map(folder => "{top}/{folder}")
+  var bits = mode_of("{top}/{path}") & 0o044
+  for folder in folders { bits &= (mode_of(folder) & 0o011) << 2 }
+  bits
+}
+
+test "a reviewed file can be read by just those who can read it in the office" with scenarios {
+  with_office(() => {
+    (conflicting, safe) = ("2026/staff/pay", "2026/staff/rates")
+    for path in [conflicting, safe] { write_file("office/acme/{path}", "first") }
+    for folder in ["acme", "acme/2026", "acme/2026/staff"] {
+      set_mode("office/{folder}", each(0o755, 0o750, 0o700))
+    }
+
+    set_mode("office/acme/{conflicting}", each(0o644, 0o640))
+    _ = succeed(ann_checks_out)
+    for path in [conflicting, safe] { write_file("ann/acme/{path}", "ann") }
+    write_file("office/acme/{conflicting}", "office")
+    is_revoked = each(true, false)
+    if is_revoked { _ = succeed("revoke acme 1") }
+    expect run_command("checkin ann/acme").exit_code == 4
+
+    [review] = reviews() else panic("expected one review")
+    for side in ["office", "returned"] {
+      expect readers(review, "conflicting/{side}/{conflicting}")
+        == readers("office/acme", conflicting)
+    }
+
+    if is_revoked {
+      expect readers(review, "safe-to-adopt/{safe}") == readers("office/acme", safe)
+    }
   })
 }
