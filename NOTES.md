@@ -50,6 +50,6 @@
   root. A program that has any other office file open when it's replaced loses what it writes later.
 - A check-in keeps the permissions of the office's files and folders, though whatever it makes anew
   belongs to whoever ran it. New files, and the tool's records, are as open as the office's folder.
-  A review folder is as open as the client's.
+  A review folder is as open as the client's, and its subfolders shut out whoever the office's do.
 - The office keeps the digests of old versions, and not the versions, so it isn't a backup.
 - Commands on one client take turns, and wait as long as that takes. Times are shown in UTC.

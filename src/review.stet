@@ -5,11 +5,12 @@
 //     conflicting/office/        the office's version of each conflicting file
 //     conflicting/returned/      the returned copy's
 import codec
+import file_details
 import io
 import json
 import sha256
 import ./compare { Comparison, Verdict }
-import ./contents { Contents, Digest }
+import ./contents { Contents, Digest, parents }
 import ./messages { shown }
 import ./trees
 
@@ -55,7 +56,19 @@ fn Review.keep(self, paths: [Text], from: io.Folder, held: Contents, review: io.
   to = review.subfolder(part)
   for path in paths {
     version = held.files.get(path) else continue
+    for folder in parents(path) { @mirror_folder(folder, to) }
     trees.copy_version(from, path, version, to, @access)
+  }
+}
+
+// A file may be private only because of a folder above it, so a review's folders shut out whoever
+// the office's do. But a read-only one mustn't stop colleagues from removing the review.
+fn Review.mirror_folder(self, path: Str, to: io.Folder) {
+  if not @comparison.sides.office.folders.has(path) or to.exists(path) { return }
+  trees.make_folder_like(@office_copy.subfolder(path), to, path)
+  mode = file_details.metadata_of(to.subfolder(path)).mode & 0o7777
+  if mode & 0o050 == 0o050 {
+    file_details.set_metadata(to, path, mode: mode | (file_details.metadata_of(to).mode & 0o020))
   }
 }
 

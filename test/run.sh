@@ -107,6 +107,20 @@ books 4 checkin ann/acme
 has_mode office/_reviews/acme-claim-4-* 2750
 has_mode office/_reviews/acme-claim-4-*/conflicting/returned/ledger 640
 
+# A private subfolder stays private in a review, and colleagues can clear out a read-only one.
+rm -r office/_reviews ann/acme
+mkdir office/acme/payroll
+echo 'pay 0' > office/acme/payroll/pay
+chmod 2550 office/acme/2026
+books 0 checkout acme --by Ann --into ann
+books 0 revoke acme 5
+echo 'pay 1' > ann/acme/payroll/pay
+echo 'vat 1' > ann/acme/2026/vat
+books 4 checkin ann/acme
+has_mode office/_reviews/*/safe-to-adopt/payroll 2700
+has_mode office/_reviews/*/safe-to-adopt/2026 2770
+chmod u+w office/acme/2026
+
 # A pipe is refused by name, and nothing waits on it.
 mkfifo office/acme/pipe
 rm -r bob/acme
