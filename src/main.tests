@@ -729,3 +729,17 @@ test "a reviewed file can be read by just those who can read it in the office" w
     }
   })
 }
+
+test "a repeated check-in names its review until that's removed" with scenarios {
+  with_office(() => {
+    diverge()
+    expect run_command("checkin ann/acme").exit_code == 4
+    [review] = reviews() else panic("expected one review")
+    done = "Claim 1 is already checked in, and this copy has nothing new.\n"
+    expect run_command("checkin ann/acme")
+      == CommandResult { exit_code: 4, stdout: "{done}To review: {review}\n" }
+
+    main_host().run_function(() => io.remove_tree("office/_reviews") catch _ { panic("no folder") })
+    expect succeed("checkin ann/acme") == done
+  })
+}
