@@ -354,6 +354,10 @@ test "whatever cuts a check-in off, it happened entirely or not at all" with sce
     expect succeed("status").starts_with("acme: in the office")
     expect files_in("office/acme") == merged_acme
     expect reviews().map(review => review_files(review)) == [revoked_review[..2]]
+
+    // Whoever settled it, the bookkeeper who runs it again hears of the conflict.
+    again = run_command("checkin ann/acme")
+    expect again.exit_code == 4 and again.stdout.ends_with("To review: {reviews()[0]}\n")
   })
 }
 
@@ -425,6 +429,8 @@ test "whatever cuts off the settling of a killed check-in, nothing is lost" with
       reviews().sorted_by(name => name.contains("rescued")) else panic("expected two")
     expect review_files(conflicts) == revoked_review[..2]
     expect files_in(rescued) == ["late: late edit"]
+    again = run_command("checkin ann/acme")
+    expect again.exit_code == 4 and [conflicts, rescued].all(name => again.stdout.contains(name))
   })
 }
 

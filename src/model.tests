@@ -101,7 +101,7 @@ fn tree_at(top: Str) -> Tree {
   })
 }
 
-data Lent { path: Text, base: Tree, now: Tree, handed_in: Tree? = none }
+data Lent { path: Text, base: Tree, now: Tree, handed_in: Tree? = none, reviews: Set<Text> = Set() }
 
 // What a check-in finds, and what the office would hold if the claim were current.
 data Findings { safe: List<Text>, conflicts: List<Text>, merged: Tree }
@@ -181,7 +181,8 @@ fn World.check_in(edit self, client: Client, which: u8) {
   result = run_command("checkin {lent.path}")
   expect result.stderr == ""
   if lent.handed_in == lent.now {
-    expect result.exit_code == 0
+    expect listed(result.stdout, "To review:").sorted() == lent.reviews.keys().sorted()
+    expect result.exit_code == if lent.reviews.is_empty() { 0 } else { 4 }
     return
   }
 
@@ -196,6 +197,7 @@ fn World.check_in(edit self, client: Client, which: u8) {
       + kept("safe-to-adopt", if is_current { [] } else { found.safe }, lent.now)
     expect review_files(review).sorted() == files.sorted()
     @reviews[review] = files.sorted()
+    lent.reviews.add(review)
   }
 
   if is_current {
@@ -276,11 +278,12 @@ fn play(steps: [Step]) {
 test "any history agrees with a plain model" (steps: List<Step>) with scenarios {
   set_time_limit(120s)
 
-  // Both clients start and end with a copy, so that no edit goes uncompared.
+  // Both clients start and end with a copy, so that no edit goes uncompared. That last copy
+  // comes back twice, as it would after a crash.
   play(
     Client.all.map(client => Step.check_out(client))
       + steps
-      + Client.all.map(client => Step.check_in(client, 0))
+      + [Client.acme, :birch, :acme, :birch].map(client => Step.check_in(client, 0))
   )
 }
 
