@@ -41,8 +41,10 @@
 - A check-in with conflicts still applies the safe changes and ends the claim.
 - A copy that's edited after its check-in is treated like a revoked one, and compared with what it
   held at its checkout.
-- Bringing a copy back again with the same findings reuses its review folder as it stands. Remove
-  the folder to have it made afresh.
+- Bringing an ended claim's copy back again with the same findings reuses its review folder as it
+  stands. Remove the folder to have it made afresh.
+- A copy that's just as it was checked in isn't compared again. The command lists the reviews that
+  its claim still has, and exits with 4 if there are any. It doesn't remake one that was removed.
 - A check-in is refused while a program has one of the copy's files open for writing.
 - An office file that's edited during a check-in, or is open for writing when it's replaced, goes
   to `_reviews/CLIENT-claim-N-rescued-…` if it isn't in the new office copy.

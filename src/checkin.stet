@@ -33,7 +33,7 @@ pub fn check_in(office: Office, path: Path) -> Outcome {
   returned = scan_closed_files(returned_copy)
   if record.ending is some(:checked_in(_)) and returned == desk.list(record.made, :returned) {
     line = "Claim {ticket.number} is already checked in, and this copy has nothing new."
-    return Outcome { lines: [line], reviews: desk.reviews }
+    return Outcome { lines: [line], reviews: open_reviews(desk, ticket.number) }
   }
 
   office_copy = desk.office_copy()
@@ -59,6 +59,13 @@ pub fn check_in(office: Office, path: Path) -> Outcome {
 
   changes = review.listing(comparison, [:conflicting, :safe_to_adopt])
   Outcome { lines: preface + changes + [review.tally(comparison)], reviews: desk.reviews }
+}
+
+// The run that published a claim's review may have been cut off before it could say so.
+fn open_reviews(desk: Desk, number: Int) -> List<Text> {
+  desk.office.reviews().filter(name => {
+    desk.reviews.has(name) or review.is_for_claim(name, desk.client, number)
+  })
 }
 
 // Books that are still open in a program may be half saved.

@@ -8,14 +8,13 @@
 //
 // Whoever next has the client's turn can tell from there whether the exchange happened, and finish
 // the check-in or forget it.
-import codec
 import json { Json }
 import ./claims { Number }
 import ./contents { Contents }
 import ./desk { Desk }
 import ./late_edits
 import ./office { pending_folder, read_record }
-import ./review { Review }
+import ./review { Review, rescue_name }
 import ./root { Root }
 import ./staging
 import ./ticket { Ticket }
@@ -109,8 +108,5 @@ fn rescue(edit desk: Desk, plan: Plan, path: Str, has_landed: Bool) {
     if not has_late_edits { return }
   }
 
-  desk.publish_review(
-    path,
-    "{desk.client}-claim-{plan.number}-rescued-{codec.hex(Random.bytes(6))}",
-  )
+  desk.publish_review(path, rescue_name(desk.client, plan.number))
 }

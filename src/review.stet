@@ -14,6 +14,8 @@ import ./contents { Contents, Digest, parents }
 import ./messages { shown }
 import ./trees
 
+const id_bytes = 6
+
 // `preface` opens the report, and says whose copy this is and what was done with it.
 pub data Review {
   comparison: read Comparison,
@@ -28,8 +30,26 @@ pub data Review {
 pub fn Review.name(self, client: Str, number: Int) -> Text {
   sides = @comparison.sides
   findings = concat([@report(), json.encode(sides.office), json.encode(sides.returned)])
-  "{client}-claim-{number}-{codec.hex(sha256.sha256(findings)[..6])}"
+  folder_name(client, number, codec.hex(sha256.sha256(findings)[..id_bytes]))
 }
+
+// Returns a new name for a folder of files that were rescued from an old office copy.
+pub fn rescue_name(client: Str, number: Int) -> Text {
+  folder_name(client, number, "rescued-{codec.hex(Random.bytes(id_bytes))}")
+}
+
+// Returns true if a folder among the reviews has either kind of name for this claim.
+pub fn is_for_claim(name: Str, client: Str, number: Int) -> Bool {
+  id = name.last_bytes(2 * id_bytes)
+  name == folder_name(client, number, id) or name == folder_name(client, number, "rescued-{id}")
+}
+
+expect is_for_claim("acme-claim-1-0123456789ab", "acme", 1)
+expect is_for_claim("acme-claim-1-rescued-0123456789ab", "acme", 1)
+expect not is_for_claim("acme-claim-11-0123456789ab", "acme", 1)
+expect not is_for_claim("acme-claim-1-claim-2-0123456789ab", "acme", 1)
+
+fn folder_name(client: Str, number: Int, tag: Str) -> Text { "{client}-claim-{number}-{tag}" }
 
 // Fills an empty folder, without syncing it.
 pub fn Review.write(self, folder: io.Folder) {
