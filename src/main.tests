@@ -749,3 +749,19 @@ test "a repeated check-in names its review until that's removed" with scenarios 
     expect succeed("checkin ann/acme") == done
   })
 }
+
+test "an afterthought doesn't offer again what a colleague has since undone" with scenarios {
+  with_office(() => {
+    _ = succeed(ann_checks_out)
+    write_file("ann/acme/ledger", "a mistake")
+    _ = succeed("checkin ann/acme")
+    _ = succeed(bob_checks_out)
+    write_file("bob/acme/ledger", "ledger 0")
+    _ = succeed("checkin bob/acme")
+
+    write_file("ann/acme/notes", "an afterthought")
+    expect run_command("checkin ann/acme").exit_code == 4
+    expect reviews().map(review => review_files(review))
+      == [["safe-to-adopt/notes: an afterthought"]]
+  })
+}
