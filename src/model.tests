@@ -186,6 +186,14 @@ fn World.check_in(edit self, client: Client, which: u8) {
     return
   }
 
+  // Adopting a file may only replace a version that this copy has had in the office all along.
+  for path in listed(result.stdout, "safe to adopt") {
+    theirs = books.office.files.get(path)
+    if theirs == lent.now.files.get(path) { continue }
+    expect theirs == lent.base.files.get(path)
+    if lent.handed_in is some(tree) { expect theirs == tree.files.get(path) }
+  }
+
   found = findings(lent, books.office)
   expect listed(result.stdout, "safe to adopt") == found.safe.sorted()
   expect listed(result.stdout, "conflicting") == found.conflicts.sorted()
@@ -296,6 +304,21 @@ test "every pair of edits to one subfolder agrees with the model" with scenarios
     :edit_office(:birch, Edit { place: each(places), item: each(Item.draft, :folder, :nothing) }),
     :edit_copy(:birch, 0, [Edit { place: each(places), item: each(Item.all) }]),
     each(Step.revoke(:birch, 0), :read_only(:birch)),
+    :check_in(:birch, 0),
+  ])
+}
+
+test "every way to edit a file around its check-in agrees with the model" with scenarios {
+  items = [Item.draft, :final, :nothing]
+  play([
+    :edit_office(:birch, Edit { place: :ledger, item: each(items) }),
+    :check_out(:birch),
+    :edit_copy(:birch, 0, [Edit { place: :ledger, item: each(items) }]),
+    :edit_office(:birch, Edit { place: :ledger, item: each(items) }),
+    :check_in(:birch, 0),
+    :edit_office(:birch, Edit { place: :ledger, item: each(items) }),
+    :edit_copy(:birch, 0, [Edit { place: :ledger, item: each(items) }]),
+    :edit_copy(:birch, 0, [Edit { place: :notes, item: each(Item.draft, :nothing) }]),
     :check_in(:birch, 0),
   ])
 }
