@@ -40,7 +40,8 @@
   a folder of its name. Empty folders are lent and checked in, but aren't shown in a review.
 - A check-in with conflicts still applies the safe changes and ends the claim.
 - A copy that's edited after its check-in is treated like a revoked one, and compared with what it
-  held at its checkout.
+  held at its checkout. But where the office has the checkout's version of a file again, the
+  comparison is with the version that was checked in, so that undone work isn't offered again.
 - Bringing an ended claim's copy back again with the same findings reuses its review folder as it
   stands. Remove the folder to have it made afresh.
 - A copy that's just as it was checked in isn't compared again. The command lists the reviews that

@@ -31,14 +31,18 @@ pub fn check_in(office: Office, path: Path) -> Outcome {
     else fail Refused { message: "this office didn't issue that copy's claim" }
 
   returned = scan_closed_files(returned_copy)
-  if record.ending is some(:checked_in(_)) and returned == desk.list(record.made, :returned) {
+  was_checked_in = record.ending is some(:checked_in(_))
+  handed_in: Contents? = if was_checked_in { desk.list(record.made, :returned) } else { none }
+  if handed_in == returned {
     line = "Claim {ticket.number} is already checked in, and this copy has nothing new."
     return Outcome { lines: [line], reviews: open_reviews(desk, ticket.number) }
   }
 
   office_copy = desk.office_copy()
   base = desk.list(record.made, :taken)
-  comparison = Comparison.new(Sides { base, office: trees.scan(office_copy), returned })
+  var sides = Sides { base, office: trees.scan(office_copy), returned }
+  if handed_in is some(earlier) { sides.base = sides.base_after_check_in(earlier) }
+  comparison = Comparison.new(sides)
   is_current = record.ending is none
   preface = if is_current { checked_in_preface(desk, record) } else { ended_preface(desk, record) }
   prepared = Review {

@@ -17,7 +17,7 @@ fn Versions.verdict(self) -> Verdict {
   if @office == @base or @office == @returned { :safe_to_adopt } else { :conflicting }
 }
 
-// `base` is what the copy held when it left the office.
+// `base` is what the copy held when it left the office, or else a `base_after_check_in`.
 pub data Sides { base: Contents, office: Contents, returned: Contents }
 
 pub fn Sides.versions(self, path: Str) -> Versions {
@@ -30,6 +30,32 @@ pub fn Sides.versions(self, path: Str) -> Versions {
     office: @office.files.get(path),
     returned: @returned.files.get(path),
   }
+}
+
+// Returns the base for a claim that has already `handed_in` a copy. Where the office has the
+// checkout's version again, someone has undone that work, so it's measured from what was handed in.
+// Elsewhere the base stays, since this may be a duplicate that was made before the check-in.
+pub fn Sides.base_after_check_in(self, handed_in: Contents) -> Contents {
+  claim every path: Text {
+    file = @versions(path)
+    result.files.get(path)
+      == if file.office == file.base { handed_in.files.get(path) } else { file.base }
+  }
+
+  var files = Map<Text, Digest>()
+  paths = @base.files.keys() + handed_in.files.keys()
+  for at, path in paths {
+    invariant every other: Text {
+      side = if @office.files.get(other) == @base.files.get(other) { handed_in } else { @base }
+      files.get(other) == if paths[..at].has(other) { side.files.get(other) } else { none }
+    }
+
+    is_as_taken = @office.files.get(path) == @base.files.get(path)
+    version = if is_as_taken { handed_in.files.get(path) } else { @base.files.get(path) }
+    if version is some(digest) { files[path] = digest }
+  }
+
+  Contents { files, folders: copy @base.folders }
 }
 
 // An office file stays unless the copy deleted that very version.
@@ -200,6 +226,17 @@ pub proof fn undisturbed_work_is_adopted(comparison: Comparison, path: Text) {
 
   claim comparison.verdict(path) is not :conflicting
   claim comparison.merged().files.get(path) == sides.returned.files.get(path)
+}
+
+// After a check-in, a change is only safe over an office file that's as it was both at the checkout
+// and in the copy that was checked in. So adopting it can't undo anybody's later work.
+pub proof fn afterthoughts_undo_nothing(sides: Sides, handed_in: Contents, path: Text) {
+  spec file = sides.versions(path)
+  spec comparison = Comparison.new(Sides { ..sides, base: sides.base_after_check_in(handed_in) })
+  claim if comparison.verdict(path) is :safe_to_adopt {
+    file.office == file.returned
+      or (file.office == file.base and file.office == handed_in.files.get(path))
+  }
 }
 
 // A merge of two real folders never puts one file below another, which no disk could hold.

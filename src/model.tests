@@ -112,9 +112,10 @@ fn findings(lent: Lent, office: Tree) -> Findings {
   edit files = found.merged.files
   for place in Place.all.sorted_by(place => lent.now.files.has(place.path)) {
     path = place.path
-    (was, mine) = (lent.base.files.get(path), lent.now.files.get(path))
+    (theirs, mine) = (office.files.get(path), lent.now.files.get(path))
+    var was = lent.base.files.get(path)
+    if theirs == was and lent.handed_in is some(tree) { was = tree.files.get(path) }
     if mine == was { continue }
-    theirs = office.files.get(path)
     is_blocked = mine is not none and files.any((name, _) => is_in(name, path) or is_in(path, name))
     if is_blocked or (theirs != was and theirs != mine) {
       found.conflicts.push(path)
