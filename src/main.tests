@@ -765,3 +765,16 @@ test "an afterthought doesn't offer again what a colleague has since undone" wit
       == [["safe-to-adopt/notes: an afterthought"]]
   })
 }
+
+test "a conflict doesn't jam a client that has a very long name" with scenarios {
+  with_office(() => {
+    client = "会".repeat(79)
+    write_file("office/{client}/ledger", "ledger 0")
+    _ = succeed("checkout {client} --by Ann --into ann")
+    write_file("ann/{client}/ledger", "ledger ann")
+    write_file("office/{client}/ledger", "ledger office")
+    expect run_command("checkin ann/{client}").exit_code == 4
+    expect reviews().map(review => review_files(review)) == [revoked_review[..2]]
+    expect run_command("checkin ann/{client}").exit_code == 4
+  })
+}
