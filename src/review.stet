@@ -15,6 +15,7 @@ import ./messages { shown }
 import ./trees
 
 const id_bytes = 6
+const max_name_bytes = 255  // Linux allows no more in one name.
 
 // `preface` opens the report, and says whose copy this is and what was done with it.
 pub data Review {
@@ -49,7 +50,12 @@ expect is_for_claim("acme-claim-1-rescued-0123456789ab", "acme", 1)
 expect not is_for_claim("acme-claim-11-0123456789ab", "acme", 1)
 expect not is_for_claim("acme-claim-1-claim-2-0123456789ab", "acme", 1)
 
-fn folder_name(client: Str, number: Int, tag: Str) -> Text { "{client}-claim-{number}-{tag}" }
+fn folder_name(client: Str, number: Int, tag: Str) -> Text {
+  // A review is published after the exchange, when it's too late for the disk to refuse its name.
+  claim result.size <= max_name_bytes
+
+  "{client}-claim-{number}-{tag}"
+}
 
 // Fills an empty folder, without syncing it.
 pub fn Review.write(self, folder: io.Folder) {
