@@ -28,7 +28,8 @@
 
 ## Other rules
 - A client is any folder directly in the office, except hidden ones and `_reviews`. Its claims go by
-  that name, so don't rename a client that's out.
+  that name, so don't rename a client that's out. A name of over 232 bytes may be too long to lend,
+  and a review's name has as much of the client's as fits.
 - A copy is tied to its claim by its `.books-ticket.json`. It can be moved or renamed, and anyone who
   has it can check it in. The name after `--by` is only for people to read.
 - A copy can't be made in, or checked in from, the office itself. It's private to whoever took it,

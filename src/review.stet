@@ -51,10 +51,13 @@ expect not is_for_claim("acme-claim-11-0123456789ab", "acme", 1)
 expect not is_for_claim("acme-claim-1-claim-2-0123456789ab", "acme", 1)
 
 fn folder_name(client: Str, number: Int, tag: Str) -> Text {
+  require tag.size <= "rescued-".size + 2 * id_bytes
+
   // A review is published after the exchange, when it's too late for the disk to refuse its name.
   claim result.size <= max_name_bytes
 
-  "{client}-claim-{number}-{tag}"
+  suffix = "-claim-{number}-{tag}"
+  "{client.first_bytes(max_name_bytes - suffix.size)}{suffix}"
 }
 
 // Fills an empty folder, without syncing it.
