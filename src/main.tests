@@ -778,3 +778,15 @@ test "a conflict doesn't jam a client that has a very long name" with scenarios 
     expect run_command("checkin ann/{client}").exit_code == 4
   })
 }
+
+test "a read-only copy can't end the claim on a client that was filed in it" with scenarios {
+  with_office(() => {
+    _ = succeed(ann_checks_out)
+    _ = succeed("checkout birch --by Ann --into ann/acme")
+    _ = succeed("checkin ann/acme")
+    _ = succeed("read-only acme --into bob")
+    expect run_command("checkin bob/acme-read-only/birch")
+      == refused("bob/acme-read-only/birch isn't a checked-out copy")
+    expect succeed("status birch").starts_with("birch: out to Ann")
+  })
+}
