@@ -790,3 +790,21 @@ test "a read-only copy can't end the claim on a client that was filed in it" wit
     expect succeed("status birch").starts_with("birch: out to Ann")
   })
 }
+
+test "wherever a ticket is put, no command makes another of it" with scenarios {
+  with_office(() => {
+    _ = succeed("checkout birch --by Bob --into bob")
+    ticket = read_file("bob/birch/.books-ticket.json") else panic("a copy has a ticket")
+    place = each("2026/.books-ticket.json", "old/birch/.books-ticket.json")
+    side = each("office", "ann")
+    if side == "office" { write_file("office/acme/{place}", ticket) }
+    _ = succeed(ann_checks_out)
+    _ = succeed("read-only acme --into bob")
+    if side == "ann" { write_file("ann/acme/{place}", ticket) }
+    if each(true, false) { _ = succeed("revoke acme 1") }
+    expect run_command("checkin ann/acme").stderr == ""
+
+    found = ["office", "ann", "bob/acme-read-only"].flat_map(top => files_in(top))
+    expect found.count(line => line.contains(ticket)) == 1
+  })
+}
