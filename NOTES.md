@@ -31,7 +31,8 @@
   that name, so don't rename a client that's out. A name of over 232 bytes may be too long to lend,
   and a review's name has as much of the client's as fits.
 - A copy is tied to its claim by its `.books-ticket.json`. It can be moved or renamed, and anyone who
-  has it can check it in. The name after `--by` is only for people to read.
+  has it can check it in. No command copies a ticket, even one in a subfolder. The name after `--by`
+  is only for people to read.
 - A copy can't be made in, or checked in from, the office itself. It's private to whoever took it,
   never replaces an existing folder, and isn't changed or removed by a check-in.
 - Adding and deleting a file count as changes, and a rename is one of each. A change of permissions

@@ -114,12 +114,15 @@ pub fn make_writable(top: io.Folder) {
   }
 }
 
+// One copy may be inside another. If its ticket were copied, other people could end its claim.
+fn is_ticket(path: Str) -> Bool { path == ticket_name or path.ends_with("/{ticket_name}") }
+
 fn survey(folder: io.Folder, digest: fn(Str) -> Digest fails io.Error) -> Contents {
   var found = Contents {}
   for entry in folder.walk(enter: _ => true) {
     match entry.stat.kind {
       :folder => found.folders.add(entry.name)
-      :file => if entry.name != ticket_name { found.files[entry.name] = digest(entry.name) }
+      :file => if not is_ticket(entry.name) { found.files[entry.name] = digest(entry.name) }
       :link => fail folder.error(entry.name, :link)
       else => fail folder.error(entry.name, :not_file)
     }
