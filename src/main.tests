@@ -808,3 +808,15 @@ test "wherever a ticket is put, no command makes another of it" with scenarios {
     expect found.count(line => line.contains(ticket)) == 1
   })
 }
+
+test "a copy that's made above the office leaves the office alone" with scenarios {
+  with_office(() => {
+    (command, name) = each(("checkout acme --by Ann", "acme"), ("read-only acme", "acme-read-only"))
+    top = "ann/{each(name, ".{name}.books-draft")}{each("", "/office")}"
+    write_file("{top}/acme/ledger", "ledger 0")
+    _ = succeed("--office {top} init")
+    code = run_command("--office {top} {command} --into ann").exit_code
+    expect read_file("{top}/acme/ledger") == "ledger 0"
+    expect code == 1
+  })
+}
