@@ -81,7 +81,14 @@ fn Delivery.open(office: Office, path: Path, name: Str) -> Delivery {
   office.require_outside(path)
   into = io.Folder.open_to_edit(path)
   lock = into.lock()
-  Delivery { into, name, lock }
+  delivery = Delivery { into, name, lock }
+
+  // Whatever has the draft's name is about to be removed.
+  if office.is_within("{path}/{delivery.draft_name()}") {
+    fail Refused { message: "the office is in the way of that copy" }
+  }
+
+  delivery
 }
 
 fn Delivery.draft_name(self) -> Text { ".{@name}.books-draft" }

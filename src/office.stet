@@ -118,6 +118,8 @@ pub fn Office.require_outside(self, place: Path) {
   }
 }
 
+pub fn Office.is_within(self, place: Path) -> Bool { io.is_within(@path, place) }
+
 pub fn Office.clients(self) -> List<Text> {
   var names = Set.of(@records.list_names(clients_folder).filter(name => is_client_name(name)))
   for name in @folder.list_names() {
