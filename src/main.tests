@@ -820,3 +820,17 @@ test "a copy that's made above the office leaves the office alone" with scenario
     expect code == 1
   })
 }
+
+test "a check-in keeps each folder's mode, even the client's own" with scenarios {
+  with_office(() => {
+    main_host().edit_disk(disk => disk.ignores_modes = true)  // as for root
+    modes = [0o2770, 0o750, 0o555, 0o2550]
+    (top, below) = (each(modes), each(modes))
+    set_mode("office/acme", top)
+    set_mode("office/acme/2026", below)
+    _ = succeed(ann_checks_out)
+    write_file("ann/acme/2026/vat", "vat ann")
+    _ = succeed("checkin ann/acme")
+    expect (mode_of("office/acme"), mode_of("office/acme/2026")) == (top, below)
+  })
+}
