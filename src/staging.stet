@@ -37,6 +37,11 @@ pub fn build(desk: Desk, comparison: Comparison, returned_copy: io.Folder, tree:
     mode = file_details.metadata_of(office_copy.subfolder(path)).mode & 0o7777
     if mode & 0o700 != 0o700 { file_details.set_metadata(next, path, mode: mode) }
   }
+
+  // The top folder has to be writable for the exchange. But if nobody may write to the old one,
+  // only root can exchange it anyway.
+  top_mode = file_details.metadata_of(office_copy).mode & 0o7777
+  if top_mode & 0o222 == 0 { file_details.set_metadata(next, mode: top_mode) }
 }
 
 // With a hard link, a file that stays is still the same file, even to a program that has it open.
