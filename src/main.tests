@@ -834,3 +834,22 @@ test "a check-in keeps each folder's mode, even the client's own" with scenarios
     expect (mode_of("office/acme"), mode_of("office/acme/2026")) == (top, below)
   })
 }
+
+test "a folder in another group is reviewed, and opened to nobody new" with scenarios {
+  with_office(() => {
+    (in_office, in_review) = each((0o775, 0o755), (0o770, 0o700), (0o705, 0o700))
+    set_mode("office/acme/2026", in_office)
+    main_host().run_function(() => {
+      file_details.set_metadata(io.Folder.open_to_edit("office"), "acme/2026", group: 77) catch _ {
+        panic("root can choose any group")
+      }
+    })
+
+    _ = succeed(ann_checks_out)
+    _ = succeed("revoke acme 1")
+    write_file("ann/acme/2026/vat", "vat ann")
+    main_host().edit_disk(disk => disk.user = 1000)
+    expect run_command("checkin ann/acme").exit_code == 4
+    expect mode_of("{reviews()[0]}/safe-to-adopt/2026") == in_review
+  })
+}

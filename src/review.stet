@@ -94,7 +94,14 @@ fn Review.keep(self, paths: [Text], from: io.Folder, held: Contents, review: io.
 // the office's do. But a read-only one mustn't stop colleagues from removing the review.
 fn Review.mirror_folder(self, path: Str, to: io.Folder) {
   if not @comparison.sides.office.folders.has(path) or to.exists(path) { return }
-  trees.make_folder_like(@office_copy.subfolder(path), to, path)
+  model = @office_copy.subfolder(path)
+  trees.make_folder_like(model, to, path) catch io.Error { reason: :denied, .. } {
+    // This user isn't in the folder's group, so others get only what everyone has in the office.
+    bits = file_details.metadata_of(model).mode
+    everyone = bits & (bits >> 3) & 0o7
+    file_details.set_metadata(to, path, mode: 0o700 | (everyone << 3) | everyone)
+  }
+
   mode = file_details.metadata_of(to.subfolder(path)).mode & 0o7777
   if mode & 0o050 == 0o050 {
     file_details.set_metadata(to, path, mode: mode | (file_details.metadata_of(to).mode & 0o020))
