@@ -1,6 +1,29 @@
 # Notes
 
 ## Open questions about the spec
+- **Does anyone work directly in the office copy during a check-in?** We assume that it's rare. If a
+  colleague's program has a file open as it's replaced, Linux won't say so, and what the program
+  writes afterward is lost without a warning. The alternative is to keep every replaced file that
+  can't be checked, which would mean a review folder for nearly every check-in.
+- **Should a check-in be able to delete everything?** It can. A copy that lost files on its way back
+  looks like one that deleted them, and the office keeps no old version. The alternatives are to keep
+  the previous office copy, or to ask before deleting.
+- **Does a folder that the staff can't write to protect its files?** Not a subfolder. A check-in
+  changes its files and makes the bookkeeper its owner. The old one can't be removed, so it stays in
+  .books, with warnings, until its owner runs a command on that client. The alternative is to call
+  such changes conflicts. If it's the client's own folder, or a folder whose group she isn't in, she
+  can check the client out, but her check-in fails, and someone who has that access must run it.
+- **Should a copy be allowed inside another?** It is, and the outer check-in files the inner copy's
+  books under the outer client. The alternative is to refuse that check-in, if it sees a ticket.
+  Likewise, nothing stops `init` or `--into` from writing inside another office's client.
+- **Is going back to the checkout's version after a check-in a change?** We assume not, because a
+  duplicate from before the check-in looks the same. The file is called untouched, and isn't put in
+  the review. The alternative is to call it conflicting, in duplicates too.
+- **What if a client's folder is renamed or removed while it's out?** Under a new name it's a new
+  client, so a second person can check it out. The old copy can't be checked in or reviewed until
+  the name is back. The alternative is to keep an id in each client's folder.
+- **Are the names of private files secret?** We assume not. A review's report and the tool's records
+  list them, even if they're in a subfolder that the reader can't open.
 - **Can the office copy change while a claim is out?** It's an ordinary folder, so we assume that it
   can. A current claim's check-in is therefore compared three ways too. Where both sides changed a
   file, the office keeps its version, and both versions go to a review folder.
@@ -13,8 +36,9 @@
 - **Must it work on a share whose locks only hold on each machine?** We assume not, apart from
   checkouts. There two checkouts still have one winner, and no claim or ending is overwritten, if
   the share has hard links or can refuse to rename over a file. But a check-in that overlaps another
-  command on its client isn't safe, so rules 2, 3 and 6 need locks. The tool can't detect such a
-  share. One that says it has no locks makes a command fail.
+  command on its client isn't safe: a claim that's just been revoked can still replace the office
+  copy. So rules 2, 3 and 6 need locks. The tool can't detect such a share. One that says it has no
+  locks makes a command fail.
 
 ## Rules that must always hold
 1. A client is out to one bookkeeper at a time, until it's checked in or revoked. Of two checkouts
@@ -50,7 +74,8 @@
   its claim still has, and exits with 4 if there are any. It doesn't remake one that was removed.
 - A check-in is refused while a program has one of the copy's files open for writing.
 - An office file that's edited during a check-in, or is open for writing when it's replaced, goes
-  to `_reviews/CLIENT-claim-N-rescued-…` if it isn't in the new office copy.
+  to `_reviews/CLIENT-claim-N-rescued-…` if it isn't in the new office copy. A deletion, a new empty
+  folder or a change of permissions that's made in the office in those moments may be undone.
 - Linux only says that a file is open for writing if it's on a local disk, and you own it or are
   root. A program that has any other office file open when it's replaced loses what it writes later.
 - A check-in keeps the permissions of the office's files and folders, though whatever it makes anew

@@ -5,10 +5,12 @@ copy comes back. It's a Linux command. Build it with `stet release -o out/books`
 your PATH.
 
 ## Using it
-The office is a folder that the staff's group can write to, with a subfolder for each client. If it's
-on a network share, that has to pass file locks between machines.
+The office is a folder that the staff's group can write to, with a subfolder for each client. They
+have to be able to write to those too, and to every folder below. If it's on a network share, that
+has to pass file locks between machines.
 
 ```sh
+umask 007                                    # so that the group can write to what's made here
 mkdir -m 2770 office && mkdir office/acme ann bob
 echo 'opening balance' > office/acme/ledger.csv
 export BOOKS_OFFICE=office                   # or pass --office DIR
@@ -70,8 +72,8 @@ NOTES.md has the finer rules.
   office copy is to put the old one back in an empty place, as a check-in is settled.
 - That stops at src/root.stet itself, which is short enough to read. The rest of the program gets the
   office open only to read, and .books and _reviews open to edit, and std enforces those bounds at
-  run time. That a copy's destination may be a folder above the office and still does it no harm, and
-  that the permissions of hard-linked office files are left alone, aren't proved.
+  run time. It's only tested that a copy's destination is checked against the right office, that a
+  destination above the office does it no harm, and that hard-linked office files keep their modes.
 
 **Verdicts and the merge,** given the digests of the three versions, and no timestamps
 - A file is untouched exactly when the copy didn't change it. It conflicts exactly when the copy
@@ -81,14 +83,19 @@ NOTES.md has the finer rules.
   is either in it or listed as conflicting.
 - If the office's files didn't change, nothing conflicts and the merge has exactly the copy's files.
 - The merge never puts a file below another, and it has every folder that its files need.
+- When a copy comes back after its claim was checked in, a safe change never replaces a version
+  that the office got after the checkout, or went back to after that check-in.
+- A review's name is never too long for a Linux folder.
 - Hashing the files, passing the right three versions in, which empty folders stay, and writing the
   merge and the review to disk are only tested.
 
 ## What's only tested
 - On a simulated machine, with working locks: simultaneous checkouts have one winner; a check-in
   races safely with a revocation, a copy or another check-in; a kill, a power cut or a disk error
-  loses nothing during a checkout, a revocation, a check-in or the settling of one; and an edit in
-  the office or the copy while a command runs is kept.
+  loses nothing during a checkout, a revocation, a check-in or the settling of one; a check-in that's
+  run again lists its reviews; and a file that's saved in the office or the copy while a command
+  runs is kept.
+- A file in a review can be read by just those who can read it in the office, going by modes.
 - With locks that keep nobody out: two checkouts still have one winner, and the first ending of a
   claim stands. test/no_locks.sh also tries the checkouts on a real disk, if strace can run there.
 - Generated histories agree with a plain model, in src/model.tests. They have two clients,
@@ -96,4 +103,5 @@ NOTES.md has the finer rules.
 - On a real disk: twenty checkouts at once, misleading timestamps, open files, pipes, modes and ACLs,
   and killing the check-in of 10,000 files. By hand, a client with 100,000 files and 2.3 GB took 12 s
   to check out and 21 s to check in, in 90 MB of memory.
-- Not tried: a real network share, or several real user accounts.
+- Not tried: a real network share, or several real user accounts. Colleagues' files were tried by
+  hand, by giving them other owners. NOTES.md's open questions say what can go wrong there.
