@@ -6,8 +6,8 @@
   writes afterward is lost without a warning. The alternative is to keep every replaced file that
   can't be checked, which would mean a review folder for nearly every check-in.
 - **Should a check-in be able to delete everything?** It can. A copy that lost files on its way back
-  looks like one that deleted them, and the office keeps no old version. The alternatives are to keep
-  the previous office copy, or to ask before deleting.
+  looks like one that deleted them, and the office keeps no old version. The alternatives are to
+  keep the previous office copy, or to ask before deleting.
 - **Does a folder that the staff can't write to protect its files?** Not a subfolder. A check-in
   changes its files and makes the bookkeeper its owner. The old one can't be removed, so it stays in
   .books, with warnings, until its owner runs a command on that client. The alternative is to call
@@ -54,9 +54,9 @@
 - A client is any folder directly in the office, except hidden ones and `_reviews`. Its claims go by
   that name, so don't rename a client that's out. A name of over 232 bytes may be too long to lend,
   and a review's name has as much of the client's as fits.
-- A copy is tied to its claim by its `.books-ticket.json`. It can be moved or renamed, and anyone who
-  has it can check it in. No command copies a ticket, even one in a subfolder. The name after `--by`
-  is only for people to read.
+- A copy is tied to its claim by its `.books-ticket.json`. It can be moved or renamed, and anyone
+  who has it can check it in. No command copies a ticket, even one in a subfolder. The name after
+  `--by` is only for people to read.
 - A copy can't be made in, or checked in from, the office itself. It's private to whoever took it,
   never replaces an existing folder, and isn't changed or removed by a check-in.
 - Adding and deleting a file count as changes, and a rename is one of each. A change of permissions
@@ -73,8 +73,8 @@
 - A copy that's just as it was checked in isn't compared again. The command lists the reviews that
   its claim still has, and exits with 4 if there are any. It doesn't remake one that was removed.
 - A check-in is refused while a program has one of the copy's files open for writing.
-- An office file that's edited during a check-in, or is open for writing when it's replaced, goes
-  to `_reviews/CLIENT-claim-N-rescued-…` if it isn't in the new office copy. A deletion, a new empty
+- An office file that's edited during a check-in, or is open for writing when it's replaced, goes to
+  `_reviews/CLIENT-claim-N-rescued-…` if it isn't in the new office copy. A deletion, a new empty
   folder or a change of permissions that's made in the office in those moments may be undone.
 - Linux only says that a file is open for writing if it's on a local disk, and you own it or are
   root. A program that has any other office file open when it's replaced loses what it writes later.

@@ -70,10 +70,11 @@ NOTES.md has the finer rules.
   file or folder, and only two places open a folder to edit. One is the destination of a copy, which
   is first checked to be outside the office. The other is src/root.stet, whose one other change to an
   office copy is to put the old one back in an empty place, as a check-in is settled.
-- That stops at src/root.stet itself, which is short enough to read. The rest of the program gets the
-  office open only to read, and .books and _reviews open to edit, and std enforces those bounds at
-  run time. It's only tested that a copy's destination is checked against the right office, that a
-  destination above the office does it no harm, and that hard-linked office files keep their modes.
+- That stops at src/root.stet itself, which is short enough to read. The rest of the program gets
+  the office open only to read, and .books and _reviews open to edit, and std enforces those bounds
+  at run time. It's only tested that a copy's destination is checked against the right office, that
+  a destination above the office does it no harm, and that hard-linked office files keep their
+  modes.
 
 **Verdicts and the merge,** given the digests of the three versions, and no timestamps
 - A file is untouched exactly when the copy didn't change it. It conflicts exactly when the copy
@@ -92,9 +93,9 @@ NOTES.md has the finer rules.
 ## What's only tested
 - On a simulated machine, with working locks: simultaneous checkouts have one winner; a check-in
   races safely with a revocation, a copy or another check-in; a kill, a power cut or a disk error
-  loses nothing during a checkout, a revocation, a check-in or the settling of one; a check-in that's
-  run again lists its reviews; and a file that's saved in the office or the copy while a command
-  runs is kept.
+  loses nothing during a checkout, a revocation, a check-in or the settling of one; a check-in
+  that's run again lists its reviews; and a file that's saved in the office or the copy while a
+  command runs is kept.
 - A file in a review can be read by just those who can read it in the office, going by modes.
 - With locks that keep nobody out: two checkouts still have one winner, and the first ending of a
   claim stands. test/no_locks.sh also tries the checkouts on a real disk, if strace can run there.
