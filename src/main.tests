@@ -32,7 +32,7 @@ fn with_office_running(program: concurrent fn() -> u8, scene: fn()) {
   )
 }
 
-fn refused(message: Str) -> CommandResult {
+pub fn refused(message: Str) -> CommandResult {
   CommandResult { exit_code: 1, stderr: "books: {message}\n" }
 }
 
@@ -58,7 +58,7 @@ test "a folder that wasn't set up isn't taken for an office" with scenarios {
   })
 }
 
-const ann_checks_out = "checkout acme --by Ann --into ann"
+pub const ann_checks_out = "checkout acme --by Ann --into ann"
 const bob_checks_out = "checkout acme --by Bob --into bob"
 
 pub fn succeed(command: Str) -> Text {
@@ -83,7 +83,7 @@ pub fn files_in(path: Str) -> List<Text> {
   })
 }
 
-const first_acme: List<Text> = ["2026/vat: vat 0", "ledger: ledger 0", "notes: notes 0"]
+pub const first_acme: List<Text> = ["2026/vat: vat 0", "ledger: ledger 0", "notes: notes 0"]
 
 test "a checkout copies the client, and keeps everyone else out" with scenarios {
   with_office(() => {
