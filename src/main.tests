@@ -83,6 +83,8 @@ pub fn files_in(path: Str) -> List<Text> {
   })
 }
 
+pub fn is_folder(path: Str) -> Bool { main_host().edit_disk(disk => disk.is_folder(path)) }
+
 pub const first_acme: List<Text> = ["2026/vat: vat 0", "ledger: ledger 0", "notes: notes 0"]
 
 test "a checkout copies the client, and keeps everyone else out" with scenarios {
@@ -340,13 +342,14 @@ test "whatever cuts a check-in off, it happened entirely or not at all" with sce
     if each(true, false) { main_host().power_loss() }
 
     // People open the office copy directly, before any command has settled it.
-    if can_exchange or main_host().edit_disk(disk => disk.is_folder("office/acme")) {
+    if can_exchange or is_folder("office/acme") {
       expect [before, merged_acme].has(files_in("office/acme"))
     }
 
     if succeed("status").starts_with("acme: out to Ann") {
       expect first.exit_code != 4
       expect files_in("office/acme") == before and reviews().is_empty()
+      expect not is_folder("office/_replaced")
       expect run_command("checkin ann/acme").exit_code == 4
     }
 
@@ -354,6 +357,7 @@ test "whatever cuts a check-in off, it happened entirely or not at all" with sce
     expect succeed("status").starts_with("acme: in the office")
     expect files_in("office/acme") == merged_acme
     expect reviews().map(review => review_files(review)) == [revoked_review[..2]]
+    expect files_in("office/_replaced") == ["acme/claim-1/notes: notes 0"]
 
     // Whoever settled it, the bookkeeper who runs it again hears of the conflict.
     again = run_command("checkin ann/acme")
@@ -362,7 +366,7 @@ test "whatever cuts a check-in off, it happened entirely or not at all" with sce
 }
 
 // Runs `command`, and calls `meddle` before one of its file operations, for each of them in turn.
-fn interrupt<T: Owned>(command: Str, meddle: concurrent fn() -> T) -> (CommandResult, T) {
+pub fn interrupt<T: Owned>(command: Str, meddle: concurrent fn() -> T) -> (CommandResult, T) {
   most = 400
   operation = each(1..=most)
   (result, meddled) =
@@ -429,6 +433,7 @@ test "whatever cuts off the settling of a killed check-in, nothing is lost" with
       reviews().sorted_by(name => name.contains("rescued")) else panic("expected two")
     expect review_files(conflicts) == revoked_review[..2]
     expect files_in(rescued) == ["late: late edit"]
+    expect files_in("office/_replaced") == ["acme/claim-1/notes: notes 0"]
     again = run_command("checkin ann/acme")
     expect again.exit_code == 4 and [conflicts, rescued].all(name => again.stdout.contains(name))
   })
@@ -671,7 +676,7 @@ test "a copy that's been moved into the office can't be checked in" with scenari
   })
 }
 
-fn set_mode(path: Str, mode: Int) {
+pub fn set_mode(path: Str, mode: Int) {
   main_host().run_function(() => {
     file_details.set_metadata(io.Folder.open_to_edit("."), path, mode: mode) catch failure {
       panic("{failure}")
@@ -701,7 +706,7 @@ test "a conflict in a private subfolder stays private in the review" with scenar
 }
 
 // Returns, as a mode's bits, whether the group and others can get from `top` to a file and read it.
-fn readers(top: Str, path: Str) -> Int {
+pub fn readers(top: Str, path: Str) -> Int {
   folders = [Text(top)] + contents.parents(path).map(folder => "{top}/{folder}")
   var bits = mode_of("{top}/{path}") & 0o044
   for folder in folders { bits &= (mode_of(folder) & 0o011) << 2 }

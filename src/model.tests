@@ -5,7 +5,7 @@ import file_details
 import io
 import system
 import server/scenarios { main_host, run_command, write_file }
-import ./main { review_files, reviews, succeed, with_office }
+import ./main { files_in, is_folder, review_files, reviews, succeed, with_office }
 
 type Client = acme | birch
 
@@ -161,6 +161,7 @@ data World {
   clients: List<Books>,
   read_only_copies: Map<Text, Tree> = Map(),
   reviews: Map<Text, List<Text>> = Map(),
+  replaced: List<Text> = [],
   desks: Int = 0,
 }
 
@@ -208,6 +209,20 @@ fn World.check_in(edit self, client: Client, which: u8) {
     @reviews[review] = files.sorted()
     lent.reviews.add(review)
   }
+
+  // Every version that leaves the office copy is kept.
+  folder = "{client.name}/claim-{at + 1}"
+  outgoing = books.office.files.keys().filter(path => {
+    is_current and found.merged.files.get(path) != books.office.files.get(path)
+  })
+
+  expect listed(result.stdout, "Replaced files are kept in")
+    == if outgoing.is_empty() { [] } else { ["office/_replaced/{folder}"] }
+  if is_current {
+    expect is_folder("office/_replaced/{folder}") == not outgoing.is_empty()
+  }
+
+  @replaced.extend(kept(folder, outgoing, books.office))
 
   if is_current {
     lent.handed_in = lent.now
@@ -260,7 +275,7 @@ fn World.run(edit self, step: Step) {
   }
 }
 
-// Nothing may have touched a copy or a review since it was made, and no claim may have strayed.
+// Nothing may have touched a copy, a review or a replaced file, and no claim may have strayed.
 fn World.check_the_rest(self) {
   for client in Client.all {
     books = @clients[Int(client)]
@@ -274,6 +289,8 @@ fn World.check_the_rest(self) {
   for path, tree in @read_only_copies { expect tree_at(path) == tree }
   expect reviews().sorted() == @reviews.keys().sorted()
   for review, files in @reviews { expect review_files(review).sorted() == files }
+  replaced = if is_folder("office/_replaced") { files_in("office/_replaced") } else { [] }
+  expect replaced.sorted() == @replaced.sorted()
 }
 
 fn play(steps: [Step]) {

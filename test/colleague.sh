@@ -8,8 +8,8 @@ books() { setpriv --bounding-set=-all --inh-caps=-all "$PROGRAM" "$@"; }
 give_away() { chown 4242 "$@"; }
 
 touch probe
-if ! { give_away probe && books --help; } > /dev/null 2>&1; then
-  echo "files can't be given away here, or capabilities dropped" > "$SKIP_FILE"
+if ! { give_away probe && books --help && grep 1 /proc/sys/fs/protected_hardlinks; } > log 2>&1; then
+  echo "this needs root, setpriv and protected hard links" > "$SKIP_FILE"
   exit 0
 fi
 
@@ -30,3 +30,43 @@ echo 'late entry' >&3
 exec 3>&-
 [ "$(xargs < office/_replaced/acme/claim-1/ledger)" = 'ledger 0 late entry' ] ||
   fail 'the late entry was lost'
+
+# Checks in a change to 2026/vat while the colleague has `$1` open. Just the files that follow are
+# to be kept.
+check_in_over() {
+  open=$1
+  shift
+  rm -rf ann/acme office/_replaced
+  books checkout acme --by Ann --into ann
+  echo 'one more' >> ann/acme/2026/vat
+  exec 3>> "office/acme/$open"
+  books checkin ann/acme
+  echo 'late entry' >&3
+  exec 3>&-
+  grep -q 'late entry' office/_replaced/acme/*/"$open" || fail "the late entry in $open was lost"
+  found=$(cd office/_replaced/acme/* && find . -type f | cut -c 3- | sort | xargs)
+  [ "$found" = "$*" ] || fail "expected to keep $*, but kept $found"
+  rm -rf office/.books/clients/acme/scratch
+}
+
+mkdir office/acme/2025 office/acme/2026
+for file in 2025/final 2026/rates 2026/vat; do echo "$file" > "office/acme/$file"; done
+
+# Ann can't link to these files, so even the untouched ones are replaced, by copies. Nobody can be
+# writing to the read-only one.
+give_away office/acme/ledger office/acme/2025/final
+chmod 640 office/acme/ledger
+chmod 440 office/acme/2025/final
+check_in_over ledger 2026/vat ledger
+
+# She can't take anything out of these folders.
+give_away -R office/acme/2025 office/acme/2026
+chmod 660 office/acme/2025/final
+chmod 2550 office/acme/2025
+chmod 2750 office/acme/2026
+check_in_over 2026/vat 2026/vat
+
+# She can do neither.
+give_away -R office/acme/2026
+chmod 640 office/acme/2026/*
+check_in_over 2026/vat 2026/rates 2026/vat

@@ -34,5 +34,7 @@ done
 
 "$PROGRAM" checkin ann/big > /dev/null
 same office/big ann/big || fail 'the check-in was incomplete'
+(cd ann/big-read-only && rm -rf 200[3-9] 201? 2020)
+same office/_replaced/big/claim-1 ann/big-read-only || fail 'the replaced files were not kept'
 [ "$(ls office/.books/clients/big | xargs)" = '1.claim.json 1.ended.json lists lock' ] ||
   fail 'scratch work was left behind'
