@@ -1,13 +1,10 @@
 # Notes
 
 ## Open questions about the spec
-- **Does anyone work directly in the office copy during a check-in?** We assume that it's rare. If a
-  colleague's program has a file open as it's replaced, Linux won't say so, and what the program
-  writes afterward is lost without a warning. The alternative is to keep every replaced file that
-  can't be checked, which would mean a review folder for nearly every check-in.
-- **Should a check-in be able to delete everything?** It can. A copy that lost files on its way back
-  looks like one that deleted them, and the office keeps no old version. The alternatives are to
-  keep the previous office copy, or to ask before deleting.
+- **Is an unchanged file "replaced" if the new office copy only has a copy of it?** That happens when
+  it can't be hard-linked, as with a colleague's file that the bookkeeper can't write to. We keep the
+  original if a program may be writing to it: its mode lets someone write, and Linux won't say that
+  it's closed. The alternative saves space, and loses those writes.
 - **Does a folder that the staff can't write to protect its files?** Not a subfolder. A check-in
   changes its files and makes the bookkeeper its owner. The old one can't be removed, so it stays in
   .books, with warnings, until its owner runs a command on that client. The alternative is to call
@@ -49,11 +46,13 @@
 5. Only the accountant can revoke a claim, and a claim that has ended never comes back.
 6. After a crash or a power cut, the office copy is the old one or the new one, and never a mix.
    On a disk that can't exchange two folders, it may be missing until the next command restores it.
+7. Whatever an office file held before a check-in is afterward in the office copy, among the replaced
+   files or in a review, even after a crash once the next command on that client has run.
 
 ## Other rules
-- A client is any folder directly in the office, except hidden ones and `_reviews`. Its claims go by
-  that name, so don't rename a client that's out. A name of over 232 bytes may be too long to lend,
-  and a review's name has as much of the client's as fits.
+- A client is any folder directly in the office, except hidden ones, `_reviews` and `_replaced`. Its
+  claims go by that name, so don't rename a client that's out. A name of over 232 bytes may be too
+  long to lend, and a review's name has as much of the client's as fits.
 - A copy is tied to its claim by its `.books-ticket.json`. It can be moved or renamed, and anyone
   who has it can check it in. No command copies a ticket, even one in a subfolder. The name after
   `--by` is only for people to read.
@@ -77,9 +76,11 @@
   `_reviews/CLIENT-claim-N-rescued-…` if it isn't in the new office copy. A deletion, a new empty
   folder or a change of permissions that's made in the office in those moments may be undone.
 - Linux only says that a file is open for writing if it's on a local disk, and you own it or are
-  root. A program that has any other office file open when it's replaced loses what it writes later.
+  root. Any other open file goes among the replaced files, and nothing warns that it's in use.
+- Replaced files go to a rescued review, with exit code 4, if their folder's name is taken or can't
+  be made. When something else is rescued too, so may those that can't be hard-linked.
+- A check-in that's run again only says where the replaced files are if it was left to move them.
 - A check-in keeps the permissions of the office's files and folders, though whatever it makes anew
   belongs to whoever ran it. New files, and the tool's records, are as open as the office's folder.
   A review folder is as open as the client's, and its subfolders shut out whoever the office's do.
-- The office keeps the digests of old versions, and not the versions, so it isn't a backup.
 - Commands on one client take turns, and wait as long as that takes. Times are shown in UTC.

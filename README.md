@@ -42,6 +42,27 @@ adopt work, check the client out, copy the files in, make any deletions that the
 and check in. Then remove the review folder. "Safe" is as of that comparison, so if the client has been
 checked in since, check the revoked copy in again for a fresh review.
 
+### Getting a file back
+A check-in keeps each office file that it replaces or deletes, at the same path under
+`_replaced/CLIENT/claim-N` in the office, and says so. A program that still has one open goes on
+writing to the kept file. But a file that's seen to be open or edited during the check-in goes to a
+review instead. To restore a file, check the client out, copy it in, and check in:
+
+```sh
+mkdir carol && books checkout acme --by Carol --into carol
+cp office/_replaced/acme/claim-2/ledger.csv carol/acme/
+books checkin carol/acme
+```
+
+- No command removes these files, so clear them out now and then. They're no backup against edits
+  that are made directly in the office, or against losing its disk.
+- They and their folders have the permissions that they had at that check-in. If you make something
+  private later, do the same in `_replaced`.
+- What a program writes to a kept file doesn't reach the office copy, and nobody is told of it.
+- If the bookkeeper can't write to a colleague's file, or the disk has no hard links, unchanged files
+  may be kept too. Of those, a read-only one is assumed not to be open for writing.
+
+### Exit codes
 | Exit code | Meaning |
 |-|-|
 | 0 | Done |
@@ -96,7 +117,10 @@ NOTES.md has the finer rules.
   loses nothing during a checkout, a revocation, a check-in or the settling of one; a check-in
   that's run again lists its reviews; and a file that's saved in the office or the copy while a
   command runs is kept.
-- A file in a review can be read by just those who can read it in the office, going by modes.
+- A check-in keeps the files that it replaces or deletes, whatever cuts it off, and later commands
+  leave them alone.
+- A file in a review, or a kept one, can be read by just those who could read it in the office, going
+  by modes.
 - With locks that keep nobody out: two checkouts still have one winner, and the first ending of a
   claim stands. test/no_locks.sh also tries the checkouts on a real disk, if strace can run there.
 - Generated histories agree with a plain model, in src/model.tests. They have two clients,
@@ -104,5 +128,5 @@ NOTES.md has the finer rules.
 - On a real disk: twenty checkouts at once, misleading timestamps, open files, pipes, modes and ACLs,
   and killing the check-in of 10,000 files. By hand, a client with 100,000 files and 2.3 GB took 12 s
   to check out and 21 s to check in, in 90 MB of memory.
-- Not tried: a real network share, or several real user accounts. Colleagues' files were tried by
-  hand, by giving them other owners. NOTES.md's open questions say what can go wrong there.
+- Not tried: a real network share, or several real user accounts. test/colleague.sh stands in for
+  those, if it's run as root, by giving files another owner.

@@ -8,6 +8,7 @@ import ./messages { Refused, history_line, holding, shown }
 import ./office { Office }
 import ./replacing
 import ./review { Review }
+import ./root { replaced_folder }
 import ./ticket { Ticket }
 import ./trees
 
@@ -35,7 +36,10 @@ pub fn check_in(office: Office, path: Path) -> Outcome {
   handed_in: Contents? = if was_checked_in { desk.list(record.made, :returned) } else { none }
   if handed_in == returned {
     line = "Claim {ticket.number} is already checked in, and this copy has nothing new."
-    return Outcome { lines: [line], reviews: open_reviews(desk, ticket.number) }
+    return Outcome {
+      lines: [line] + kept_line(desk, ticket.number),
+      reviews: open_reviews(desk, ticket.number),
+    }
   }
 
   office_copy = desk.office_copy()
@@ -62,7 +66,15 @@ pub fn check_in(office: Office, path: Path) -> Outcome {
   }
 
   changes = review.listing(comparison, [:conflicting, :safe_to_adopt])
-  Outcome { lines: preface + changes + [review.tally(comparison)], reviews: desk.reviews }
+  lines = preface + changes + [review.tally(comparison)] + kept_line(desk, ticket.number)
+  Outcome { lines, reviews: desk.reviews }
+}
+
+// Says where this claim's replaced files are, if it was this run that put them there.
+fn kept_line(desk: Desk, number: Int) -> List<Text> {
+  if desk.kept_for != number { return [] }
+  path = desk.office.folder.name_of(replaced_folder(desk.client, number))
+  ["Replaced files are kept in {shown(path)}"]
 }
 
 // The run that published a claim's review may have been cut off before it could say so.

@@ -9,12 +9,14 @@ import ./office { Office, claim_file, create_record, ending_file, read_record, r
 import ./replacing
 import ./trees
 
-// `reviews` names the review folders that were published in this turn.
+// `reviews` names the review folders that were published in this turn, and `kept_for` the claim
+// whose replaced files were.
 pub type Desk {
   pub readonly office: read Office,
   pub readonly client: Text,
   pub readonly ledger: Ledger,
   pub readonly reviews: List<Text> = [],
+  pub readonly kept_for: Number? = none,
   lock: io.File,
 }
 
@@ -119,6 +121,13 @@ pub fn Desk.publish_review(edit self, draft: Str, name: Str) {
   @office.publish_review(draft, name)
   @reviews.push(name)
   @clear_scratch()
+}
+
+// Returns false, and leaves `draft` where it is, if something is in the way.
+pub fn Desk.keep_replaced(edit self, draft: Str, number: Number) -> Bool {
+  is_kept = @office.root.keep_replaced(draft, @client, number)
+  if is_kept { @kept_for = number }
+  is_kept
 }
 
 fn Desk.new_scratch_path(self) -> Text {

@@ -305,6 +305,7 @@ test "the current claim replaces the office copy, once" with scenarios {
       safe to adopt  ledger (changed)
       safe to adopt  notes (deleted)
       1 untouched, 2 safe to adopt, 0 conflicting
+      Replaced files are kept in office/_replaced/acme/claim-1
 
       """
     expect files_in("office/acme") == files_in("ann/acme")
@@ -325,7 +326,8 @@ test "a check-in keeps both versions of a file that the office changed too" with
     result = run_command("checkin ann/acme")
     [review] = reviews() else panic("expected one review")
     expect result.exit_code == 4
-    expect result.stdout.ends_with("{findings.join("\n")}\nTo review: {review}\n")
+    kept = "Replaced files are kept in office/_replaced/acme/claim-1"
+    expect result.stdout.ends_with("{findings.join("\n")}\n{kept}\nTo review: {review}\n")
     expect files_in("office/acme") == merged_acme
     expect review_files(review) == revoked_review[..2]
   })
@@ -367,7 +369,7 @@ test "whatever cuts a check-in off, it happened entirely or not at all" with sce
 
 // Runs `command`, and calls `meddle` before one of its file operations, for each of them in turn.
 pub fn interrupt<T: Owned>(command: Str, meddle: concurrent fn() -> T) -> (CommandResult, T) {
-  most = 400
+  most = 600
   operation = each(1..=most)
   (result, meddled) =
     sim.pause_at_file_operation(operation, 1m, () => run_command(command), _ => meddle())

@@ -1,6 +1,7 @@
 // The office is a folder with a subfolder for each client. Beside those it has:
 //
 //     _reviews/                    review folders, for people to work through and remove
+//     _replaced/CLIENT/claim-N/    the files that a check-in replaced, until people remove them
 //     .books/office.json           who the accountant is
 //     .books/clients/CLIENT/       N.claim.json for each claim, and N.ended.json once it's over
 //
@@ -11,7 +12,7 @@ import json { Json }
 import unix
 import ./claims { Claim, Ending, Ledger }
 import ./messages { Damaged, Refused }
-import ./root { Root, records_name, reviews_name }
+import ./root { Root, records_name, replaced_name, reviews_name }
 import ./trees
 
 // These paths, and the others that this module gives, are relative to .books.
@@ -97,7 +98,8 @@ pub fn ending_file(client: Str, number: Int) -> Text {
 }
 
 fn is_client_name(name: Str) -> Bool {
-  not (name.is_empty() or name.starts_with(".") or name.has('/') or name == reviews_name)
+  if name == reviews_name or name == replaced_name { return false }
+  not (name.is_empty() or name.starts_with(".") or name.has('/'))
 }
 
 pub fn Office.has_copy_of(self, client: Str) -> Bool {

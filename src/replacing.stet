@@ -12,10 +12,11 @@ import json { Json }
 import ./claims { Number }
 import ./contents { Contents }
 import ./desk { Desk }
-import ./late_edits
+import ./late_edits { Sieve }
 import ./office { pending_folder, read_record }
+import ./replaced
 import ./review { Review, rescue_name }
-import ./root { Root }
+import ./root { Root, replaced_folder }
 import ./staging
 import ./ticket { Ticket }
 import ./trees
@@ -80,6 +81,7 @@ pub fn settle(edit desk: Desk) {
 
   // An earlier run may have been killed before it could sync what it moved out of `pending`.
   desk.office.sync_reviews()
+  desk.office.root.sync_replaced(desk.client, plan.number)
   desk.office.root.sync()
   records.sync(pending)
   has_landed = desk.office.folder.stat(desk.client)?.inode == plan.next_inode
@@ -97,15 +99,24 @@ pub fn settle(edit desk: Desk) {
   desk.discard(pending)
 }
 
-// If there's an old office copy at `path`, this publishes whatever would be lost with it. That's
-// all of it if its replacement isn't in place, as when someone has moved folders since a crash.
+// If there's an old office copy at `path`, this keeps its replaced files, and publishes whatever
+// else would be lost with it. That's all of it if its replacement isn't in place, as when someone
+// has moved folders since a crash.
 fn rescue(edit desk: Desk, plan: Plan, path: Str, has_landed: Bool) {
   records = desk.office.records
   found = records.stat(path) else return
   if found.inode == plan.next_inode { return }
   if has_landed {
-    has_late_edits = late_edits.sift(records.subfolder(path), plan.replaced, desk.office_copy())
-    if not has_late_edits { return }
+    (client, kept) = (copy desk.client, replaced_folder(desk.client, plan.number))
+    sieve = Sieve { held: plan.replaced, office: desk.office.folder, office_copy: client, kept }
+    var remains = sieve.sift(records.subfolder(path))
+    if not remains.replaced.is_empty() {
+      replaced.keep(edit desk, plan.number, path, remains)
+      if not records.exists(path) { return }
+      remains = sieve.sift(records.subfolder(path))
+    }
+
+    if remains.is_empty() { return }
   }
 
   desk.publish_review(path, rescue_name(desk.client, plan.number))

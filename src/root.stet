@@ -5,6 +5,7 @@ import io
 
 pub const records_name = ".books"
 pub const reviews_name = "_reviews"
+pub const replaced_name = "_replaced"
 
 pub type Root { folder: io.Folder }
 
@@ -23,6 +24,33 @@ pub fn Root.make_reviews(self) { @folder.make_folders(reviews_name) }
 pub fn Root.reviews(self) -> io.Folder { @folder.subfolder(reviews_name) }
 
 pub fn Root.sync(self, path: Str = "") { @folder.sync(path) }
+
+// Returns where, in the office, the files are kept that this claim's check-in replaced.
+pub fn replaced_folder(client: Str, number: Int) -> Text {
+  "{replaced_name}/{client}/claim-{number}"
+}
+
+// Moves a synced folder from the records to a claim's `replaced_folder`. It returns false if that's
+// taken or shut off. The replaced files aren't lent out, so nothing else can change or remove them.
+pub fn Root.keep_replaced(self, draft: Str, client: Str, number: Int) -> Bool {
+  claim never uses files except [io.Folder.make_folders, io.Folder.rename_new]
+
+  {
+    @folder.make_folders("{replaced_name}/{client}")
+    @folder.rename_new("{records_name}/{draft}", replaced_folder(client, number))
+    true
+  } catch io.Error { reason: :exists | :not_folder | :link | :denied, .. } {
+    false
+  }
+}
+
+pub fn Root.sync_replaced(self, client: Str, number: Int) {
+  {
+    if not @folder.exists(replaced_folder(client, number)) { return }
+    @folder.sync_tree(replaced_folder(client, number))
+    @folder.sync("{replaced_name}/{client}")
+  } catch io.Error { reason: :not_folder | :link | :denied, .. } {}
+}
 
 // Gives an office file a second name, among the records.
 pub fn Root.link(self, file: Str, at: Str) {

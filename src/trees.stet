@@ -101,6 +101,12 @@ pub fn tidy(folder: io.Folder, path: Str) {
   }
 }
 
+// Returns true if the mode of a file or a folder lets nobody write to it.
+pub fn is_read_only(folder: io.Folder, path: Str) -> Bool {
+  found = file_details.metadata_in(folder, path) else fail folder.error(path, :changed)
+  found.mode & 0o222 == 0
+}
+
 // Lets files be removed from a tree's read-only folders, as far as those are this user's.
 pub fn make_writable(top: io.Folder) {
   for entry in top.walk(enter: _ => true) {
