@@ -860,3 +860,28 @@ test "a folder in another group is reviewed, and opened to nobody new" with scen
     expect mode_of("{reviews()[0]}/safe-to-adopt/2026") == in_review
   })
 }
+
+test "one client's books aren't filed under another" with scenarios {
+  with_office(() => {
+    _ = succeed(ann_checks_out)
+    for command in [
+      "checkout birch --by Ann --into ann/acme",
+      "read-only birch --into ann/acme/2026",
+    ] {
+      result = run_command(command)
+      expect result.exit_code == 1 and result.stderr.contains("a copy can't go inside another")
+    }
+
+    _ = succeed("checkout birch --by Bob --into bob")
+    move("bob/birch", "ann/acme/birch")
+    expect run_command("checkin ann/acme")
+      == refused("ann/acme/birch is another checked-out copy. Move it out of this one first")
+    expect files_in("office/acme") == first_acme
+  })
+}
+
+fn move(from: Str, to: Str) {
+  main_host().run_function(() => {
+    io.Folder.open_to_edit(".").rename_new(from, to) catch failure { panic("{failure}") }
+  })
+}
