@@ -885,3 +885,49 @@ fn move(from: Str, to: Str) {
     io.Folder.open_to_edit(".").rename_new(from, to) catch failure { panic("{failure}") }
   })
 }
+
+test "no copy is made anywhere in another, whoever has it and however it's named" with scenarios {
+  with_office(() => {
+    _ = succeed(ann_checks_out)
+    write_file("ann/acme/2026/staff/pay", "")
+    main_host().run_function(() => {
+      {
+        top = io.Folder.open_to_edit(".")
+        file_details.make_symlink_below(top, "shortcut", "ann/acme/2026")
+        file_details.set_metadata(top, "ann/acme/.books-ticket.json", user: each(0, 4242))
+      } catch failure {
+        panic("{failure}")
+      }
+    })
+
+    before = (files_in("ann"), succeed("status"))
+    command = each("checkout birch --by Bob", "read-only birch", "read-only acme")
+    place = each("ann/acme", "ann/acme/2026/staff/", "bob/../ann/acme/2026", "shortcut")
+    result = run_command("{command} --into {place}")
+    expect result.exit_code == 1 and result.stderr.contains("a copy can't go inside another")
+    expect (files_in("ann"), succeed("status")) == before
+
+    // Beside a copy is fine.
+    _ = succeed("{command} --into ann/acme/..")
+  })
+}
+
+test "whatever became of its claim, a copy with another in it changes nothing" with scenarios {
+  with_office(() => {
+    diverge()
+    _ = run_command(each("status", "revoke acme 1", "checkin ann/acme"))
+    _ = succeed("checkout birch --by Bob --into bob")
+    inner = "ann/acme/{each("birch", "2026/old books", ".birch.books-draft")}"
+    move("bob/birch", inner)
+
+    before = files_in("office")
+    expect run_command("checkin ann/acme")
+      == refused("{inner} is another checked-out copy. Move it out of this one first")
+    expect files_in("office") == before
+
+    // Each can still be checked in by itself.
+    _ = succeed("checkin '{inner}'")
+    move(inner, "bob/birch")
+    expect run_command("checkin ann/acme").exit_code == 4
+  })
+}
