@@ -10,9 +10,6 @@
   .books, with warnings, until its owner runs a command on that client. The alternative is to call
   such changes conflicts. If it's the client's own folder, or a folder whose group she isn't in, she
   can check the client out, but her check-in fails, and someone who has that access must run it.
-- **Should a copy be allowed inside another?** It is, and the outer check-in files the inner copy's
-  books under the outer client. The alternative is to refuse that check-in, if it sees a ticket.
-  Likewise, nothing stops `init` or `--into` from writing inside another office's client.
 - **Is going back to the checkout's version after a check-in a change?** We assume not, because a
   duplicate from before the check-in looks the same. The file is called untouched, and isn't put in
   the review. The alternative is to call it conflicting, in duplicates too.
@@ -58,6 +55,10 @@
   `--by` is only for people to read.
 - A copy can't be made in, or checked in from, the office itself. It's private to whoever took it,
   never replaces an existing folder, and isn't changed or removed by a check-in.
+- A copy can't be made in a folder that has a ticket, or below one, even if that claim has ended. The
+  search stops at a folder that the user can't enter. A copy that has a ticket in a subfolder can't
+  be checked in. A read-only copy has no ticket, so one that's moved into a copy by hand counts as
+  that client's files. Nothing stops `init` or `--into` from writing inside another office's client.
 - Adding and deleting a file count as changes, and a rename is one of each. A change of permissions
   doesn't count. The same change on both sides is safe to adopt.
 - A file that only the office changed is untouched, and one that only the office added isn't listed.

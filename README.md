@@ -121,6 +121,7 @@ NOTES.md has the finer rules.
   leave them alone.
 - A file in a review, or a kept one, can be read by just those who could read it in the office, going
   by modes.
+- No copy is made inside a checked-out one, and one that has another inside it isn't checked in.
 - With locks that keep nobody out: two checkouts still have one winner, and the first ending of a
   claim stands. test/no_locks.sh also tries the checkouts on a real disk, if strace can run there.
 - Generated histories agree with a plain model, in src/model.tests. They have two clients,

@@ -31,7 +31,7 @@ pub fn check_in(office: Office, path: Path) -> Outcome {
   record = desk.ledger.find(ticket.number, ticket.token)
     else fail Refused { message: "this office didn't issue that copy's claim" }
 
-  returned = scan_closed_files(returned_copy)
+  returned = scan_returned(returned_copy)
   was_checked_in = record.ending is some(:checked_in(_))
   handed_in: Contents? = if was_checked_in { desk.list(record.made, :returned) } else { none }
   if handed_in == returned {
@@ -84,9 +84,18 @@ fn open_reviews(desk: Desk, number: Int) -> List<Text> {
   })
 }
 
-// Books that are still open in a program may be half saved.
-fn scan_closed_files(folder: io.Folder) -> Contents {
-  found = trees.scan(folder)
+fn scan_returned(folder: io.Folder) -> Contents {
+  // The files of a copy inside this one aren't this client's.
+  entries = folder.walk(enter: _ => true)
+  for entry in entries {
+    if entry.stat.kind is :file and entry.name.strip_suffix("/{trees.ticket_name}") is some(inner) {
+      name = folder.name_of(inner)
+      fail Refused { message: "{name} is another checked-out copy. Move it out of this one first" }
+    }
+  }
+
+  // Books that are still open in a program may be half saved.
+  found = trees.scan_entries(folder, entries)
   for path, _ in found.files {
     if folder.is_open_for_writing(path) == true {
       fail Refused { message: "{folder.name_of(path)} is open in another program. Close it first" }

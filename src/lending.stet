@@ -1,5 +1,6 @@
 // Lets copies out of the office, and revokes claims on them.
 import codec
+import file_details
 import io
 import unix { Process }
 import ./claims { Claim, Number, Refusal }
@@ -80,6 +81,7 @@ fn Delivery.open(office: Office, path: Path, name: Str) -> Delivery {
 
   office.require_outside(path)
   into = io.Folder.open_to_edit(path)
+  require_outside_copies(path)
   lock = into.lock()
   delivery = Delivery { into, name, lock }
 
@@ -89,6 +91,22 @@ fn Delivery.open(office: Office, path: Path, name: Str) -> Delivery {
   }
 
   delivery
+}
+
+// The outer copy's check-in would take the inner one's files for its own.
+fn require_outside_copies(path: Path) {
+  ticket = {
+    nearest = file_details.find_upward(path, [trees.ticket_name]) else return
+    nearest.path.display()
+  } catch failure {
+    match failure {
+      file_details.UntrustedOwner(found) => found.path  // A colleague's copy counts too.
+      io.Error { reason: :denied, .. } => return        // This user can't look any higher.
+      io.Error(error) => fail error
+    }
+  }
+
+  fail Refused { message: "a copy can't go inside another. Its ticket is {ticket}" }
 }
 
 fn Delivery.draft_name(self) -> Text { ".{@name}.books-draft" }

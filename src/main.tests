@@ -788,9 +788,8 @@ test "a conflict doesn't jam a client that has a very long name" with scenarios 
 
 test "a read-only copy can't end the claim on a client that was filed in it" with scenarios {
   with_office(() => {
-    _ = succeed(ann_checks_out)
-    _ = succeed("checkout birch --by Ann --into ann/acme")
-    _ = succeed("checkin ann/acme")
+    _ = succeed("checkout birch --by Ann --into ann")
+    move("ann/birch", "office/acme/birch")
     _ = succeed("read-only acme --into bob")
     expect run_command("checkin bob/acme-read-only/birch")
       == refused("bob/acme-read-only/birch isn't a checked-out copy")
@@ -809,7 +808,13 @@ test "wherever a ticket is put, no command makes another of it" with scenarios {
     _ = succeed("read-only acme --into bob")
     if side == "ann" { write_file("ann/acme/{place}", ticket) }
     if each(true, false) { _ = succeed("revoke acme 1") }
-    expect run_command("checkin ann/acme").stderr == ""
+    result = run_command("checkin ann/acme")
+    if side == "office" {
+      expect result.stderr == ""
+    } else {
+      inner = "ann/acme/{place.cut_last('/').0}"
+      expect result == refused("{inner} is another checked-out copy. Move it out of this one first")
+    }
 
     found = ["office", "ann", "bob/acme-read-only"].flat_map(top => files_in(top))
     expect found.count(line => line.contains(ticket)) == 1

@@ -19,7 +19,12 @@ pub type Access =
   | as_in_office(root: read Root, client: Str)  // like that client's file of the same name
 
 // Hashes every file, whatever its size and times say.
-pub fn scan(folder: io.Folder) -> Contents { survey(folder, path => digest_of(folder, path)) }
+pub fn scan(folder: io.Folder) -> Contents { scan_entries(folder, folder.walk(enter: _ => true)) }
+
+// Like `scan`, for a caller that has already walked the folder.
+pub fn scan_entries(folder: io.Folder, entries: [io.Entry]) -> Contents {
+  survey(folder, entries, path => digest_of(folder, path))
+}
 
 pub fn digest_of(folder: io.Folder, path: Str) -> Digest {
   read_hashing(folder.open(path), _ => {})
@@ -27,7 +32,7 @@ pub fn digest_of(folder: io.Folder, path: Str) -> Digest {
 
 // Copies a whole tree into an empty folder, without syncing it, and returns what it wrote there.
 pub fn copy_all(from: io.Folder, to: io.Folder, access: Access) -> Contents {
-  copied = survey(from, path => copy_file(from, path, to, access))
+  copied = survey(from, from.walk(enter: _ => true), path => copy_file(from, path, to, access))
   for path in copied.folders { to.make_folders(path, durable: false) }
   copied
 }
@@ -120,12 +125,17 @@ pub fn make_writable(top: io.Folder) {
   }
 }
 
-// One copy may be inside another. If its ticket were copied, other people could end its claim.
+// A copy may have been put in an office copy. If its ticket were copied, other people could end its
+// claim.
 fn is_ticket(path: Str) -> Bool { path == ticket_name or path.ends_with("/{ticket_name}") }
 
-fn survey(folder: io.Folder, digest: fn(Str) -> Digest fails io.Error) -> Contents {
+fn survey(
+  folder: io.Folder,
+  entries: [io.Entry],
+  digest: fn(Str) -> Digest fails io.Error,
+) -> Contents {
   var found = Contents {}
-  for entry in folder.walk(enter: _ => true) {
+  for entry in entries {
     match entry.stat.kind {
       :folder => found.folders.add(entry.name)
       :file => if not is_ticket(entry.name) { found.files[entry.name] = digest(entry.name) }

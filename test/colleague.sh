@@ -70,3 +70,8 @@ check_in_over 2026/vat 2026/vat
 give_away -R office/acme/2026
 chmod 640 office/acme/2026/*
 check_in_over 2026/vat 2026/rates 2026/vat
+
+# She can take a copy though she can't look for tickets in a folder above the one that she's in.
+mkdir -p home/desk
+BOOKS_OFFICE=$PWD/office
+(cd home/desk && chmod 700 .. && give_away .. && books read-only acme --into .)
