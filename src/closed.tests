@@ -1,0 +1,28 @@
+// These tests run the real main on clients that have a closed folder.
+import server/scenarios { main_host, read_file, run_command, write_file }
+import ./main { ann_checks_out, files_in, review_files, reviews, set_mode, succeed, with_office }
+
+test "a check-in doesn't change a closed year, even for root" with scenarios {
+  with_office(() => {
+    main_host().edit_disk(disk => disk.ignores_modes = each(true, false))
+    write_file("office/acme/2025/final.csv", "final")
+    set_mode("office/acme/2025", 0o555)
+    _ = succeed(ann_checks_out)
+    write_file("ann/acme/2025/final.csv", "edited")
+    write_file("ann/acme/ledger", "ledger ann")
+    result = run_command("checkin ann/acme")
+    expect read_file("office/acme/2025/final.csv") == "final"
+    expect result.exit_code == 4
+    expect result.stdout.lines()[2..5] == [
+      "conflicting    2025/final.csv (in a closed folder)",
+      "safe to adopt  ledger (changed)",
+      "2 untouched, 1 safe to adopt, 1 conflicting",
+    ]
+
+    expect reviews().map(review => review_files(review)) == [
+      ["conflicting/office/2025/final.csv: final", "conflicting/returned/2025/final.csv: edited"],
+    ]
+
+    expect files_in("office/_replaced") == ["acme/claim-1/ledger: ledger 0"]
+  })
+}
