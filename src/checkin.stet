@@ -44,7 +44,9 @@ pub fn check_in(office: Office, path: Path) -> Outcome {
 
   office_copy = desk.office_copy()
   base = desk.list(record.made, :taken)
-  var sides = Sides { base, office: trees.scan(office_copy), returned }
+  in_office = trees.scan(office_copy)
+  closed = in_office.folders.filter(folder => trees.is_read_only(office_copy, folder))
+  var sides = Sides { base, office: in_office, returned, closed }
   if handed_in is some(earlier) { sides.base = sides.base_after_check_in(earlier) }
   comparison = Comparison.new(sides)
   is_current = record.ending is none

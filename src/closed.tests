@@ -26,3 +26,36 @@ test "a check-in doesn't change a closed year, even for root" with scenarios {
     expect files_in("office/_replaced") == ["acme/claim-1/ledger: ledger 0"]
   })
 }
+
+test "only a subfolder that nobody may write to is closed" with scenarios {
+  with_office(() => {
+    main_host().edit_disk(disk => disk.ignores_modes = true)
+    (path, mode, is_closed) = each(
+      ("acme/2026", 0o500, true),
+      ("acme/2026", 0o2550, true),
+      ("acme/2026", 0o755, false),
+      ("acme/2026", 0o575, false),
+      ("acme/2026", 0o557, false),
+      ("acme/2026/vat", 0o444, false),
+      ("acme", 0o555, false),
+    )
+
+    set_mode("office/{path}", mode)
+    _ = succeed(ann_checks_out)
+    write_file("ann/acme/2026/vat", "vat ann")
+    expect run_command("checkin ann/acme").exit_code == if is_closed { 4 } else { 0 }
+    expect read_file("office/acme/2026/vat") == if is_closed { "vat 0" } else { "vat ann" }
+  })
+}
+
+test "a copy that was archived in a closed folder keeps its ticket" with scenarios {
+  with_office(() => {
+    main_host().edit_disk(disk => disk.supports_links = each(true, false))
+    write_file("office/acme/2026/{each("", "old/")}.books-ticket.json", "a ticket")
+    set_mode("office/acme/2026", 0o555)
+    before = files_in("office/acme")
+    _ = succeed(ann_checks_out)
+    expect run_command("checkin ann/acme").stderr == ""
+    expect files_in("office/acme") == before
+  })
+}

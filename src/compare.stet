@@ -18,7 +18,17 @@ fn Versions.verdict(self) -> Verdict {
 }
 
 // `base` is what the copy held when it left the office, or else a `base_after_check_in`.
-pub data Sides { base: Contents, office: Contents, returned: Contents }
+// `closed` has the office copy's subfolders whose mode lets nobody write.
+pub data Sides { base: Contents, office: Contents, returned: Contents, closed: Set<Text> = Set() }
+
+spec fn Sides.is_closed_off(self, path: Str) -> Bool {
+  any folder in @closed { is_below(path, folder) }
+}
+
+// A file of this name would take the place of a closed folder, or of a folder above one.
+spec fn Sides.displaces_closed(self, path: Str) -> Bool {
+  any folder in @closed { folder == path or is_below(folder, path) }
+}
 
 pub fn Sides.versions(self, path: Str) -> Versions {
   claim result.base == @base.files.get(path)
@@ -237,6 +247,20 @@ pub proof fn afterthoughts_undo_nothing(sides: Sides, handed_in: Contents, path:
     file.office == file.returned
       or (file.office == file.base and file.office == handed_in.files.get(path))
   }
+}
+
+// Whatever the copy holds, a merge adds, changes and deletes no file in a closed folder. It keeps
+// that folder and those in it, and puts no file in its place.
+pub proof fn closed_folders_stay(comparison: Comparison, path: Text) {
+  spec sides = comparison.sides
+  spec merged = comparison.merged()
+  claim if sides.is_closed_off(path) { merged.files.get(path) == sides.office.files.get(path) }
+  claim if sides.office.folders.has(path)
+      and (sides.closed.has(path) or sides.is_closed_off(path)) {
+    merged.folders.has(path)
+  }
+
+  claim if sides.displaces_closed(path) and merged.files.has(path) { sides.office.files.has(path) }
 }
 
 // A merge of two real folders never puts one file below another, which no disk could hold.

@@ -686,7 +686,7 @@ pub fn set_mode(path: Str, mode: Int) {
   })
 }
 
-fn mode_of(path: Str) -> Int {
+pub fn mode_of(path: Str) -> Int {
   main_host().run_function(() => {
     found = file_details.metadata_in(io.Folder.open_to_read("."), path) catch _ { none }
     found?.mode else panic("can't find {path}")

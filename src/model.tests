@@ -5,7 +5,9 @@ import file_details
 import io
 import system
 import server/scenarios { main_host, run_command, write_file }
-import ./main { files_in, is_folder, review_files, reviews, succeed, with_office }
+import ./main {
+  files_in, is_folder, mode_of, review_files, reviews, set_mode, succeed, with_office,
+}
 
 type Client = acme | birch
 
@@ -36,6 +38,8 @@ type Step =
   | read_only(Client)
   | revoke(Client, which: u8)
   | edit_office(Client, Edit)
+  | close(Client, Place)
+  | reopen(Client, Place)
   | edit_copy(Client, which: u8, List<Edit>)
   | check_in(Client, which: u8)
 
@@ -43,6 +47,8 @@ type Step =
 data Tree { files: Map<Text, Text> = Map(), folders: Set<Text> = Set() }
 
 fn is_in(path: Str, folder: Str) -> Bool { path.starts_with("{folder}/") }
+
+fn is_in_any(path: Str, folders: Set<Text>) -> Bool { folders.any(folder => is_in(path, folder)) }
 
 fn folders_above(path: Str) -> List<Text> {
   Place.all.filter(place => is_in(path, place.path)).map(place => Text(place.path))
@@ -81,9 +87,14 @@ fn Tree.change(edit self, top: Str, change: Edit) {
 }
 
 fn on_disk<T: Owned>(top: Str, work: fn(io.Folder) -> T fails io.Error) -> T {
-  main_host().run_function(() => {
+  // People can get into a closed folder if they mean to.
+  main_host().edit_disk(disk => disk.ignores_modes = true)
+  answer = main_host().run_function(() => {
     work(io.Folder.open_to_edit(".").subfolder(top)) catch failure { panic("{failure}") }
   })
+
+  main_host().edit_disk(disk => disk.ignores_modes = false)
+  answer
 }
 
 fn tree_at(top: Str) -> Tree {
@@ -107,7 +118,7 @@ data Lent { path: Text, base: Tree, now: Tree, handed_in: Tree? = none, reviews:
 data Findings { safe: List<Text>, conflicts: List<Text>, merged: Tree }
 
 // Tries the copy's changes on the office's files one by one, with its deletions first.
-fn findings(lent: Lent, office: Tree) -> Findings {
+fn findings(lent: Lent, office: Tree, closed: Set<Text>) -> Findings {
   var found = Findings { safe: [], conflicts: [], merged: Tree { files: office.files } }
   edit files = found.merged.files
   for place in Place.all.sorted_by(place => lent.now.files.has(place.path)) {
@@ -116,8 +127,10 @@ fn findings(lent: Lent, office: Tree) -> Findings {
     var was = lent.base.files.get(path)
     if theirs == was and lent.handed_in is some(tree) { was = tree.files.get(path) }
     if mine == was { continue }
-    is_blocked = mine is not none and files.any((name, _) => is_in(name, path) or is_in(path, name))
-    if is_blocked or (theirs != was and theirs != mine) {
+    is_taken = files.any((name, _) => is_in(name, path) or is_in(path, name))
+      or closed.any(name => name == path or is_in(name, path))
+    is_blocked = mine is not none and is_taken
+    if is_blocked or (theirs != mine and (theirs != was or is_in_any(path, closed))) {
       found.conflicts.push(path)
     } else {
       found.safe.push(path)
@@ -125,16 +138,22 @@ fn findings(lent: Lent, office: Tree) -> Findings {
     }
   }
 
-  found.merged.folders = merged_folders(lent, office, found.merged.files)
+  found.merged.folders = merged_folders(lent, office, closed, found.merged.files)
   found
 }
 
-fn merged_folders(lent: Lent, office: Tree, files: Map<Text, Text>) -> Set<Text> {
+fn merged_folders(
+  lent: Lent,
+  office: Tree,
+  closed: Set<Text>,
+  files: Map<Text, Text>,
+) -> Set<Text> {
   var wanted = files.keys()
   for place in Place.all {
     path = place.path
     (was, mine) = (lent.base.folders.has(path), lent.now.folders.has(path))
-    is_wanted = if mine == was { office.folders.has(path) } else { mine }
+    is_fixed = closed.has(path) or is_in_any(path, closed)
+    is_wanted = if mine == was or is_fixed { office.folders.has(path) } else { mine }
     if is_wanted and not files.any((name, _) => name == path or is_in(path, name)) {
       wanted.push("{path}/")
     }
@@ -152,8 +171,21 @@ fn listed(output: Str, label: Str) -> List<Text> {
   output.lines().filter_map(line => Text((try line.strip_prefix(label)).trim().cut(' ').0))
 }
 
+// Returns the conflicts that are listed with this explanation.
+fn explained(output: Str, explanation: Str) -> List<Text> {
+  listed(
+    output.lines().filter(line => line.ends_with(" ({explanation})")).join("\n"),
+    "conflicting",
+  )
+}
+
 // One client. `copies` has one for each claim, oldest first.
-data Books { office: Tree, copies: List<Lent> = [], is_out: Bool = false }
+data Books {
+  office: Tree,
+  closed: Set<Text> = Set(),
+  copies: List<Lent> = [],
+  is_out: Bool = false,
+}
 
 fn Books.position(self, which: u8) -> Int { @copies.size - 1 - Int(which) % @copies.size }
 
@@ -196,9 +228,11 @@ fn World.check_in(edit self, client: Client, which: u8) {
     if lent.handed_in is some(tree) { expect theirs == tree.files.get(path) }
   }
 
-  found = findings(lent, books.office)
+  found = findings(lent, books.office, books.closed)
   expect listed(result.stdout, "safe to adopt") == found.safe.sorted()
   expect listed(result.stdout, "conflicting") == found.conflicts.sorted()
+  expect explained(result.stdout, "in a closed folder")
+    == found.conflicts.filter(path => is_in_any(path, books.closed)).sorted()
   expect result.exit_code == if is_current and found.conflicts.is_empty() { 0 } else { 4 }
   if result.exit_code == 4 {
     review = listed(result.stdout, "To review:").last() else panic("no review")
@@ -260,8 +294,24 @@ fn World.run(edit self, step: Step) {
         == if is_current { 0 } else { 1 }
       if is_current { books.is_out = false }
     }
-    :edit_office(client, change) =>
-      @clients[Int(client)].office.change("office/{client.name}", change)
+    :edit_office(client, change) => {
+      edit books = @clients[Int(client)]
+      books.office.change("office/{client.name}", change)
+      books.closed = books.closed.intersection(books.office.folders)
+    }
+    :close(client, place) | :reopen(client, place) => {
+      edit books = @clients[Int(client)]
+      if not books.office.folders.has(place.path) { return }
+      set_mode(
+        "office/{client.name}/{place.path}",
+        if step is :close(_, _) { 0o555 } else { 0o755 },
+      )
+      if step is :close(_, _) {
+        books.closed.add(place.path)
+      } else {
+        _ = books.closed.swap_remove(place.path)
+      }
+    }
     :edit_copy(client, which, changes) => {
       edit books = @clients[Int(client)]
       edit lent = books.copies[books.position(which)]
@@ -271,7 +321,9 @@ fn World.run(edit self, step: Step) {
   }
 
   for client in Client.all {
-    expect tree_at("office/{client.name}") == @clients[Int(client)].office
+    books = @clients[Int(client)]
+    expect tree_at("office/{client.name}") == books.office
+    expect books.closed.all(path => mode_of("office/{client.name}/{path}") == 0o555)
   }
 }
 
@@ -321,6 +373,24 @@ test "every pair of edits to one subfolder agrees with the model" with scenarios
     :check_out(:birch),
     :edit_office(:birch, Edit { place: each(places), item: each(Item.draft, :folder, :nothing) }),
     :edit_copy(:birch, 0, [Edit { place: each(places), item: each(Item.all) }]),
+    each(Step.revoke(:birch, 0), :read_only(:birch)),
+    :check_in(:birch, 0),
+  ])
+}
+
+test "every edit in or above a closed folder agrees with the model" with scenarios {
+  places = [Place.year, :receipts, :receipt]
+  play([
+    :edit_office(:birch, Edit { place: each(places), item: each(Item.draft, :folder) }),
+    :check_out(:birch),
+    :edit_office(:birch, Edit {
+      place: each(Place.ledger, :receipt),
+      item: each(Item.final, :nothing),
+    }),
+    :close(:birch, each(Place.year, :receipts)),
+    :edit_copy(:birch, 0, [
+      Edit { place: each(places), item: each(Item.final, :folder, :nothing) },
+    ]),
     each(Step.revoke(:birch, 0), :read_only(:birch)),
     :check_in(:birch, 0),
   ])
