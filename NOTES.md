@@ -5,11 +5,6 @@
   it can't be hard-linked, as with a colleague's file that the bookkeeper can't write to. We keep the
   original if a program may be writing to it: its mode lets someone write, and Linux won't say that
   it's closed. The alternative saves space, and loses those writes.
-- **Does a folder that the staff can't write to protect its files?** Not a subfolder. A check-in
-  changes its files and makes the bookkeeper its owner. The old one can't be removed, so it stays in
-  .books, with warnings, until its owner runs a command on that client. The alternative is to call
-  such changes conflicts. If it's the client's own folder, or a folder whose group she isn't in, she
-  can check the client out, but her check-in fails, and someone who has that access must run it.
 - **Is going back to the checkout's version after a check-in a change?** We assume not, because a
   duplicate from before the check-in looks the same. The file is called untouched, and isn't put in
   the review. The alternative is to call it conflicting, in duplicates too.
@@ -45,14 +40,15 @@
    On a disk that can't exchange two folders, it may be missing until the next command restores it.
 7. Whatever an office file held before a check-in is afterward in the office copy, among the replaced
    files or in a review, even after a crash once the next command on that client has run.
+8. No check-in changes what's in a closed folder.
 
 ## Other rules
 - A client is any folder directly in the office, except hidden ones, `_reviews` and `_replaced`. Its
   claims go by that name, so don't rename a client that's out. A name of over 232 bytes may be too
   long to lend, and a review's name has as much of the client's as fits.
 - A copy is tied to its claim by its `.books-ticket.json`. It can be moved or renamed, and anyone
-  who has it can check it in. No command copies a ticket, even one in a subfolder. The name after
-  `--by` is only for people to read.
+  who has it can check it in. No command copies a ticket, even one in a subfolder, though one in a
+  closed folder stays there. The name after `--by` is only for people to read.
 - A copy can't be made in, or checked in from, the office itself. It's private to whoever took it,
   never replaces an existing folder, and isn't changed or removed by a check-in.
 - A copy can't be made in a folder that has a ticket, or below one, even if that claim has ended. The
@@ -64,6 +60,12 @@
 - A file that only the office changed is untouched, and one that only the office added isn't listed.
 - A file conflicts if the other side has a file in the place of one of its folders, or has files in
   a folder of its name. Empty folders are lent and checked in, but aren't shown in a review.
+- A file that would take the place of a closed folder, or of one above it, conflicts even if that
+  folder is empty. A folder counts as closed if it is when the check-in compares the files.
+- A check-in changes the files in a colleague's subfolder that the bookkeeper can't write to, unless
+  it's closed. The old folder may stay in .books, with warnings, until its owner runs a command on
+  that client. If it's the client's own folder, or one whose group she isn't in, she can check the
+  client out, but her check-in fails, and someone who has that access must run it.
 - A check-in with conflicts still applies the safe changes and ends the claim.
 - A copy that's edited after its check-in is treated like a revoked one, and compared with what it
   held at its checkout. But where the office has the checkout's version of a file again, the

@@ -42,6 +42,13 @@ adopt work, check the client out, copy the files in, make any deletions that the
 and check in. Then remove the review folder. "Safe" is as of that comparison, so if the client has been
 checked in since, check the revoked copy in again for a fresh review.
 
+### Closing a year
+A subfolder of an office copy is closed if its mode lets nobody write, as after
+`chmod a-w office/acme/2025`. Adding, changing or deleting a file anywhere below it is then
+conflicting, even for root, unless the office made the same change. Its empty folders stay as they
+are. **Other permissions protect nothing:** a check-in replaces a read-only file, or one in a folder
+that only a colleague can write to. The client's own folder can't be closed.
+
 ### Getting a file back
 A check-in keeps each office file that it replaces or deletes, at the same path under
 `_replaced/CLIENT/claim-N` in the office, and says so. A program that still has one open goes on
@@ -99,11 +106,15 @@ NOTES.md has the finer rules.
 
 **Verdicts and the merge,** given the digests of the three versions, and no timestamps
 - A file is untouched exactly when the copy didn't change it. It conflicts exactly when the copy
-  changed it, and the office either changed it differently or keeps a file above or below it.
+  changed it, and either the office has another version that's new or in a closed folder, or the
+  office keeps a file above or below it, or a closed folder in its way.
 - The merge that a check-in builds from has the copy's version of each safe change, and the office's
   version of every other file. So it undoes no change of the office's, and each change of the copy's
   is either in it or listed as conflicting.
-- If the office's files didn't change, nothing conflicts and the merge has exactly the copy's files.
+- The merge adds, changes and deletes no file in a closed folder, and keeps that folder and those in
+  it. Finding the closed folders, and adding no empty folder to one, are only tested.
+- If the office's files didn't change and the copy left the closed folders alone, nothing conflicts
+  and the merge has exactly the copy's files.
 - The merge never puts a file below another, and it has every folder that its files need.
 - When a copy comes back after its claim was checked in, a safe change never replaces a version
   that the office got after the checkout, or went back to after that check-in.
@@ -125,7 +136,8 @@ NOTES.md has the finer rules.
 - With locks that keep nobody out: two checkouts still have one winner, and the first ending of a
   claim stands. test/no_locks.sh also tries the checkouts on a real disk, if strace can run there.
 - Generated histories agree with a plain model, in src/model.tests. They have two clients,
-  subfolders, empty folders, files in a folder's way, read-only copies and misleading timestamps.
+  subfolders, empty folders, files in a folder's way, closed folders, read-only copies and
+  misleading timestamps.
 - On a real disk: twenty checkouts at once, misleading timestamps, open files, pipes, modes and ACLs,
   and killing the check-in of 10,000 files. By hand, a client with 100,000 files and 2.3 GB took 12 s
   to check out and 21 s to check in, in 90 MB of memory.

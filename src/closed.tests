@@ -55,7 +55,7 @@ test "a copy that was archived in a closed folder keeps its ticket" with scenari
     set_mode("office/acme/2026", 0o555)
     before = files_in("office/acme")
     _ = succeed(ann_checks_out)
-    expect run_command("checkin ann/acme").stderr == ""
+    _ = succeed("checkin ann/acme")
     expect files_in("office/acme") == before
   })
 }

@@ -12,17 +12,18 @@ pub table Verdict | label: Str {
 // One file's three versions. Each is none if that side has no such file.
 pub data Versions { base: Digest?, office: Digest?, returned: Digest? }
 
-fn Versions.verdict(self) -> Verdict {
-  if @returned == @base { return :untouched }
-  if @office == @base or @office == @returned { :safe_to_adopt } else { :conflicting }
-}
-
 // `base` is what the copy held when it left the office, or else a `base_after_check_in`.
 // `closed` has the office copy's subfolders whose mode lets nobody write.
 pub data Sides { base: Contents, office: Contents, returned: Contents, closed: Set<Text> = Set() }
 
-spec fn Sides.is_closed_off(self, path: Str) -> Bool {
+pub spec fn Sides.is_closed_off(self, path: Str) -> Bool {
   any folder in @closed { is_below(path, folder) }
+}
+
+pub fn Sides.is_in_closed_folder(self, path: Str) -> Bool {
+  claim result == @is_closed_off(path)
+
+  parents(path).any(folder => @closed.has(folder))
 }
 
 // A file of this name would take the place of a closed folder, or of a folder above one.
@@ -40,6 +41,14 @@ pub fn Sides.versions(self, path: Str) -> Versions {
     office: @office.files.get(path),
     returned: @returned.files.get(path),
   }
+}
+
+// Returns the verdict on a file, supposing that there's room for it.
+fn Sides.verdict(self, path: Str) -> Verdict {
+  file = @versions(path)
+  if file.returned == file.base { return :untouched }
+  if file.office == file.returned { return :safe_to_adopt }
+  if file.office != file.base or @is_in_closed_folder(path) { :conflicting } else { :safe_to_adopt }
 }
 
 // Returns the base for a claim that has already `handed_in` a copy. Where the office has the
@@ -68,30 +77,53 @@ pub fn Sides.base_after_check_in(self, handed_in: Contents) -> Contents {
   Contents { files, folders: copy @base.folders }
 }
 
-// An office file stays unless the copy deleted that very version.
+// An office file stays unless the copy deleted that very version, and was free to.
 spec fn Sides.stays(self, path: Str) -> Bool {
   @office.files.has(path)
-    and (@returned.files.has(path) or @office.files.get(path) != @base.files.get(path))
+    and (@returned.files.has(path)
+      or @office.files.get(path) != @base.files.get(path)
+      or @is_closed_off(path))
 }
 
-// The copy has this file, and one that stays in the office is above or below it.
+// The copy has this file, and one that stays in the office is above or below it, or a closed
+// folder is in its way.
 pub spec fn Sides.has_no_room(self, path: Str) -> Bool {
-  @returned.files.has(path) and any other, _ in @office.files {
-    @stays(other) and (is_below(path, other) or is_below(other, path))
-  }
+  @returned.files.has(path)
+    and (@displaces_closed(path) or any other, _ in @office.files {
+      @stays(other) and (is_below(path, other) or is_below(other, path))
+    })
 }
 
 // The rule for a verdict, from the three sides alone.
 pub spec fn Sides.is_in_conflict(self, path: Str) -> Bool {
   file = @versions(path)
+  is_contested = file.office != file.base or @is_closed_off(path)
   file.returned != file.base
-    and ((file.office != file.base and file.office != file.returned) or @has_no_room(path))
+    and ((is_contested and file.office != file.returned) or @has_no_room(path))
 }
 
 // The version of a file that a check-in has to leave in the office.
 pub spec fn Sides.merged_version(self, path: Str) -> Digest? {
   file = @versions(path)
   if file.returned == file.base or @is_in_conflict(path) { file.office } else { file.returned }
+}
+
+fn Sides.closed_or_above(self) -> Set<Text> {
+  claim every path: Text { result.has(path) == @displaces_closed(path) }
+
+  var found = Set<Text>()
+  for folder in @closed {
+    invariant every path: Text {
+      found.has(path) == any done in @closed {
+        not _rest.has(done) and (done == path or is_below(done, path))
+      }
+    }
+
+    found.add(folder)
+    found.extend(parents(folder))
+  }
+
+  found
 }
 
 // Returns the returned copy's files that have no room in the office, because one side has a file
@@ -109,12 +141,12 @@ fn Sides.clashes(self) -> Set<Text> {
       needed_folders.has(folder) == any other in staying { is_below(other, folder) }
     }
 
-    versions = @versions(path)
-    if versions.returned is none and versions.verdict() is :safe_to_adopt { continue }
+    if not @returned.files.has(path) and @verdict(path) is :safe_to_adopt { continue }
     staying.add(path)
     needed_folders.extend(parents(path))
   }
 
+  closed_or_above = @closed_or_above()
   var found = Set<Text>()
   for path, _ in @returned.files {
     invariant every other: Text {
@@ -123,8 +155,9 @@ fn Sides.clashes(self) -> Set<Text> {
 
     is_below_a_file = parents(path).any(parent => staying.has(parent))
     prove is_below_a_file == any other in staying { is_below(path, other) }
-    prove (needed_folders.has(path) or is_below_a_file) == @has_no_room(path)
-    if needed_folders.has(path) or is_below_a_file { found.add(path) }
+    is_a_folder = needed_folders.has(path) or closed_or_above.has(path)
+    prove (is_a_folder or is_below_a_file) == @has_no_room(path)
+    if is_a_folder or is_below_a_file { found.add(path) }
   }
 
   found
@@ -147,7 +180,7 @@ pub fn Comparison.verdict(self, path: Str) -> Verdict {
   claim if changed_on_both_sides and file.office != file.returned { result is :conflicting }
   claim (result is :conflicting) == @sides.is_in_conflict(path)
 
-  match @sides.versions(path).verdict() {
+  match @sides.verdict(path) {
     :safe_to_adopt if @clashes.has(path) => :conflicting
     verdict => verdict
   }
@@ -196,7 +229,8 @@ pub fn Comparison.merged_files(self) -> Map<Text, Digest> {
 }
 
 // Returns what the office copy holds after a check-in. A folder stays unless one side removed it
-// and nothing is left in it, or a file has taken its place.
+// and nothing is left in it, or a file has taken its place. A closed folder, and those in it, stay
+// as the office has them.
 pub fn Comparison.merged(self) -> Contents {
   claim every path: Text { result.files.get(path) == @sides.merged_version(path) }
   claim every path, _ in result.files {
@@ -205,14 +239,31 @@ pub fn Comparison.merged(self) -> Contents {
     }
   }
 
+  claim every path in @sides.office.folders {
+    if @sides.closed.has(path) or @sides.is_closed_off(path) { result.folders.has(path) }
+  }
+
   files = @merged_files()
   (base, office, returned) = (@sides.base.folders, @sides.office.folders, @sides.returned.folders)
   var folders = Set<Text>()
   for path, _ in files { folders.extend(parents(path)) }
-  for path in office.union(returned) {
+  either = office.union(returned)
+  for path in either {
+    invariant every done in office {
+      if not _rest.has(done) and (@sides.closed.has(done) or @sides.is_closed_off(done)) {
+        folders.has(done)
+      }
+    }
+
     was_removed = base.has(path) and not (office.has(path) and returned.has(path))
     chain = parents(path) + [path]
-    if not was_removed and not chain.any(folder => files.has(folder)) { folders.extend(chain) }
+    is_wanted = if @sides.closed.has(path) or @sides.is_in_closed_folder(path) {
+      office.has(path)
+    } else {
+      not was_removed and not chain.any(folder => files.has(folder))
+    }
+
+    if is_wanted { folders.extend(chain) }
   }
 
   Contents { files, folders }
@@ -228,11 +279,19 @@ pub proof fn no_work_is_lost(comparison: Comparison, path: Text) {
   }
 }
 
-// If the office's files didn't change, the bookkeeper's work goes in whole, with nothing to review.
+// If the office's files didn't change, and the bookkeeper left its closed folders alone, her work
+// goes in whole, with nothing to review.
 pub proof fn undisturbed_work_is_adopted(comparison: Comparison, path: Text) {
   spec sides = comparison.sides
 
   require sides.office.files == sides.base.files and sides.returned.has_room_for_all()
+  require every other: Text {
+    if sides.is_closed_off(other) {
+      sides.returned.files.get(other) == sides.base.files.get(other)
+    }
+  }
+
+  require every other, _ in sides.returned.files { not sides.displaces_closed(other) }
 
   claim comparison.verdict(path) is not :conflicting
   claim comparison.merged().files.get(path) == sides.returned.files.get(path)

@@ -70,12 +70,11 @@ fn Sieve.fate(self, old_copy: io.Folder, entry: io.Entry) -> Fate {
     return :late_edit
   }
 
-  if @held.files.get(entry.name) != digest { return :late_edit }
-
   // A file that couldn't be linked to was replaced by a copy, even if it didn't change. Linux won't
   // say whether a colleague's is open.
   may_be_open = is_open is none and not trees.is_read_only(old_copy, entry.name)
-  if not may_be_open and @was_copied(entry, digest) { :spare } else { :replaced }
+  if not may_be_open and @was_copied(entry, digest) { return :spare }
+  if @held.files.get(entry.name) == digest { :replaced } else { :late_edit }
 }
 
 fn Sieve.was_copied(self, entry: io.Entry, digest: Digest) -> Bool {

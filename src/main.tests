@@ -842,7 +842,8 @@ test "a check-in keeps each folder's mode, even the client's own" with scenarios
     set_mode("office/acme/2026", below)
     _ = succeed(ann_checks_out)
     write_file("ann/acme/2026/vat", "vat ann")
-    _ = succeed("checkin ann/acme")
+    result = run_command("checkin ann/acme")
+    expect (result.exit_code, result.stderr) == (if below & 0o222 == 0 { 4 } else { 0 }, "")
     expect (mode_of("office/acme"), mode_of("office/acme/2026")) == (top, below)
   })
 }

@@ -132,6 +132,7 @@ fn explanation(comparison: Comparison, path: Str) -> Text {
     :untouched => " ({in_office} in the office)"
     :safe_to_adopt if file.office == file.returned => " ({in_copy} alike on both sides)"
     :safe_to_adopt => " ({in_copy})"
+    :conflicting if comparison.sides.is_in_closed_folder(path) => " (in a closed folder)"
     :conflicting if comparison.clashes.has(path) =>
       " (one side has a file where the other has a folder)"
     :conflicting => " ({in_copy} in the copy, {in_office} in the office)"

@@ -31,6 +31,18 @@ pub fn build(desk: Desk, comparison: Comparison, returned_copy: io.Folder, tree:
     }
   }
 
+  // A ticket isn't one of the client's files, but nothing may leave a closed folder.
+  for folder in folders {
+    path = "{folder}/{trees.ticket_name}"
+    if not comparison.sides.is_in_closed_folder(path) or office_copy.stat(path)?.kind != :file {
+      continue
+    }
+
+    if not try_to_link(desk.office.root, "{desk.client}/{path}", "{tree}/{path}") {
+      trees.copy_version(office_copy, path, trees.digest_of(office_copy, path), next, access)
+    }
+  }
+
   // A read-only folder, such as a closed year's, could only be filled while it was writable.
   for path in reverse folders {
     if not before.folders.has(path) { continue }

@@ -118,7 +118,7 @@ echo 'pay 1' > ann/acme/payroll/pay
 echo 'vat 1' > ann/acme/2026/vat
 books 4 checkin ann/acme
 has_mode office/_reviews/*/safe-to-adopt/payroll 2700
-has_mode office/_reviews/*/safe-to-adopt/2026 2770
+has_mode office/_reviews/*/conflicting/returned/2026 2770
 chmod u+w office/acme/2026
 
 # A pipe is refused by name, and nothing waits on it.
