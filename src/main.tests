@@ -773,6 +773,25 @@ test "an afterthought doesn't offer again what a colleague has since undone" wit
   })
 }
 
+test "a mistake that's put right after its check-in reaches a review" with scenarios {
+  with_office(() => {
+    _ = succeed(ann_checks_out)
+    write_file("ann/acme/ledger", "a mistake")
+    _ = succeed("checkin ann/acme")
+    write_file("ann/acme/ledger", "ledger 0")
+    result = run_command("checkin ann/acme")
+    expect result.exit_code == 4
+    expect result.stdout.lines()[2..4] == [
+      "conflicting    ledger (changed back after its check-in)",
+      "2 untouched, 0 safe to adopt, 1 conflicting",
+    ]
+
+    expect reviews().map(review => review_files(review))
+      == [["conflicting/office/ledger: a mistake", "conflicting/returned/ledger: ledger 0"]]
+    expect read_file("office/acme/ledger") == "a mistake"
+  })
+}
+
 test "a conflict doesn't jam a client that has a very long name" with scenarios {
   with_office(() => {
     client = "会".repeat(79)
