@@ -308,6 +308,15 @@ pub proof fn afterthoughts_undo_nothing(sides: Sides, handed_in: Contents, path:
   }
 }
 
+// Nothing that's done to a copy after its check-in goes unreported.
+pub proof fn afterthoughts_are_listed(sides: Sides, handed_in: Contents, path: Text) {
+  spec file = sides.versions(path)
+  spec comparison = Comparison.new(Sides { ..sides, base: sides.base_after_check_in(handed_in) })
+  claim if file.returned != handed_in.files.get(path) and file.returned != file.office {
+    comparison.paths(:conflicting).has(path) or comparison.paths(:safe_to_adopt).has(path)
+  }
+}
+
 // Whatever the copy holds, a merge adds, changes and deletes no file in a closed folder. It keeps
 // that folder and those in it, and puts no file in its place.
 pub proof fn closed_folders_stay(comparison: Comparison, path: Text) {

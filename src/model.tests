@@ -114,6 +114,14 @@ fn tree_at(top: Str) -> Tree {
 
 data Lent { path: Text, base: Tree, now: Tree, handed_in: Tree? = none, reviews: Set<Text> = Set() }
 
+fn Lent.has_changed_back(self, path: Str, office: Tree) -> Bool {
+  handed_in = @handed_in else return false
+  taken = @base.files.get(path)
+  @now.files.get(path) == taken
+    and handed_in.files.get(path) != taken
+    and office.files.get(path) != taken
+}
+
 // What a check-in finds, and what the office would hold if the claim were current.
 data Findings { safe: List<Text>, conflicts: List<Text>, merged: Tree }
 
@@ -124,6 +132,11 @@ fn findings(lent: Lent, office: Tree, closed: Set<Text>) -> Findings {
   for place in Place.all.sorted_by(place => lent.now.files.has(place.path)) {
     path = place.path
     (theirs, mine) = (office.files.get(path), lent.now.files.get(path))
+    if lent.has_changed_back(path, office) {
+      found.conflicts.push(path)
+      continue
+    }
+
     var was = lent.base.files.get(path)
     if theirs == was and lent.handed_in is some(tree) { was = tree.files.get(path) }
     if mine == was { continue }
@@ -233,6 +246,12 @@ fn World.check_in(edit self, client: Client, which: u8) {
   expect listed(result.stdout, "conflicting") == found.conflicts.sorted()
   expect explained(result.stdout, "in a closed folder")
     == found.conflicts.filter(path => is_in_any(path, books.closed)).sorted()
+  expect explained(result.stdout, "changed back after its check-in")
+    == found.conflicts
+      .filter(path => {
+        lent.has_changed_back(path, books.office) and not is_in_any(path, books.closed)
+      })
+      .sorted()
   expect result.exit_code == if is_current and found.conflicts.is_empty() { 0 } else { 4 }
   if result.exit_code == 4 {
     review = listed(result.stdout, "To review:").last() else panic("no review")
@@ -407,6 +426,20 @@ test "every way to edit a file around its check-in agrees with the model" with s
     :edit_office(:birch, Edit { place: :ledger, item: each(items) }),
     :edit_copy(:birch, 0, [Edit { place: :ledger, item: each(items) }]),
     :edit_copy(:birch, 0, [Edit { place: :notes, item: each(Item.draft, :nothing) }]),
+    :check_in(:birch, 0),
+  ])
+}
+
+test "changing back in or around a closed folder agrees with the model" with scenarios {
+  (places, items) = ([Place.year, :receipts, :receipt], [Item.draft, :final, :nothing])
+  first = Edit { place: each(places), item: each(Item.draft, :nothing) }
+  play([
+    :edit_office(:birch, first),
+    :check_out(:birch),
+    :edit_copy(:birch, 0, [Edit { place: each(places), item: each(items) }]),
+    :check_in(:birch, 0),
+    each(Step.close(:birch, :year), :reopen(:birch, :year)),
+    :edit_copy(:birch, 0, [first]),
     :check_in(:birch, 0),
   ])
 }
