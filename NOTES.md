@@ -5,9 +5,6 @@
   it can't be hard-linked, as with a colleague's file that the bookkeeper can't write to. We keep the
   original if a program may be writing to it: its mode lets someone write, and Linux won't say that
   it's closed. The alternative saves space, and loses those writes.
-- **Is going back to the checkout's version after a check-in a change?** We assume not, because a
-  duplicate from before the check-in looks the same. The file is called untouched, and isn't put in
-  the review. The alternative is to call it conflicting, in duplicates too.
 - **What if a client's folder is renamed or removed while it's out?** Under a new name it's a new
   client, so a second person can check it out. The old copy can't be checked in or reviewed until
   the name is back. The alternative is to keep an id in each client's folder.
@@ -70,6 +67,8 @@
 - A copy that's edited after its check-in is treated like a revoked one, and compared with what it
   held at its checkout. But where the office has the checkout's version of a file again, the
   comparison is with the version that was checked in, so that undone work isn't offered again.
+- If that copy has a file as it was at the checkout, or lacks it again, while both its check-in and
+  the office have it otherwise, the file conflicts. That goes for a duplicate of the copy too.
 - Bringing an ended claim's copy back again with the same findings reuses its review folder as it
   stands. Remove the folder to have it made afresh.
 - A copy that's just as it was checked in isn't compared again. The command lists the reviews that

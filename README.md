@@ -117,7 +117,9 @@ NOTES.md has the finer rules.
   and the merge has exactly the copy's files.
 - The merge never puts a file below another, and it has every folder that its files need.
 - When a copy comes back after its claim was checked in, a safe change never replaces a version
-  that the office got after the checkout, or went back to after that check-in.
+  that the office got after the checkout, or went back to after that check-in. Every file that
+  differs from both the check-in's and the office's is listed. One that's as it was at the checkout
+  then conflicts. For these files, the first rule above measures changes from the check-in.
 - A review's name is never too long for a Linux folder.
 - Hashing the files, passing the right three versions in, which empty folders stay, and writing the
   merge and the review to disk are only tested.

@@ -47,7 +47,7 @@ pub fn check_in(office: Office, path: Path) -> Outcome {
   in_office = trees.scan(office_copy)
   closed = in_office.folders.filter(folder => trees.is_read_only(office_copy, folder))
   var sides = Sides { base, office: in_office, returned, closed }
-  if handed_in is some(earlier) { sides.base = sides.base_after_check_in(earlier) }
+  if handed_in is some(earlier) { sides = sides.after_check_in(earlier) }
   comparison = Comparison.new(sides)
   is_current = record.ending is none
   preface = if is_current { checked_in_preface(desk, record) } else { ended_preface(desk, record) }

@@ -12,9 +12,15 @@ pub table Verdict | label: Str {
 // One file's three versions. Each is none if that side has no such file.
 pub data Versions { base: Digest?, office: Digest?, returned: Digest? }
 
-// `base` is what the copy held when it left the office, or else a `base_after_check_in`.
-// `closed` has the office copy's subfolders whose mode lets nobody write.
-pub data Sides { base: Contents, office: Contents, returned: Contents, closed: Set<Text> = Set() }
+fn Versions.has_a_side_at_base(self) -> Bool { @office == @base or @returned == @base }
+
+pub data Sides {
+  base: Contents,  // what the copy held when it left the office, or else a `base_after_check_in`
+  office: Contents,
+  returned: Contents,
+  closed: Set<Text> = Set(),        // the office copy's subfolders whose mode lets nobody write
+  changed_back: Set<Text> = Set(),  // as `after_check_in` finds
+}
 
 pub spec fn Sides.is_closed_off(self, path: Str) -> Bool {
   any folder in @closed { is_below(path, folder) }
@@ -48,41 +54,81 @@ fn Sides.verdict(self, path: Str) -> Verdict {
   file = @versions(path)
   if file.returned == file.base { return :untouched }
   if file.office == file.returned { return :safe_to_adopt }
-  if file.office != file.base or @is_in_closed_folder(path) { :conflicting } else { :safe_to_adopt }
+  is_contested = file.office != file.base or @changed_back.has(path) or @is_in_closed_folder(path)
+  if is_contested { :conflicting } else { :safe_to_adopt }
 }
 
-// Returns the base for a claim that has already `handed_in` a copy. Where the office has the
-// checkout's version again, someone has undone that work, so it's measured from what was handed in.
-// Elsewhere the base stays, since this may be a duplicate that was made before the check-in.
-pub fn Sides.base_after_check_in(self, handed_in: Contents) -> Contents {
+// Returns the sides for a claim that has already `handed_in` a copy. A file that's as it was at the
+// checkout may be a correction, or a duplicate's from before the check-in, so a person has to
+// decide.
+pub fn Sides.after_check_in(take self, handed_in: Contents) -> Sides {
+  claim identical(result, Sides {
+    ..old self,
+    base: result.base,
+    changed_back: result.changed_back,
+  })
+
+  claim every path: Text {
+    file = (old self).versions(path)
+    result.base.files.get(path)
+      == if file.has_a_side_at_base() { handed_in.files.get(path) } else { file.base }
+  }
+
+  claim every path: Text {
+    file = (old self).versions(path)
+    result.changed_back.has(path)
+      == (file.returned == file.base
+        and handed_in.files.get(path) != file.base
+        and file.office != file.base)
+  }
+
+  changed_back = Set.of((@base.files.keys() + handed_in.files.keys()).filter(path => {
+    file = @versions(path)
+    file.returned == file.base
+      and handed_in.files.get(path) != file.base
+      and file.office != file.base
+  }))
+
+  base = @base_after_check_in(handed_in)
+  Sides { ..self, base, changed_back }
+}
+
+// Where either side has the checkout's version again, someone has undone the work that was handed
+// in, so it's measured from that. Elsewhere the base stays, since this may be a duplicate that was
+// made before the check-in.
+fn Sides.base_after_check_in(self, handed_in: Contents) -> Contents {
   claim every path: Text {
     file = @versions(path)
     result.files.get(path)
-      == if file.office == file.base { handed_in.files.get(path) } else { file.base }
+      == if file.has_a_side_at_base() { handed_in.files.get(path) } else { file.base }
   }
 
   var files = Map<Text, Digest>()
   paths = @base.files.keys() + handed_in.files.keys()
   for at, path in paths {
     invariant every other: Text {
-      side = if @office.files.get(other) == @base.files.get(other) { handed_in } else { @base }
+      side = if @versions(other).has_a_side_at_base() { handed_in } else { @base }
       files.get(other) == if paths[..at].has(other) { side.files.get(other) } else { none }
     }
 
-    is_as_taken = @office.files.get(path) == @base.files.get(path)
-    version = if is_as_taken { handed_in.files.get(path) } else { @base.files.get(path) }
+    is_undone = @versions(path).has_a_side_at_base()
+    version = if is_undone { handed_in.files.get(path) } else { @base.files.get(path) }
     if version is some(digest) { files[path] = digest }
   }
 
   Contents { files, folders: copy @base.folders }
 }
 
-// An office file stays unless the copy deleted that very version, and was free to.
+// The copy's version of this file can't simply take the place of the office's.
+spec fn Sides.is_contested(self, path: Str) -> Bool {
+  @office.files.get(path) != @base.files.get(path)
+    or @changed_back.has(path)
+    or @is_closed_off(path)
+}
+
+// An office file stays unless the copy deleted it, and that's uncontested.
 spec fn Sides.stays(self, path: Str) -> Bool {
-  @office.files.has(path)
-    and (@returned.files.has(path)
-      or @office.files.get(path) != @base.files.get(path)
-      or @is_closed_off(path))
+  @office.files.has(path) and (@returned.files.has(path) or @is_contested(path))
 }
 
 // The copy has this file, and one that stays in the office is above or below it, or a closed
@@ -97,9 +143,8 @@ pub spec fn Sides.has_no_room(self, path: Str) -> Bool {
 // The rule for a verdict, from the three sides alone.
 pub spec fn Sides.is_in_conflict(self, path: Str) -> Bool {
   file = @versions(path)
-  is_contested = file.office != file.base or @is_closed_off(path)
   file.returned != file.base
-    and ((is_contested and file.office != file.returned) or @has_no_room(path))
+    and ((@is_contested(path) and file.office != file.returned) or @has_no_room(path))
 }
 
 // The version of a file that a check-in has to leave in the office.
@@ -285,6 +330,7 @@ pub proof fn undisturbed_work_is_adopted(comparison: Comparison, path: Text) {
   spec sides = comparison.sides
 
   require sides.office.files == sides.base.files and sides.returned.has_room_for_all()
+  require sides.changed_back.is_empty()
   require every other: Text {
     if sides.is_closed_off(other) {
       sides.returned.files.get(other) == sides.base.files.get(other)
@@ -301,19 +347,26 @@ pub proof fn undisturbed_work_is_adopted(comparison: Comparison, path: Text) {
 // and in the copy that was checked in. So adopting it can't undo anybody's later work.
 pub proof fn afterthoughts_undo_nothing(sides: Sides, handed_in: Contents, path: Text) {
   spec file = sides.versions(path)
-  spec comparison = Comparison.new(Sides { ..sides, base: sides.base_after_check_in(handed_in) })
+  spec comparison = Comparison.new(sides.after_check_in(handed_in))
   claim if comparison.verdict(path) is :safe_to_adopt {
     file.office == file.returned
       or (file.office == file.base and file.office == handed_in.files.get(path))
   }
 }
 
-// Nothing that's done to a copy after its check-in goes unreported.
+// Nothing that's done to a copy after its check-in goes unreported, and going back to the
+// checkout's version is never taken for safe unless the office has too.
 pub proof fn afterthoughts_are_listed(sides: Sides, handed_in: Contents, path: Text) {
   spec file = sides.versions(path)
-  spec comparison = Comparison.new(Sides { ..sides, base: sides.base_after_check_in(handed_in) })
+  spec comparison = Comparison.new(sides.after_check_in(handed_in))
   claim if file.returned != handed_in.files.get(path) and file.returned != file.office {
     comparison.paths(:conflicting).has(path) or comparison.paths(:safe_to_adopt).has(path)
+  }
+
+  claim if file.returned == file.base
+      and handed_in.files.get(path) != file.base
+      and file.office != file.base {
+    comparison.paths(:conflicting).has(path)
   }
 }
 

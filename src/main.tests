@@ -526,9 +526,20 @@ test "of two duplicates of a copy, one is checked in and the other reviewed" wit
 
     (winner, loser) = if codes[0] == 0 { ("ann", "bob") } else { ("bob", "ann") }
     expect files_in("office/acme") == files_in("{winner}/acme")
-    expect reviews().map(review => review_files(review)) == [
-      ["conflicting/office/ledger: ledger {winner}", "conflicting/returned/ledger: ledger {loser}"],
+    var expected: List<Text> = [
+      "conflicting/office/ledger: ledger {winner}",
+      "conflicting/returned/ledger: ledger {loser}",
     ]
+
+    // Bob's has only the ledger, so after his check-in, Ann's other files look changed back.
+    if winner == "bob" {
+      expected.extend([
+        "conflicting/returned/2026/vat: vat 0",
+        "conflicting/returned/notes: notes 0",
+      ])
+    }
+
+    expect reviews().map(review => review_files(review)) == [expected.sorted()]
   })
 }
 

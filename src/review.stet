@@ -133,6 +133,7 @@ fn explanation(comparison: Comparison, path: Str) -> Text {
     :safe_to_adopt if file.office == file.returned => " ({in_copy} alike on both sides)"
     :safe_to_adopt => " ({in_copy})"
     :conflicting if comparison.sides.is_in_closed_folder(path) => " (in a closed folder)"
+    :conflicting if comparison.sides.changed_back.has(path) => " (changed back after its check-in)"
     :conflicting if comparison.clashes.has(path) =>
       " (one side has a file where the other has a folder)"
     :conflicting => " ({in_copy} in the copy, {in_office} in the office)"
