@@ -78,6 +78,9 @@ books checkin carol/acme
 | 3 | A file couldn't be read or written. After this or a crash, run the same command again |
 | 4 | There's a review folder to look at |
 
+If `status` can't read one client, it prints `birch: can't be read` in its place, says why on
+standard error, lists the rest and exits with 3.
+
 NOTES.md has the finer rules.
 
 ## What's proved
@@ -135,6 +138,8 @@ NOTES.md has the finer rules.
 - A file in a review, or a kept one, can be read by just those who could read it in the office, going
   by modes.
 - No copy is made inside a checked-out one, and one that has another inside it isn't checked in.
+- `status` lists the other clients and the reviews when some clients' records are damaged, lost or
+  unreadable.
 - With locks that keep nobody out: two checkouts still have one winner, and the first ending of a
   claim stands. test/no_locks.sh also tries the checkouts on a real disk, if strace can run there.
 - Generated histories agree with a plain model, in src/model.tests. They have two clients,

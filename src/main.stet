@@ -120,7 +120,7 @@ fn run(office_path: Path, command: Command) -> Exit {
       office.set_up(office_path)
       Console.print("The office is ready, and you are its accountant.")
     }
-    :status(none) => print(status.of_all(Office.open(office_path)))
+    :status(none) => return print_all_clients(Office.open(office_path))
     :status(some(client)) => print(status.of_client(Office.open(office_path), client))
     :checkout(client, options) => {
       made = lending.check_out(Office.open(office_path), client, options.by, options.into.path())
@@ -145,12 +145,45 @@ fn run(office_path: Path, command: Command) -> Exit {
   :done
 }
 
+// One client's trouble doesn't hide the others.
+fn print_all_clients(opened: Office) -> Exit {
+  var exit = Exit.done
+  for client in opened.clients() {
+    outcome = attempt(() => {
+      Console.print(status.in_brief(opened, client))
+      :done
+    })
+
+    if outcome is not :done {
+      Console.print("{shown(client)}: can't be read")
+      exit = :failed
+    }
+  }
+
+  print(status.of_reviews(opened, opened.reviews()))
+  exit
+}
+
 fn print(lines: [Text]) {
   for line in lines { Console.print(line) }
 }
 
-fn stop(exit: Exit, message: Str) -> u8 {
-  io.report(exit.code, "books: {system.unquoted_line(message)}")
+fn stop(exit: Exit, message: Str) -> Exit {
+  _ = io.report(exit.code, "books: {system.unquoted_line(message)}")
+  exit
+}
+
+// If `work` fails, this says why on standard error.
+fn attempt(work: fn() -> Exit fails Refused | claims.Refusal | Damaged | io.Error) -> Exit {
+  work() catch failure {
+    match failure {
+      Refused(refused) => stop(:refused, refused.message)
+      claims.Refusal(:already_out(held)) => stop(:refused, "that client is {holding(held)}")
+      claims.Refusal(:not_current(number)) => stop(:refused, "claim {number} isn't out")
+      Damaged(damaged) => stop(:failed, "{damaged.path} is damaged: {damaged.problem}")
+      io.Error(error) => stop(:failed, error.unquoted())
+    }
+  }
 }
 
 fn main() -> u8 {
@@ -159,16 +192,7 @@ fn main() -> u8 {
     return settings.report(e)
   }
 
-  path = office_path else return stop(:misused, "name the office with --office or BOOKS_OFFICE")
-  exit = run(path, options.command) catch failure {
-    return match failure {
-      Refused(refused) => stop(:refused, refused.message)
-      claims.Refusal(:already_out(held)) => stop(:refused, "that client is {holding(held)}")
-      claims.Refusal(:not_current(number)) => stop(:refused, "claim {number} isn't out")
-      Damaged(damaged) => stop(:failed, "{damaged.path} is damaged: {damaged.problem}")
-      io.Error(error) => stop(:failed, error.unquoted())
-    }
-  }
-
-  exit.code
+  path =
+    office_path else return stop(:misused, "name the office with --office or BOOKS_OFFICE").code
+  attempt(() => run(path, options.command)).code
 }

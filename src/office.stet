@@ -125,7 +125,9 @@ pub fn Office.is_within(self, place: Path) -> Bool { io.is_within(@path, place) 
 pub fn Office.clients(self) -> List<Text> {
   var names = Set.of(@records.list_names(clients_folder).filter(name => is_client_name(name)))
   for name in @folder.list_names() {
-    if @has_copy_of(name) { names.add(name) }
+    // One that can't be looked at is listed, so that its failure is reported as its own.
+    is_client = @has_copy_of(name) catch _ { true }
+    if is_client { names.add(name) }
   }
 
   names.keys().sorted()

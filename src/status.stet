@@ -4,13 +4,8 @@ import ./desk { Desk }
 import ./messages { history_line, holding, shown }
 import ./office { Office, pending_folder }
 
-pub fn of_all(office: Office) -> List<Text> {
-  var lines = List<Text>()
-  for client in office.clients() {
-    lines.push(summary(office, client, ledger_of(office, client)))
-  }
-
-  lines + of_reviews(office, office.reviews())
+pub fn in_brief(office: Office, client: Str) -> Text {
+  summary(office, client, ledger_of(office, client))
 }
 
 pub fn of_reviews(office: Office, names: [Text]) -> List<Text> {
