@@ -1,6 +1,9 @@
 // These tests run the real main on clients that have a closed folder.
 import server/scenarios { main_host, read_file, run_command, write_file }
-import ./main { ann_checks_out, files_in, review_files, reviews, set_mode, succeed, with_office }
+import ./main {
+  ann_checks_out, files_in, interrupt, mode_of, review_files, reviews, set_mode, succeed,
+  with_office,
+}
 
 test "a check-in doesn't change a closed year, even for root" with scenarios {
   with_office(() => {
@@ -57,5 +60,23 @@ test "a copy that was archived in a closed folder keeps its ticket" with scenari
     _ = succeed(ann_checks_out)
     _ = succeed("checkin ann/acme")
     expect files_in("office/acme") == before
+  })
+}
+
+test "a folder that's closed during a check-in isn't left closed with a change in it"
+    with scenarios {
+  set_time_limit(120s)
+  with_office(() => {
+    _ = succeed(ann_checks_out)
+    write_file("ann/acme/2026/vat", "vat ann")
+    (_, as_closed) = interrupt("checkin ann/acme", () => {
+      set_mode("office/acme/2026", 0o555)
+      read_file("office/acme/2026/vat")
+    })
+
+    // A change of permissions in the last moments before the exchange is undone.
+    if mode_of("office/acme/2026") == 0o555 {
+      expect read_file("office/acme/2026/vat") == as_closed
+    }
   })
 }
