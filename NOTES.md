@@ -58,7 +58,8 @@
 - A file conflicts if the other side has a file in the place of one of its folders, or has files in
   a folder of its name. Empty folders are lent and checked in, but aren't shown in a review.
 - A file that would take the place of a closed folder, or of one above it, conflicts even if that
-  folder is empty. A folder counts as closed if it is when the check-in compares the files.
+  folder is empty. If a folder is closed while a check-in runs, that fails and has to be run again,
+  unless it's so late that the closing is undone.
 - A check-in changes the files in a colleague's subfolder that the bookkeeper can't write to, unless
   it's closed. The old folder may stay in .books, with warnings, until its owner runs a command on
   that client. If it's the client's own folder, or one whose group she isn't in, she can check the

@@ -47,6 +47,8 @@ pub fn build(desk: Desk, comparison: Comparison, returned_copy: io.Folder, tree:
   for path in reverse folders {
     if not before.folders.has(path) { continue }
     mode = file_details.metadata_of(office_copy.subfolder(path)).mode & 0o7777
+    was_just_closed = mode & 0o222 == 0 and not comparison.sides.closed.has(path)
+    if was_just_closed { fail office_copy.error(path, :changed) }
     if mode & 0o700 != 0o700 { file_details.set_metadata(next, path, mode: mode) }
   }
 
