@@ -1,30 +1,10 @@
 # Notes
 
 ## Open questions about the spec
-- **Is an unchanged file "replaced" if the new office copy only has a copy of it?** That happens when
-  it can't be hard-linked, as with a colleague's file that the bookkeeper can't write to. We keep the
-  original if a program may be writing to it: its mode lets someone write, and Linux won't say that
-  it's closed. The alternative saves space, and loses those writes.
-- **What if a client's folder is renamed or removed while it's out?** Under a new name it's a new
-  client, so a second person can check it out. The old copy can't be checked in or reviewed until
-  the name is back. The alternative is to keep an id in each client's folder.
-- **Are the names of private files secret?** We assume not. A review's report and the tool's records
-  list them, even if they're in a subfolder that the reader can't open.
-- **Can the office copy change while a claim is out?** It's an ordinary folder, so we assume that it
-  can. A current claim's check-in is therefore compared three ways too. Where both sides changed a
-  file, the office keeps its version, and both versions go to a review folder.
-- **Who adopts a revoked copy's safe files?** Only the current claim may replace the office copy, so
-  the tool never does. Someone checks the client out, and copies them in from the review folder.
-- **Who is the accountant?** The Linux user who set the office up. That stops a mistake, and not a
-  colleague who edits the office's records by hand.
-- **What about symbolic links, pipes and devices?** They'd mean something else on another machine,
-  so a folder that has one is refused, and the message names it.
-- **Must it work on a share whose locks only hold on each machine?** We assume not, apart from
-  checkouts. There two checkouts still have one winner, and no claim or ending is overwritten, if
-  the share has hard links or can refuse to rename over a file. But a check-in that overlaps another
-  command on its client isn't safe: a claim that's just been revoked can still replace the office
-  copy. So rules 2, 3 and 6 need locks. The tool can't detect such a share. One that says it has no
-  locks makes a command fail.
+- **Is an unchanged file "replaced" if the new office copy only has a copy of it?** That happens
+  when it can't be hard-linked, as with a colleague's file that the bookkeeper can't write to. We
+  keep the original if a program may be writing to it: its mode lets someone write, and Linux won't
+  say that it's closed. The alternative saves space, and loses those writes.
 
 ## Rules that must always hold
 1. A client is out to one bookkeeper at a time, until it's checked in or revoked. Of two checkouts
@@ -35,23 +15,30 @@
 5. Only the accountant can revoke a claim, and a claim that has ended never comes back.
 6. After a crash or a power cut, the office copy is the old one or the new one, and never a mix.
    On a disk that can't exchange two folders, it may be missing until the next command restores it.
-7. Whatever an office file held before a check-in is afterward in the office copy, among the replaced
-   files or in a review, even after a crash once the next command on that client has run.
+7. Whatever an office file held before a check-in is afterward in the office copy, among the
+   replaced files or in a review, even after a crash once the next command on that client has run.
 8. No check-in changes what's in a closed folder.
 
 ## Other rules
 - A client is any folder directly in the office, except hidden ones, `_reviews` and `_replaced`. Its
-  claims go by that name, so don't rename a client that's out. A name of over 232 bytes may be too
-  long to lend, and a review's name has as much of the client's as fits.
+  claims go by that name, so don't rename a client that's out: under a new name it can be lent
+  again, and the old copy can't be checked in until the name is back. A name of over 232 bytes may
+  be too long to lend, and a review's name has as much of the client's as fits.
+- The accountant is the Linux user who set the office up. That stops a mistake, and not a colleague
+  who edits the office's records by hand.
+- A folder that has a symbolic link, a pipe or a device is refused, and the message names it.
+- The office copy may change while a claim is out, so a current claim is compared three ways too.
+  Where both sides changed a file, the office keeps its version, and both go to a review.
 - A copy is tied to its claim by its `.books-ticket.json`. It can be moved or renamed, and anyone
   who has it can check it in. No command copies a ticket, even one in a subfolder, though one in a
   closed folder stays there. The name after `--by` is only for people to read.
 - A copy can't be made in, or checked in from, the office itself. It's private to whoever took it,
   never replaces an existing folder, and isn't changed or removed by a check-in.
-- A copy can't be made in a folder that has a ticket, or below one, even if that claim has ended. The
-  search stops at a folder that the user can't enter. A copy that has a ticket in a subfolder can't
-  be checked in. A read-only copy has no ticket, so one that's moved into a copy by hand counts as
-  that client's files. Nothing stops `init` or `--into` from writing inside another office's client.
+- A copy can't be made in a folder that has a ticket, or below one, even if that claim has ended.
+  The search stops at a folder that the user can't enter. A copy that has a ticket in a subfolder
+  can't be checked in. A read-only copy has no ticket, so one that's moved into a copy by hand
+  counts as that client's files. Nothing stops `init` or `--into` from writing inside another
+  office's client.
 - Adding and deleting a file count as changes, and a rename is one of each. A change of permissions
   doesn't count. The same change on both sides is safe to adopt.
 - A file that only the office changed is untouched, and one that only the office added isn't listed.
@@ -86,4 +73,9 @@
 - A check-in keeps the permissions of the office's files and folders, though whatever it makes anew
   belongs to whoever ran it. New files, and the tool's records, are as open as the office's folder.
   A review folder is as open as the client's, and its subfolders shut out whoever the office's do.
+- The names of private files aren't secret. A review's report and the tool's records list them.
+- Rules 2, 3, 6 and 7 need locks that work between machines, and the tool can't detect a share whose
+  locks don't. There two checkouts still have one winner, and no claim or ending is overwritten, if
+  the share has hard links or can refuse to rename over a file. One that says it has no locks makes
+  a command fail.
 - Commands on one client take turns, and wait as long as that takes. Times are shown in UTC.

@@ -65,9 +65,11 @@ books checkin carol/acme
   that are made directly in the office, or against losing its disk.
 - They and their folders have the permissions that they had at that check-in. If you make something
   private later, do the same in `_replaced`.
+- Something in the way of that folder sends the files to a review instead.
 - What a program writes to a kept file doesn't reach the office copy, and nobody is told of it.
-- If the bookkeeper can't write to a colleague's file, or the disk has no hard links, unchanged files
-  may be kept too. Of those, a read-only one is assumed not to be open for writing.
+- If the bookkeeper can't write to a colleague's file or folder, or the disk has no hard links,
+  unchanged files may be kept too. But an unchanged file that's read-only is assumed not to be open
+  for writing.
 
 ### Exit codes
 | Exit code | Meaning |
@@ -87,20 +89,21 @@ NOTES.md has the finer rules.
 **Claims**
 - A client's ledger never has two claims out. It grants a checkout exactly when none is out, and it
   never reopens a claim or rewrites how one ended. It recognizes exactly the tickets that it issued.
-- A checkout's new claim, or a claim's ending, is saved only once the ledger has allowed it, and only
-  under a name that's free. No command overwrites either file. That none is removed, and that they
-  load back as the same ledger, are only tested. Refusing a name that's taken is the disk's job.
+- A checkout's new claim, or a claim's ending, is saved only once the ledger has allowed it, and
+  only under a name that's free. No command overwrites either file. That none is removed, and that
+  they load back as the same ledger, are only tested. Refusing a name that's taken is the disk's
+  job.
 - No command revokes a claim unless it's run by the user who's recorded as the accountant. That the
   accountant always can is only tested.
 
 **The office copy**
 - It's only exchanged for a returned copy whose ticket has that client's name, and the number and
-  token of the current claim, in a ledger that was read after taking the client's lock. That the lock
-  keeps other runs out is up to the disk.
+  token of the current claim, in a ledger that was read after taking the client's lock. That the
+  lock keeps other runs out is up to the disk.
 - Nothing else can write to it, as far as the compiler can check. Every change goes through an open
   file or folder, and only two places open a folder to edit. One is the destination of a copy, which
-  is first checked to be outside the office. The other is src/root.stet, whose one other change to an
-  office copy is to put the old one back in an empty place, as a check-in is settled.
+  is first checked to be outside the office. The other is src/root.stet, whose one other change to
+  an office copy is to put the old one back in an empty place, as a check-in is settled.
 - That stops at src/root.stet itself, which is short enough to read. The rest of the program gets
   the office open only to read, and .books and _reviews open to edit, and std enforces those bounds
   at run time. It's only tested that a copy's destination is checked against the right office, that
@@ -108,21 +111,22 @@ NOTES.md has the finer rules.
   modes.
 
 **Verdicts and the merge,** given the digests of the three versions, and no timestamps
-- A file is untouched exactly when the copy didn't change it. It conflicts exactly when the copy
-  changed it, and either the office has another version that's new or in a closed folder, or the
-  office keeps a file above or below it, or a closed folder in its way.
+- A file is untouched exactly when the copy didn't change it. A changed one conflicts exactly when
+  it has no room, because the office keeps a file above or below it or a closed folder in its way,
+  or when it differs from the office's and one of these is so: the office changed it too, it's in a
+  closed folder, or it was changed back after its check-in.
 - The merge that a check-in builds from has the copy's version of each safe change, and the office's
   version of every other file. So it undoes no change of the office's, and each change of the copy's
   is either in it or listed as conflicting.
 - The merge adds, changes and deletes no file in a closed folder, and keeps that folder and those in
-  it. Finding the closed folders, and adding no empty folder to one, are only tested.
-- If the office's files didn't change and the copy left the closed folders alone, nothing conflicts
-  and the merge has exactly the copy's files.
+  it. Finding the closed folders, and that no empty folder is added to one, are only tested.
+- If the office's files didn't change and a current claim's copy left the closed folders alone,
+  nothing conflicts and the merge has exactly the copy's files.
 - The merge never puts a file below another, and it has every folder that its files need.
-- When a copy comes back after its claim was checked in, a safe change never replaces a version
-  that the office got after the checkout, or went back to after that check-in. Every file that
-  differs from both the check-in's and the office's is listed. One that's as it was at the checkout
-  then conflicts. For these files, the first rule above measures changes from the check-in.
+- When a copy comes back after its claim was checked in, a safe change never replaces a version that
+  the office got after the checkout, or went back to after that check-in. Every file that differs
+  from both the check-in's version and the office's is listed as safe or conflicting. It conflicts
+  if it's as it was at the checkout.
 - A review's name is never too long for a Linux folder.
 - Hashing the files, passing the right three versions in, which empty folders stay, and writing the
   merge and the review to disk are only tested.
@@ -135,8 +139,8 @@ NOTES.md has the finer rules.
   command runs is kept.
 - A check-in keeps the files that it replaces or deletes, whatever cuts it off, and later commands
   leave them alone.
-- A file in a review, or a kept one, can be read by just those who could read it in the office, going
-  by modes.
+- A file in a review, or a kept one, can be read by just those who could read it in the office,
+  going by modes.
 - No copy is made inside a checked-out one, and one that has another inside it isn't checked in.
 - `status` lists the other clients and the reviews when some clients' records are damaged, lost or
   unreadable.
@@ -145,8 +149,8 @@ NOTES.md has the finer rules.
 - Generated histories agree with a plain model, in src/model.tests. They have two clients,
   subfolders, empty folders, files in a folder's way, closed folders, read-only copies and
   misleading timestamps.
-- On a real disk: twenty checkouts at once, misleading timestamps, open files, pipes, modes and ACLs,
-  and killing the check-in of 10,000 files. By hand, a client with 100,000 files and 2.3 GB took 12 s
-  to check out and 21 s to check in, in 90 MB of memory.
+- On a real disk: twenty checkouts at once, misleading timestamps, open files, pipes, modes and
+  ACLs, and killing the check-in of 10,000 files. By hand, a client with 100,000 files and 2.3 GB
+  took 12 s to check out and 21 s to check in, in 90 MB of memory.
 - Not tried: a real network share, or several real user accounts. test/colleague.sh stands in for
   those, if it's run as root, by giving files another owner.

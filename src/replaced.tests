@@ -80,7 +80,7 @@ fn inode_of(path: Str) -> Int? {
   main_host().run_function(() => (io.Folder.open_to_read(".").stat(path) catch _ { none })?.inode)
 }
 
-// Checks in with a late edit, in the moment before the old office copy is looked over.
+// Checks in, and edits the office's ledger at each moment before the exchange in turn.
 fn check_in_with_late_edit() {
   (result, _) = interrupt("checkin ann/acme", () => {
     if read_file("office/acme/notes") is not none { write_file("office/acme/ledger", "late edit") }

@@ -31,7 +31,7 @@ pub fn replaced_folder(client: Str, number: Int) -> Text {
 }
 
 // Moves a synced folder from the records to a claim's `replaced_folder`. It returns false if that's
-// taken or shut off. The replaced files aren't lent out, so nothing else can change or remove them.
+// taken or shut off. That folder isn't lent out, so no later command can remove what's in it.
 pub fn Root.keep_replaced(self, draft: Str, client: Str, number: Int) -> Bool {
   claim never uses files except [io.Folder.make_folders, io.Folder.rename_new]
 
