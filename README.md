@@ -153,4 +153,4 @@ NOTES.md has the finer rules.
   ACLs, and killing the check-in of 10,000 files. By hand, a client with 100,000 files and 2.3 GB
   took 12 s to check out and 21 s to check in, in 90 MB of memory.
 - Not tried: a real network share, or several real user accounts. test/colleague.sh stands in for
-  those, if it's run as root, by giving files another owner.
+  the accounts, if it's run as root, by giving files another owner.
