@@ -1,10 +1,12 @@
 # Notes
 
 ## Open questions about the spec
-- **Is an unchanged file "replaced" if the new office copy only has a copy of it?** That happens
-  when it can't be hard-linked, as with a colleague's file that the bookkeeper can't write to. We
-  keep the original if a program may be writing to it: its mode lets someone write, and Linux won't
-  say that it's closed. The alternative saves space, and loses those writes.
+- **What if someone puts a file in a review where the returned copy had deleted it?** Returned
+  versions are used "as they now stand", so that file is adopted in place of the deletion. The
+  alternative ignores it, and deletes the office's.
+- **What if an office file is saved in the instant between an adoption's last look and its
+  exchange?** Linux can't make those one step, so rule 9 can't be kept there. As in a check-in, that
+  version goes to a rescued review, and the exit code is 4.
 
 ## Rules that must always hold
 1. A client is out to one bookkeeper at a time, until it's checked in or revoked. Of two checkouts
@@ -18,6 +20,13 @@
 7. Whatever an office file held before a check-in is afterward in the office copy, among the
    replaced files or in a review, even after a crash once the next command on that client has run.
 8. No check-in changes what's in a closed folder.
+9. Adopting only replaces or deletes the very version that its review was compared with.
+10. Whatever a review held is after its adoption in a review or in `_replaced`, no more readable
+    than before.
+11. After a crash, the next command on that client leaves an adoption wholly done or wholly undone,
+    and the client isn't left out.
+
+An adoption is a claim and its check-in, so every rule here about those applies to it too.
 
 ## Other rules
 - A client is any folder directly in the office, except hidden ones, `_reviews` and `_replaced`. Its
@@ -67,6 +76,8 @@
   folder or a change of permissions that's made in the office in those moments may be undone.
 - Linux only says that a file is open for writing if it's on a local disk, and you own it or are
   root. Any other open file goes among the replaced files, and nothing warns that it's in use.
+- An unchanged file that can't be hard-linked is replaced by a copy. Its original is kept too if a
+  program may be writing to it: its mode lets someone write, and Linux won't say that it's closed.
 - Replaced files go to a rescued review, with exit code 4, if their folder's name is taken or can't
   be made. When something else is rescued too, so may those that can't be hard-linked.
 - A check-in that's run again only says where the replaced files are if it was left to move them.
@@ -74,8 +85,23 @@
   belongs to whoever ran it. New files, and the tool's records, are as open as the office's folder.
   A review folder is as open as the client's, and its subfolders shut out whoever the office's do.
 - The names of private files aren't secret. A review's report and the tool's records list them.
-- Rules 2, 3, 6 and 7 need locks that work between machines, and the tool can't detect a share whose
-  locks don't. There two checkouts still have one winner, and no claim or ending is overwritten, if
-  the share has hard links or can refuse to rename over a file. One that says it has no locks makes
-  a command fail.
+- A review lists its open files in its `.books-review.json`, so it can be renamed within `_reviews`.
+  One without that file counts as made before `adopt`, even if a later check-in has reused it.
+- Files that people add to a review aren't adopted unless they're open. They move with the review.
+- A returned version has gone missing if nothing, or a folder, is in its place, even with `--keep`.
+  A link or a pipe there is refused as in a copy. So is a file that's open for writing, except by
+  `--preview`.
+- Every file in a `-left` review conflicts, so adopting one takes `--take`.
+- An adoption stops, and changes nothing, if a file that it's about to replace or delete is edited
+  while it runs. One that's undone, by that or a crash, gives its claim's number back.
+- An adoption leaves a stray ticket where it is in the office copy.
+- An adopted file gets its permissions as in a check-in, and not from the review. A returned version
+  in a `-left` review also shuts out whoever the earlier review did.
+- An adopted review becomes a rescued one, with exit code 4, if its place in `_replaced` is taken or
+  can't be reached. If it can't be renamed either, it stays as it is.
+- If a `-left` review's name is taken, it gets a random suffix.
+- Rules 2, 3, 6, 7 and 9 to 11 need locks that work between machines, and the tool can't detect a
+  share whose locks don't. There two checkouts still have one winner, and no claim or ending is
+  overwritten, if the share has hard links or can refuse to rename over a file. One that says it has
+  no locks makes a command fail.
 - Commands on one client take turns, and wait as long as that takes. Times are shown in UTC.
