@@ -4,6 +4,7 @@ import ./claims { Record }
 import ./compare { Comparison, Sides }
 import ./contents { Contents }
 import ./desk { Desk }
+import ./manifest { Manifest, open_files }
 import ./messages { Refused, history_line, holding, shown }
 import ./office { Office }
 import ./replacing
@@ -51,8 +52,10 @@ pub fn check_in(office: Office, path: Path) -> Outcome {
   comparison = Comparison.new(sides)
   is_current = record.ending is none
   preface = if is_current { checked_in_preface(desk, record) } else { ended_preface(desk, record) }
+  files = open_files(comparison, are_applied: is_current)
   prepared = Review {
     comparison,
+    manifest: Manifest { client: ticket.client, number: ticket.number, token: ticket.token, files },
     office_copy,
     returned_copy,
     access: :as_in_office(office.root, ticket.client),

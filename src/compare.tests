@@ -1,5 +1,5 @@
 // Each word is a file and its digest, as in a/b=1, or a folder, as in a/.
-fn holding(words: Str) -> Contents {
+pub fn holding(words: Str) -> Contents {
   var held = Contents {}
   for word in words.words() {
     (path, digest) = word.cut('=')
@@ -10,7 +10,7 @@ fn holding(words: Str) -> Contents {
   held
 }
 
-fn compared(base: Str, office: Str, returned: Str) -> Comparison {
+pub fn compared(base: Str, office: Str, returned: Str) -> Comparison {
   Comparison.new(Sides {
     base: holding(base),
     office: holding(office),

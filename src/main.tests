@@ -211,7 +211,7 @@ pub fn reviews() -> List<Text> {
 }
 
 pub fn review_files(review: Str) -> List<Text> {
-  files_in(review).filter(line => not line.starts_with("REPORT.txt"))
+  files_in(review).filter(line => line.cut(':').0 is not "REPORT.txt" | ".books-review.json")
 }
 
 const findings: List<Text> = [

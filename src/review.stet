@@ -1,6 +1,7 @@
 // A review folder has the files that a person has to decide about:
 //
 //     REPORT.txt                 every file's verdict
+//     .books-review.json         a Manifest, for `adopt`
 //     safe-to-adopt/             changes that weren't applied, because their claim had ended
 //     conflicting/office/        the office's version of each conflicting file
 //     conflicting/returned/      the returned copy's
@@ -11,6 +12,7 @@ import json
 import sha256
 import ./compare { Comparison, Verdict }
 import ./contents { Contents, Digest, parents }
+import ./manifest { Manifest, manifest_name }
 import ./messages { shown }
 import ./trees
 
@@ -20,6 +22,7 @@ const max_name_bytes = 255  // Linux allows no more in one name.
 // `preface` opens the report, and says whose copy this is and what was done with it.
 pub data Review {
   comparison: read Comparison,
+  manifest: Manifest,
   office_copy: read io.Folder,
   returned_copy: read io.Folder,
   access: trees.Access,
@@ -65,6 +68,7 @@ pub fn Review.write(self, folder: io.Folder) {
   sides = @comparison.sides
   conflicts = @comparison.paths(:conflicting)
   folder.save("REPORT.txt", @report(), durable: false)
+  folder.save(manifest_name, json.encode(@manifest), durable: false)
   @keep(conflicts, @office_copy, sides.office, folder, "conflicting/office")
   @keep(conflicts, @returned_copy, sides.returned, folder, "conflicting/returned")
   if @has_safe_files {

@@ -1,0 +1,36 @@
+// What a review leaves to be decided. It's saved in the review, so the two are published together.
+import json { Json }
+import ./claims { Number }
+import ./compare { Comparison }
+import ./contents { Digest }
+
+pub const manifest_name = ".books-review.json"
+
+pub data OpenFile {
+  compared: Digest?,  // the office's version when the review was made
+  is_conflicting: Bool,
+  is_deleted: Bool,  // in the returned copy
+}
+
+// The number and the token are those of the claim whose work this is.
+pub data Manifest { client: Text, number: Number, token: Text, files: Map<Text, OpenFile> }
+
+pub Manifest is Json { is_saved = true }
+
+// Returns the conflicts, and the safe changes that the office hasn't got. It has them all if they
+// `are_applied` by the check-in that makes the review.
+pub fn open_files(comparison: Comparison, are_applied: Bool) -> Map<Text, OpenFile> {
+  sides = comparison.sides
+  waiting = if are_applied { [] } else { comparison.paths(:safe_to_adopt) }
+  lacking = waiting.filter(path => sides.office.files.get(path) != sides.returned.files.get(path))
+  var files = Map<Text, OpenFile>()
+  for path in comparison.paths(:conflicting) + lacking {
+    files[path] = OpenFile {
+      compared: sides.office.files.get(path),
+      is_conflicting: comparison.verdict(path) is :conflicting,
+      is_deleted: not sides.returned.files.has(path),
+    }
+  }
+
+  files
+}
