@@ -12,6 +12,12 @@ pub table Verdict | label: Str {
 // One file's three versions. Each is none if that side has no such file.
 pub data Versions { base: Digest?, office: Digest?, returned: Digest? }
 
+pub table change(before: Digest?, after: Digest?) -> Str {
+  none | _    => "added"
+  _    | none => "deleted"
+  _    | _    => "changed"
+}
+
 fn Versions.has_a_side_at_base(self) -> Bool { @office == @base or @returned == @base }
 
 pub data Sides {

@@ -10,8 +10,8 @@ import file_details
 import io
 import json
 import sha256
-import ./compare { Comparison, Verdict }
-import ./contents { Contents, Digest, parents }
+import ./compare { Comparison, Verdict, change }
+import ./contents { Contents, parents }
 import ./manifest { Manifest, manifest_name }
 import ./messages { shown }
 import ./trees
@@ -142,10 +142,4 @@ fn explanation(comparison: Comparison, path: Str) -> Text {
       " (one side has a file where the other has a folder)"
     :conflicting => " ({in_copy} in the copy, {in_office} in the office)"
   }
-}
-
-table change(before: Digest?, after: Digest?) -> Str {
-  none | _    => "added"
-  _    | none => "deleted"
-  _    | _    => "changed"
 }
