@@ -46,7 +46,7 @@ pub fn check_in(office: Office, path: Path) -> Outcome {
   office_copy = desk.office_copy()
   base = desk.list(record.made, :taken)
   in_office = trees.scan(office_copy)
-  closed = in_office.folders.filter(folder => trees.is_read_only(office_copy, folder))
+  closed = trees.closed_folders(office_copy, in_office)
   var sides = Sides { base, office: in_office, returned, closed }
   if handed_in is some(earlier) { sides = sides.after_check_in(earlier) }
   comparison = Comparison.new(sides)

@@ -5,6 +5,7 @@ import io
 import settings
 import system
 import unix { FileControl, Process }
+import ./adopt { Choices }
 import ./checkin
 import ./claims
 import ./desk { Desk }
@@ -82,6 +83,7 @@ type Command =
   | status(client: Text?)              // list who has which client, or one client's claims
   | checkout(client: Text, Checkout)   // claim a client, and take a copy to work on
   | checkin(folder: cli.File)          // bring a copy back, whether or not its claim was revoked
+  | adopt(review: cli.File, Adopt)     // bring a review's work into the office copy
   | read_only(client: Text, ReadOnly)  // take a read-only copy, even of a client that's out
   // end a claim without its copy (accountant only)
   | revoke(client: Text, number: claims.Number, Revoke)
@@ -93,6 +95,16 @@ data Checkout {
   into: cli.File,  // the folder to put the copy in
 }
 
+data Adopt {
+  by: Name,  // the bookkeeper who adopts it
+  // adopt this file's returned version, though the review calls it conflicting
+  to_take: List<Text>,
+  to_keep: List<Text>,  // keep the office's version of this file
+  preview: Bool,        // say what would happen, and change nothing
+}
+  where not to_take.any(path => to_keep.has(path)),
+    "a path can't be given to both --take and --keep"
+
 data ReadOnly {
   into: cli.File,  // the folder to put the copy in
 }
@@ -103,6 +115,11 @@ data Revoke {
 
 Options is cli.Cli { office as "--office DIR", command as "COMMAND" }
 Checkout is cli.Cli { by as "--by NAME", into as "--into DIR" }
+
+Adopt is cli.Cli {
+  by as "--by NAME", to_take as "--take PATH", to_keep as "--keep PATH"
+}
+
 ReadOnly is cli.Cli { into as "--into DIR" }
 Revoke is cli.Cli { reason as "--reason TEXT" }
 
@@ -131,6 +148,11 @@ fn run(office_path: Path, command: Command) -> Exit {
       outcome = checkin.check_in(opened, folder.path())
       print(outcome.lines + status.of_reviews(opened, outcome.reviews))
       if not outcome.reviews.is_empty() { return :needs_review }
+    }
+    :adopt(review, options) => {
+      if not options.preview { fail Refused { message: "adopt needs --preview for now" } }
+      choices = Choices { to_take: options.to_take, to_keep: options.to_keep }
+      print(adopt.preview(Office.open(office_path), review.path(), choices))
     }
     :read_only(client, options) => {
       name = lending.copy_read_only(Office.open(office_path), client, options.into.path())

@@ -916,7 +916,7 @@ test "one client's books aren't filed under another" with scenarios {
   })
 }
 
-fn move(from: Str, to: Str) {
+pub fn move(from: Str, to: Str) {
   main_host().run_function(() => {
     io.Folder.open_to_edit(".").rename_new(from, to) catch failure { panic("{failure}") }
   })

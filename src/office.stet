@@ -135,6 +135,13 @@ pub fn Office.clients(self) -> List<Text> {
 
 pub fn Office.review_path(self, name: Str) -> Text { @folder.name_of("{reviews_name}/{name}") }
 
+// Returns a folder's name among the reviews, whatever path it was opened by.
+pub fn Office.review_name(self, opened: io.Folder) -> Text? {
+  wanted = try opened.stat()
+  entries = @folder.list(reviews_name) catch io.Error { reason: :missing, .. } { [] }
+  entries.first_where(entry => entry.stat.is_same_file(wanted))?.name
+}
+
 // Moves a synced folder in among the reviews. If one has that name already, it has the same
 // findings and someone may be working in it, so it stays.
 pub fn Office.publish_review(self, draft: Str, name: Str) {

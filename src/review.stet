@@ -12,10 +12,12 @@ import json
 import sha256
 import ./compare { Comparison, Verdict, change }
 import ./contents { Contents, parents }
-import ./manifest { Manifest, manifest_name }
+import ./manifest { Manifest, OpenFile, manifest_name }
 import ./messages { shown }
 import ./trees
 
+const safe_part = "safe-to-adopt"
+const returned_part = "conflicting/returned"
 const id_bytes = 6
 const max_name_bytes = 255  // Linux allows no more in one name.
 
@@ -42,6 +44,11 @@ pub fn rescue_name(client: Str, number: Int) -> Text {
   folder_name(client, number, "rescued-{codec.hex(Random.bytes(id_bytes))}")
 }
 
+pub fn is_rescued(name: Str) -> Bool { name.cut_last('-').0.ends_with("-rescued") }
+
+expect is_rescued("acme-claim-1-rescued-0123456789ab")
+expect not is_rescued("dogs-rescued-claim-1-0123456789ab")
+
 // Returns true if a folder among the reviews has either kind of name for this claim.
 pub fn is_for_claim(name: Str, client: Str, number: Int) -> Bool {
   id = name.last_bytes(2 * id_bytes)
@@ -63,6 +70,11 @@ fn folder_name(client: Str, number: Int, tag: Str) -> Text {
   "{client.first_bytes(max_name_bytes - suffix.size)}{suffix}"
 }
 
+// Returns where in a review an open file's returned version is.
+pub fn place_of(path: Str, file: OpenFile) -> Text {
+  "{if file.is_conflicting { returned_part } else { safe_part }}/{path}"
+}
+
 // Fills an empty folder, without syncing it.
 pub fn Review.write(self, folder: io.Folder) {
   sides = @comparison.sides
@@ -70,15 +82,9 @@ pub fn Review.write(self, folder: io.Folder) {
   folder.save("REPORT.txt", @report(), durable: false)
   folder.save(manifest_name, json.encode(@manifest), durable: false)
   @keep(conflicts, @office_copy, sides.office, folder, "conflicting/office")
-  @keep(conflicts, @returned_copy, sides.returned, folder, "conflicting/returned")
+  @keep(conflicts, @returned_copy, sides.returned, folder, returned_part)
   if @has_safe_files {
-    @keep(
-      @comparison.paths(:safe_to_adopt),
-      @returned_copy,
-      sides.returned,
-      folder,
-      "safe-to-adopt",
-    )
+    @keep(@comparison.paths(:safe_to_adopt), @returned_copy, sides.returned, folder, safe_part)
   }
 }
 
