@@ -11,7 +11,7 @@ import ./replacing
 import ./review { Review }
 import ./root { replaced_folder }
 import ./ticket { Ticket }
-import ./trees
+import ./trees { Source }
 
 // `reviews` names the review folders that someone has to look at.
 pub data Outcome { lines: List<Text>, reviews: List<Text> }
@@ -19,7 +19,7 @@ pub data Outcome { lines: List<Text>, reviews: List<Text> }
 pub fn check_in(office: Office, path: Path) -> Outcome {
   // The ticket that replaces the office copy is the one that came back, and not one from the
   // ledger.
-  claim before replacing.replace_office_copy(_, shown_ticket, _) {
+  claim before replacing.replace_office_copy(_, shown_ticket, _, _) {
     last Ticket.found_in returned some(found) and found == shown_ticket
   }
 
@@ -53,21 +53,25 @@ pub fn check_in(office: Office, path: Path) -> Outcome {
   is_current = record.ending is none
   preface = if is_current { checked_in_preface(desk, record) } else { ended_preface(desk, record) }
   files = open_files(comparison, are_applied: is_current)
+  report = review.report_on(preface, comparison)
+  source = Source { folder: returned_copy }
   prepared = Review {
-    comparison,
+    name: review.name_for(desk.client, ticket.number, report, comparison.sides),
+    report,
     manifest: Manifest { client: ticket.client, number: ticket.number, token: ticket.token, files },
+    safe_files: if is_current { [] } else { comparison.paths(:safe_to_adopt) },
+    office: comparison.sides.office,
+    returned: comparison.sides.returned.files,
     office_copy,
-    returned_copy,
+    source,
     access: :as_in_office(office.root, ticket.client),
-    preface,
-    has_safe_files: not is_current,
   }
 
   if is_current {
     desk.save_list(record.made, :returned, comparison.sides.returned)
-    replacing.replace_office_copy(edit desk, ticket, prepared)
+    replacing.replace_office_copy(edit desk, ticket, comparison, prepared)
   } else {
-    set_aside(edit desk, prepared, prepared.name(desk.client, ticket.number))
+    set_aside(edit desk, prepared)
   }
 
   changes = review.listing(comparison, [:conflicting, :safe_to_adopt])
@@ -110,9 +114,9 @@ fn scan_returned(folder: io.Folder) -> Contents {
   found
 }
 
-fn set_aside(edit desk: Desk, prepared: Review, name: Str) {
+fn set_aside(edit desk: Desk, prepared: Review) {
   scratch = desk.fill_scratch(path => prepared.write(desk.office.records.subfolder(path)))
-  desk.publish_review(scratch, name)
+  desk.publish_review(scratch, prepared.name)
 }
 
 fn checked_in_preface(desk: Desk, record: Record) -> List<Text> {

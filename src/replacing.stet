@@ -10,6 +10,7 @@
 // the check-in or forget it.
 import json { Json }
 import ./claims { Number }
+import ./compare { Comparison }
 import ./contents { Contents }
 import ./desk { Desk }
 import ./late_edits { Sieve }
@@ -27,7 +28,12 @@ data Plan { number: Number, next_inode: Int, replaced: Contents, review_name: Te
 Plan is Json { is_saved = true }
 
 // Applies the changes that are safe to adopt, publishes the conflicts and ends the claim.
-pub fn replace_office_copy(edit desk: Desk, ticket: Ticket, review: Review) {
+pub fn replace_office_copy(
+  edit desk: Desk,
+  ticket: Ticket,
+  comparison: Comparison,
+  review: Review,
+) {
   // Only the current claim can replace the office copy.
   proved require ticket.client == desk.client
   proved require desk.ledger.current() is some(held)
@@ -37,7 +43,7 @@ pub fn replace_office_copy(edit desk: Desk, ticket: Ticket, review: Review) {
     client == ticket.client and pending == pending_folder(client) and prepare returned _
   }
 
-  prepare(desk, ticket.number, review)
+  prepare(desk, ticket.number, comparison, review)
   desk.office.root.exchange(desk.client, pending_folder(desk.client)) catch failure {
     settle(edit desk)  // This puts back an office copy that was displaced.
     fail failure
@@ -47,11 +53,11 @@ pub fn replace_office_copy(edit desk: Desk, ticket: Ticket, review: Review) {
   if desk.ledger.current() is not none { fail desk.office.folder.error(desk.client, :changed) }
 }
 
-fn prepare(desk: Desk, number: Number, review: Review) {
+fn prepare(desk: Desk, number: Number, comparison: Comparison, review: Review) {
   records = desk.office.records
   prepared = desk.fill_scratch(scratch => {
-    staging.build(desk, review.comparison, review.returned_copy, "{scratch}/tree")
-    if not review.comparison.paths(:conflicting).is_empty() {
+    staging.build(desk, comparison, review.source, "{scratch}/tree")
+    if not review.conflicts().is_empty() {
       trees.make_folder_like(review.office_copy, records, "{scratch}/review")
       review.write(records.subfolder("{scratch}/review"))
     }
@@ -60,8 +66,8 @@ fn prepare(desk: Desk, number: Number, review: Review) {
       number,
       next_inode: records.subfolder("{scratch}/tree").stat()?.inode
         else panic("an open folder has a stat"),
-      replaced: review.comparison.sides.office,
-      review_name: review.name(desk.client, number),
+      replaced: comparison.sides.office,
+      review_name: review.name,
     }
 
     records.save("{scratch}/plan.json", json.encode(plan), durable: false)

@@ -10,32 +10,32 @@ import file_details
 import io
 import json
 import sha256
-import ./compare { Comparison, Verdict, change }
-import ./contents { Contents, parents }
+import ./compare { Comparison, Sides, Verdict, change }
+import ./contents { Contents, Digest, parents }
 import ./manifest { Manifest, OpenFile, manifest_name }
 import ./messages { shown }
-import ./trees
+import ./trees { Source }
 
 const safe_part = "safe-to-adopt"
 const returned_part = "conflicting/returned"
 const id_bytes = 6
 const max_name_bytes = 255  // Linux allows no more in one name.
 
-// `preface` opens the report, and says whose copy this is and what was done with it.
 pub data Review {
-  comparison: read Comparison,
+  name: Text,
+  report: Text,
   manifest: Manifest,
+  safe_files: List<Text> = [],
+  office: read Contents,
+  returned: read Map<Text, Digest>,
   office_copy: read io.Folder,
-  returned_copy: read io.Folder,
+  source: read Source,  // of the returned versions
   access: trees.Access,
-  preface: List<Text>,
-  has_safe_files: Bool,
 }
 
 // The same findings get the same name, so bringing a copy back twice makes one review.
-pub fn Review.name(self, client: Str, number: Int) -> Text {
-  sides = @comparison.sides
-  findings = concat([@report(), json.encode(sides.office), json.encode(sides.returned)])
+pub fn name_for(client: Str, number: Int, report: Str, sides: Sides) -> Text {
+  findings = concat([report, json.encode(sides.office), json.encode(sides.returned)])
   folder_name(client, number, codec.hex(sha256.sha256(findings)[..id_bytes]))
 }
 
@@ -75,35 +75,43 @@ pub fn place_of(path: Str, file: OpenFile) -> Text {
   "{if file.is_conflicting { returned_part } else { safe_part }}/{path}"
 }
 
+pub fn Review.conflicts(self) -> List<Text> {
+  @manifest.files.keys().filter(path => @manifest.files[path].is_conflicting)
+}
+
 // Fills an empty folder, without syncing it.
 pub fn Review.write(self, folder: io.Folder) {
-  sides = @comparison.sides
-  conflicts = @comparison.paths(:conflicting)
-  folder.save("REPORT.txt", @report(), durable: false)
+  conflicts = @conflicts()
+  folder.save("REPORT.txt", @report, durable: false)
   folder.save(manifest_name, json.encode(@manifest), durable: false)
-  @keep(conflicts, @office_copy, sides.office, folder, "conflicting/office")
-  @keep(conflicts, @returned_copy, sides.returned, folder, returned_part)
-  if @has_safe_files {
-    @keep(@comparison.paths(:safe_to_adopt), @returned_copy, sides.returned, folder, safe_part)
-  }
+  @keep(conflicts, Source { folder: @office_copy }, @office.files, folder, "conflicting/office")
+  @keep(conflicts, @source, @returned, folder, returned_part)
+  @keep(@safe_files, @source, @returned, folder, safe_part)
 }
 
 // Copies one side's versions of these files. It has none for a file that it deleted.
-fn Review.keep(self, paths: [Text], from: io.Folder, held: Contents, review: io.Folder, part: Str) {
+fn Review.keep(
+  self,
+  paths: [Text],
+  from: Source,
+  held: Map<Text, Digest>,
+  review: io.Folder,
+  part: Str,
+) {
   if paths.is_empty() { return }
   review.make_folders(part, durable: false)
   to = review.subfolder(part)
   for path in paths {
-    version = held.files.get(path) else continue
+    version = held.get(path) else continue
     for folder in parents(path) { @mirror_folder(folder, to) }
-    trees.copy_version(from, path, version, to, @access)
+    from.copy_version(path, version, to, @access)
   }
 }
 
 // A file may be private only because of a folder above it, so a review's folders shut out whoever
 // the office's do. But a read-only one mustn't stop colleagues from removing the review.
 fn Review.mirror_folder(self, path: Str, to: io.Folder) {
-  if not @comparison.sides.office.folders.has(path) or to.exists(path) { return }
+  if not @office.folders.has(path) or to.exists(path) { return }
   model = @office_copy.subfolder(path)
   trees.make_folder_like(model, to, path) catch io.Error { reason: :denied, .. } {
     // This user isn't in the folder's group, so others get only what everyone has in the office.
@@ -118,8 +126,9 @@ fn Review.mirror_folder(self, path: Str, to: io.Folder) {
   }
 }
 
-fn Review.report(self) -> Text {
-  lines = @preface + [""] + listing(@comparison, Verdict.all.reversed()) + [tally(@comparison)]
+// `preface` says whose copy this is and what was done with it.
+pub fn report_on(preface: [Text], comparison: Comparison) -> Text {
+  lines = preface + [""] + listing(comparison, Verdict.all.reversed()) + [tally(comparison)]
   lines.join("\n") + "\n"
 }
 

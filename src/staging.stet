@@ -4,10 +4,10 @@ import io
 import ./compare { Comparison }
 import ./desk { Desk }
 import ./root { Root }
-import ./trees
+import ./trees { Source }
 
 // Makes the folder `tree` among the records, with the two copies' merge in it. It isn't synced.
-pub fn build(desk: Desk, comparison: Comparison, returned_copy: io.Folder, tree: Str) {
+pub fn build(desk: Desk, comparison: Comparison, returned: Source, tree: Str) {
   (records, office_copy) = (desk.office.records, desk.office_copy())
   (before, merged) = (comparison.sides.office, comparison.merged())
   trees.make_folder_like(office_copy, records, tree)
@@ -23,11 +23,12 @@ pub fn build(desk: Desk, comparison: Comparison, returned_copy: io.Folder, tree:
   }
 
   access = trees.Access.as_in_office(desk.office.root, desk.client)
+  unchanged = Source { folder: office_copy }
   for path, version in merged.files {
     if before.files.get(path) != version {
-      trees.copy_version(returned_copy, path, version, next, access)
+      returned.copy_version(path, version, next, access)
     } else if not try_to_link(desk.office.root, "{desk.client}/{path}", "{tree}/{path}") {
-      trees.copy_version(office_copy, path, version, next, access)
+      unchanged.copy_version(path, version, next, access)
     }
   }
 
@@ -39,7 +40,7 @@ pub fn build(desk: Desk, comparison: Comparison, returned_copy: io.Folder, tree:
     }
 
     if not try_to_link(desk.office.root, "{desk.client}/{path}", "{tree}/{path}") {
-      trees.copy_version(office_copy, path, trees.digest_of(office_copy, path), next, access)
+      unchanged.copy_version(path, trees.digest_of(office_copy, path), next, access)
     }
   }
 

@@ -32,20 +32,26 @@ pub fn digest_of(folder: io.Folder, path: Str) -> Digest {
 
 // Copies a whole tree into an empty folder, without syncing it, and returns what it wrote there.
 pub fn copy_all(from: io.Folder, to: io.Folder, access: Access) -> Contents {
-  copied = survey(from, from.walk(enter: _ => true), path => copy_file(from, path, to, access))
+  copied =
+    survey(from, from.walk(enter: _ => true), path => copy_file(from.open(path), to, path, access))
   for path in copied.folders { to.make_folders(path, durable: false) }
   copied
 }
 
+// A folder of a client's files. `places` says where any are that aren't at their own paths.
+pub data Source { folder: read io.Folder, places: Map<Text, Text> = Map() }
+
 // Like `copy_file`, but fails if the file is no longer the one that was compared.
-pub fn copy_version(from: io.Folder, path: Str, version: Digest, to: io.Folder, access: Access) {
-  if copy_file(from, path, to, access) != version { fail from.error(path, :changed) }
+pub fn Source.copy_version(self, path: Str, version: Digest, to: io.Folder, access: Access) {
+  place = @places.get(path) else path
+  if copy_file(@folder.open(place), to, path, access) != version {
+    fail @folder.error(place, :changed)
+  }
 }
 
-// Copies a file to the same path in another folder, without syncing it, and returns the digest of
-// the bytes that it wrote. The modification time is kept for people to see.
-fn copy_file(from: io.Folder, path: Str, to: io.Folder, access: Access) -> Digest {
-  source = from.open(path)
+// Copies a file to a path in another folder, without syncing it, and returns the digest of the
+// bytes that it wrote. The modification time is kept for people to see.
+fn copy_file(source: io.File, to: io.Folder, path: Str, access: Access) -> Digest {
   details = file_details.metadata_of(source)
   if path.cut_last('/') is (parent, some(_)) { to.make_folders(parent, durable: false) }
   target = match access {

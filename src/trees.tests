@@ -30,10 +30,12 @@ test "a copy holds the same, and a read-only one can't be written" (is_read_only
 test "a file that changed after it was compared isn't passed off as that version" {
   (from, to) = (sample(), io.Folder.open_or_create("to"))
   from.save("2026/vat.csv", "abd")
-  expect copy_version(from, "2026/vat.csv", digest_of_abc, to, :as_source) fails io.Error {
-    reason: :changed,
-    ..,
-  }
+  expect Source { folder: from }.copy_version(
+    "2026/vat.csv",
+    digest_of_abc,
+    to,
+    :as_source,
+  ) fails io.Error { reason: :changed, .. }
 }
 
 test "a link is refused, and not followed" {
