@@ -1,25 +1,68 @@
 // Adopts the work in a review.
+import codec
 import io
 import ./adoption { Adoption, Facts }
+import ./checkin { Outcome, kept_line }
+import ./claims { Refusal }
 import ./contents { Digest }
 import ./desk { Desk }
 import ./manifest { Manifest, manifest_name }
-import ./messages { Refused }
+import ./messages { Refused, shown }
 import ./office { Office, read_record }
-import ./review
-import ./trees
+import ./replacing { Adopting }
+import ./review { Review }
+import ./trees { Source }
 
 // The open files that a person has decided about.
 pub data Choices { to_take: List<Text>, to_keep: List<Text> }
 
 // Returns the lines that adopting would print for the files.
 pub fn preview(office: Office, path: Path, choices: Choices) -> List<Text> {
-  desk = Desk.open(office, Found.at(office, path).manifest.client)
-  Found.at(office, path).weigh(desk, choices).listing()
+  (desk, found) = open(office, path)
+  found.weigh(desk, choices).listing()
 }
 
-// A review that can be adopted. It has to be found once to learn its client, and again in that
-// client's turn, since another run may have adopted it.
+// Takes the client's next claim, and checks it in with the versions that can be adopted.
+pub fn carry_out(office: Office, path: Path, holder: Str, choices: Choices) -> Outcome {
+  var (desk, found) = open(office, path)
+  if desk.ledger.current() is some(held) { fail Refusal.already_out(held) }
+  adoption = found.weigh(desk, choices)
+  source = found.source()
+  for file, _ in adoption.facts.returned {
+    checkin.require_not_open(found.folder, source.places[file])
+  }
+
+  (client, number, origin) = (copy desk.client, desk.ledger.next_number(), found.manifest.number)
+  token = codec.hex(Random.bytes(16))
+  heading = "{shown(client)}, claim {number}: {shown(holder)}, adopted from claim {origin}"
+  listing = adoption.listing()
+  office_copy = desk.office_copy()
+  left = Review {
+    name: review.left_name(client, number),
+    report: review.report_of([heading], listing),
+    manifest: Manifest { client, number, token, files: adoption.left() },
+    office: adoption.facts.office,
+    returned: adoption.facts.returned,
+    office_copy,
+    source,
+    access: :as_in_office(office.root, client),
+  }
+
+  adopting = Adopting { token, review: found.name }
+  replacing.adopt(edit desk, holder, origin, adopting, adoption.comparison, left)
+  Outcome { lines: [heading] + listing + kept_line(desk, number), reviews: desk.reviews }
+}
+
+// The review has to be found once to learn its client, and again in that client's turn, since
+// another run may have adopted it.
+fn open(office: Office, path: Path) -> (Desk, Found) {
+  desk = Desk.open(office, Found.at(office, path).manifest.client)
+  found = Found.at(office, path)
+  if found.manifest.client != desk.client { fail found.folder.error("", :changed) }
+  (desk, found)
+}
+
+// A review that can be adopted.
 type Found { name: Text, folder: io.Folder, manifest: Manifest }
 
 fn Found.at(office: Office, path: Path) -> Found {
@@ -41,6 +84,12 @@ fn Found.at(office: Office, path: Path) -> Found {
   office.require_client(manifest.client)
   if office.ledger(manifest.client).find(manifest.number, manifest.token) is none { fail foreign }
   Found { name, folder, manifest }
+}
+
+fn Found.source(self) -> Source {
+  places =
+    Map.of_pairs(@manifest.files.map((path, file) => (Text(path), review.place_of(path, file))))
+  Source { folder: @folder, places }
 }
 
 fn Found.weigh(self, desk: Desk, choices: Choices) -> Adoption {

@@ -1,8 +1,12 @@
 // These tests run the real main, and adopt reviews.
 import file_details
 import io
-import server/scenarios { main_host, read_file, remove_file, run_command, write_file }
-import ./main { ann_checks_out, files_in, move, refused, reviews, succeed, with_office }
+import server/scenarios {
+  CommandResult, main_host, read_file, remove_file, run_command, write_file,
+}
+import ./main {
+  ann_checks_out, files_in, move, refused, review_files, reviews, succeed, with_office,
+}
 
 // Checks in Ann's copy, and returns the review that it makes.
 pub fn ann_comes_back() -> Text {
@@ -52,7 +56,7 @@ test "a preview lists the open files and changes nothing, even while the client 
 
 fn expect_refusal(arguments: Str, message: Str) {
   before = files_in("office")
-  expect run_command("adopt {arguments} --by Carol --preview") == refused(message)
+  expect run_command("adopt {arguments} --by Carol {each("", "--preview")}") == refused(message)
   expect files_in("office") == before
 }
 
@@ -137,5 +141,87 @@ test "only an open file can be taken or kept, and not both" with scenarios {
     )
 
     expect run_command("adopt {review} --by Carol --take ledger --keep ledger").exit_code == 2
+  })
+}
+
+test "an adoption is a claim that's checked in, and its review is put away whole" with scenarios {
+  with_office(() => {
+    main_host().edit_disk(disk => disk.supports_links = each(true, false))
+    review = revoked_review()
+    write_file("{review}/conflicting/returned/ledger", "ledger merged")
+    write_file("{review}/safe-to-adopt/memo", "not an open file")
+    held = files_in(review)
+    expect succeed("adopt {review} --by Carol --take ledger") == """
+      acme, claim 2: Carol, adopted from claim 1
+      adopted        2026/vat (changed)
+      adopted        2027/vat (added)
+      adopted        ledger (changed)
+      adopted        notes (deleted)
+      4 adopted, 0 already there, 0 kept, 0 conflicting
+      Replaced files are kept in office/_replaced/acme/claim-2
+
+      """
+    expect files_in("office/acme")
+      == ["2026/vat: vat ann", "2027/vat: vat new", "ledger: ledger merged"]
+    expect files_in("office/_replaced/acme/claim-2")
+      == ["2026/vat: vat 0", "ledger: ledger office", "notes: notes 0"]
+    expect files_in("office/_replaced/acme/claim-2-review") == held and reviews().is_empty()
+
+    [now, _, second] = succeed("status acme").lines() else panic("expected three lines")
+    expect now == "acme: in the office" and second.starts_with("  claim 2: Carol, taken")
+    expect second.contains("checked in") and second.ends_with(" UTC, adopted from claim 1")
+    for path in [review, "office/_replaced/acme/claim-2-review"] {
+      expect_refusal(path, "{path} isn't among this office's reviews")
+    }
+  })
+}
+
+test "a client that's out can't be adopted into" with scenarios {
+  with_office(() => {
+    review = revoked_review()
+    _ = succeed("checkout acme --by Bob --into bob")
+    before = files_in("office")
+    result = run_command("adopt {review} --by Carol")
+    expect result.exit_code == 1 and result.stderr.starts_with("books: that client is out to Bob")
+    expect files_in("office") == before
+  })
+}
+
+test "a file that's put in a deletion's place in the review is adopted instead" with scenarios {
+  with_office(() => {
+    review = revoked_review()
+    write_file("{review}/safe-to-adopt/notes", "notes after all")
+    expect succeed("adopt {review} --by Carol --keep ledger").contains("notes (changed)")
+    expect read_file("office/acme/notes") == "notes after all"
+  })
+}
+
+test "an adopted review that can't be put away is rescued" with scenarios {
+  with_office(() => {
+    review = revoked_review()
+    held = files_in(review)
+    obstacle = each("office/_replaced", "office/_replaced/acme/claim-2-review/memo")
+    write_file(obstacle, "in the way")
+    result = run_command("adopt {review} --by Carol --take ledger")
+    expect result.exit_code == 4 and read_file(obstacle) == "in the way"
+    expect reviews().all(name => name.contains("rescued") and result.stdout.contains(name))
+    expect reviews().any(name => files_in(name) == held)
+  })
+}
+
+test "what's left goes to a new review, even if its name is taken" with scenarios {
+  with_office(() => {
+    review = revoked_review()
+    usual = "office/_reviews/acme-claim-2-left"
+    is_taken = each(true, false)
+    if is_taken { write_file("{usual}/memo", "in the way") }
+    result = run_command("adopt {review} --by Carol")
+    left = reviews().last() else panic("expected a review")
+    expect result.exit_code == 4 and result.stdout.ends_with("To review: {left}\n")
+    if is_taken { expect files_in(usual) == ["memo: in the way"] } else { expect left == usual }
+    expect review_files(left)
+      == ["conflicting/office/ledger: ledger office", "conflicting/returned/ledger: ledger ann"]
+    expect read_file("{left}/REPORT.txt")?.contains("conflicting    ledger (not decided)") == true
+    expect succeed("adopt {left} --by Carol --take ledger").contains("adopted from claim 2")
   })
 }

@@ -80,7 +80,7 @@ pub fn check_in(office: Office, path: Path) -> Outcome {
 }
 
 // Says where this claim's replaced files are, if it was this run that put them there.
-fn kept_line(desk: Desk, number: Int) -> List<Text> {
+pub fn kept_line(desk: Desk, number: Int) -> List<Text> {
   if desk.kept_for != number { return [] }
   path = desk.office.folder.name_of(replaced_folder(desk.client, number))
   ["Replaced files are kept in {shown(path)}"]
@@ -103,15 +103,16 @@ fn scan_returned(folder: io.Folder) -> Contents {
     }
   }
 
-  // Books that are still open in a program may be half saved.
   found = trees.scan_entries(folder, entries)
-  for path, _ in found.files {
-    if folder.is_open_for_writing(path) == true {
-      fail Refused { message: "{folder.name_of(path)} is open in another program. Close it first" }
-    }
-  }
-
+  for path, _ in found.files { require_not_open(folder, path) }
   found
+}
+
+// Books that are still open in a program may be half saved.
+pub fn require_not_open(folder: io.Folder, path: Str) {
+  if folder.is_open_for_writing(path) == true {
+    fail Refused { message: "{folder.name_of(path)} is open in another program. Close it first" }
+  }
 }
 
 fn set_aside(edit desk: Desk, prepared: Review) {

@@ -4,7 +4,13 @@ import json { Json }
 pub type Number = Int where it >= 1
 
 // The token is random. It tells this claim from one with the same number in another office.
-pub data Claim { number: Number, token: Text, holder: Text, since: Moment }
+pub data Claim {
+  number: Number,
+  token: Text,
+  holder: Text,
+  since: Moment,
+  adopted_from: Number? = none,  // the claim whose review this one adopts
+}
 
 pub type Ending = checked_in(at: Moment) | revoked(at: Moment, reason: Text)
 
@@ -45,7 +51,13 @@ pub fn Ledger.find(self, number: Number, token: Str) -> Record? {
   if record.made.token == token { record } else { none }
 }
 
-pub fn Ledger.check_out(edit self, token: Str, holder: Str, now: Moment) -> Claim {
+pub fn Ledger.check_out(
+  edit self,
+  token: Str,
+  holder: Str,
+  now: Moment,
+  adopted_from: Number? = none,
+) -> Claim {
   // A client can be checked out exactly when every earlier claim has ended.
   claim succeeds == every record in old @records { record.ending is not none }
   claim if succeeds {
@@ -53,10 +65,11 @@ pub fn Ledger.check_out(edit self, token: Str, holder: Str, now: Moment) -> Clai
   }
 
   claim if succeeds { result.holder == holder and result.token == token }
+  claim if succeeds { result.adopted_from == adopted_from }
   claim if fails { @records == old @records }
 
   if @current() is some(held) { fail Refusal.already_out(held) }
-  made = Claim { number: @next_number(), token, holder, since: now }
+  made = Claim { number: @next_number(), token, holder, since: now, adopted_from }
   @records.push(Record { made })
   made
 }

@@ -7,6 +7,7 @@ import ./claims { Claim, Ending, Ledger, Number, Refusal }
 import ./contents { Contents }
 import ./office { Office, claim_file, create_record, ending_file, read_record, records_folder }
 import ./replacing
+import ./review { rescue_name }
 import ./trees
 
 // `reviews` names the review folders that were published in this turn, and `kept_for` the claim
@@ -51,13 +52,19 @@ pub fn Desk.office_copy(self) -> io.Folder { @office.folder.subfolder(@client) }
 
 // Makes the next claim, on a copy that holds `taken`. Its file is created only if the name is free,
 // so two runs can't both make it, even on a disk whose locks don't work.
-pub fn Desk.check_out(edit self, token: Str, holder: Str, taken: Contents) -> Claim {
+pub fn Desk.check_out(
+  edit self,
+  token: Str,
+  holder: Str,
+  taken: Contents,
+  adopted_from: Number? = none,
+) -> Claim {
   claim before create_record(_, _, _) { Ledger.check_out returned _ }
   claim if succeeds {
     create_record(path: claim_file(@client, result.number), text: json.encode(result)) returned _
   }
 
-  made = @ledger.check_out(token, holder, Clock.now())
+  made = @ledger.check_out(token, holder, Clock.now(), adopted_from)
   @save_list(made, :taken, taken)
   path = claim_file(@client, made.number)
   create_record(@office.records, path, json.encode(made)) catch io.Error { reason: :exists, .. } {
@@ -76,6 +83,26 @@ pub fn Desk.end(edit self, number: Number, ending: Ending) {
 
   @ledger.end(number, ending)
   create_record(@office.records, ending_file(@client, number), json.encode(ending))
+}
+
+pub fn Desk.has_ended(self, number: Number, token: Str) -> Bool {
+  @ledger.find(number, token)?.ending is not none
+}
+
+// Takes back the claim of an adoption that didn't happen, if it got as far as making one.
+pub fn Desk.withdraw(edit self, token: Str) {
+  @ledger = @office.ledger(@client)  // A claim that couldn't be saved may be on the disk, or not.
+  if @ledger.current() is some(held) and held.token == token {
+    // The new name can only be taken once. So where locks don't work, a run that comes second can't
+    // take away a newer claim. Both names are left if a rename on NFS is cut off.
+    records = @office.records
+    (path, aside) = (claim_file(@client, held.number), "{records_folder(@client)}/.{token}.undone")
+    records.rename_new(path, aside) catch io.Error { reason: :exists, .. } {
+      if records.stat(path)?.inode == records.stat(aside)?.inode { records.remove(path) }
+    }
+
+    @ledger = @office.ledger(@client)
+  }
 }
 
 // A list records what a claim's copy held when it was taken, or when it was checked in.
@@ -128,6 +155,18 @@ pub fn Desk.keep_replaced(edit self, draft: Str, number: Number) -> Bool {
   is_kept = @office.root.keep_replaced(draft, @client, number)
   if is_kept { @kept_for = number }
   is_kept
+}
+
+// Moves an adopted review in among the replaced files. If it can't go there, a person has to look.
+pub fn Desk.retire_review(edit self, name: Str, number: Number) {
+  if not @office.has_review(name) or @office.root.keep_review(name, @client, number) { return }
+  rescued = rescue_name(@client, number)
+  @office.root.reviews().rename_new(name, rescued) catch io.Error { reason: :denied, .. } {
+    @reviews.push(name)
+    return
+  }
+
+  @reviews.push(rescued)
 }
 
 fn Desk.new_scratch_path(self) -> Text {

@@ -55,7 +55,7 @@ claim never uses io.Folder.open_to_edit except [Root.open, lending.Delivery.open
 
 // Only the function that requires the current claim's ticket exchanges the office copy, and only
 // the one that settles a check-in puts an old one back.
-claim never uses Root.exchange except [replacing.replace_office_copy]
+claim never uses Root.exchange except [replacing.exchange]
 claim never uses io.Folder.swap except [Root.exchange]
 claim never uses Root.put_back except [replacing.settle]
 
@@ -145,14 +145,16 @@ fn run(office_path: Path, command: Command) -> Exit {
     }
     :checkin(folder) => {
       opened = Office.open(office_path)
-      outcome = checkin.check_in(opened, folder.path())
-      print(outcome.lines + status.of_reviews(opened, outcome.reviews))
-      if not outcome.reviews.is_empty() { return :needs_review }
+      return print_outcome(opened, checkin.check_in(opened, folder.path()))
     }
     :adopt(review, options) => {
-      if not options.preview { fail Refused { message: "adopt needs --preview for now" } }
+      opened = Office.open(office_path)
       choices = Choices { to_take: options.to_take, to_keep: options.to_keep }
-      print(adopt.preview(Office.open(office_path), review.path(), choices))
+      if not options.preview {
+        return print_outcome(opened, adopt.carry_out(opened, review.path(), options.by, choices))
+      }
+
+      print(adopt.preview(opened, review.path(), choices))
     }
     :read_only(client, options) => {
       name = lending.copy_read_only(Office.open(office_path), client, options.into.path())
@@ -165,6 +167,11 @@ fn run(office_path: Path, command: Command) -> Exit {
   }
 
   :done
+}
+
+fn print_outcome(opened: Office, outcome: checkin.Outcome) -> Exit {
+  print(outcome.lines + status.of_reviews(opened, outcome.reviews))
+  if outcome.reviews.is_empty() { :done } else { :needs_review }
 }
 
 // One client's trouble doesn't hide the others.

@@ -32,5 +32,9 @@ pub fn history_line(record: Record) -> Text {
   }
 
   made = record.made
-  "claim {made.number}: {shown(made.holder)}, taken {when(made.since)}, {outcome}"
+  "claim {made.number}: {shown(made.holder)}, taken {when(made.since)}, {outcome}{origin(made)}"
+}
+
+fn origin(made: Claim) -> Text {
+  if made.adopted_from is some(number) { ", adopted from claim {number}" } else { "" }
 }

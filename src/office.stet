@@ -2,10 +2,12 @@
 //
 //     _reviews/                    review folders, for people to work through and remove
 //     _replaced/CLIENT/claim-N/    the files that a check-in replaced, until people remove them
+//       and claim-N-review/        the review that an adoption was made from
 //     .books/office.json           who the accountant is
 //     .books/clients/CLIENT/       N.claim.json for each claim, and N.ended.json once it's over
 //
-// Those records are created once and never changed, so they can be read without a lock.
+// Those records are created once and never changed, so they can be read without a lock. Only the
+// claim of an adoption that's undone is taken away again, while that's still pending.
 import codec
 import io
 import json { Json }
@@ -135,6 +137,8 @@ pub fn Office.clients(self) -> List<Text> {
 
 pub fn Office.review_path(self, name: Str) -> Text { @folder.name_of("{reviews_name}/{name}") }
 
+pub fn Office.has_review(self, name: Str) -> Bool { @folder.exists("{reviews_name}/{name}") }
+
 // Returns a folder's name among the reviews, whatever path it was opened by.
 pub fn Office.review_name(self, opened: io.Folder) -> Text? {
   wanted = try opened.stat()
@@ -167,7 +171,9 @@ pub fn Office.ledger(self, client: Str) -> Ledger {
   for number in 1..=newest {
     path = claim_file(client, number)
     saved = read_record<Claim>(@records, path)
-    replayed = ledger.check_out(saved.token, saved.holder, saved.since) catch _ {
+    replayed = ledger.check_out(
+      saved.token, saved.holder, saved.since, saved.adopted_from,
+    ) catch _ {
       fail Damaged { path: @records.name_of(path), problem: "the claim before it never ended" }
     }
 

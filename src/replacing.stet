@@ -7,7 +7,7 @@
 //     review/       both versions of each conflicting file, if there are any
 //
 // Whoever next has the client's turn can tell from there whether the exchange happened, and finish
-// the check-in or forget it.
+// the check-in or forget it. An adoption is a check-in too.
 import json { Json }
 import ./claims { Number }
 import ./compare { Comparison }
@@ -16,14 +16,23 @@ import ./desk { Desk }
 import ./late_edits { Sieve }
 import ./office { pending_folder, read_record }
 import ./replaced
-import ./review { Review, rescue_name }
+import ./review { Review, rescue_name, spare_left_name }
 import ./root { Root, replaced_folder }
 import ./staging
 import ./ticket { Ticket }
 import ./trees
 
+// The token of an adoption's claim, and the name of the review that it adopts.
+pub data Adopting { token: Text, review: Text }
+
 // A folder keeps its inode when it's moved, so that's what shows where the next office copy is.
-data Plan { number: Number, next_inode: Int, replaced: Contents, review_name: Text }
+data Plan {
+  number: Number,
+  next_inode: Int,
+  replaced: Contents,
+  review_name: Text,
+  adopting: Adopting? = none,
+}
 
 Plan is Json { is_saved = true }
 
@@ -34,26 +43,69 @@ pub fn replace_office_copy(
   comparison: Comparison,
   review: Review,
 ) {
-  // Only the current claim can replace the office copy.
-  proved require ticket.client == desk.client
-  proved require desk.ledger.current() is some(held)
-    and held.number == ticket.number
-    and held.token == ticket.token
-  claim before Root.exchange(_, client, pending) {
-    client == ticket.client and pending == pending_folder(client) and prepare returned _
+  proved require is_current(desk, ticket)
+  claim before exchange(_, shown_ticket) { shown_ticket == ticket and prepare returned _ }
+
+  prepare(desk, ticket.number, comparison, review, none)
+  exchange(edit desk, ticket)
+}
+
+// Does the same under a new claim. That's only made once its check-in is pending, so whoever has
+// the next turn will end it or take it back.
+pub fn adopt(
+  edit desk: Desk,
+  holder: Str,
+  adopted_from: Number,
+  adopting: Adopting,
+  comparison: Comparison,
+  left: Review,
+) {
+  claim before Desk.check_out(_, _, _, _, _) { prepare returned _ }
+  claim before exchange(_, _) { Desk.check_out returned _ }
+
+  prepare(desk, desk.ledger.next_number(), comparison, left, adopting)
+  made = desk.check_out(
+    adopting.token, holder, comparison.sides.office, adopted_from,
+  ) catch failure {
+    settle(edit desk)
+    fail failure
   }
 
-  prepare(desk, ticket.number, comparison, review)
+  exchange(edit desk, Ticket { client: desk.client, number: made.number, token: made.token })
+}
+
+spec fn is_current(desk: Desk, ticket: Ticket) -> Bool {
+  ticket.client == desk.client
+    and desk.ledger.current() is some(held)
+    and held.number == ticket.number
+    and held.token == ticket.token
+}
+
+pub fn exchange(edit desk: Desk, ticket: Ticket) {
+  // Only the current claim can replace the office copy.
+  proved require is_current(desk, ticket)
+  claim before Root.exchange(_, client, pending) {
+    client == ticket.client and pending == pending_folder(client)
+  }
+
   desk.office.root.exchange(desk.client, pending_folder(desk.client)) catch failure {
     settle(edit desk)  // This puts back an office copy that was displaced.
     fail failure
   }
 
   settle(edit desk)
-  if desk.ledger.current() is not none { fail desk.office.folder.error(desk.client, :changed) }
+  if not desk.has_ended(ticket.number, ticket.token) {
+    fail desk.office.folder.error(desk.client, :changed)
+  }
 }
 
-fn prepare(desk: Desk, number: Number, comparison: Comparison, review: Review) {
+fn prepare(
+  desk: Desk,
+  number: Number,
+  comparison: Comparison,
+  review: Review,
+  adopting: Adopting?,
+) {
   records = desk.office.records
   prepared = desk.fill_scratch(scratch => {
     staging.build(desk, comparison, review.source, "{scratch}/tree")
@@ -68,6 +120,7 @@ fn prepare(desk: Desk, number: Number, comparison: Comparison, review: Review) {
         else panic("an open folder has a stat"),
       replaced: comparison.sides.office,
       review_name: review.name,
+      adopting,
     }
 
     records.save("{scratch}/plan.json", json.encode(plan), durable: false)
@@ -93,7 +146,10 @@ pub fn settle(edit desk: Desk) {
   has_landed = desk.office.folder.stat(desk.client)?.inode == plan.next_inode
   if has_landed {
     if records.exists("{pending}/review") {
-      desk.publish_review("{pending}/review", plan.review_name)
+      // Only a check-in's review is named after its findings.
+      is_taken = plan.adopting is not none and desk.office.has_review(plan.review_name)
+      name = if is_taken { spare_left_name(desk.client, plan.number) } else { plan.review_name }
+      desk.publish_review("{pending}/review", name)
     }
 
     if desk.ledger.current()?.number == plan.number {
@@ -102,6 +158,16 @@ pub fn settle(edit desk: Desk) {
   }
 
   for name in ["tree", "displaced"] { rescue(edit desk, plan, "{pending}/{name}", has_landed) }
+
+  // The review moves last, since `adopt` can't find the client without it.
+  if plan.adopting is some(adopting) {
+    if desk.has_ended(plan.number, adopting.token) {
+      desk.retire_review(adopting.review, plan.number)
+    } else {
+      desk.withdraw(adopting.token)
+    }
+  }
+
   desk.discard(pending)
 }
 

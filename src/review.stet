@@ -44,6 +44,14 @@ pub fn rescue_name(client: Str, number: Int) -> Text {
   folder_name(client, number, "rescued-{codec.hex(Random.bytes(id_bytes))}")
 }
 
+// Names the review of the conflicts that an adoption leaves.
+pub fn left_name(client: Str, number: Int) -> Text { folder_name(client, number, "left") }
+
+// Returns a new name for that, for when the usual one is taken.
+pub fn spare_left_name(client: Str, number: Int) -> Text {
+  folder_name(client, number, "left-{codec.hex(Random.bytes(id_bytes))}")
+}
+
 pub fn is_rescued(name: Str) -> Bool { name.cut_last('-').0.ends_with("-rescued") }
 
 expect is_rescued("acme-claim-1-rescued-0123456789ab")
@@ -128,8 +136,11 @@ fn Review.mirror_folder(self, path: Str, to: io.Folder) {
 
 // `preface` says whose copy this is and what was done with it.
 pub fn report_on(preface: [Text], comparison: Comparison) -> Text {
-  lines = preface + [""] + listing(comparison, Verdict.all.reversed()) + [tally(comparison)]
-  lines.join("\n") + "\n"
+  report_of(preface, listing(comparison, Verdict.all.reversed()) + [tally(comparison)])
+}
+
+pub fn report_of(preface: [Text], findings: [Text]) -> Text {
+  (preface + [""] + findings).join("\n") + "\n"
 }
 
 // Returns a line for each file that has one of these verdicts.

@@ -35,9 +35,20 @@ pub fn replaced_folder(client: Str, number: Int) -> Text {
 pub fn Root.keep_replaced(self, draft: Str, client: Str, number: Int) -> Bool {
   claim never uses files except [io.Folder.make_folders, io.Folder.rename_new]
 
+  @move_to_replaced("{records_name}/{draft}", client, replaced_folder(client, number))
+}
+
+// Does the same for the review that this claim adopted.
+pub fn Root.keep_review(self, name: Str, client: Str, number: Int) -> Bool {
+  claim never uses files except [io.Folder.make_folders, io.Folder.rename_new]
+
+  @move_to_replaced("{reviews_name}/{name}", client, "{replaced_folder(client, number)}-review")
+}
+
+fn Root.move_to_replaced(self, from: Str, client: Str, to: Str) -> Bool {
   {
     @folder.make_folders("{replaced_name}/{client}")
-    @folder.rename_new("{records_name}/{draft}", replaced_folder(client, number))
+    @folder.rename_new(from, to)
     true
   } catch io.Error { reason: :exists | :not_folder | :link | :denied, .. } {
     false
@@ -46,8 +57,9 @@ pub fn Root.keep_replaced(self, draft: Str, client: Str, number: Int) -> Bool {
 
 pub fn Root.sync_replaced(self, client: Str, number: Int) {
   {
-    if not @folder.exists(replaced_folder(client, number)) { return }
-    @folder.sync_tree(replaced_folder(client, number))
+    if not @folder.exists("{replaced_name}/{client}") { return }
+    kept = replaced_folder(client, number)
+    if @folder.exists(kept) { @folder.sync_tree(kept) }
     @folder.sync("{replaced_name}/{client}")
   } catch io.Error { reason: :not_folder | :link | :denied, .. } {}
 }
