@@ -368,8 +368,11 @@ test "whatever cuts a check-in off, it happened entirely or not at all" with sce
 }
 
 // Runs `command`, and calls `meddle` before one of its file operations, for each of them in turn.
-pub fn interrupt<T: Owned>(command: Str, meddle: concurrent fn() -> T) -> (CommandResult, T) {
-  most = 600
+pub fn interrupt<T: Owned>(
+  command: Str,
+  meddle: concurrent fn() -> T,
+  most: Int = 600,
+) -> (CommandResult, T) {
   operation = each(1..=most)
   (result, meddled) =
     sim.pause_at_file_operation(operation, 1m, () => run_command(command), _ => meddle())
@@ -486,7 +489,7 @@ test "an edit made in the office during a checkout isn't undone by the check-in"
 }
 
 // Runs two commands at once, in many orders, and returns their exit codes.
-fn race(first: Str, second: Str) -> List<Int> {
+pub fn race(first: Str, second: Str) -> List<Int> {
   commands = [first, second]
   simulate(only: [], () => tasks.map_index(2, at => run_command(commands[at]).exit_code))
 }
@@ -556,7 +559,7 @@ BrokenLocks is FileControl {
 }
 
 // NFS, where that's likeliest, also has no rename that refuses to replace.
-fn without_locks(scene: fn()) {
+pub fn without_locks(scene: fn()) {
   with_office_running(
     () => with FileControl = BrokenLocks {} { main() },
     () => {
