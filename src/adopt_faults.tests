@@ -136,3 +136,27 @@ test "without locks, two checkouts after a killed adoption still have one winner
     expect files_in("office/acme") == old_acme
   })
 }
+
+test "an edit made in the office during an adoption stays, or at the very last is rescued"
+    with scenarios {
+  set_time_limit(120s)
+  with_office(() => {
+    before = Before.new()
+    path = each("2026/vat", "notes", "2027/vat")
+    (result, was_claimed) = interrupt(before.command(), most: adoption_operations, meddle: () => {
+      write_file("office/acme/{path}", "late edit")
+      read_file(its_claim) is not none
+    })
+
+    if read_file("office/acme/{path}") != "late edit" {
+      expect was_claimed and result.exit_code == 4
+      rescued = reviews().filter(review => review.contains("rescued"))
+      expect rescued.map(review => files_in(review)) == [["{path}: late edit"]]
+    }
+
+    if result.exit_code != 4 {
+      expect result.exit_code == 3 and read_file(its_claim) is none
+      expect succeed("status acme") == before.history and reviews() == [before.review]
+    }
+  })
+}

@@ -8,10 +8,11 @@
 //
 // Whoever next has the client's turn can tell from there whether the exchange happened, and finish
 // the check-in or forget it. An adoption is a check-in too.
+import io
 import json { Json }
 import ./claims { Number }
 import ./compare { Comparison }
-import ./contents { Contents }
+import ./contents { Contents, Digest }
 import ./desk { Desk }
 import ./late_edits { Sieve }
 import ./office { pending_folder, read_record }
@@ -61,17 +62,28 @@ pub fn adopt(
   left: Review,
 ) {
   claim before Desk.check_out(_, _, _, _, _) { prepare returned _ }
-  claim before exchange(_, _) { Desk.check_out returned _ }
+  claim before exchange(_, _) { Desk.check_out returned _ and require_unedited returned _ }
 
-  prepare(desk, desk.ledger.next_number(), comparison, left, adopting)
-  made = desk.check_out(
-    adopting.token, holder, comparison.sides.office, adopted_from,
-  ) catch failure {
+  number = desk.ledger.next_number()
+  prepare(desk, number, comparison, left, adopting)
+  {
+    _ = desk.check_out(adopting.token, holder, comparison.sides.office, adopted_from)
+    require_unedited(desk.office_copy(), comparison)
+  } catch failure {
     settle(edit desk)
     fail failure
   }
 
-  exchange(edit desk, Ticket { client: desk.client, number: made.number, token: made.token })
+  exchange(edit desk, Ticket { client: desk.client, number, token: adopting.token })
+}
+
+// Preparing takes a while, and an adoption may only replace the versions that were compared.
+fn require_unedited(office_copy: io.Folder, comparison: Comparison) {
+  for path in comparison.paths(:safe_to_adopt) {
+    is_file = office_copy.stat(path)?.kind == :file
+    version: Digest? = if is_file { trees.digest_of(office_copy, path) } else { none }
+    if version != comparison.sides.office.files.get(path) { fail office_copy.error(path, :changed) }
+  }
 }
 
 spec fn is_current(desk: Desk, ticket: Ticket) -> Bool {
