@@ -28,7 +28,7 @@ pub fn revoked_review() -> Text {
   ann_comes_back()
 }
 
-pub fn on_disk(work: fn(io.Folder) fails io.Error) {
+pub fn on_disk<T: Owned>(work: fn(io.Folder) -> T fails io.Error) -> T {
   main_host().run_function(() => {
     work(io.Folder.open_to_edit(".")) catch failure { panic("{failure}") }
   })
@@ -223,5 +223,16 @@ test "what's left goes to a new review, even if its name is taken" with scenario
       == ["conflicting/office/ledger: ledger office", "conflicting/returned/ledger: ledger ann"]
     expect read_file("{left}/REPORT.txt")?.contains("conflicting    ledger (not decided)") == true
     expect succeed("adopt {left} --by Carol --take ledger").contains("adopted from claim 2")
+  })
+}
+
+test "an adoption leaves a stray ticket in the office copy" with scenarios {
+  with_office(() => {
+    main_host().edit_disk(disk => disk.supports_links = each(true, false))
+    review = revoked_review()
+    path = "office/acme/{each("", "2026/", "old/")}.books-ticket.json"
+    write_file(path, "a ticket")
+    _ = succeed("adopt {review} --by Carol --take ledger")
+    expect on_disk(top => top.read_text(path)) == "a ticket"
   })
 }

@@ -120,7 +120,8 @@ fn prepare(
 ) {
   records = desk.office.records
   prepared = desk.fill_scratch(scratch => {
-    staging.build(desk, comparison, review.source, "{scratch}/tree")
+    keeps_tickets = adopting is not none  // An adoption changes nothing but open files.
+    staging.build(desk, comparison, review.source, "{scratch}/tree", keeps_tickets)
     if not review.conflicts().is_empty() {
       trees.make_folder_like(review.office_copy, records, "{scratch}/review")
       review.write(records.subfolder("{scratch}/review"))

@@ -7,7 +7,7 @@ import ./root { Root }
 import ./trees { Source }
 
 // Makes the folder `tree` among the records, with the two copies' merge in it. It isn't synced.
-pub fn build(desk: Desk, comparison: Comparison, returned: Source, tree: Str) {
+pub fn build(desk: Desk, comparison: Comparison, returned: Source, tree: Str, keeps_tickets: Bool) {
   (records, office_copy) = (desk.office.records, desk.office_copy())
   (before, merged) = (comparison.sides.office, comparison.merged())
   trees.make_folder_like(office_copy, records, tree)
@@ -33,12 +33,9 @@ pub fn build(desk: Desk, comparison: Comparison, returned: Source, tree: Str) {
   }
 
   // A ticket isn't one of the client's files, but nothing may leave a closed folder.
-  for folder in folders {
-    path = "{folder}/{trees.ticket_name}"
-    if not comparison.sides.is_in_closed_folder(path) or office_copy.stat(path)?.kind != :file {
-      continue
-    }
-
+  for path in folders.map(folder => "{folder}/{trees.ticket_name}") + [Text(trees.ticket_name)] {
+    stays = keeps_tickets or comparison.sides.is_in_closed_folder(path)
+    if not stays or office_copy.stat(path)?.kind != :file { continue }
     if not try_to_link(desk.office.root, "{desk.client}/{path}", "{tree}/{path}") {
       unchanged.copy_version(path, trees.digest_of(office_copy, path), next, access)
     }
