@@ -45,6 +45,7 @@ pub fn carry_out(office: Office, path: Path, holder: Str, choices: Choices) -> O
     returned: adoption.facts.returned,
     office_copy,
     source,
+    is_from_review: true,
     access: :as_in_office(office.root, client),
   }
 

@@ -14,6 +14,7 @@ import ./compare { Comparison, Sides, Verdict, change }
 import ./contents { Contents, Digest, parents }
 import ./manifest { Manifest, OpenFile, manifest_name }
 import ./messages { shown }
+import ./privacy
 import ./trees { Source }
 
 const safe_part = "safe-to-adopt"
@@ -30,6 +31,7 @@ pub data Review {
   returned: read Map<Text, Digest>,
   office_copy: read io.Folder,
   source: read Source,  // of the returned versions
+  is_from_review: Bool = false,
   access: trees.Access,
 }
 
@@ -95,6 +97,15 @@ pub fn Review.write(self, folder: io.Folder) {
   @keep(conflicts, Source { folder: @office_copy }, @office.files, folder, "conflicting/office")
   @keep(conflicts, @source, @returned, folder, returned_part)
   @keep(@safe_files, @source, @returned, folder, safe_part)
+  if not @is_from_review { return }
+
+  // The earlier review may be more private than the office now is.
+  for path in conflicts {
+    if not @returned.has(path) { continue }
+    place = "{returned_part}/{path}"
+    above = privacy.barriers(folder, place.cut_last('/').0)
+    privacy.restrict(folder, place, above, privacy.barriers(@source.folder, @source.places[path]))
+  }
 }
 
 // Copies one side's versions of these files. It has none for a file that it deleted.

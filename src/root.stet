@@ -2,6 +2,7 @@
 // lead out of an open folder, so the two subfolders that it does lend can't reach an office copy.
 import file_details
 import io
+import ./privacy
 
 pub const records_name = ".books"
 pub const reviews_name = "_reviews"
@@ -35,24 +36,32 @@ pub fn replaced_folder(client: Str, number: Int) -> Text {
 pub fn Root.keep_replaced(self, draft: Str, client: Str, number: Int) -> Bool {
   claim never uses files except [io.Folder.make_folders, io.Folder.rename_new]
 
-  @move_to_replaced("{records_name}/{draft}", client, replaced_folder(client, number))
-}
-
-// Does the same for the review that this claim adopted.
-pub fn Root.keep_review(self, name: Str, client: Str, number: Int) -> Bool {
-  claim never uses files except [io.Folder.make_folders, io.Folder.rename_new]
-
-  @move_to_replaced("{reviews_name}/{name}", client, "{replaced_folder(client, number)}-review")
-}
-
-fn Root.move_to_replaced(self, from: Str, client: Str, to: Str) -> Bool {
-  {
+  has_way(() => {
     @folder.make_folders("{replaced_name}/{client}")
-    @folder.rename_new(from, to)
-    true
-  } catch io.Error { reason: :exists | :not_folder | :link | :denied, .. } {
-    false
-  }
+    @folder.rename_new("{records_name}/{draft}", replaced_folder(client, number))
+  })
+}
+
+// Does the same for the review that this claim adopted, which stays as private as it was.
+pub fn Root.keep_review(self, name: Str, client: Str, number: Int) -> Bool {
+  claim never uses files except [
+    files.read,
+    io.Folder.make_folders,
+    io.Folder.rename_new,
+    file_details.set_metadata,
+  ]
+
+  has_way(() => {
+    @folder.make_folders("{replaced_name}/{client}")
+    above = privacy.barriers(@folder, "{replaced_name}/{client}")
+    privacy.restrict(@reviews(), name, above, privacy.barriers(@folder, reviews_name))
+    @folder.rename_new("{reviews_name}/{name}", "{replaced_folder(client, number)}-review")
+  })
+}
+
+fn has_way(move: fn() fails io.Error) -> Bool {
+  move() catch io.Error { reason: :exists | :not_folder | :link | :denied, .. } { return false }
+  true
 }
 
 pub fn Root.sync_replaced(self, client: Str, number: Int) {
