@@ -1,10 +1,10 @@
 // Runs whole histories on the real main and on a plain model, and compares them after each step.
-// The model is written from SPEC.md and NOTES.md. It calls none of the program's code, and hashes
-// nothing.
+// The model is written from SPEC.md, README.md and NOTES.md. It calls none of the program's code,
+// and hashes nothing.
 import file_details
 import io
 import system
-import server/scenarios { main_host, run_command, write_file }
+import server/scenarios { CommandResult, main_host, run_command, write_file }
 import ./main {
   files_in, is_folder, mode_of, review_files, reviews, set_mode, succeed, with_office,
 }
@@ -32,7 +32,11 @@ table Looks | modified: Int | mode: Int {
 
 data Edit { place: Place, item: Item, looks: Looks = :usual }
 
-// `which` counts back from the client's newest copy.
+// What a person does about one of a review's open files. To merge is to edit it there, and take it.
+type Choice = leave | accept | keep | merge
+
+// `which` counts back from the client's newest copy or review. The choices go to the open files in
+// order.
 type Step =
   | check_out(Client)
   | read_only(Client)
@@ -42,6 +46,7 @@ type Step =
   | reopen(Client, Place)
   | edit_copy(Client, which: u8, List<Edit>)
   | check_in(Client, which: u8)
+  | adopt(Client, which: u8, List<Choice>)
 
 // Each file's path and text, and each folder's path.
 data Tree { files: Map<Text, Text> = Map(), folders: Set<Text> = Set() }
@@ -112,7 +117,14 @@ fn tree_at(top: Str) -> Tree {
   })
 }
 
-data Lent { path: Text, base: Tree, now: Tree, handed_in: Tree? = none, reviews: Set<Text> = Set() }
+data Lent {
+  number: Int,
+  path: Text,
+  base: Tree,
+  now: Tree,
+  handed_in: Tree? = none,
+  reviews: Set<Text> = Set(),
+}
 
 fn Lent.has_changed_back(self, path: Str, office: Tree) -> Bool {
   handed_in = @handed_in else return false
@@ -192,13 +204,62 @@ fn explained(output: Str, explanation: Str) -> List<Text> {
   )
 }
 
-// One client. `copies` has one for each claim, oldest first.
+// One of a review's open files, with the office's text and the returned one.
+data Open { path: Text, compared: Text?, returned: Text?, is_conflict: Bool }
+
+data Waiting { review: Text, claim_number: Int, files: List<Open> }
+
+// Tries the open files on the office one by one, with the deletions first, and returns each one's
+// line.
+fn Tree.adopt(
+  edit self,
+  files: [Open],
+  choices: Map<Text, Choice>,
+  closed: Set<Text>,
+) -> Map<Text, Text> {
+  var lines = Map<Text, Text>()
+  for file in files.sorted_by(file => file.returned is not none) {
+    (path, now) = (file.path, copy @files.get(file.path))
+    is_blocked = @files.any((name, _) => is_in(name, path) or is_in(path, name))
+      or closed.any(name => name == path or is_in(name, path))
+    lines[path] = if now == file.returned {
+      "already there  {path}"
+    } else if choices[path] is :keep {
+      "kept           {path}"
+    } else if is_in_any(path, closed) {
+      "conflicting    {path} (in a closed folder)"
+    } else if now != file.compared {
+      "conflicting    {path} (changed in the office since the review)"
+    } else if file.is_conflict and choices[path] is :leave {
+      "conflicting    {path} (not decided)"
+    } else if file.returned is none {
+      _ = @files.swap_remove(path)
+      "adopted        {path} (deleted)"
+    } else if is_blocked {
+      "conflicting    {path} (one side has a file where the other has a folder)"
+    } else {
+      @files[path] = file.returned else panic("it isn't a deletion")
+      @folders.retain(name => name != path and not is_in(name, path))
+      @folders.extend(folders_above(path))
+      "adopted        {path} ({if now is none { "added" } else { "changed" }})"
+    }
+  }
+
+  lines
+}
+
+// One client. `copies` has one for each checkout, oldest first, and `adoptions` has each other
+// claim's number with that of the claim that it adopted from.
 data Books {
   office: Tree,
   closed: Set<Text> = Set(),
   copies: List<Lent> = [],
+  adoptions: Map<Int, Int> = Map(),
+  waiting: List<Waiting> = [],
   is_out: Bool = false,
 }
+
+fn Books.next_number(self) -> Int { @copies.size + @adoptions.size + 1 }
 
 fn Books.position(self, which: u8) -> Int { @copies.size - 1 - Int(which) % @copies.size }
 
@@ -261,10 +322,23 @@ fn World.check_in(edit self, client: Client, which: u8) {
     expect review_files(review).sorted() == files.sorted()
     @reviews[review] = files.sorted()
     lent.reviews.add(review)
+    lacking = found.safe.filter(path => {
+      not is_current and books.office.files.get(path) != lent.now.files.get(path)
+    })
+
+    open = (found.conflicts + lacking).sorted().map(path => Open {
+      path,
+      compared: books.office.files.get(path),
+      returned: lent.now.files.get(path),
+      is_conflict: found.conflicts.has(path),
+    })
+
+    books.waiting.retain(waiting => waiting.review != review)
+    books.waiting.push(Waiting { review, claim_number: lent.number, files: open })
   }
 
   // Every version that leaves the office copy is kept.
-  folder = "{client.name}/claim-{at + 1}"
+  folder = "{client.name}/claim-{lent.number}"
   outgoing = books.office.files.keys().filter(path => {
     is_current and found.merged.files.get(path) != books.office.files.get(path)
   })
@@ -284,6 +358,75 @@ fn World.check_in(edit self, client: Client, which: u8) {
   }
 }
 
+fn World.adopt(edit self, client: Client, which: u8, wishes: [Choice]) {
+  edit books = @clients[Int(client)]
+  if books.waiting.is_empty() { return }
+  at = books.waiting.size - 1 - Int(which) % books.waiting.size
+  var waiting = copy books.waiting[at]
+  var command = "adopt {waiting.review} --by Carol", choices = Map<Text, Choice>()
+  for position, edit file in waiting.files {
+    choice = wishes.get(position) else :leave
+    choices[file.path] = choice
+    if choice is :keep { command.add(" --keep {file.path}") }
+    if choice is :accept | :merge { command.add(" --take {file.path}") }
+    if choice is :merge and file.returned is not none and not books.is_out {
+      part = if file.is_conflict { "conflicting/returned" } else { "safe-to-adopt" }
+      write_file("{waiting.review}/{part}/{file.path}", "merged")
+      file.returned = "merged"
+    }
+  }
+
+  var after = copy books.office
+  fates = after.adopt(waiting.files, choices, books.closed)
+  lines = waiting.files.map(file => fates[file.path])
+  counts = ["adopted", "already there", "kept", "conflicting"].map(label => {
+    "{lines.count(line => line.starts_with(label))} {label}"
+  })
+
+  listing = (lines + [counts.join(", ")]).join("\n") + "\n"
+  expect succeed("{command} --preview") == listing
+  held = files_in(waiting.review)
+  result = run_command(command)
+  if books.is_out {
+    expect result.exit_code == 1
+    return
+  }
+
+  number = books.next_number()
+  folder = "{client.name}/claim-{number}"
+  var output = "{client.name}, claim {number}: Carol, adopted from claim {waiting.claim_number}\n"
+  output.add(listing)
+  outgoing =
+    books.office.files.keys().filter(path => after.files.get(path) != books.office.files[path])
+  if not outgoing.is_empty() {
+    output.add("Replaced files are kept in office/_replaced/{folder}\n")
+  }
+
+  @replaced.extend(kept(folder, outgoing, books.office))
+  @replaced.extend(held.map(line => "{folder}-review/{line}"))
+  _ = @reviews.swap_remove(waiting.review)
+  _ = books.waiting.remove(at)
+  for edit lent in books.copies { _ = lent.reviews.swap_remove(waiting.review) }
+
+  left = waiting.files.filter(file => fates[file.path].starts_with("conflicting")).map(file => {
+    Open { ..file, compared: after.files.get(file.path), is_conflict: true }
+  })
+
+  if not left.is_empty() {
+    review = "office/_reviews/{client.name}-claim-{number}-left"
+    output.add("To review: {review}\n")
+    books.waiting.push(Waiting { review, claim_number: number, files: left })
+    @reviews[review] = (
+      kept("conflicting/office", left.map(file => file.path), after)
+        + left.filter_map(file => "conflicting/returned/{file.path}: {try file.returned}")
+    ).sorted()
+  }
+
+  expect result == CommandResult { exit_code: if left.is_empty() { 0 } else { 4 }, stdout: output }
+  books.adoptions[number] = waiting.claim_number
+  books.office = after
+}
+
 fn World.run(edit self, step: Step) {
   match step {
     :check_out(client) => {
@@ -293,7 +436,12 @@ fn World.run(edit self, step: Step) {
       expect result.exit_code == if books.is_out { 1 } else { 0 }
       if not books.is_out {
         path = "{desk}/{client.name}"
-        books.copies.push(Lent { path, base: books.office, now: books.office })
+        books.copies.push(Lent {
+          number: books.next_number(),
+          path,
+          base: books.office,
+          now: books.office,
+        })
       }
 
       books.is_out = true
@@ -307,8 +455,8 @@ fn World.run(edit self, step: Step) {
     }
     :revoke(client, which) => {
       edit books = @clients[Int(client)]
-      number = books.position(which) + 1
-      is_current = books.is_out and number == books.copies.size
+      number = books.copies[books.position(which)].number
+      is_current = books.is_out and number + 1 == books.next_number()
       expect run_command("revoke {client.name} {number}").exit_code
         == if is_current { 0 } else { 1 }
       if is_current { books.is_out = false }
@@ -337,6 +485,7 @@ fn World.run(edit self, step: Step) {
       for change in changes { lent.now.change(lent.path, change) }
     }
     :check_in(client, which) => @check_in(client, which)
+    :adopt(client, which, choices) => @adopt(client, which, choices)
   }
 
   for client in Client.all {
@@ -353,8 +502,16 @@ fn World.check_the_rest(self) {
     for lent in books.copies { expect tree_at(lent.path) == lent.now }
     history = succeed("status {client.name}").lines().map(line => Text(line))
     expect history[0].contains("out to") == books.is_out
-    expect history[1..].map(line => line.contains("checked in"))
-      == books.copies.map(lent => lent.handed_in is not none)
+    expect history.size == books.next_number()
+    for lent in books.copies {
+      expect history[lent.number].contains("checked in") == (lent.handed_in is not none)
+      expect not history[lent.number].contains("adopted")
+    }
+
+    for number, origin in books.adoptions {
+      expect history[number].contains("checked in")
+      expect history[number].ends_with(", adopted from claim {origin}")
+    }
   }
 
   for path, tree in @read_only_copies { expect tree_at(path) == tree }
@@ -441,5 +598,64 @@ test "changing back in or around a closed folder agrees with the model" with sce
     each(Step.close(:birch, :year), :reopen(:birch, :year)),
     :edit_copy(:birch, 0, [first]),
     :check_in(:birch, 0),
+  ])
+}
+
+test "any edits around an adoption agree with the model" (
+  first: List<Edit>,
+  in_copy: List<Edit>,
+  before_review: List<Edit>,
+  after_review: List<Edit>,
+  closed: Place?,
+  is_revoked: Bool,
+  choices: (List<Choice>, List<Choice>),
+) with scenarios {
+  set_time_limit(120s)
+  var steps = first.map(change => Step.edit_office(:acme, change))
+  steps.extend([:check_out(:acme), :edit_copy(:acme, 0, in_copy)])
+  steps.extend(before_review.map(change => Step.edit_office(:acme, change)))
+  if is_revoked { steps.push(:revoke(:acme, 0)) }
+  steps.push(:check_in(:acme, 0))
+  steps.extend(after_review.map(change => Step.edit_office(:acme, change)))
+  if closed is some(place) { steps.push(:close(:acme, place)) }
+  steps.extend([:adopt(:acme, 0, choices.0), :adopt(:acme, 0, choices.1), :check_in(:acme, 0)])
+  play(steps)
+}
+
+test "every way to edit a file around its review, and to decide, agrees with the model"
+    with scenarios {
+  items = [Item.draft, :final, :nothing]
+  play([
+    :edit_office(:birch, Edit { place: :vat, item: each(Item.draft, :nothing) }),
+    :check_out(:birch),
+    :revoke(:birch, 0),
+    :edit_copy(:birch, 0, [Edit { place: :vat, item: each(items) }]),
+    :edit_office(:birch, Edit { place: :vat, item: each(items) }),
+    :check_in(:birch, 0),
+    :edit_office(:birch, Edit { place: :vat, item: each(Item.all) }),
+    each(Step.close(:birch, :year), :reopen(:birch, :year)),
+    :adopt(:birch, 0, [each(Choice.all)]),
+    :adopt(:birch, 0, [:accept]),
+  ])
+}
+
+test "every way for a file and a folder to meet in an adoption agrees with the model"
+    with scenarios {
+  set_time_limit(120s)
+  places = [Place.year, :receipts, :receipt]
+  play([
+    :edit_office(:birch, Edit { place: each(places), item: each(Item.draft, :folder) }),
+    :check_out(:birch),
+    :revoke(:birch, 0),
+    :edit_copy(:birch, 0, [Edit { place: each(places), item: each(Item.final, :nothing) }]),
+    :check_in(:birch, 0),
+    each(
+      Step.reopen(:birch, :year),
+      :close(:birch, :receipts),
+      :edit_office(:birch, Edit { place: :year, item: :draft }),
+      :edit_office(:birch, Edit { place: :vat, item: :draft }),
+    ),
+    :adopt(:birch, 0, [each(Choice.leave, :keep), each(Choice.leave, :keep)]),
+    :adopt(:birch, 0, [:accept, :accept]),
   ])
 }
