@@ -91,6 +91,7 @@ An adoption is a claim and its check-in, so every rule here about those applies 
 - A returned version has gone missing if nothing, or a folder, is in its place, even with `--keep`.
   A link or a pipe there is refused as in a copy. So is a file that's open for writing, except by
   `--preview`.
+- `adopt` is refused if it's run from inside the review, which it then couldn't move.
 - Every file in a `-left` review conflicts, so adopting one takes `--take`.
 - An adoption stops, and changes nothing, if a file that it's about to replace or delete is edited
   while it runs. One that's undone, by that or a crash, gives its claim's number back.

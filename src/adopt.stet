@@ -27,6 +27,12 @@ pub fn carry_out(office: Office, path: Path, holder: Str, choices: Choices) -> O
   var (desk, found) = open(office, path)
   if desk.ledger.current() is some(held) { fail Refusal.already_out(held) }
   adoption = found.weigh(desk, choices)
+
+  // The runtime doesn't let a program move its working folder.
+  if io.is_within(".", path) {
+    fail Refused { message: "that review is about to be moved. Run adopt from outside it" }
+  }
+
   source = found.source()
   for file, _ in adoption.facts.returned {
     checkin.require_not_open(found.folder, source.places[file])

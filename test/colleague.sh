@@ -71,6 +71,26 @@ give_away -R office/acme/2026
 chmod 640 office/acme/2026/*
 check_in_over 2026/vat 2026/rates 2026/vat
 
+# She adopts a colleague's review. If she can't write to it, she can't move it to another folder.
+adopt_with_mode() {
+  rm -rf ann/acme office/_reviews office/_replaced
+  books checkout acme --by Ann --into ann
+  books revoke acme "$(books status acme | grep -c '^  claim')"
+  echo "$1" > ann/acme/new
+  books checkin ann/acme || [ $? = 4 ]
+  give_away -R office/_reviews/*
+  chmod "$1" office/_reviews/*
+  code=0
+  books adopt office/_reviews/* --by Carol || code=$?
+  [ "$code" = "$2" ] || fail "the adoption exited with $code"
+  cmp ann/acme/new office/acme/new
+  cmp ann/acme/new office/$3/safe-to-adopt/new
+  rm -rf office/.books/clients/acme/scratch
+}
+
+adopt_with_mode 2770 0 '_replaced/acme/*-review'
+adopt_with_mode 2750 4 '_reviews/*-rescued-*'
+
 # She can take a copy though she can't look for tickets in a folder above the one that she's in.
 mkdir -p home/desk
 BOOKS_OFFICE=$PWD/office
