@@ -11,6 +11,7 @@ import ./messages { Refused, shown }
 import ./office { Office, read_record }
 import ./replacing { Adopting }
 import ./review { Review }
+import ./root { Root }
 import ./trees { Source }
 
 // The open files that a person has decided about.
@@ -18,6 +19,8 @@ pub data Choices { to_take: List<Text>, to_keep: List<Text> }
 
 // Returns the lines that adopting would print for the files.
 pub fn preview(office: Office, path: Path, choices: Choices) -> List<Text> {
+  claim Desk.check_out never called and Root.exchange never called
+
   (desk, found) = open(office, path)
   found.weigh(desk, choices).listing()
 }

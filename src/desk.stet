@@ -91,6 +91,13 @@ pub fn Desk.has_ended(self, number: Number, token: Str) -> Bool {
 
 // Takes back the claim of an adoption that didn't happen, if it got as far as making one.
 pub fn Desk.withdraw(edit self, token: Str) {
+  claim before io.Folder.rename_new(_, path, _, _, _) {
+    last Office.ledger returned ledger
+      and ledger.current() is some(held)
+      and held.token == token
+      and path == claim_file(old @client, held.number)
+  }
+
   @ledger = @office.ledger(@client)  // A claim that couldn't be saved may be on the disk, or not.
   if @ledger.current() is some(held) and held.token == token {
     // The new name can only be taken once. So where locks don't work, a run that comes second can't

@@ -56,6 +56,7 @@ claim never uses io.Folder.open_to_edit except [Root.open, lending.Delivery.open
 // Only the function that requires the current claim's ticket exchanges the office copy, and only
 // the one that settles a check-in puts an old one back.
 claim never uses Root.exchange except [replacing.exchange]
+claim never uses replacing.exchange except [replacing.replace_office_copy, replacing.adopt]
 claim never uses io.Folder.swap except [Root.exchange]
 claim never uses Root.put_back except [replacing.settle]
 
@@ -71,6 +72,7 @@ claim before io.Folder.open_to_write(_, path, _, _, _) { path.ends_with("/lock")
 claim never uses office.create_record except [office.set_up, Desk.check_out, Desk.end]
 claim never uses io.Folder.save_new except [office.create_record, Ticket.save_in]
 claim never uses Desk.end except [lending.revoke, replacing.settle]
+claim never uses Desk.withdraw except [replacing.settle]
 
 // Lends a client's folder to one bookkeeper at a time.
 data Options {

@@ -20,11 +20,34 @@ pub Manifest is Json { is_saved = true }
 // Returns the conflicts, and the safe changes that the office hasn't got. It has them all if they
 // `are_applied` by the check-in that makes the review.
 pub fn open_files(comparison: Comparison, are_applied: Bool) -> Map<Text, OpenFile> {
+  claim every path: Text {
+    file = comparison.sides.versions(path)
+    result.has(path) == match comparison.verdict(path) {
+      :untouched => false
+      :safe_to_adopt => not are_applied and file.office != file.returned
+      :conflicting => true
+    }
+  }
+
+  claim every path, file in result {
+    file.compared == comparison.sides.office.files.get(path)
+      and file.is_conflicting == comparison.sides.is_in_conflict(path)
+      and file.is_deleted == not comparison.sides.returned.files.has(path)
+  }
+
   sides = comparison.sides
   waiting = if are_applied { [] } else { comparison.paths(:safe_to_adopt) }
   lacking = waiting.filter(path => sides.office.files.get(path) != sides.returned.files.get(path))
   var files = Map<Text, OpenFile>()
-  for path in comparison.paths(:conflicting) + lacking {
+  prove every path: Text {
+    lacking.has(path)
+      == (waiting.has(path) and sides.office.files.get(path) != sides.returned.files.get(path))
+  }
+
+  paths = comparison.paths(:conflicting) + lacking
+  for at, path in paths {
+    invariant every other: Text { files.has(other) == paths[..at].has(other) }
+
     files[path] = OpenFile {
       compared: sides.office.files.get(path),
       is_conflicting: comparison.verdict(path) is :conflicting,
