@@ -4,7 +4,7 @@
 - **What if someone puts a file in a review where the returned copy had deleted it?** Returned
   versions are used "as they now stand", so that file is adopted in place of the deletion. The
   alternative ignores it, and deletes the office's.
-- **What if an office file is saved in the instant between an adoption's last look and its
+- **What if an office file is saved in the moments between an adoption's last look at it and the
   exchange?** Linux can't make those one step, so rule 9 can't be kept there. As in a check-in, that
   version goes to a rescued review, and the exit code is 4.
 

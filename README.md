@@ -37,10 +37,43 @@ Ann's check-in ends like this, with another suffix on the folder's name:
     0 untouched, 1 safe to adopt, 1 conflicting
     To review: office/_reviews/acme-claim-1-…
 
-A review folder has REPORT.txt, safe-to-adopt/, conflicting/office/ and conflicting/returned/. To
-adopt work, check the client out, copy the files in, make any deletions that the report calls safe,
-and check in. Then remove the review folder. "Safe" is as of that comparison, so if the client has been
-checked in since, check the revoked copy in again for a fresh review.
+A review folder has REPORT.txt, safe-to-adopt/, conflicting/office/ and conflicting/returned/.
+
+### Adopting a review
+```sh
+books adopt office/_reviews/acme-claim-1-* --by Carol --preview   # changes nothing
+books adopt office/_reviews/acme-claim-1-* --by Carol --take ledger.csv
+```
+
+Anyone may adopt a review while its client is in the office, and preview it at any time. Adopting
+takes the client's next claim and checks it in at once.
+
+A review's open files are its conflicts, and the safe changes that the office hadn't got when it was
+made. Their returned versions are used as they now stand in the review, so you can merge two ledgers
+in conflicting/returned/ first. A deletion counts as a version. `--take` and `--keep` each name one
+open file, by its path in the client's folder, and can be repeated. A file gets the first of these
+that fits:
+
+| It's listed as | If |
+|-|-|
+| `already there` | The office has that version now |
+| `kept` | `--keep` names it, so the office's version stays |
+| `conflicting (in a closed folder)` | See below |
+| `conflicting (changed in the office since the review)` | Its contents have, even with `--take` |
+| `conflicting (not decided)` | The review calls it conflicting, and `--take` doesn't name it |
+| `conflicting (one side has a file where the other has a folder)` | A check-in would find that |
+| `adopted` | None of those |
+
+Nothing else in the office copy changes, and an emptied folder stays unless a file takes its place.
+The review moves, whole, to `_replaced/CLIENT/claim-N-review`, where N is the new claim. Files that
+still conflict go to a new review, `CLIENT-claim-N-left`, which can be adopted in turn.
+
+A rescued review can't be adopted, and nor can one that was made before there was this command. For
+those, check the client out, copy the files in, check in and remove the review. Its "safe" is as of
+when it was made, so look at the office's files first.
+
+If `adopt` is cut off, run it again. If it then says that the review isn't among the office's, the
+adoption had gone through, and `status` lists whatever it left.
 
 ### Closing a year
 A subfolder of an office copy is closed if its mode lets nobody write, as after
@@ -90,16 +123,17 @@ NOTES.md has the finer rules.
 - A client's ledger never has two claims out. It grants a checkout exactly when none is out, and it
   never reopens a claim or rewrites how one ended. It recognizes exactly the tickets that it issued.
 - A checkout's new claim, or a claim's ending, is saved only once the ledger has allowed it, and
-  only under a name that's free. No command overwrites either file. That none is removed, and that
-  they load back as the same ledger, are only tested. Refusing a name that's taken is the disk's
-  job.
+  only under a name that's free. No command overwrites either file. That they load back as the same
+  ledger, and that none is removed but the claim of an adoption that's undone, are only tested.
+  Refusing a name that's taken is the disk's job.
 - No command revokes a claim unless it's run by the user who's recorded as the accountant. That the
   accountant always can is only tested.
 
 **The office copy**
-- It's only exchanged for a returned copy whose ticket has that client's name, and the number and
-  token of the current claim, in a ledger that was read after taking the client's lock. That the
-  lock keeps other runs out is up to the disk.
+- It's only exchanged under the current claim, in a ledger that was read after taking the client's
+  lock. That's for a returned copy whose ticket has that client's name and that claim's number and
+  token, or for an adoption that has just made that claim. That the lock keeps other runs out is up
+  to the disk.
 - Nothing else can write to it, as far as the compiler can check. Every change goes through an open
   file or folder, and only two places open a folder to edit. One is the destination of a copy, which
   is first checked to be outside the office. The other is src/root.stet, whose one other change to
@@ -131,6 +165,19 @@ NOTES.md has the finer rules.
 - Hashing the files, passing the right three versions in, which empty folders stay, and writing the
   merge and the review to disk are only tested.
 
+**Adopting,** given the digests, the closed folders and the review's list of open files
+- That list is made of exactly the conflicts, and the safe changes that the office hadn't got, each
+  with the office's version as it was compared.
+- Each open file gets the first line of the table above that fits. The merge has the returned
+  version of just the adopted files, and the office's version of every other.
+- So the merge only replaces or deletes the very version that the review was compared with, whatever
+  is taken. It changes no file that's kept, in a closed folder, or conflicting and not taken.
+- Each open file that isn't kept has its returned version in the merge, or is open in the review
+  that's left.
+- A preview makes no claim and exchanges no office copy.
+- Saving and reading that list, finding and hashing the files, what's printed, which folders stay,
+  and writing the merge and the reviews to disk are only tested.
+
 ## What's only tested
 - On a simulated machine, with working locks: simultaneous checkouts have one winner; a check-in
   races safely with a revocation, a copy or another check-in; a kill, a power cut or a disk error
@@ -139,18 +186,24 @@ NOTES.md has the finer rules.
   command runs is kept.
 - A check-in keeps the files that it replaces or deletes, whatever cuts it off, and later commands
   leave them alone.
-- A file in a review, or a kept one, can be read by just those who could read it in the office,
-  going by modes.
+- An adoption that's cut off by a kill, a power cut or a disk error is wholly done or wholly undone
+  after the next command, with the client in the office. It races safely with a checkout or another
+  adoption, and an office file that's saved while it runs stays there or is rescued.
+- An adopted review is kept whole. What it held is no more readable there, or in the review that's
+  left, going by modes and groups, and in one case with an ACL.
+- A file in a check-in's review, or a kept one, can be read by just those who could read it in the
+  office, going by modes.
 - No copy is made inside a checked-out one, and one that has another inside it isn't checked in.
 - `status` lists the other clients and the reviews when some clients' records are damaged, lost or
   unreadable.
 - With locks that keep nobody out: two checkouts still have one winner, and the first ending of a
   claim stands. test/no_locks.sh also tries the checkouts on a real disk, if strace can run there.
 - Generated histories agree with a plain model, in src/model.tests. They have two clients,
-  subfolders, empty folders, files in a folder's way, closed folders, read-only copies and
-  misleading timestamps.
+  subfolders, empty folders, files in a folder's way, closed folders, read-only copies,
+  adoptions and misleading timestamps.
 - On a real disk: twenty checkouts at once, misleading timestamps, open files, pipes, modes and
-  ACLs, and killing the check-in of 10,000 files. By hand, a client with 100,000 files and 2.3 GB
-  took 12 s to check out and 21 s to check in, in 90 MB of memory.
+  ACLs, and killing the check-in or the adoption of 10,000 files. By hand, a client with 100,000
+  files and 2.3 GB took 12 s to check out and 21 s to check in, in 90 MB of memory. Adopting
+  a review of 50,000 files, of which half conflicted, took 8 s.
 - Not tried: a real network share, or several real user accounts. test/colleague.sh stands in for
   the accounts, if it's run as root, by giving files another owner.
