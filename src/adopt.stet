@@ -32,7 +32,8 @@ pub fn carry_out(office: Office, path: Path, holder: Str, choices: Choices) -> O
   adoption = found.weigh(desk, choices)
 
   // The runtime doesn't let a program move its working folder.
-  if io.is_within(".", path) {
+  is_inside = io.is_within(".", path) catch io.Error { reason: :missing | :denied, .. } { false }
+  if is_inside {
     fail Refused { message: "that review is about to be moved. Run adopt from outside it" }
   }
 

@@ -26,7 +26,7 @@ books 0 revoke acme 1
 for file in ledger notes "$odd_name"; do echo 'Ann' > "ann/acme/$file"; done
 echo 'office' > "office/acme/$odd_name"
 books 4 checkin ann/acme
-review=$(echo office/_reviews/*)
+review=$(echo "$BOOKS_OFFICE"/_reviews/*)
 
 # A merge that's still open in an editor may be half saved.
 exec 3>> "$review/safe-to-adopt/ledger"
@@ -37,7 +37,7 @@ exec 3>&-
 
 # A review can't be moved while it has the program's working folder in it.
 for place in . safe-to-adopt; do
-  (cd "$review/$place" && books 1 adopt "$BOOKS_OFFICE/../$review" --by Carol && printed 'outside')
+  (cd "$review/$place" && books 1 adopt "$review" --by Carol && printed 'outside')
 done
 
 # An edit that keeps the file's size and time is still one, and a new time alone is none.
@@ -45,7 +45,11 @@ touch -r office/acme/ledger stamp
 echo 'later' > office/acme/ledger
 touch -r stamp office/acme/ledger
 touch -d 2040-01-01 office/acme/notes
-books 4 adopt "$review" --by Carol --take "$odd_name"
+
+# It doesn't matter if the working folder has gone.
+mkdir gone
+(cd gone && rmdir ../gone && "$PROGRAM" adopt "$review" --by Carol --take "$odd_name") > out ||
+  [ $? = 4 ]
 printed 'conflicting    ledger (changed in the office since the review)'
 printed '2 adopted, 0 already there, 0 kept, 1 conflicting'
 cmp "ann/acme/$odd_name" "office/acme/$odd_name"
