@@ -1,12 +1,13 @@
 # Notes
 
 ## Open questions about the spec
-- **What if someone puts a file in a review where the returned copy had deleted it?** Returned
-  versions are used "as they now stand", so that file is adopted in place of the deletion. The
-  alternative ignores it, and deletes the office's.
-- **What if an office file is saved in the moments between an adoption's last look at it and the
-  exchange?** Linux can't make those one step, so rule 9 can't be kept there. As in a check-in, that
-  version goes to a rescued review, and the exit code is 4.
+- **What should `checkout --replace` do with an old copy that has work which never came back?** The
+  ticket replaces any earlier copy, but that would break rule 3 for one that was revoked with edits,
+  or edited after its check-in. So it's refused with exit 1 until it's been checked in. The
+  alternative makes the review unasked, and then replaces the copy.
+- **Has work come back if its review has since been removed?** It counts as dealt with, so the copy
+  can be replaced, though it may be the last to have that version. The alternative refuses, and the
+  copy is then deleted by hand.
 
 ## Rules that must always hold
 1. A client is out to one bookkeeper at a time, until it's checked in or revoked. Of two checkouts
@@ -20,11 +21,15 @@
 7. Whatever an office file held before a check-in is afterward in the office copy, among the
    replaced files or in a review, even after a crash once the next command on that client has run.
 8. No check-in changes what's in a closed folder.
-9. Adopting only replaces or deletes the very version that its review was compared with.
+9. Adopting only replaces or deletes the very version that its review was compared with. If a file
+   is saved between the last look at it and the exchange, which Linux can't make one step, that
+   version goes to a rescued review, and the exit code is 4.
 10. Whatever a review held is after its adoption in a review or in `_replaced`, no more readable
     than before.
 11. After a crash, the next command on that client leaves an adoption wholly done or wholly undone,
     and the client isn't left out.
+12. A refused checkout leaves what was there as it was, and uses no claim number.
+13. Even after a crash, a checkout's DIR/CLIENT is never a mix of the old copy and the new one.
 
 An adoption is a claim and its check-in, so every rule here about those applies to it too.
 
@@ -42,12 +47,24 @@ An adoption is a claim and its check-in, so every rule here about those applies 
   who has it can check it in. No command copies a ticket, even one in a subfolder, though one in a
   closed folder stays there. The name after `--by` is only for people to read.
 - A copy can't be made in, or checked in from, the office itself. It's private to whoever took it,
-  never replaces an existing folder, and isn't changed or removed by a check-in.
+  replaces nothing without `--replace`, and isn't changed or removed by a check-in.
 - A copy can't be made in a folder that has a ticket, or below one, even if that claim has ended.
   The search stops at a folder that the user can't enter. A copy that has a ticket in a subfolder
   can't be checked in. A read-only copy has no ticket, so one that's moved into a copy by hand
   counts as that client's files. Nothing stops `init` or `--into` from writing inside another
   office's client.
+- To `--replace`, a folder whose ticket is damaged isn't an earlier copy. Empty folders and changes
+  of permissions aren't work, so they go with the old copy.
+- `--replace` refuses an old copy that a check-in would: one with another copy, a link, a pipe or a
+  file that's open for writing in it. It also refuses one that holds the office or the working folder.
+- Of a claim's copies that went to a review after it ended, only the latest is remembered. One that
+  went before there was `--replace` has to be checked in once more.
+- A `--replace` that's cut off may leave DIR/CLIENT missing, or the old copy under a hidden name.
+  The same command finishes it, and any later `--replace` there clears up. It only names the old
+  copy's claim if it finds that copy still whole.
+- A colleague's old copy that can't be read stops a `--replace` with exit 3. One that can't be
+  removed stays hidden in DIR, with a warning, and stops the next `--replace` until it's gone.
+- A check-in is refused if its copy is replaced while it waits for its turn.
 - Adding and deleting a file count as changes, and a rename is one of each. A change of permissions
   doesn't count. The same change on both sides is safe to adopt.
 - A file that only the office changed is untouched, and one that only the office added isn't listed.
@@ -88,6 +105,8 @@ An adoption is a claim and its check-in, so every rule here about those applies 
 - A review lists its open files in its `.books-review.json`, so it can be renamed within `_reviews`.
   One without that file counts as made before `adopt`, even if a later check-in has reused it.
 - Files that people add to a review aren't adopted unless they're open. They move with the review.
+- A file that's put in a review where the returned copy had deleted it is adopted in place of the
+  deletion.
 - A returned version has gone missing if nothing, or a folder, is in its place, even with `--keep`.
   A link or a pipe there is refused as in a copy. So is a file that's open for writing, except by
   `--preview`.
