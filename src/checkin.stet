@@ -93,7 +93,7 @@ fn open_reviews(desk: Desk, number: Int) -> List<Text> {
   })
 }
 
-fn scan_returned(folder: io.Folder) -> Contents {
+pub fn scan_returned(folder: io.Folder) -> Contents {
   // The files of a copy inside this one aren't this client's.
   entries = folder.walk(enter: _ => true)
   for entry in entries {

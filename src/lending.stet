@@ -7,13 +7,17 @@ import ./claims { Claim, Number, Refusal }
 import ./desk { Desk }
 import ./messages { Refused }
 import ./office { Office }
+import ./old_copy
 import ./ticket { Ticket }
 import ./trees
+
+// `replaced` is the claim whose copy made way for this one's.
+pub data Loan { made: Claim, replaced: Number? }
 
 // Claims a client, and makes a copy that's named after it in the folder `into`. The copy is whole
 // before the claim is made, and only gets its name afterward. If a run is cut off between those
 // two, the same command finishes it.
-pub fn check_out(office: Office, client: Str, holder: Str, into: Path) -> Claim {
+pub fn check_out(office: Office, client: Str, holder: Str, into: Path, may_replace: Bool) -> Loan {
   // Nobody is handed a copy unless this run made the claim, or found its ticket in the draft.
   claim before Delivery.finish(_) {
     Desk.check_out returned _ or Delivery.drafted_ticket returned some(_)
@@ -21,27 +25,68 @@ pub fn check_out(office: Office, client: Str, holder: Str, into: Path) -> Claim 
 
   var desk = Desk.open(office, client)
   delivery = Delivery.open(office, into, client)
-  if desk.ledger.current() is some(held) {
-    is_unfinished = held.holder == holder and delivery.drafted_ticket()?.token == held.token
-    if not is_unfinished { fail Refusal.already_out(held) }
-    delivery.finish()
-    return held
+  unfinished = desk.ledger.current()
+  if unfinished is some(held) {
+    is_ours = held.holder == holder and delivery.drafted_ticket()?.token == held.token
+    if not is_ours { fail Refusal.already_out(held) }
   }
 
-  ticket = Ticket { client, number: desk.ledger.next_number(), token: codec.hex(Random.bytes(16)) }
+  var replaced: Number? = none
+  if may_replace {
+    if delivery.into.exists(client) { replaced = old_copy.inspect(desk, delivery.into, client) }
+    require_movable(office, into, client)
+    old_copy.clear(delivery.into, client)
+  } else if unfinished is none {
+    delivery.require_free()
+  }
+
+  made = unfinished else draft_and_claim(edit desk, delivery, holder)
+  if replaced is not none { old_copy.move_aside(delivery.into, client) }
+  delivery.finish()
+  if replaced is not none { old_copy.clear(delivery.into, client) }
+  Loan { made, replaced }
+}
+
+fn draft_and_claim(edit desk: Desk, delivery: Delivery, holder: Str) -> Claim {
+  claim if succeeds { Desk.check_out returned _ }
+
+  token = codec.hex(Random.bytes(16))
+  ticket = Ticket { client: desk.client, number: desk.ledger.next_number(), token }
   taken = delivery.draft(draft => {
     ticket.save_in(draft)
     trees.copy_all(desk.office_copy(), draft, :as_source)
   })
 
   // Where locks don't work, another checkout may have won while this one was copying.
-  made = desk.check_out(ticket.token, holder, taken) catch Refusal(refusal) {
+  desk.check_out(token, holder, taken) catch Refusal(refusal) {
     trees.tidy(delivery.into, delivery.draft_name())
     fail refusal
   }
+}
 
-  delivery.finish()
-  made
+// An old copy is about to be moved and removed, along with whatever has its hidden names.
+fn require_movable(office: Office, into: Path, client: Str) {
+  for name in [Text(client)] + old_copy.hidden_names(client) {
+    require_no_office_in(office, "{into}/{name}")
+  }
+
+  // The runtime doesn't let a program move its working folder.
+  is_inside = io.is_within(".", "{into}/{client}") catch io.Error {
+    reason: :missing | :denied,
+    ..,
+  } {
+    false
+  }
+
+  if is_inside {
+    fail Refused { message: "that copy is about to be replaced. Run checkout from outside it" }
+  }
+}
+
+fn require_no_office_in(office: Office, place: Path) {
+  if office.is_within(place) {
+    fail Refused { message: "the office is in the way of that copy" }
+  }
 }
 
 // Returns where the copy is. It has no ticket, so it can never be checked in.
@@ -50,6 +95,7 @@ pub fn copy_read_only(office: Office, client: Str, into: Path) -> Text {
 
   desk = Desk.open(office, client)
   delivery = Delivery.open(office, into, "{client}-read-only")
+  delivery.require_free()
   _ = delivery.draft(draft => trees.copy_all(desk.office_copy(), draft, :read_only))
   delivery.finish()
   delivery.into.name_of(delivery.name)
@@ -86,10 +132,7 @@ fn Delivery.open(office: Office, path: Path, name: Str) -> Delivery {
   delivery = Delivery { into, name, lock }
 
   // Whatever has the draft's name is about to be removed.
-  if office.is_within("{path}/{delivery.draft_name()}") {
-    fail Refused { message: "the office is in the way of that copy" }
-  }
-
+  require_no_office_in(office, "{path}/{delivery.draft_name()}")
   delivery
 }
 
@@ -115,11 +158,13 @@ fn Delivery.drafted_ticket(self) -> Ticket? {
   if @into.exists(@draft_name()) { Ticket.found_in(@into.subfolder(@draft_name())) } else { none }
 }
 
-fn Delivery.draft<T: Owned>(self, fill: fn(io.Folder) -> T fails io.Error) -> T {
+fn Delivery.require_free(self) {
   if @into.exists(@name) {
     fail Refused { message: "{@into.name_of(@name)} already exists. Move it out of the way first" }
   }
+}
 
+fn Delivery.draft<T: Owned>(self, fill: fn(io.Folder) -> T fails io.Error) -> T {
   draft = @draft_name()
   @into.remove_tree(draft)
   @into.make_folders(draft, mode: 0o700)

@@ -95,6 +95,7 @@ type Name = Text where not it.is_blank(), "can't be blank"
 data Checkout {
   by: Name,        // the bookkeeper who takes it
   into: cli.File,  // the folder to put the copy in
+  replace: Bool,   // take the place of an earlier copy of that client
 }
 
 data Adopt {
@@ -142,8 +143,10 @@ fn run(office_path: Path, command: Command) -> Exit {
     :status(none) => return print_all_clients(Office.open(office_path))
     :status(some(client)) => print(status.of_client(Office.open(office_path), client))
     :checkout(client, options) => {
-      made = lending.check_out(Office.open(office_path), client, options.by, options.into.path())
-      Console.print("{shown(client)} is {holding(made)}.")
+      opened = Office.open(office_path)
+      loan = lending.check_out(opened, client, options.by, options.into.path(), options.replace)
+      Console.print("{shown(client)} is {holding(loan.made)}.")
+      if loan.replaced is some(number) { Console.print("Replaced the copy from claim {number}.") }
     }
     :checkin(folder) => {
       opened = Office.open(office_path)

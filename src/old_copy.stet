@@ -1,0 +1,58 @@
+// The copy that `checkout --replace` finds in the new one's place. It leaves that place whole, in
+// one step, so the two are never mixed.
+import file_details
+import io
+import ./checkin
+import ./claims { Number, Record }
+import ./desk { Desk }
+import ./messages { Damaged, Refused }
+import ./ticket { Ticket }
+import ./trees
+import ./unreturned { Known }
+
+// Returns the number of the ended claim whose copy is at `name`. It refuses anything else, and a
+// copy that has work which would be lost with it.
+pub fn inspect(desk: Desk, into: io.Folder, name: Str) -> Number {
+  record = ended_claim_of(desk, into, name)
+    else fail Refused { message: "{into.name_of(name)} isn't an earlier copy of {desk.client}" }
+
+  held = checkin.scan_returned(into.subfolder(name))
+  was_checked_in = record.ending is some(:checked_in(_))
+  var known = Known {
+    recorded: desk.list(record.made, if was_checked_in { :returned } else { :taken }),
+  }
+
+  // Most old copies are as they were recorded, and then the office copy needn't be read.
+  if not known.unreturned(held).is_empty() { known.office = trees.scan(desk.office_copy()) }
+  if known.unreturned(held).first() is some(path) {
+    problem = "has work that was never checked in, such as {path}"
+    fail Refused { message: "{into.name_of(name)} {problem}. Check it in first" }
+  }
+
+  record.made.number
+}
+
+fn ended_claim_of(desk: Desk, into: io.Folder, name: Str) -> Record? {
+  if into.stat(name)?.kind != :folder { return none }
+  folder = into.subfolder(name)
+  if folder.stat(trees.ticket_name)?.kind != :file { return none }
+  ticket = try (Ticket.found_in(folder) catch Damaged(_) { none })
+  record = try desk.ledger.find(ticket.number, ticket.token)
+  if ticket.client == desk.client and record.ending is not none { record } else { none }
+}
+
+fn trash_name(client: Str) -> Text { ".{client}.books-trash" }
+
+pub fn hidden_names(client: Str) -> List<Text> { [trash_name(client)] }
+
+pub fn move_aside(into: io.Folder, client: Str) { into.rename_new(client, trash_name(client)) }
+
+// Removes the copy that was moved aside, if there is one.
+pub fn clear(into: io.Folder, client: Str) {
+  trash = trash_name(client)
+  if not into.exists(trash) { return }
+  folder = into.subfolder(trash)
+  file_details.set_metadata(folder, mode: 0o700) catch io.Error { reason: :denied, .. } {}
+  trees.make_writable(folder)
+  into.remove_tree(trash)
+}
