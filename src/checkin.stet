@@ -71,7 +71,9 @@ pub fn check_in(office: Office, path: Path) -> Outcome {
     desk.save_list(record.made, :returned, comparison.sides.returned)
     replacing.replace_office_copy(edit desk, ticket, comparison, prepared)
   } else {
+    // The list lets this copy be replaced, so it has to wait until the review is there.
     set_aside(edit desk, prepared)
+    desk.save_list(record.made, :reviewed, comparison.sides.returned)
   }
 
   changes = review.listing(comparison, [:conflicting, :safe_to_adopt])

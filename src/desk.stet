@@ -112,8 +112,13 @@ pub fn Desk.withdraw(edit self, token: Str) {
   }
 }
 
-// A list records what a claim's copy held when it was taken, or when it was checked in.
-pub type ListKind = taken | returned
+// A list records what a claim's copy held when it was taken, when it was checked in, or when it
+// last went to a review after the claim had ended.
+pub type ListKind = taken | returned | reviewed
+
+pub fn Desk.has_list(self, made: Claim, kind: ListKind) -> Bool {
+  @office.records.exists(@list_file(made, kind))
+}
 
 pub fn Desk.list(self, made: Claim, kind: ListKind) -> Contents {
   read_record<Contents>(@office.records, @list_file(made, kind))

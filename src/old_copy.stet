@@ -22,6 +22,8 @@ pub fn inspect(desk: Desk, into: io.Folder, name: Str) -> Number {
     recorded: desk.list(record.made, if was_checked_in { :returned } else { :taken }),
   }
 
+  if desk.has_list(record.made, :reviewed) { known.reviewed = desk.list(record.made, :reviewed) }
+
   // Most old copies are as they were recorded, and then the office copy needn't be read.
   if not known.unreturned(held).is_empty() { known.office = trees.scan(desk.office_copy()) }
   if known.unreturned(held).first() is some(path) {

@@ -1,8 +1,9 @@
 // These tests run the real main, and check a client out over its old copy.
 import server/scenarios { main_host, read_file, remove_file, run_command, write_file }
-import ./adopt { on_disk }
+import ./adopt { ann_comes_back, on_disk, revoked_review }
 import ./main {
-  ann_checks_out, files_in, first_acme, move, refused, set_mode, succeed, with_office,
+  ann_checks_out, files_in, first_acme, move, refused, review_files, reviews, set_mode, succeed,
+  with_office,
 }
 
 pub const ann_replaces = "checkout acme --by Ann --into ann --replace"
@@ -141,6 +142,53 @@ test "a mistake that's put right after its check-in is work too" with scenarios 
     _ = succeed("checkin ann/acme")
     write_file("ann/acme/ledger", "ledger 0")
     expect_refused(unreturned_work("ledger"))
+  })
+}
+
+test "once its work has gone to a review, a copy is replaced" with scenarios {
+  with_office(() => {
+    end_claim()
+    for text in ["first thought", "second thought"] {
+      write_file("ann/acme/ledger", text)
+      expect_refused(unreturned_work("ledger"))
+      _ = ann_comes_back()
+    }
+
+    expect_replaced(succeed(ann_replaces), "Ann", 2, 1)
+    expect reviews().flat_map(review => review_files(review)).sorted()
+      == ["safe-to-adopt/ledger: first thought", "safe-to-adopt/ledger: second thought"]
+  })
+}
+
+test "a copy is replaced after its review has been adopted, or cleared away" with scenarios {
+  with_office(() => {
+    review = revoked_review()
+    is_adopted = each(true, false)
+    if is_adopted {
+      write_file("{review}/conflicting/returned/ledger", "merged")
+      _ = succeed("adopt {review} --by Carol --take ledger")
+    } else {
+      on_disk(top => top.remove_tree(review))
+    }
+
+    expect_replaced(succeed(ann_replaces), "Ann", if is_adopted { 3 } else { 2 }, 1)
+    expect files_in("ann/acme") == files_in("office/acme")
+  })
+}
+
+test "whatever cuts a review off, the copy is only replaced if that has its work" with scenarios {
+  with_office(() => {
+    end_claim()
+    write_file("ann/acme/ledger", "ledger ann")
+    on_disk(top => top.sync_tree("ann"))
+    _ = simulate(() => run_command("checkin ann/acme"))
+    main_host().power_loss()
+    result = run_command(ann_replaces)
+    if result.exit_code == 0 {
+      expect reviews().map(review => review_files(review)) == [["safe-to-adopt/ledger: ledger ann"]]
+    } else {
+      expect result == refused(unreturned_work("ledger"))
+    }
   })
 }
 

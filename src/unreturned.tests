@@ -7,11 +7,12 @@ fn folder(ledger: Str?) -> Contents {
 
 const versions: [Str?] = [none, "a", "b"]
 
-test "a version is unreturned unless it was recorded, or the office has it" {
-  (held, recorded, office) = (each(versions), each(versions), each(versions))
-  known = Known { recorded: folder(recorded), office: folder(office) }
+test "a version is unreturned unless it was recorded or reviewed, or the office has it" {
+  held = each(versions)
+  (recorded, reviewed, office) = (each(versions), each(versions), each(versions))
+  known = Known { recorded: folder(recorded), reviewed: folder(reviewed), office: folder(office) }
   expect known.unreturned(folder(held))
-    == if held == recorded or held == office { [] } else { ["ledger"] }
+    == if held == recorded or held == reviewed or held == office { [] } else { ["ledger"] }
 }
 
 test "an office copy that hasn't been looked at doesn't excuse a deletion" {
