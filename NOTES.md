@@ -57,6 +57,9 @@ An adoption is a claim and its check-in, so every rule here about those applies 
   of permissions aren't work, so they go with the old copy.
 - `--replace` refuses an old copy that a check-in would: one with another copy, a link, a pipe or a
   file that's open for writing in it. It also refuses one that holds the office or the working folder.
+- An old copy that gets new work while it's being replaced is kept beside the new one, as
+  `CLIENT-claim-N-rescued-…`, with a warning and exit 0. It can be checked in from there. What a
+  program writes through a file or folder that it still has open, after the last look, is lost.
 - Of a claim's copies that went to a review after it ended, only the latest is remembered. One that
   went before there was `--replace` has to be checked in once more.
 - A `--replace` that's cut off may leave DIR/CLIENT missing, or the old copy under a hidden name.

@@ -31,19 +31,19 @@ pub fn check_out(office: Office, client: Str, holder: Str, into: Path, may_repla
     if not is_ours { fail Refusal.already_out(held) }
   }
 
-  var replaced: Number? = none
+  is_replacing = may_replace and delivery.into.exists(client)
+  if is_replacing { _ = old_copy.inspect(desk, delivery.into, client) }
   if may_replace {
-    if delivery.into.exists(client) { replaced = old_copy.inspect(desk, delivery.into, client) }
     require_movable(office, into, client)
-    old_copy.clear(delivery.into, client)
+    if is_replacing or unfinished is none { _ = old_copy.clear(desk, delivery.into) }
   } else if unfinished is none {
     delivery.require_free()
   }
 
   made = unfinished else draft_and_claim(edit desk, delivery, holder)
-  if replaced is not none { old_copy.move_aside(delivery.into, client) }
+  if is_replacing { old_copy.move_aside(delivery.into, client) }
   delivery.finish()
-  if replaced is not none { old_copy.clear(delivery.into, client) }
+  replaced = if may_replace { old_copy.clear(desk, delivery.into) } else { none }
   Loan { made, replaced }
 }
 

@@ -1,11 +1,16 @@
 // The copy that `checkout --replace` finds in the new one's place. It leaves that place whole, in
-// one step, so the two are never mixed.
+// one step, so the two are never mixed. Then it has these names, beside the new one:
+//
+//     .CLIENT.books-old      while it's still whole, and may have work in it
+//     .CLIENT.books-trash    once it's known to have none
 import file_details
 import io
+import system
 import ./checkin
 import ./claims { Number, Record }
 import ./desk { Desk }
 import ./messages { Damaged, Refused }
+import ./review { rescue_name }
 import ./ticket { Ticket }
 import ./trees
 import ./unreturned { Known }
@@ -43,15 +48,46 @@ fn ended_claim_of(desk: Desk, into: io.Folder, name: Str) -> Record? {
   if ticket.client == desk.client and record.ending is not none { record } else { none }
 }
 
+fn aside_name(client: Str) -> Text { ".{client}.books-old" }
 fn trash_name(client: Str) -> Text { ".{client}.books-trash" }
 
-pub fn hidden_names(client: Str) -> List<Text> { [trash_name(client)] }
+pub fn hidden_names(client: Str) -> List<Text> { [aside_name(client), trash_name(client)] }
 
-pub fn move_aside(into: io.Folder, client: Str) { into.rename_new(client, trash_name(client)) }
+pub fn move_aside(into: io.Folder, client: Str) { into.rename_new(client, aside_name(client)) }
 
-// Removes the copy that was moved aside, if there is one.
-pub fn clear(into: io.Folder, client: Str) {
-  trash = trash_name(client)
+// Removes the copy that was moved aside, if there is one, and returns its claim's number. No lock
+// stops someone from saving a file in it until it's moved, so it's inspected once more.
+pub fn clear(desk: Desk, into: io.Folder) -> Number? {
+  (aside, trash) = (aside_name(desk.client), trash_name(desk.client))
+  empty_trash(into, trash)
+  if not into.exists(aside) { return none }
+
+  number = ended_claim_of(desk, into, aside)?.made.number
+  if not is_spare(desk, into, aside) {
+    kept = rescue_name(desk.client, number else desk.ledger.records.size)
+    into.rename_new(aside, kept)
+    path = system.unquoted_line(into.name_of(kept))
+    Log.line("books: the old copy changed as it was replaced, so it's kept in {path}")
+    return number
+  }
+
+  into.rename_new(aside, trash)
+  empty_trash(into, trash) catch left { Log.line("books: couldn't tidy up {left}") }
+  number
+}
+
+fn is_spare(desk: Desk, into: io.Folder, name: Str) -> Bool {
+  _ = inspect(desk, into, name) catch failure {
+    match failure {
+      Refused(_) | io.Error { reason: :link | :not_file | :changed | :busy, .. } => return false
+      else => fail failure
+    }
+  }
+
+  true
+}
+
+fn empty_trash(into: io.Folder, trash: Str) {
   if not into.exists(trash) { return }
   folder = into.subfolder(trash)
   file_details.set_metadata(folder, mode: 0o700) catch io.Error { reason: :denied, .. } {}

@@ -17,7 +17,7 @@ pub fn expect_replaced(output: Str, holder: Str, number: Int, earlier: Int) {
   expect second == "Replaced the copy from claim {earlier}."
 }
 
-fn expect_refused(message: Str, command: Str = ann_replaces) {
+pub fn expect_refused(message: Str, command: Str = ann_replaces) {
   before = (names_in("ann"), files_in("ann"), succeed("status acme"))
   expect run_command(command) == refused(message)
   expect (names_in("ann"), files_in("ann"), succeed("status acme")) == before
@@ -117,7 +117,7 @@ test "nothing else is taken for an earlier copy" with scenarios {
   })
 }
 
-fn unreturned_work(path: Str) -> Text {
+pub fn unreturned_work(path: Str) -> Text {
   "ann/acme has work that was never checked in, such as {path}. Check it in first"
 }
 
