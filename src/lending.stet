@@ -16,7 +16,7 @@ pub data Loan { made: Claim, replaced: Number? }
 
 // Claims a client, and makes a copy that's named after it in the folder `into`. The copy is whole
 // before the claim is made, and only gets its name afterward. If a run is cut off between those
-// two, the same command finishes it.
+// two, or before it has cleared an old copy away, the same command finishes it.
 pub fn check_out(office: Office, client: Str, holder: Str, into: Path, may_replace: Bool) -> Loan {
   // Nobody is handed a copy unless this run made the claim, or found its ticket in the draft.
   claim before Delivery.finish(_) {
@@ -27,23 +27,31 @@ pub fn check_out(office: Office, client: Str, holder: Str, into: Path, may_repla
   delivery = Delivery.open(office, into, client)
   unfinished = desk.ledger.current()
   if unfinished is some(held) {
-    is_ours = held.holder == holder and delivery.drafted_ticket()?.token == held.token
-    if not is_ours { fail Refusal.already_out(held) }
+    if held.holder != holder { fail Refusal.already_out(held) }
+    if may_replace and old_copy.is_left_by(held, desk, delivery.into) {
+      return Loan { made: held, replaced: clear_old_copy(desk, delivery, into) }
+    }
+
+    if delivery.drafted_ticket()?.token != held.token { fail Refusal.already_out(held) }
   }
 
   is_replacing = may_replace and delivery.into.exists(client)
-  if is_replacing { _ = old_copy.inspect(desk, delivery.into, client) }
-  if may_replace {
-    require_movable(office, into, client)
-    if is_replacing or unfinished is none { _ = old_copy.clear(desk, delivery.into) }
+  if is_replacing {
+    _ = old_copy.inspect(desk, delivery.into, client)
+    require_movable(office, "{into}/{client}")
   } else if unfinished is none {
     delivery.require_free()
+  }
+
+  // An older claim's run may have been cut off before it had cleared up.
+  if may_replace and (is_replacing or unfinished is none) {
+    _ = clear_old_copy(desk, delivery, into)
   }
 
   made = unfinished else draft_and_claim(edit desk, delivery, holder)
   if is_replacing { old_copy.move_aside(delivery.into, client) }
   delivery.finish()
-  replaced = if may_replace { old_copy.clear(desk, delivery.into) } else { none }
+  replaced = if may_replace { clear_old_copy(desk, delivery, into) } else { none }
   Loan { made, replaced }
 }
 
@@ -64,20 +72,19 @@ fn draft_and_claim(edit desk: Desk, delivery: Delivery, holder: Str) -> Claim {
   }
 }
 
-// An old copy is about to be moved and removed, along with whatever has its hidden names.
-fn require_movable(office: Office, into: Path, client: Str) {
-  for name in [Text(client)] + old_copy.hidden_names(client) {
-    require_no_office_in(office, "{into}/{name}")
+fn clear_old_copy(desk: Desk, delivery: Delivery, into: Path) -> Number? {
+  for name in old_copy.hidden_names(desk.client) {
+    require_no_office_in(desk.office, "{into}/{name}")
   }
+
+  old_copy.clear(desk, delivery.into)
+}
+
+fn require_movable(office: Office, place: Path) {
+  require_no_office_in(office, place)
 
   // The runtime doesn't let a program move its working folder.
-  is_inside = io.is_within(".", "{into}/{client}") catch io.Error {
-    reason: :missing | :denied,
-    ..,
-  } {
-    false
-  }
-
+  is_inside = io.is_within(".", place) catch io.Error { reason: :missing | :denied, .. } { false }
   if is_inside {
     fail Refused { message: "that copy is about to be replaced. Run checkout from outside it" }
   }

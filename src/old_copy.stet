@@ -7,7 +7,7 @@ import file_details
 import io
 import system
 import ./checkin
-import ./claims { Number, Record }
+import ./claims { Claim, Number, Record }
 import ./desk { Desk }
 import ./messages { Damaged, Refused }
 import ./review { rescue_name }
@@ -40,12 +40,17 @@ pub fn inspect(desk: Desk, into: io.Folder, name: Str) -> Number {
 }
 
 fn ended_claim_of(desk: Desk, into: io.Folder, name: Str) -> Record? {
+  record = try claim_of(desk, into, name)
+  if record.ending is none { none } else { record }
+}
+
+// Returns none unless what's at `name` is a copy of this client, from this office.
+fn claim_of(desk: Desk, into: io.Folder, name: Str) -> Record? {
   if into.stat(name)?.kind != :folder { return none }
   folder = into.subfolder(name)
   if folder.stat(trees.ticket_name)?.kind != :file { return none }
   ticket = try (Ticket.found_in(folder) catch Damaged(_) { none })
-  record = try desk.ledger.find(ticket.number, ticket.token)
-  if ticket.client == desk.client and record.ending is not none { record } else { none }
+  if ticket.client == desk.client { desk.ledger.find(ticket.number, ticket.token) } else { none }
 }
 
 fn aside_name(client: Str) -> Text { ".{client}.books-old" }
@@ -55,10 +60,17 @@ pub fn hidden_names(client: Str) -> List<Text> { [aside_name(client), trash_name
 
 pub fn move_aside(into: io.Folder, client: Str) { into.rename_new(client, aside_name(client)) }
 
+// Returns true if this claim's copy is in its place, and the old one is yet to be cleared away.
+pub fn is_left_by(made: Claim, desk: Desk, into: io.Folder) -> Bool {
+  hidden_names(desk.client).any(name => into.exists(name))
+    and claim_of(desk, into, desk.client)?.made == made
+}
+
 // Removes the copy that was moved aside, if there is one, and returns its claim's number. No lock
 // stops someone from saving a file in it until it's moved, so it's inspected once more.
 pub fn clear(desk: Desk, into: io.Folder) -> Number? {
   (aside, trash) = (aside_name(desk.client), trash_name(desk.client))
+  into.sync()  // An earlier run may have been killed before it could sync what it renamed.
   empty_trash(into, trash)
   if not into.exists(aside) { return none }
 
