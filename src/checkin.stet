@@ -32,6 +32,12 @@ pub fn check_in(office: Office, path: Path) -> Outcome {
   record = desk.ledger.find(ticket.number, ticket.token)
     else fail Refused { message: "this office didn't issue that copy's claim" }
 
+  // A checkout may have removed this copy in an earlier turn, and that isn't a deletion of its
+  // files.
+  if not returned_copy.exists(trees.ticket_name) {
+    fail Refused { message: "{returned_copy.name} has been replaced or removed" }
+  }
+
   returned = scan_returned(returned_copy)
   was_checked_in = record.ending is some(:checked_in(_))
   handed_in: Contents? = if was_checked_in { desk.list(record.made, :returned) } else { none }

@@ -104,5 +104,6 @@ fn empty_trash(into: io.Folder, trash: Str) {
   folder = into.subfolder(trash)
   file_details.set_metadata(folder, mode: 0o700) catch io.Error { reason: :denied, .. } {}
   trees.make_writable(folder)
+  folder.remove(trees.ticket_name)  // This goes first, so that half a copy can't be checked in.
   into.remove_tree(trash)
 }

@@ -3,8 +3,8 @@ import tasks
 import server/scenarios { main_host, read_file, run_command, write_file }
 import ./adopt { on_disk }
 import ./main {
-  ann_checks_out, files_in, first_acme, interrupt, is_folder, move, race, review_files, reviews,
-  succeed, with_office, without_locks,
+  ann_checks_out, files_in, first_acme, interrupt, is_folder, move, race, refused, review_files,
+  reviews, succeed, with_office, without_locks,
 }
 import ./old_copy { ann_replaces, expect_replaced, names_in, unreturned_work }
 
@@ -184,5 +184,26 @@ test "of two replacements of one copy at once, one is refused" with scenarios {
     fall_behind()
     expect race(ann_replaces, ann_replaces).sorted() == [0, 1]
     expect_new_copy(2)
+  })
+}
+
+test "a check-in doesn't take the removal of its copy for deletions" with scenarios {
+  with_office(() => {
+    fall_behind()
+    commands = [ann_replaces, "checkin ann/acme"]
+    results = simulate(only: [], () => tasks.map_index(2, at => run_command(commands[at])))
+    expect results[0].exit_code == 0
+    expect results[1].exit_code == 0
+      or results[1] == refused("ann/acme has been replaced or removed")
+    expect reviews().is_empty() and files_in("office/acme") == new_acme
+  })
+}
+
+test "a copy that's half removed has no ticket, so it can't be checked in" with scenarios {
+  set_time_limit(120s)
+  with_office(() => {
+    fall_behind()
+    _ = interrupt(ann_replaces, () => main_host().kill())
+    if read_file("{trash}/.books-ticket.json") is not none { expect files_in(trash) == first_acme }
   })
 }
