@@ -39,6 +39,7 @@ type Choice = leave | accept | keep | merge
 // order.
 type Step =
   | check_out(Client)
+  | replace(Client, which: u8)
   | read_only(Client)
   | revoke(Client, which: u8)
   | edit_office(Client, Edit)
@@ -123,7 +124,19 @@ data Lent {
   base: Tree,
   now: Tree,
   handed_in: Tree? = none,
+  reviewed: Tree? = none,
   reviews: Set<Text> = Set(),
+  is_replaced: Bool = false,
+}
+
+// Returns true if a file has been changed to a version that the office has never been shown.
+fn Lent.has_new_work(self, office: Tree) -> Bool {
+  var shown = List<Tree>()
+  shown.extend([office, @handed_in else @base])
+  if @reviewed is some(tree) { shown.push(tree) }
+  Place.all.any(
+    place => shown.all(tree => tree.files.get(place.path) != @now.files.get(place.path))
+  )
 }
 
 fn Lent.has_changed_back(self, path: Str, office: Tree) -> Bool {
@@ -261,7 +274,14 @@ data Books {
 
 fn Books.next_number(self) -> Int { @copies.size + @adoptions.size + 1 }
 
-fn Books.position(self, which: u8) -> Int { @copies.size - 1 - Int(which) % @copies.size }
+fn Books.position(self, which: u8) -> Int {
+  var present = List<Int>()
+  for at, lent in reverse @copies {
+    if not lent.is_replaced { present.push(at) }
+  }
+
+  present[Int(which) % present.size]
+}
 
 data World {
   clients: List<Books>,
@@ -355,7 +375,32 @@ fn World.check_in(edit self, client: Client, which: u8) {
     lent.handed_in = lent.now
     books.office = found.merged
     books.is_out = false
+  } else {
+    lent.reviewed = lent.now
   }
+}
+
+fn World.replace(edit self, client: Client, which: u8) {
+  edit books = @clients[Int(client)]
+  at = books.position(which)
+  earlier = copy books.copies[at]
+  desk = earlier.path.cut('/').0
+  result = run_command("checkout {client.name} --by Bob --into {desk} --replace")
+  expect on_disk(desk, folder => folder.list_names()) == [client.name, "diary"]
+  if books.is_out or earlier.has_new_work(books.office) {
+    expect result.exit_code == 1 and tree_at(earlier.path) == earlier.now
+    return
+  }
+
+  number = books.next_number()
+  expect (result.exit_code, result.stderr) == (0, "")
+  expect result.stdout.ends_with(
+    "(claim {number}).\nReplaced the copy from claim {earlier.number}.\n"
+  )
+  expect tree_at(earlier.path) == books.office
+  books.copies[at].is_replaced = true
+  books.copies.push(Lent { number, path: earlier.path, base: books.office, now: books.office })
+  books.is_out = true
 }
 
 fn World.adopt(edit self, client: Client, which: u8, wishes: [Choice]) {
@@ -446,6 +491,7 @@ fn World.run(edit self, step: Step) {
 
       books.is_out = true
     }
+    :replace(client, which) => @replace(client, which)
     :read_only(client) => {
       desk = @new_desk()
       path = "{desk}/{client.name}-read-only"
@@ -499,7 +545,7 @@ fn World.run(edit self, step: Step) {
 fn World.check_the_rest(self) {
   for client in Client.all {
     books = @clients[Int(client)]
-    for lent in books.copies { expect tree_at(lent.path) == lent.now }
+    for lent in books.copies { expect lent.is_replaced or tree_at(lent.path) == lent.now }
     history = succeed("status {client.name}").lines().map(line => Text(line))
     expect history[0].contains("out to") == books.is_out
     expect history.size == books.next_number()
@@ -657,5 +703,23 @@ test "every way for a file and a folder to meet in an adoption agrees with the m
     ),
     :adopt(:birch, 0, [each(Choice.leave, :keep), each(Choice.leave, :keep)]),
     :adopt(:birch, 0, [:accept, :accept]),
+  ])
+}
+
+test "every way to edit a file before its copy is replaced agrees with the model" with scenarios {
+  set_time_limit(120s)
+  items = [Item.draft, :final, :nothing]
+  play([
+    :edit_office(:birch, Edit { place: :vat, item: each(Item.draft, :nothing) }),
+    :check_out(:birch),
+    :edit_copy(:birch, 0, [Edit { place: :vat, item: each(items) }]),
+    each(Step.revoke(:birch, 0), :check_in(:birch, 0)),
+    :edit_copy(:birch, 0, [Edit { place: :vat, item: each(items) }]),
+    each(Step.read_only(:birch), :check_in(:birch, 0)),
+    :edit_office(:birch, Edit { place: :vat, item: each(items) }),
+    :edit_copy(:birch, 0, [Edit { place: :vat, item: each(Item.all) }]),
+    :replace(:birch, 0),
+    :check_in(:birch, 0),
+    :replace(:birch, 0),
   ])
 }
