@@ -95,3 +95,25 @@ adopt_with_mode 2750 4 '_reviews/*-rescued-*'
 mkdir -p home/desk
 BOOKS_OFFICE=$PWD/office
 (cd home/desk && chmod 700 .. && give_away .. && books read-only acme --into .)
+
+# A colleague's old copy that she can't read stops a replacement. One that she can't remove is left
+# hidden, and stops the next. Neither stop uses a claim.
+replace_stops() {
+  history=$(books status acme)
+  code=0
+  books checkout acme --by Ann --into laptop --replace || code=$?
+  [ "$code" = 3 ] && [ "$(books status acme)" = "$history" ] || fail "it exited with $code"
+}
+
+mkdir laptop
+books checkout acme --by Bob --into laptop
+books checkin laptop/acme
+give_away -R laptop/acme
+replace_stops
+chmod -R a+rX,go-w laptop/acme
+books checkout acme --by Ann --into laptop --replace 2> log
+grep -q "couldn't tidy up" log || fail 'nothing warned of the leftover'
+books checkin laptop/acme
+replace_stops
+rm -r laptop/.acme.books-trash
+books checkout acme --by Ann --into laptop --replace
