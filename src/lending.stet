@@ -23,6 +23,16 @@ pub fn check_out(office: Office, client: Str, holder: Str, into: Path, may_repla
     Desk.check_out returned _ or Delivery.drafted_ticket returned some(_)
   }
 
+  // What's in the copy's place stays there until it has passed inspection, and the claim is made.
+  claim before old_copy.move_aside(_, name) {
+    old_copy.inspect(name: name) returned _
+      and (Desk.check_out returned _ or Delivery.drafted_ticket returned some(_))
+  }
+
+  claim if not may_replace {
+    old_copy.move_aside never called and old_copy.clear never called
+  }
+
   var desk = Desk.open(office, client)
   delivery = Delivery.open(office, into, client)
   unfinished = desk.ledger.current()

@@ -18,6 +18,8 @@ import ./unreturned { Known }
 // Returns the number of the ended claim whose copy is at `name`. It refuses anything else, and a
 // copy that has work which would be lost with it.
 pub fn inspect(desk: Desk, into: io.Folder, name: Str) -> Number {
+  claim if succeeds { last Known.unreturned returned found and found.is_empty() }
+
   record = ended_claim_of(desk, into, name)
     else fail Refused { message: "{into.name_of(name)} isn't an earlier copy of {desk.client}" }
 
@@ -69,6 +71,8 @@ pub fn is_left_by(made: Claim, desk: Desk, into: io.Folder) -> Bool {
 // Removes the copy that was moved aside, if there is one, and returns its claim's number. No lock
 // stops someone from saving a file in it until it's moved, so it's inspected once more.
 pub fn clear(desk: Desk, into: io.Folder) -> Number? {
+  claim before discard(_, name, _) { last is_spare(name: name) returned true }
+
   (aside, trash) = (aside_name(desk.client), trash_name(desk.client))
   into.sync()  // An earlier run may have been killed before it could sync what it renamed.
   empty_trash(into, trash)
@@ -83,12 +87,18 @@ pub fn clear(desk: Desk, into: io.Folder) -> Number? {
     return number
   }
 
-  into.rename_new(aside, trash)
-  empty_trash(into, trash) catch left { Log.line("books: couldn't tidy up {left}") }
+  discard(into, aside, trash)
   number
 }
 
+fn discard(into: io.Folder, name: Str, trash: Str) {
+  into.rename_new(name, trash)
+  empty_trash(into, trash) catch left { Log.line("books: couldn't tidy up {left}") }
+}
+
 fn is_spare(desk: Desk, into: io.Folder, name: Str) -> Bool {
+  claim if succeeds and result { inspect(name: name) returned _ }
+
   _ = inspect(desk, into, name) catch failure {
     match failure {
       Refused(_) | io.Error { reason: :link | :not_file | :changed | :busy, .. } => return false
