@@ -39,6 +39,23 @@ Ann's check-in ends like this, with another suffix on the folder's name:
 
 A review folder has REPORT.txt, safe-to-adopt/, conflicting/office/ and conflicting/returned/.
 
+### Checking out over an old copy
+A check-in leaves the copy where it is. With `--replace`, the next checkout takes its place:
+
+    $ books checkout acme --by Ann --into ann --replace
+    acme is out to Ann since 2027-01-11 09:30 UTC (claim 3).
+    Replaced the copy from claim 1.
+
+What's there has to be a copy of that client from one of this office's earlier claims, whoever held
+it. If nothing is there, it's an ordinary checkout.
+
+**A copy that has work which never came back is refused,** as when it was revoked with edits, or
+edited after its check-in. Check it in, which puts that work in a review, and then replace it. A
+change that the office copy has too doesn't count.
+
+If it's cut off, run it again. Until then the copy may be missing, but it's never a mix of the two.
+If it then says that the client is out to you, it had finished.
+
 ### Adopting a review
 ```sh
 books adopt office/_reviews/acme-claim-1-* --by Carol --preview   # changes nothing
@@ -178,6 +195,17 @@ NOTES.md has the finer rules.
 - Saving and reading that list, finding and hashing the files, what's printed, which folders stay,
   and writing the merge and the reviews to disk are only tested.
 
+**Replacing an old copy,** given the digests
+- A file is in the way exactly when the copy's version, or its deletion, differs from each of these:
+  what its claim checked in (or took, if it was revoked), what last went to a review, and the
+  office's. A check-in would list each such file. Once the copy is recorded as checked in or
+  reviewed as it is, none is in the way.
+- A copy is only moved out of its place with `--replace`, after a look that found no file in the
+  way, and after the new claim is made or its ticket is found in the draft. It's only marked for
+  removal after another such look.
+- Recognizing an earlier copy, hashing it, passing the right lists in, recording a copy as reviewed
+  only once its review is there, and the moves and the removal themselves are only tested.
+
 ## What's only tested
 - On a simulated machine, with working locks: simultaneous checkouts have one winner; a check-in
   races safely with a revocation, a copy or another check-in; a kill, a power cut or a disk error
@@ -189,6 +217,9 @@ NOTES.md has the finer rules.
 - An adoption that's cut off by a kill, a power cut or a disk error is wholly done or wholly undone
   after the next command, with the client in the office. It races safely with a checkout or another
   adoption, and an office file that's saved while it runs stays there or is rescued.
+- A refused `--replace` leaves what was there, and uses no claim. One that's cut off by a kill, a
+  power cut or a disk error never mixes the copies, and a retry finishes it. It races safely with a
+  checkout or a check-in, and a file that's saved in the old copy before that's moved is kept.
 - An adopted review is kept whole. What it held is no more readable there, or in the review that's
   left, going by modes and groups, and in one case with an ACL.
 - A file in a check-in's review, or a kept one, can be read by just those who could read it in the
@@ -200,10 +231,11 @@ NOTES.md has the finer rules.
   claim stands. test/no_locks.sh also tries the checkouts on a real disk, if strace can run there.
 - Generated histories agree with a plain model, in src/model.tests. They have two clients,
   subfolders, empty folders, files in a folder's way, closed folders, read-only copies,
-  adoptions and misleading timestamps.
+  replaced copies, adoptions and misleading timestamps.
 - On a real disk: twenty checkouts at once, misleading timestamps, open files, pipes, modes and
-  ACLs, and killing the check-in or the adoption of 10,000 files. By hand, a client with 100,000
-  files and 2.3 GB took 12 s to check out and 21 s to check in, in 90 MB of memory. Adopting
-  a review of 50,000 files, of which half conflicted, took 8 s.
+  ACLs, and killing the check-in, the adoption or the replacement of 10,000 files. By hand, a client
+  with 100,000 files and 2.3 GB took 12 s to check out and 21 s to check in, in 90 MB of memory. Adopting
+  a review of 50,000 files, of which half conflicted, took 8 s. Replacing a copy of 100,000
+  files and 1 GB took 17 s, where a plain checkout took 6 s.
 - Not tried: a real network share, or several real user accounts. test/colleague.sh stands in for
   the accounts, if it's run as root, by giving files another owner.
