@@ -56,7 +56,8 @@ An adoption is a claim and its check-in, so every rule here about those applies 
 - To `--replace`, a folder whose ticket is damaged isn't an earlier copy. Empty folders and changes
   of permissions aren't work, so they go with the old copy.
 - `--replace` refuses an old copy that a check-in would: one with another copy, a link, a pipe or a
-  file that's open for writing in it. It also refuses one that holds the office or the working folder.
+  file that's open for writing in it. It also refuses one that holds the office or the working
+  folder.
 - An old copy that gets new work while it's being replaced is kept beside the new one, as
   `CLIENT-claim-N-rescued-…`, with a warning and exit 0. It can be checked in from there. What a
   program writes through a file or folder that it still has open, after the last look, is lost.

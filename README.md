@@ -234,8 +234,8 @@ NOTES.md has the finer rules.
   replaced copies, adoptions and misleading timestamps.
 - On a real disk: twenty checkouts at once, misleading timestamps, open files, pipes, modes and
   ACLs, and killing the check-in, the adoption or the replacement of 10,000 files. By hand, a client
-  with 100,000 files and 2.3 GB took 12 s to check out and 21 s to check in, in 90 MB of memory. Adopting
-  a review of 50,000 files, of which half conflicted, took 8 s. Replacing a copy of 100,000
+  with 100,000 files and 2.3 GB took 12 s to check out and 21 s to check in, in 90 MB of memory.
+  Adopting a review of 50,000 files, of which half conflicted, took 8 s. Replacing a copy of 100,000
   files and 1 GB took 17 s, where a plain checkout took 6 s.
 - Not tried: a real network share, or several real user accounts. test/colleague.sh stands in for
   the accounts, if it's run as root, by giving files another owner.
