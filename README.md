@@ -136,6 +136,13 @@ standard error, lists the rest and exits with 3.
 NOTES.md has the finer rules.
 
 ## What's proved
+Here a *ledger* is the tool's list of a client's claims, and a *ticket* is the hidden file that ties
+a copy to its claim. The *merge* is the plan of what the office copy will hold next.
+
+Files are compared by hashes of their contents, and never by timestamps. The proofs start from those
+hashes. **For every rule below, these are only tested:** reading the command line, finding and
+hashing the files, passing the right versions in, writing the result to disk, and what's printed.
+
 **Claims**
 - A client's ledger never has two claims out. It grants a checkout exactly when none is out, and it
   never reopens a claim or rewrites how one ended. It recognizes exactly the tickets that it issued.
@@ -147,30 +154,28 @@ NOTES.md has the finer rules.
   accountant always can is only tested.
 
 **The office copy**
-- It's only exchanged under the current claim, in a ledger that was read after taking the client's
-  lock. That's for a returned copy whose ticket has that client's name and that claim's number and
-  token, or for an adoption that has just made that claim. That the lock keeps other runs out is up
-  to the disk.
-- Nothing else can write to it, as far as the compiler can check. Every change goes through an open
-  file or folder, and only two places open a folder to edit. One is the destination of a copy, which
-  is first checked to be outside the office. The other is src/root.stet, whose one other change to
-  an office copy is to put the old one back in an empty place, as a check-in is settled.
-- That stops at src/root.stet itself, which is short enough to read. The rest of the program gets
-  the office open only to read, and .books and _reviews open to edit, and std enforces those bounds
-  at run time. It's only tested that a copy's destination is checked against the right office, that
-  a destination above the office does it no harm, and that hard-linked office files keep their
-  modes.
+- It's only replaced under the current claim, going by a ledger that was read after taking the
+  client's lock. Either the returned copy has that claim's ticket, or an adoption has just made that
+  claim. That the lock keeps other runs out is up to the disk.
+- Only two parts of the program can open a folder to change it. One delivers copies, and first
+  checks that their destination is outside the office. It's only tested that it checks against the
+  right office, and that a destination above the office does it no harm.
+- The other is src/root.stet, which is short enough to check by reading. It replaces an office copy,
+  or puts the old one back after a check-in was cut off. It lets the rest of the program change only
+  .books and _reviews, and that limit is enforced as the program runs. That office files keep their
+  modes when they're hard-linked into .books is only tested.
 
-**Verdicts and the merge,** given the digests of the three versions, and no timestamps
-- A file is untouched exactly when the copy didn't change it. A changed one conflicts exactly when
-  it has no room, because the office keeps a file above or below it or a closed folder in its way,
-  or when it differs from the office's and one of these is so: the office changed it too, it's in a
-  closed folder, or it was changed back after its check-in.
+**Verdicts and the merge**
+- A file is untouched exactly when the copy didn't change it.
+- A changed file conflicts if it has no room, because the office keeps a file above or below it, or
+  a closed folder in its way. It also conflicts if it differs from the office's and one of these is
+  so: the office changed it too, it's in a closed folder, or it was changed back after its check-in.
+  No other file conflicts.
 - The merge that a check-in builds from has the copy's version of each safe change, and the office's
   version of every other file. So it undoes no change of the office's, and each change of the copy's
   is either in it or listed as conflicting.
 - The merge adds, changes and deletes no file in a closed folder, and keeps that folder and those in
-  it. Finding the closed folders, and that no empty folder is added to one, are only tested.
+  it. Finding the closed folders, and which other empty folders it has, are only tested.
 - If the office's files didn't change and a current claim's copy left the closed folders alone,
   nothing conflicts and the merge has exactly the copy's files.
 - The merge never puts a file below another, and it has every folder that its files need.
@@ -179,32 +184,39 @@ NOTES.md has the finer rules.
   from both the check-in's version and the office's is listed as safe or conflicting. It conflicts
   if it's as it was at the checkout.
 - A review's name is never too long for a Linux folder.
-- Hashing the files, passing the right three versions in, which empty folders stay, and writing the
-  merge and the review to disk are only tested.
 
-**Adopting,** given the digests, the closed folders and the review's list of open files
-- That list is made of exactly the conflicts, and the safe changes that the office hadn't got, each
-  with the office's version as it was compared.
+**Adopting**
+- A review's open files are exactly its conflicts, and the safe changes that the office hadn't got.
+  Each is listed with the office's version that it was compared with.
 - Each open file gets the first line of the table above that fits. The merge has the returned
   version of just the adopted files, and the office's version of every other.
 - So the merge only replaces or deletes the very version that the review was compared with, whatever
   is taken. It changes no file that's kept, in a closed folder, or conflicting and not taken.
 - Each open file that isn't kept has its returned version in the merge, or is open in the review
   that's left.
-- A preview makes no claim and exchanges no office copy.
-- Saving and reading that list, finding and hashing the files, what's printed, which folders stay,
-  and writing the merge and the reviews to disk are only tested.
+- A preview makes no claim and replaces no office copy.
+- Saving and reading the list of open files, and which folders stay, are only tested.
 
-**Replacing an old copy,** given the digests
-- A file is in the way exactly when the copy's version, or its deletion, differs from each of these:
-  what its claim checked in (or took, if it was revoked), what last went to a review, and the
-  office's. A check-in would list each such file. Once the copy is recorded as checked in or
-  reviewed as it is, none is in the way.
-- A copy is only moved out of its place with `--replace`, after a look that found no file in the
-  way, and after the new claim is made or its ticket is found in the draft. It's only marked for
-  removal after another such look.
-- Recognizing an earlier copy, hashing it, passing the right lists in, recording a copy as reviewed
-  only once its review is there, and the moves and the removal themselves are only tested.
+**Replacing an old copy**
+- A file counts as work that never came back exactly when its version, or its deletion, differs from
+  all three of these: what its claim checked in (or took, if it was revoked), what last went to a
+  review, and the office's.
+- A check-in would list each such file. A copy that's just as it was checked in or last reviewed
+  has none.
+- The step that moves an old copy aside only runs with `--replace`, and after a check has found no
+  such work. The step that discards it only runs after a second check. That nothing else moves or
+  removes a copy, and that one without such work does get replaced, are only tested.
+- The copy isn't moved aside until the new claim is made, or a retry has found a new copy waiting.
+  That the waiting copy is the current claim's is only tested.
+- Recognizing an earlier copy is only tested. So is waiting until a copy's review is there before
+  recording it as reviewed.
+
+**What these rules leave out**
+- Undoing a change after it was adopted from a review doesn't count as work, if the file is then as
+  its claim checked it in (or took it, if it was revoked). A check-in doesn't list it, and
+  `--replace` discards it.
+- Work counts as having come back even if it has since been deleted from its review.
+- What's written to an old copy during or after the second check may be lost.
 
 ## What's only tested
 - On a simulated machine, with working locks: simultaneous checkouts have one winner; a check-in
