@@ -73,3 +73,109 @@ NOTES.md or README.md names the first four as gaps. Each was seen, and each coul
 - **Exit 3 means "run the same command again", but two cases never clear that way.** One is a link
   or a pipe in a copy, which NOTES.md calls refused. The other is running `checkin` or `adopt` from
   inside office/acme, which ends with ".books/clients/acme/pending/tree: access is denied".
+
+## 2027-01-07, at de33e3f
+The review above was mostly of `--replace`. This one tried the other commands, on the built program:
+- 3,106 kills and full-disk errors at the system calls of `checkout`, `revoke`, `checkin` and
+  `adopt`, with retries. They ran on a real disk, and with its exchange and then its hard links
+  refused too. Each ended as an undisturbed run does, and no office copy was mixed.
+- 1,500 random check-ins and adoptions over a colleague's files, in closed, unwritable and sticky
+  folders. None lost a version or failed.
+- Odd names for clients and files, through to `--take`; a git repository in a client; a file and a
+  folder changing places; a 4.5 GB file; 1,500 claims on one client; a file that's opened over and
+  over during its check-in; ACLs; and an office inside a client.
+
+Not tried: a network share, a power cut or real second accounts. For a colleague, the files were
+given to another owner, and root ran without its capabilities.
+
+### Bugs
+Each starts from a new office that's set up as in README.md, whose acme/ledger.csv holds `v0`.
+
+**1. A private file can be read by all the staff in a review, if the office has moved it.**
+
+```sh
+mkdir -m 700 office/acme/payroll; echo salaries > office/acme/payroll/pay.csv
+books checkout acme --by Ann --into ann
+mv office/acme/payroll office/acme/hr                # it's as private as before
+echo raise >> ann/acme/payroll/pay.csv
+books checkin ann/acme
+```
+
+- Right: the review shuts the staff out of pay.csv, which they never could read. README.md says that
+  a file in a check-in's review "can be read by just those who could read it in the office".
+- Seen: conflicting/returned/payroll has mode 2770, and its pay.csv has 660. A colleague who's
+  denied office/acme/hr/pay.csv read `salaries` and `raise` there. Nothing warns of it.
+- The same goes for a revoked copy, and for a file with mode 600 that the office renamed or deleted.
+  `adopt --take` then puts the file in the office copy with mode 660.
+
+**2. Work that was adopted and then undone is called safe again, and adopting it reverses the
+correction.** In bug 1 of the review above it's the copy that undoes the work. Here it's the office.
+
+```sh
+books checkout acme --by Ann --into ann; books checkin ann/acme
+echo v1 > ann/acme/ledger.csv; echo duplicate > ann/acme/inv.txt
+books checkin ann/acme; books adopt office/_reviews/* --by Carol
+books checkout acme --by Bob --into bob              # Bob puts both mistakes right
+echo v0 > bob/acme/ledger.csv; rm bob/acme/inv.txt; books checkin bob/acme
+echo note > ann/acme/note.txt                        # Ann touches neither of them again
+books checkin ann/acme; books adopt office/_reviews/* --by Carol
+```
+
+- Right: only note.txt is safe. README.md says that a safe change never replaces a version that the
+  office "went back to after that check-in", and NOTES.md that "undone work isn't offered again".
+  That's what happens if the mistakes go in with Ann's first check-in.
+- Seen: all three files are "safe to adopt", and `adopt` takes them with exit 0 and no `--take`. The
+  office has `v1` and the duplicate invoice again. Bob's ledger is only in `_replaced`.
+- A revoked copy's adopted work is offered again in the same way.
+- README.md calls that rule proved, but `afterthoughts_undo_nothing` knows only of the version that
+  was checked in, and not of one that was adopted later.
+
+**3. In a folder without the setgid bit, one new file locks the other staff out of the client.** A
+client's folder that's moved into the office with `mv` doesn't get that bit.
+
+```sh
+chgrp -R 5000 office; chmod g-s office/acme          # 5000 is the staff's group, and not Ann's own
+books checkout acme --by Ann --into ann
+echo new > ann/acme/vat.txt; books checkin ann/acme
+```
+
+- Right: the staff can read vat.txt. NOTES.md says that new files and the records "are as open as
+  the office's folder". README.md asks only that the staff can write to every folder, though its
+  example happens to set the bit.
+- Seen: exit 0, and vat.txt has mode 660 and Ann's own group. A colleague's `checkout` and
+  `read-only` then stop with "office/acme/vat.txt: access is denied" and exit 3.
+- If the office's own folder has mode 770, `init` succeeds and gives .books the accountant's own
+  group. A colleague can't even run `status`.
+
+**4. The same findings get a second review, which can override what was decided in the first.**
+
+```sh
+books checkout acme --by Ann --into ann; books revoke acme 1
+echo v1 > ann/acme/ledger.csv; books checkin ann/acme
+books checkout acme --by Bob --into bob
+books checkin ann/acme                               # no file has changed on either side
+books checkin bob/acme
+```
+
+- Right: one review. NOTES.md says that bringing the copy back "with the same findings reuses its
+  review folder".
+- Seen: two. README.md's `adopt office/_reviews/acme-claim-1-*` exits with 2. Once one is adopted
+  with `--keep ledger.csv`, `status` still lists the other, and adopting that replaces the ledger.
+- Adding an unrelated file to the office copy does it too, and then the two reports are identical.
+
+### For the owner to decide
+NOTES.md or README.md gives the rule behind each of these. Each was seen, and each could hurt.
+- **Renaming a private file or folder in a copy opens it to the staff.** Ann renamed payroll (700,
+  with a file of 600) to payroll-2026, and her check-in made them 2770 and 660, with exit 0. An
+  editor's backup of a private file goes the same way.
+- **Every check-in gives all of a client's folders to whoever ran it,** even if nothing changed.
+  Only a folder's owner can `chmod` it, so the accountant then can't close or reopen a year as
+  README.md shows. A private folder that the accountant shared with Ann by an ACL was left open to
+  Ann alone.
+- **A shell that's in office/acme during a check-in ends up in `_replaced`,** and `pwd` still says
+  office/acme. What it then appended to two files, and a file that it made, never reached the office
+  copy, and it altered the kept ledger. README.md warns only of files that are open.
+- **Closing a year or making a folder private just before the exchange is undone, with exit 0.**
+  With the check-in slowed down, the year was open again and had Ann's change, a folder of 700 was
+  back to 2770, and a deleted file was back.
+- **One stalled check-in makes `status` wait without a word,** so it doesn't list the other clients.
