@@ -1,14 +1,5 @@
 # Notes
 
-## Open questions about the spec
-- **What should `checkout --replace` do with an old copy that has work which never came back?** The
-  ticket replaces any earlier copy, but that would break rule 3 for one that was revoked with edits,
-  or edited after its check-in. So it's refused with exit 1 until it's been checked in. The
-  alternative makes the review unasked, and then replaces the copy.
-- **Has work come back if its review has since been removed?** It counts as dealt with, so the copy
-  can be replaced, though it may be the last to have that version. The alternative refuses, and the
-  copy is then deleted by hand.
-
 ## Rules that must always hold
 1. A client is out to one bookkeeper at a time, until it's checked in or revoked. Of two checkouts
    at once, exactly one wins.
@@ -53,6 +44,8 @@ An adoption is a claim and its check-in, so every rule here about those applies 
   can't be checked in. A read-only copy has no ticket, so one that's moved into a copy by hand
   counts as that client's files. Nothing stops `init` or `--into` from writing inside another
   office's client.
+- `--replace` refuses an old copy whose work never came back, and makes no review unasked. Work has
+  come back even if its review has since been removed, though the copy may be the last to have it.
 - To `--replace`, a folder whose ticket is damaged isn't an earlier copy. Empty folders and changes
   of permissions aren't work, so they go with the old copy.
 - `--replace` refuses an old copy that a check-in would: one with another copy, a link, a pipe or a
