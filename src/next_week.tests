@@ -18,14 +18,14 @@ const in_april: [(Str, Str)] = [
   ("vat.txt", "VAT due\n"),
 ]
 
-fn fill(top: Str, files: [(Str, Str)]) {
+pub fn fill(top: Str, files: [(Str, Str)]) {
   on_disk(folder => folder.remove_tree(top))
   for (path, text) in files { write_file("{top}/{path}", text) }
 }
 
 fn listing(files: [(Str, Str)]) -> List<Text> { files.map(((path, text)) => "{path}: {text}") }
 
-data Earlier { client: Text = "acme", number: Int = 1, holder: Text = "Ann" }
+pub data Earlier { client: Text = "acme", number: Int = 1, holder: Text = "Ann" }
 
 fn Earlier.token(self) -> Text { codec.hex(sha256.sha256("{@client} {@number}")[..16]) }
 
@@ -38,18 +38,22 @@ fn Earlier.list(self, kind: Str, files: [(Str, Str)]) {
   @record("lists/{@token()}.{kind}", json.encode(Contents { files: digests }))
 }
 
-fn Earlier.took(self, files: [(Str, Str)]) {
+pub fn Earlier.took(self, files: [(Str, Str)]) {
   fields = "\"number\":{@number},\"token\":\"{@token()}\",\"holder\":\"{@holder}\""
   @record("{@number}.claim", "\{{fields},\"since\":\"2027-01-04T09:00:00Z\"}")
   @list("taken", files)
 }
 
-fn Earlier.checked_in(self, files: [(Str, Str)]) {
+pub fn Earlier.checked_in(self, files: [(Str, Str)]) {
   @list("returned", files)
   @record("{@number}.ended", `{"checked_in":"2027-01-04T17:00:00Z"}`)
 }
 
-fn Earlier.left_copy(self, top: Str, files: [(Str, Str)]) {
+pub fn Earlier.was_revoked(self) {
+  @record("{@number}.ended", `{"revoked":["2027-01-04T17:00:00Z",""]}`)
+}
+
+pub fn Earlier.left_copy(self, top: Str, files: [(Str, Str)]) {
   fill(top, files)
   fields = "\"client\":\"{@client}\",\"number\":{@number},\"token\":\"{@token()}\""
   write_file("{top}/.books-ticket.json", "\{{fields}}")
@@ -101,7 +105,7 @@ test "Bob replaces Ann's revoked copy on the laptop" with scenarios {
   with_office(() => {
     fill("office/acme", at_first)
     ann.took(at_first)
-    ann.record("1.ended", `{"revoked":["2027-01-04T17:00:00Z",""]}`)
+    ann.was_revoked()
     ann.left_copy("laptop/acme", at_first)
     expect_replaced(succeed("checkout acme --by Bob --into laptop --replace"), "Bob", 2, 1)
     expect names_in("laptop") == ["acme"] and files_in("laptop/acme") == listing(at_first)

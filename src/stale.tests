@@ -131,7 +131,7 @@ test "a review that has gone stale doesn't overwrite a colleague's work" with sc
   })
 }
 
-fn needing_review(command: Str) -> Text {
+pub fn needing_review(command: Str) -> Text {
   result = run_command(command)
   expect (result.exit_code, result.stderr) == (4, "")
   result.stdout

@@ -1,0 +1,120 @@
+// These tests run the real main, and undo work that was adopted from a review.
+import server/scenarios { remove_file, run_command, write_file }
+import ./adopt { ann_comes_back }
+import ./main { ann_checks_out, files_in, first_acme, succeed, with_office }
+import ./next_week { Earlier, fill }
+import ./old_copy { ann_replaces, expect_refused, expect_replaced, unreturned_work }
+import ./stale { needing_review }
+
+const opening: [(Str, Str)] = [("ledger.csv", "opening balance\n")]
+
+// On an earlier release's records, Ann's claim ends, and then a mistake of hers is adopted. This
+// returns the lines that her check-ins begin with.
+fn adopt_late_entry(is_revoked: Bool) -> Text {
+  ann = Earlier {}
+  fill("office/acme", opening)
+  ann.took(opening)
+  if is_revoked { ann.was_revoked() } else { ann.checked_in(opening) }
+  ann.left_copy("ann/acme", [("ledger.csv", "opening balance\nMarch, entered twice\n")])
+
+  (ending, id) = if is_revoked {
+    ("revoked", "2cd77aaa20df")
+  } else {
+    ("checked in", "80378ec8b8bf")
+  }
+
+  preface = """
+    acme, claim 1: Ann, taken 2027-01-04 09:00 UTC, {ending} 2027-01-04 17:00 UTC
+    That claim has ended, so the office copy was left as it is.
+    """
+  expect needing_review("checkin ann/acme") == """
+    {preface}
+    safe to adopt  ledger.csv (changed)
+    0 untouched, 1 safe to adopt, 0 conflicting
+    To review: office/_reviews/acme-claim-1-{id}
+
+    """
+  expect succeed("adopt office/_reviews/acme-claim-1-{id} --by Carol") == """
+    acme, claim 2: Carol, adopted from claim 1
+    adopted        ledger.csv (changed)
+    1 adopted, 0 already there, 0 kept, 0 conflicting
+    Replaced files are kept in office/_replaced/acme/claim-2
+
+    """
+  preface
+}
+
+test "an adopted change that the office has undone is untouched" with scenarios {
+  with_office(() => {
+    preface = adopt_late_entry(is_revoked: false)
+    write_file("office/acme/ledger.csv", "opening balance\n")
+    write_file("ann/acme/note.txt", "Ring the bank\n")
+    expect needing_review("checkin ann/acme") == """
+      {preface}
+      safe to adopt  note.txt (added)
+      1 untouched, 1 safe to adopt, 0 conflicting
+      To review: office/_reviews/acme-claim-1-34d16f4a8ed1
+
+      """
+  })
+}
+
+test "an adopted change that the copy has undone is work, and conflicts" with scenarios {
+  with_office(() => {
+    preface = adopt_late_entry(is_revoked: true)
+    write_file("ann/acme/ledger.csv", "opening balance\n")
+    expect_refused(unreturned_work("ledger.csv"))
+    expect needing_review("checkin ann/acme") == """
+      {preface}
+      conflicting    ledger.csv (changed back after its check-in)
+      0 untouched, 0 safe to adopt, 1 conflicting
+      To review: office/_reviews/acme-claim-1-bae945dc312d
+
+      """
+    expect_replaced(succeed(ann_replaces), "Ann", 3, 1)
+  })
+}
+
+// Ann's claim ends, and then she makes two mistakes. This returns their review.
+fn review_of_mistakes() -> Text {
+  _ = succeed(ann_checks_out)
+  _ = succeed(each("checkin ann/acme", "revoke acme 1"))
+  write_file("ann/acme/ledger", "ledger 1")
+  write_file("ann/acme/invoice", "a duplicate")
+  ann_comes_back()
+}
+
+fn put_right(top: Str) {
+  write_file("{top}/acme/ledger", "ledger 0")
+  remove_file("{top}/acme/invoice")
+}
+
+fn expect_changed_back() {
+  expect needing_review("checkin ann/acme").lines()[2..5] == [
+    "conflicting    invoice (changed back after its check-in)",
+    "conflicting    ledger (changed back after its check-in)",
+    "2 untouched, 0 safe to adopt, 2 conflicting",
+  ]
+}
+
+test "adopting an afterthought doesn't reverse a colleague's correction" with scenarios {
+  with_office(() => {
+    _ = succeed("adopt {review_of_mistakes()} --by Carol")
+    _ = succeed("checkout acme --by Bob --into bob")
+    put_right("bob")
+    _ = succeed("checkin bob/acme")
+    write_file("ann/acme/reminder", "ring the bank")
+    _ = succeed("adopt {ann_comes_back()} --by Carol")
+    expect files_in("office/acme") == first_acme + ["reminder: ring the bank"]
+  })
+}
+
+test "a copy's correction of its adopted work isn't thrown away" with scenarios {
+  with_office(() => {
+    _ = succeed("adopt {review_of_mistakes()} --by Carol")
+    put_right("ann")
+    expect_refused(unreturned_work("ledger"))
+    expect_changed_back()
+    expect_replaced(succeed(ann_replaces), "Ann", 3, 1)
+  })
+}
