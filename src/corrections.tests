@@ -1,6 +1,6 @@
 // These tests run the real main, and undo work that was adopted from a review.
-import server/scenarios { remove_file, run_command, write_file }
-import ./adopt { ann_comes_back }
+import server/scenarios { read_file, remove_file, run_command, write_file }
+import ./adopt { ann_comes_back, on_disk }
 import ./main { ann_checks_out, files_in, first_acme, succeed, with_office }
 import ./next_week { Earlier, fill }
 import ./old_copy { ann_replaces, expect_refused, expect_replaced, unreturned_work }
@@ -116,5 +116,81 @@ test "a copy's correction of its adopted work isn't thrown away" with scenarios 
     expect_refused(unreturned_work("ledger"))
     expect_changed_back()
     expect_replaced(succeed(ann_replaces), "Ann", 3, 1)
+  })
+}
+
+fn put(path: Str, version: Str?) {
+  on_disk(top => top.remove(path))
+  if version is some(text) { write_file(path, text) }
+}
+
+// The ways for a late or revoked copy's work to reach the office through a review.
+type Route = adopted | taken_from_left | merged | already_there | alike | from_older_release
+
+// Brings Ann's change to birch's ledger into the office.
+fn bring_in(route: Route, first: Str?, work: Str?) {
+  ledger = "office/birch/ledger"
+  if route is :alike { put(ledger, work) }
+  if route is :taken_from_left { put(ledger, "a colleague's") }
+  review = review_from("birch")
+  if route is :already_there { put(ledger, work) }
+  if route is :merged { write_file("{review}/safe-to-adopt/ledger", "merged") }
+  if route is :from_older_release {
+    saved = read_file("{review}/.books-review.json") else panic("a review has a manifest")
+    write_file("{review}/.books-review.json", saved.replace(`"work":`, `"unknown":`))
+  }
+
+  // She may have thought better of it, and been back, before anyone got to the first review.
+  if each(false, true) {
+    put("ann/birch/ledger", first)
+    write_file("ann/birch/notes", "an afterthought")
+    _ = review_from("birch")
+    remove_file("ann/birch/notes")
+  }
+
+  result = run_command("adopt {review} --by Carol")
+  expect result.exit_code == if route is :taken_from_left { 4 } else { 0 }
+  if route is :taken_from_left {
+    _ = succeed("adopt office/_reviews/birch-claim-2-left --by Carol --take ledger")
+  }
+}
+
+fn review_from(client: Str) -> Text {
+  Text(needing_review("checkin ann/{client}").lines().last()?.trim_prefix("To review: ") else "")
+}
+
+test "whatever follows, work that was adopted is treated like work that was checked in"
+    with scenarios {
+  set_time_limit(120s)
+  with_office(() => {
+    changes: [(Str?, Str?)] = [("first", "work"), ("first", none), (none, "work")]
+    (first, work) = each(changes)
+    clients = ["acme", "birch"]
+    for client in clients {
+      put("office/{client}/ledger", first)
+      _ = succeed("checkout {client} --by Ann --into ann")
+    }
+
+    _ = succeed(each("checkin ann/birch", "revoke birch 1"))
+    for client in clients { put("ann/{client}/ledger", work) }
+    _ = succeed("checkin ann/acme")
+    bring_in(each(Route.all), first, work)
+
+    versions: [(Str?, Str?)] = [(first, work), (work, first), (first, first), (first, "later")]
+    (in_office, in_copy) = each(versions)
+    is_replaced = each(true, false)
+    outcomes = clients.map(client => {
+      put("office/{client}/ledger", in_office)
+      put("ann/{client}/ledger", in_copy)
+      if is_replaced {
+        return "{run_command("checkout {client} --by Ann --into ann --replace").exit_code}"
+      }
+
+      write_file("ann/{client}/reminder", "ring the bank")
+      report = read_file("{review_from(client)}/REPORT.txt") else panic("a review has a report")
+      report.lines().filter(line => line.contains(" ledger")).join("\n")
+    })
+
+    expect outcomes[0] == outcomes[1]
   })
 }

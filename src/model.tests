@@ -123,10 +123,32 @@ data Lent {
   path: Text,
   base: Tree,
   now: Tree,
-  handed_in: Tree? = none,
+  checked_in: Tree? = none,
+  handed_in: Tree? = none,  // that, and whatever has been adopted from this copy
   reviewed: Tree? = none,
   reviews: Set<Text> = Set(),
   is_replaced: Bool = false,
+}
+
+fn Tree.put(edit self, path: Str, version: Text?) {
+  if version is some(text) { @files[path] = text } else { _ = @files.swap_remove(path) }
+}
+
+// From now on it's as if this version had been checked in. The last review said nothing about a
+// file that it found as it was handed in.
+fn Lent.adopt(edit self, path: Str, version: Text?) {
+  var tree = @handed_in else @base
+  if edit @reviewed is some(reviewed) and reviewed.files.get(path) == tree.files.get(path) {
+    reviewed.put(path, version)
+  }
+
+  tree.put(path, version)
+  @handed_in = tree
+}
+
+fn Lent.has_nothing_new(self) -> Bool {
+  first = @checked_in else return false
+  if @handed_in?.files == first.files { first == @now } else { @handed_in?.files == @now.files }
 }
 
 // Returns true if a file has been changed to a version that the office has never been shown.
@@ -220,7 +242,14 @@ fn explained(output: Str, explanation: Str) -> List<Text> {
 // One of a review's open files, with the office's text and the returned one.
 data Open { path: Text, compared: Text?, returned: Text?, is_conflict: Bool }
 
-data Waiting { review: Text, claim_number: Int, files: List<Open> }
+// `work` has each file that the review lists, as it was in the copy that's at `copy_at`.
+data Waiting {
+  review: Text,
+  claim_number: Int,
+  files: List<Open>,
+  copy_at: Int,
+  work: Map<Text, Text?>,
+}
 
 // Tries the open files on the office one by one, with the deletions first, and returns each one's
 // line.
@@ -308,7 +337,7 @@ fn World.check_in(edit self, client: Client, which: u8) {
   edit lent = books.copies[at]
   result = run_command("checkin {lent.path}")
   expect result.stderr == ""
-  if lent.handed_in == lent.now {
+  if lent.has_nothing_new() {
     expect listed(result.stdout, "To review:").sorted() == lent.reviews.keys().sorted()
     expect result.exit_code == if lent.reviews.is_empty() { 0 } else { 4 }
     return
@@ -354,7 +383,15 @@ fn World.check_in(edit self, client: Client, which: u8) {
     })
 
     books.waiting.retain(waiting => waiting.review != review)
-    books.waiting.push(Waiting { review, claim_number: lent.number, files: open })
+    paths = found.conflicts + if is_current { [] } else { found.safe }
+    work = Map.of(paths, path => (path, copy lent.now.files.get(path)))
+    books.waiting.push(Waiting {
+      review,
+      claim_number: lent.number,
+      files: open,
+      copy_at: at,
+      work,
+    })
   }
 
   // Every version that leaves the office copy is kept.
@@ -372,6 +409,7 @@ fn World.check_in(edit self, client: Client, which: u8) {
   @replaced.extend(kept(folder, outgoing, books.office))
 
   if is_current {
+    lent.checked_in = lent.now
     lent.handed_in = lent.now
     books.office = found.merged
     books.is_out = false
@@ -453,6 +491,15 @@ fn World.adopt(edit self, client: Client, which: u8, wishes: [Choice]) {
   _ = books.waiting.remove(at)
   for edit lent in books.copies { _ = lent.reviews.swap_remove(waiting.review) }
 
+  for path, version in waiting.work {
+    is_in_office = match fates.get(path) {
+      some(line) => line.starts_with("adopted") or line.starts_with("already there")
+      none => after.files.get(path) == version
+    }
+
+    if is_in_office { books.copies[waiting.copy_at].adopt(path, version) }
+  }
+
   left = waiting.files.filter(file => fates[file.path].starts_with("conflicting")).map(file => {
     Open { ..file, compared: after.files.get(file.path), is_conflict: true }
   })
@@ -460,7 +507,8 @@ fn World.adopt(edit self, client: Client, which: u8, wishes: [Choice]) {
   if not left.is_empty() {
     review = "office/_reviews/{client.name}-claim-{number}-left"
     output.add("To review: {review}\n")
-    books.waiting.push(Waiting { review, claim_number: number, files: left })
+    work = waiting.work.filter((path, _) => left.any(file => file.path == path))
+    books.waiting.push(Waiting { ..waiting, review, claim_number: number, files: left, work })
     @reviews[review] = (
       kept("conflicting/office", left.map(file => file.path), after)
         + left.filter_map(file => "conflicting/returned/{file.path}: {try file.returned}")
@@ -550,7 +598,7 @@ fn World.check_the_rest(self) {
     expect history[0].contains("out to") == books.is_out
     expect history.size == books.next_number()
     for lent in books.copies {
-      expect history[lent.number].contains("checked in") == (lent.handed_in is not none)
+      expect history[lent.number].contains("checked in") == (lent.checked_in is not none)
       expect not history[lent.number].contains("adopted")
     }
 
@@ -722,4 +770,46 @@ test "every way to edit a file before its copy is replaced agrees with the model
     :check_in(:birch, 0),
     :replace(:birch, 0),
   ])
+}
+
+test "every way to edit a file after its adoption agrees with the model" with scenarios {
+  set_time_limit(120s)
+  items = [Item.draft, :final, :nothing]
+  (first, late) = each((Item.draft, Item.final), (:draft, :nothing), (:nothing, :final))
+  play([
+    :edit_office(:birch, Edit { place: :vat, item: first }),
+    :check_out(:birch),
+    each(Step.revoke(:birch, 0), :check_in(:birch, 0)),
+    :edit_copy(:birch, 0, [Edit { place: :vat, item: late }]),
+    :check_in(:birch, 0),
+    :adopt(:birch, 0, [each(Choice.accept, :keep, :merge)]),
+    :edit_office(:birch, Edit { place: each(Place.vat, :notes), item: first }),
+    :edit_copy(:birch, 0, [Edit { place: :vat, item: each(items) }]),
+    each(Step.replace(:birch, 0), :check_in(:birch, 0)),
+    :replace(:birch, 0),
+  ])
+}
+
+test "any rounds of edits, reviews and adoptions of one file agree with the model" (
+  first: Item,
+  is_revoked: Bool,
+  rounds: List<(Item, Choice?, u8, Item?)>,
+) with scenarios {
+  set_time_limit(120s)
+  var steps: List<Step> = [
+    :edit_office(:birch, Edit { place: :vat, item: first }),
+    :check_out(:birch),
+    if is_revoked { :revoke(:birch, 0) } else { :check_in(:birch, 0) },
+  ]
+
+  for (in_copy, decision, which, in_office) in rounds {
+    steps.extend([
+      :edit_copy(:birch, 0, [Edit { place: :vat, item: in_copy }]),
+      :check_in(:birch, 0),
+    ])
+    if decision is some(choice) { steps.push(:adopt(:birch, which, [choice])) }
+    if in_office is some(item) { steps.push(:edit_office(:birch, Edit { place: :vat, item })) }
+  }
+
+  play(steps + [Step.replace(:birch, 0), :check_in(:birch, 0)])
 }
