@@ -21,6 +21,8 @@
     and the client isn't left out.
 12. A refused checkout leaves what was there as it was, and uses no claim number.
 13. Even after a crash, a checkout's DIR/CLIENT is never a mix of the old copy and the new one.
+14. Once a copy's work has been adopted, undoing it on either side is treated as if that work had
+    been checked in.
 
 An adoption is a claim and its check-in, so every rule here about those applies to it too.
 
@@ -80,10 +82,16 @@ An adoption is a claim and its check-in, so every rule here about those applies 
   comparison is with the version that was checked in, so that undone work isn't offered again.
 - If that copy has a file as it was at the checkout, or lacks it again, while both its check-in and
   the office have it otherwise, the file conflicts. That goes for a duplicate of the copy too.
+- A file's work counts as adopted if `adopt` lists it as adopted or already there, or if the review
+  found it alike on both sides and it still is. Work that's kept out, or left over, doesn't. What
+  counts as checked in is the copy's own version, even if another was merged into it in the review.
+- An earlier release's adoptions aren't remembered. In its reviews, a merged version is taken for
+  the copy's own.
 - Bringing an ended claim's copy back again with the same findings reuses its review folder as it
   stands. Remove the folder to have it made afresh.
-- A copy that's just as it was checked in isn't compared again. The command lists the reviews that
-  its claim still has, and exits with 4 if there are any. It doesn't remake one that was removed.
+- A copy that's just as it was checked in, counting any work that's been adopted since, isn't
+  compared again. The command lists the reviews that its claim still has, and exits with 4 if there
+  are any. It doesn't remake one that was removed. A revoked copy is always compared.
 - A check-in is refused while a program has one of the copy's files open for writing.
 - An office file that's edited during a check-in, or is open for writing when it's replaced, goes to
   `_reviews/CLIENT-claim-N-rescued-…` if it isn't in the new office copy. A deletion, a new empty

@@ -85,6 +85,10 @@ Nothing else in the office copy changes, and an emptied folder stays unless a fi
 The review moves, whole, to `_replaced/CLIENT/claim-N-review`, where N is the new claim. Files that
 still conflict go to a new review, `CLIENT-claim-N-left`, which can be adopted in turn.
 
+From then on, what was adopted counts as checked in from that copy. If the office undoes it, the
+copy doesn't offer it again. If the copy undoes it, that's new work: `--replace` refuses the copy,
+and a check-in lists the file as `conflicting (changed back after its check-in)`.
+
 A rescued review can't be adopted, and nor can one that was made before there was this command. For
 those, check the client out, copy the files in, check in and remove the review. Its "safe" is as of
 when it was made, so look at the office's files first.
@@ -179,10 +183,10 @@ hashing the files, passing the right versions in, writing the result to disk, an
 - If the office's files didn't change and a current claim's copy left the closed folders alone,
   nothing conflicts and the merge has exactly the copy's files.
 - The merge never puts a file below another, and it has every folder that its files need.
-- When a copy comes back after its claim was checked in, a safe change never replaces a version that
-  the office got after the checkout, or went back to after that check-in. Every file that differs
-  from both the check-in's version and the office's is listed as safe or conflicting. It conflicts
-  if it's as it was at the checkout.
+- When a copy comes back after its claim was checked in, or its work adopted, a safe change only
+  replaces a version that's both the checkout's and the one that the copy last handed in. Every file
+  that differs from both that one and the office's is listed as safe or conflicting. It conflicts if
+  it's as it was at the checkout.
 - A review's name is never too long for a Linux folder.
 
 **Adopting**
@@ -194,13 +198,18 @@ hashing the files, passing the right versions in, writing the result to disk, an
   is taken. It changes no file that's kept, in a closed folder, or conflicting and not taken.
 - Each open file that isn't kept has its returned version in the merge, or is open in the review
   that's left.
+- An adoption records the copy's version of just the files that are adopted or already there, and
+  of the review's other changes that the office has. It does so before it replaces the office copy.
+  If the office then goes back to the checkout's version, the copy's is untouched. If only the copy
+  does, that conflicts. Finding the records of a copy's adoptions, in order, is only tested.
 - A preview makes no claim and replaces no office copy.
 - Saving and reading the list of open files, and which folders stay, are only tested.
 
 **Replacing an old copy**
 - A file counts as work that never came back exactly when its version, or its deletion, differs from
   all three of these: what its claim checked in (or took, if it was revoked), what last went to a
-  review, and the office's.
+  review, and the office's. Adopted work takes the place of the first. It takes the place of the
+  second too, if that review found the file unchanged.
 - A check-in would list each such file. A copy that's just as it was checked in or last reviewed
   has none.
 - The step that moves an old copy aside only runs with `--replace`, and after a check has found no
@@ -212,9 +221,6 @@ hashing the files, passing the right versions in, writing the result to disk, an
   recording it as reviewed.
 
 **What these rules leave out**
-- Undoing a change after it was adopted from a review doesn't count as work, if the file is then as
-  its claim checked it in (or took it, if it was revoked). A check-in doesn't list it, and
-  `--replace` discards it.
 - Work counts as having come back even if it has since been deleted from its review.
 - What's written to an old copy during or after the second check may be lost.
 

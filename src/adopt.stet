@@ -47,10 +47,11 @@ pub fn carry_out(office: Office, path: Path, holder: Str, choices: Choices) -> O
   heading = "{shown(client)}, claim {number}: {shown(holder)}, adopted from claim {origin}"
   listing = adoption.listing()
   office_copy = desk.office_copy()
+  files = adoption.left()
   left = Review {
     name: review.left_name(client, number),
     report: review.report_of([heading], listing),
-    manifest: Manifest { client, number, token, files: adoption.left() },
+    manifest: Manifest { client, number, token, files, work: adoption.facts.work_in(files.keys()) },
     office: adoption.facts.office,
     returned: adoption.facts.returned,
     office_copy,
@@ -60,7 +61,7 @@ pub fn carry_out(office: Office, path: Path, holder: Str, choices: Choices) -> O
   }
 
   adopting = Adopting { token, review: found.name }
-  replacing.adopt(edit desk, holder, origin, adopting, adoption.comparison, left)
+  replacing.adopt(edit desk, holder, origin, adopting, adoption, left)
   Outcome { lines: [heading] + listing + kept_line(desk, number), reviews: desk.reviews }
 }
 
@@ -116,6 +117,7 @@ fn Found.weigh(self, desk: Desk, choices: Choices) -> Adoption {
   Adoption.new(Facts {
     open: @manifest.files,
     returned,
+    work: @manifest.work,
     office: in_office,
     closed: trees.closed_folders(office_copy, in_office),
     to_take: Set.of(choices.to_take),

@@ -1,6 +1,6 @@
 // Decides what becomes of each of a review's open files. Nothing here touches a disk.
 import ./compare { Comparison, Sides, change }
-import ./contents { Contents, Digest, is_below, parents }
+import ./contents { Contents, Digest, Work, is_below, parents }
 import ./manifest { OpenFile, open_files }
 import ./messages { shown }
 
@@ -19,6 +19,7 @@ pub fn Fate.is_conflict(self) -> Bool { self is not :adopted | :already_there | 
 pub data Facts {
   open: Map<Text, OpenFile>,
   returned: Map<Text, Digest>,  // as they now stand in the review, which has none for a deletion
+  work: Work = Work {},         // as the copy had them
   office: Contents,
   closed: Set<Text> = Set(),
   to_take: Set<Text> = Set(),
@@ -41,6 +42,15 @@ spec fn Facts.allows(self, path: Str) -> Bool {
 
 spec fn Facts.offered_version(self, path: Str) -> Digest? {
   if @allows(path) { @returned.get(path) } else { @office.files.get(path) }
+}
+
+// An earlier release's review has no record of that, so there it's the version in the review.
+fn Facts.version_in_copy(self, path: Str) -> Digest? {
+  if @work.versions.has(path) { @work.versions[path] } else { @returned.get(path) }
+}
+
+pub fn Facts.work_in(self, paths: [Text]) -> Work {
+  Work { versions: Map.of(paths, path => (path, @version_in_copy(path))) }
 }
 
 // Returns an open file's fate, supposing that there's room for it.
@@ -66,11 +76,7 @@ fn Facts.offered(self) -> Contents {
     }
 
     if @fate(path) is not :adopted { continue }
-    if @returned.get(path) is some(digest) {
-      offered.files[path] = digest
-    } else {
-      _ = offered.files.swap_remove(path)
-    }
+    offered.put(path, @returned.get(path))
   }
 
   offered
@@ -119,6 +125,28 @@ pub fn Adoption.fate(self, path: Str) -> Fate {
     :adopted if @comparison.clashes.has(path) => :no_room
     fate => fate
   }
+}
+
+// Returns the copy's changes that this adoption leaves in the office, whoever put them there.
+pub fn Adoption.accepted_work(self) -> Work {
+  claim every path: Text {
+    result.versions.has(path)
+      == if @facts.open.has(path) {
+        @fate(path) is :adopted | :already_there
+      } else {
+        @facts.work.versions.has(path)
+          and @facts.work.versions[path] == @facts.office.files.get(path)
+      }
+  }
+
+  claim every path, version in result.versions { version == @facts.version_in_copy(path) }
+
+  decided = @facts.open.keys().filter(path => @fate(path) is :adopted | :already_there)
+  alike = @facts.work.versions.keys().filter(path => {
+    not @facts.open.has(path) and @facts.work.versions[path] == @facts.office.files.get(path)
+  })
+
+  @facts.work_in(decided + alike)
 }
 
 // Returns the open files of the review that's left, which is as of the office's present versions.

@@ -4,7 +4,7 @@ import ./claims { Record }
 import ./compare { Comparison, Sides }
 import ./contents { Contents }
 import ./desk { Desk }
-import ./manifest { Manifest, open_files }
+import ./manifest { Manifest, open_files, waiting_work }
 import ./messages { Refused, history_line, holding, shown }
 import ./office { Office }
 import ./replacing
@@ -39,9 +39,16 @@ pub fn check_in(office: Office, path: Path) -> Outcome {
   }
 
   returned = scan_returned(returned_copy)
+  adoptions = desk.ledger.adoptions_from(ticket.number)
   was_checked_in = record.ending is some(:checked_in(_))
-  handed_in: Contents? = if was_checked_in { desk.list(record.made, :returned) } else { none }
-  if handed_in == returned {
+  recorded = desk.list(record.made, if was_checked_in { :returned } else { :taken })
+  var handed_in = copy recorded
+  for adoption in adoptions { handed_in.apply(desk.adopted_work(adoption)) }
+
+  // Only files are adopted, so after that the list of folders is out of date.
+  has_late_work = handed_in.files != recorded.files
+  is_same = if has_late_work { handed_in.files == returned.files } else { recorded == returned }
+  if was_checked_in and is_same {
     line = "Claim {ticket.number} is already checked in, and this copy has nothing new."
     return Outcome {
       lines: [line] + kept_line(desk, ticket.number),
@@ -50,21 +57,28 @@ pub fn check_in(office: Office, path: Path) -> Outcome {
   }
 
   office_copy = desk.office_copy()
-  base = desk.list(record.made, :taken)
+  base = if was_checked_in { desk.list(record.made, :taken) } else { recorded }
   in_office = trees.scan(office_copy)
   closed = trees.closed_folders(office_copy, in_office)
   var sides = Sides { base, office: in_office, returned, closed }
-  if handed_in is some(earlier) { sides = sides.after_check_in(earlier) }
+  if was_checked_in or has_late_work { sides = sides.after_check_in(handed_in) }
   comparison = Comparison.new(sides)
   is_current = record.ending is none
   preface = if is_current { checked_in_preface(desk, record) } else { ended_preface(desk, record) }
   files = open_files(comparison, are_applied: is_current)
+  work = waiting_work(comparison, are_applied: is_current)
   report = review.report_on(preface, comparison)
   source = Source { folder: returned_copy }
   prepared = Review {
     name: review.name_for(desk.client, ticket.number, report, comparison.sides),
     report,
-    manifest: Manifest { client: ticket.client, number: ticket.number, token: ticket.token, files },
+    manifest: Manifest {
+      client: ticket.client,
+      number: ticket.number,
+      token: ticket.token,
+      files,
+      work,
+    },
     safe_files: if is_current { [] } else { comparison.paths(:safe_to_adopt) },
     office: comparison.sides.office,
     returned: comparison.sides.returned.files,
@@ -79,7 +93,7 @@ pub fn check_in(office: Office, path: Path) -> Outcome {
   } else {
     // The list lets this copy be replaced, so it has to wait until the review is there.
     set_aside(edit desk, prepared)
-    desk.save_list(record.made, :reviewed, comparison.sides.returned)
+    desk.save_list(adoptions.last() else record.made, :reviewed, comparison.sides.returned)
   }
 
   changes = review.listing(comparison, [:conflicting, :safe_to_adopt])

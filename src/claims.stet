@@ -51,6 +51,24 @@ pub fn Ledger.find(self, number: Number, token: Str) -> Record? {
   if record.made.token == token { record } else { none }
 }
 
+// Returns the claims that adopted this one's reviews, or what was left of those, oldest first.
+pub fn Ledger.adoptions_from(self, number: Number) -> List<Claim> {
+  @records
+    .map(record => record.made)
+    .filter(made => { made.number != number and @lent_under(made).number == number })
+}
+
+// Returns the checkout whose copy's work a claim is about. That's the claim itself, unless it's an
+// adoption.
+pub fn Ledger.lent_under(self, made: Claim) -> Claim {
+  var found = copy made
+  while found.adopted_from is some(earlier) and earlier < found.number {
+    found = @records[earlier - 1].made
+  }
+
+  found
+}
+
 pub fn Ledger.check_out(
   edit self,
   token: Str,

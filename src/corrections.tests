@@ -1,5 +1,5 @@
 // These tests run the real main, and undo work that was adopted from a review.
-import server/scenarios { read_file, remove_file, run_command, write_file }
+import server/scenarios { main_host, read_file, remove_file, run_command, write_file }
 import ./adopt { ann_comes_back, on_disk }
 import ./main { ann_checks_out, files_in, first_acme, succeed, with_office }
 import ./next_week { Earlier, fill }
@@ -137,7 +137,7 @@ fn bring_in(route: Route, first: Str?, work: Str?) {
   if route is :merged { write_file("{review}/safe-to-adopt/ledger", "merged") }
   if route is :from_older_release {
     saved = read_file("{review}/.books-review.json") else panic("a review has a manifest")
-    write_file("{review}/.books-review.json", saved.replace(`"work":`, `"unknown":`))
+    write_file("{review}/.books-review.json", saved.cut_text(`,"work":`).0 + "}")
   }
 
   // She may have thought better of it, and been back, before anyone got to the first review.
@@ -192,5 +192,22 @@ test "whatever follows, work that was adopted is treated like work that was chec
     })
 
     expect outcomes[0] == outcomes[1]
+  })
+}
+
+test "whatever cuts an adoption off, its work counts as checked in just if it landed"
+    with scenarios {
+  set_time_limit(120s)
+  with_office(() => {
+    _ = succeed(ann_checks_out)
+    _ = succeed("revoke acme 1")
+    write_file("ann/acme/ledger", "ledger 1")
+    review = ann_comes_back()
+    on_disk(top => top.sync_tree())
+    _ = simulate(() => run_command("adopt {review} --by Carol"))
+    main_host().power_loss()
+    has_landed = succeed("status acme").contains("adopted from")
+    write_file("office/acme/ledger", "ledger 0")
+    expect needing_review("checkin ann/acme").contains("safe to adopt  ledger") == not has_landed
   })
 }

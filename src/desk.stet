@@ -4,7 +4,7 @@ import codec
 import io
 import json
 import ./claims { Claim, Ending, Ledger, Number, Refusal }
-import ./contents { Contents }
+import ./contents { Contents, Work }
 import ./office { Office, claim_file, create_record, ending_file, read_record, records_folder }
 import ./replacing
 import ./review { rescue_name }
@@ -113,25 +113,36 @@ pub fn Desk.withdraw(edit self, token: Str) {
 }
 
 // A list records what a claim's copy held when it was taken, when it was checked in, or when it
-// last went to a review after the claim had ended.
+// last went to a review after the claim had ended. That one is filed under the latest adoption of
+// the copy's work, if there has been one, which shows whether it came before or after.
 pub type ListKind = taken | returned | reviewed
 
 pub fn Desk.has_list(self, made: Claim, kind: ListKind) -> Bool {
-  @office.records.exists(@list_file(made, kind))
+  @office.records.exists(@list_file(made, kind.name))
 }
 
 pub fn Desk.list(self, made: Claim, kind: ListKind) -> Contents {
-  read_record<Contents>(@office.records, @list_file(made, kind))
+  read_record<Contents>(@office.records, @list_file(made, kind.name))
 }
 
 pub fn Desk.save_list(self, made: Claim, kind: ListKind, held: Contents) {
-  @office.records.save(@list_file(made, kind), json.encode(held))
+  @office.records.save(@list_file(made, kind.name), json.encode(held))
+}
+
+// Returns what an adoption brought in. One that an earlier release made has no record of it.
+pub fn Desk.adopted_work(self, adoption: Claim) -> Work {
+  path = @list_file(adoption, "adopted")
+  if @office.records.exists(path) { read_record<Work>(@office.records, path) } else { Work {} }
+}
+
+pub fn Desk.save_adopted_work(self, adoption: Claim, work: Work) {
+  @office.records.save(@list_file(adoption, "adopted"), json.encode(work))
 }
 
 // A list is named by the token, so that a run that fails to make its claim can't overwrite
 // another's.
-fn Desk.list_file(self, made: Claim, kind: ListKind) -> Text {
-  "{records_folder(@client)}/lists/{made.token}.{kind.name}.json"
+fn Desk.list_file(self, made: Claim, kind: Str) -> Text {
+  "{records_folder(@client)}/lists/{made.token}.{kind}.json"
 }
 
 // Makes a folder among the records that's as private as the client's own, has `fill` fill it, syncs

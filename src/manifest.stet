@@ -2,7 +2,7 @@
 import json { Json }
 import ./claims { Number }
 import ./compare { Comparison }
-import ./contents { Digest }
+import ./contents { Digest, Work }
 
 pub const manifest_name = ".books-review.json"
 
@@ -13,7 +13,13 @@ pub data OpenFile {
 }
 
 // The number and the token are those of the claim whose work this is.
-pub data Manifest { client: Text, number: Number, token: Text, files: Map<Text, OpenFile> }
+pub data Manifest {
+  client: Text,
+  number: Number,
+  token: Text,
+  files: Map<Text, OpenFile>,
+  work: Work = Work {},  // as the copy had it, whatever people have merged into the review since
+}
 
 pub Manifest is Json { is_saved = true }
 
@@ -56,4 +62,11 @@ pub fn open_files(comparison: Comparison, are_applied: Bool) -> Map<Text, OpenFi
   }
 
   files
+}
+
+// Returns the copy's version of each change, except those that `are_applied` by its check-in.
+pub fn waiting_work(comparison: Comparison, are_applied: Bool) -> Work {
+  safe = if are_applied { [] } else { comparison.paths(:safe_to_adopt) }
+  paths = comparison.paths(:conflicting) + safe
+  Work { versions: Map.of(paths, path => (path, copy comparison.sides.returned.files.get(path))) }
 }

@@ -29,7 +29,10 @@ pub fn inspect(desk: Desk, into: io.Folder, name: Str) -> Number {
     recorded: desk.list(record.made, if was_checked_in { :returned } else { :taken }),
   }
 
-  if desk.has_list(record.made, :reviewed) { known.reviewed = desk.list(record.made, :reviewed) }
+  for made in [record.made] + desk.ledger.adoptions_from(record.made.number) {
+    known = known.after(desk.adopted_work(made))
+    if desk.has_list(made, :reviewed) { known.reviewed = desk.list(made, :reviewed) }
+  }
 
   // Most old copies are as they were recorded, and then the office copy needn't be read.
   if not known.unreturned(held).is_empty() { known.office = trees.scan(desk.office_copy()) }

@@ -10,6 +10,7 @@
 // the check-in or forget it. An adoption is a check-in too.
 import io
 import json { Json }
+import ./adoption { Adoption }
 import ./claims { Number }
 import ./compare { Comparison }
 import ./contents { Contents, Digest }
@@ -58,16 +59,18 @@ pub fn adopt(
   holder: Str,
   adopted_from: Number,
   adopting: Adopting,
-  comparison: Comparison,
+  adoption: Adoption,
   left: Review,
 ) {
   claim before Desk.check_out(_, _, _, _, _) { prepare returned _ }
   claim before exchange(_, _) { Desk.check_out returned _ and require_unedited returned _ }
+  claim before exchange(_, _) { Desk.save_adopted_work returned _ }
 
-  number = desk.ledger.next_number()
+  (number, comparison) = (desk.ledger.next_number(), adoption.comparison)
   prepare(desk, number, comparison, left, adopting)
   {
-    _ = desk.check_out(adopting.token, holder, comparison.sides.office, adopted_from)
+    made = desk.check_out(adopting.token, holder, comparison.sides.office, adopted_from)
+    desk.save_adopted_work(made, adoption.accepted_work())
     require_unedited(desk.office_copy(), comparison)
   } catch failure {
     settle(edit desk)

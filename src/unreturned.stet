@@ -1,12 +1,41 @@
 // Decides whether an old copy has work that would be lost with it.
 import ./compare { Comparison, Sides }
-import ./contents { Contents }
+import ./contents { Contents, Work }
 
 // The versions that the office has had of an ended claim's files. A deletion counts as a version.
 pub data Known {
-  recorded: Contents,          // what the claim checked in, or if it was revoked, what it took
+  // what the claim checked in, or if it was revoked, what it took, and any work adopted since
+  recorded: Contents,
   reviewed: Contents? = none,  // the copy that last went to a review, after the claim had ended
   office: Contents? = none,    // the office copy, if that's been looked at
+}
+
+// Counts adopted work as checked in. A review says nothing about a file that it finds as it was
+// recorded, so it doesn't excuse a copy that has that version again.
+pub fn Known.after(take self, work: Work) -> Known {
+  claim identical(result.office, old @office)
+    and (result.reviewed is none) == (old @reviewed is none)
+  claim every path: Text {
+    result.recorded.files.get(path)
+      == if work.versions.has(path) { work.versions[path] } else { (old @recorded).files.get(path) }
+  }
+
+  claim if result.reviewed is some(now) and old @reviewed is some(was) {
+    every path: Text {
+      was_listed = was.files.get(path) != (old @recorded).files.get(path)
+      now.files.get(path)
+        == if was_listed { was.files.get(path) } else { result.recorded.files.get(path) }
+    }
+  }
+
+  if edit @reviewed is some(reviewed) {
+    unlisted =
+      work.versions.filter((path, _) => reviewed.files.get(path) == @recorded.files.get(path))
+    reviewed.apply(Work { versions: unlisted })
+  }
+
+  @recorded.apply(work)
+  self
 }
 
 fn Known.has_version(self, held: Contents, path: Str) -> Bool {
@@ -52,5 +81,31 @@ pub proof fn checking_in_is_enough(sides: Sides, known: Known, path: Text) {
   claim if known.recorded.files == sides.returned.files { not found.has(path) }
   claim if known.reviewed is some(reviewed) and reviewed.files == sides.returned.files {
     not found.has(path)
+  }
+}
+
+// Whatever was handed in before, adopted work that the office has undone isn't offered again. If
+// the copy has undone it, that conflicts, and stops a replacement unless a review has listed it.
+pub proof fn corrections_stand(sides: Sides, before: Known, work: Work, path: Text) {
+  require work.versions.has(path) and work.versions[path] != sides.base.files.get(path)
+
+  spec file = sides.versions(path)
+  spec known = before.after(work)
+  spec comparison = Comparison.new(sides.after_check_in(known.recorded))
+  claim if file.office == file.base and file.returned == work.versions[path] {
+    comparison.verdict(path) is :untouched
+  }
+
+  claim if file.returned == file.base and file.office != file.base {
+    comparison.paths(:conflicting).has(path)
+  }
+
+  claim if file.returned == before.recorded.files.get(path)
+      and file.returned != work.versions[path]
+      and (if before.office is some(office) { office.files.get(path) != file.returned })
+      and (if before.reviewed is some(reviewed) {
+        reviewed.files.get(path) == file.returned or reviewed.files.get(path) == work.versions[path]
+      }) {
+    known.unreturned(sides.returned).has(path)
   }
 }
