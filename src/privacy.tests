@@ -1,7 +1,7 @@
-// These tests run the real main, and look at who can read what an adopted review held.
-import server/scenarios { run_command, write_file }
-import ./adopt { on_disk, revoked_review }
-import ./main { mode_of, readers, set_mode, with_office }
+// These tests run the real main, and look at who can read what a review holds, or held.
+import server/scenarios { remove_file, run_command, write_file }
+import ./adopt { ann_comes_back, on_disk, revoked_review }
+import ./main { ann_checks_out, mode_of, move, readers, set_mode, succeed, with_office }
 
 const left = "_reviews/acme-claim-2-left"
 const kept = "_replaced/acme/claim-2-review"
@@ -62,5 +62,30 @@ test "a version that was for one group isn't opened to another" with scenarios {
     // While the office has that folder, the new review has one like it.
     expect mode_of("office/{left}/conflicting/returned/2026/vat")
       == if is_deleted { 0o600 } else { 0o644 }
+  })
+}
+
+test "a private folder that the office renames while it's out stays private in the review"
+    with scenarios {
+  with_office(() => {
+    write_file("office/acme/payroll/pay.csv", "salaries")
+    set_mode("office/acme/payroll", 0o700)
+    _ = succeed(ann_checks_out)
+    move("office/acme/payroll", "office/acme/hr")
+    write_file("ann/acme/payroll/pay.csv", "salaries, and a raise")
+    expect readers(ann_comes_back(), "conflicting/returned/payroll/pay.csv") == 0
+  })
+}
+
+test "a private file that the office deletes while it's out is adopted as private" with scenarios {
+  with_office(() => {
+    set_mode("office/acme/ledger", 0o600)
+    _ = succeed(ann_checks_out)
+    remove_file("office/acme/ledger")
+    write_file("ann/acme/ledger", "ledger ann")
+    review = ann_comes_back()
+    expect mode_of("{review}/conflicting/returned/ledger") == 0o600
+    _ = succeed("adopt {review} --by Carol --take ledger")
+    expect mode_of("office/acme/ledger") == 0o600
   })
 }
