@@ -1,7 +1,8 @@
 // These tests run the real main, and look at who can read what a review holds, or held.
-import server/scenarios { remove_file, run_command, write_file }
+import server/scenarios { main_host, remove_file, run_command, write_file }
 import ./adopt { ann_comes_back, on_disk, revoked_review }
-import ./main { ann_checks_out, mode_of, move, readers, set_mode, succeed, with_office }
+import ./contents
+import ./main { ann_checks_out, interrupt, mode_of, move, readers, set_mode, succeed, with_office }
 
 const left = "_reviews/acme-claim-2-left"
 const kept = "_replaced/acme/claim-2-review"
@@ -87,5 +88,145 @@ test "a private file that the office deletes while it's out is adopted as privat
     expect mode_of("{review}/conflicting/returned/ledger") == 0o600
     _ = succeed("adopt {review} --by Carol --take ledger")
     expect mode_of("office/acme/ledger") == 0o600
+  })
+}
+
+const staff = 0
+const payroll_team = 77
+const ann = 4241
+const bob = 4242
+const carol = 4243
+
+data Person { user: Int = 1, groups: List<Int> = [] }
+
+const people: List<Person> = [
+  Person {},
+  Person { groups: [staff] },
+  Person { groups: [payroll_team] },
+  Person { groups: [staff, payroll_team] },
+  Person { user: ann, groups: [staff] },
+  Person { user: bob, groups: [staff] },
+  Person { user: carol, groups: [staff, payroll_team] },
+]
+
+// Returns those who can read a file, as Linux decides that without ACLs.
+fn audience(path: Str) -> List<Person> {
+  steps = on_disk(top => (contents.parents(path) + [path]).map(step => {
+    file_details.metadata_in(top, step) else panic("can't find {step}")
+  }))
+
+  people.filter(person => steps.all(step => {
+    shift = if step.user == person.user { 6 } else if person.groups.has(step.group) { 3 } else { 0 }
+    (step.mode >> shift) & (if step.kind is :file { 0o4 } else { 0o1 }) != 0
+  }))
+}
+
+// Returns the path of each file below `top` that has this text.
+fn places_of(text: Str, top: Str) -> List<Text> {
+  on_disk(disk => {
+    folder = disk.subfolder(top)
+    folder
+      .walk(enter: _ => true)
+      .filter(entry => entry.stat.kind is :file and folder.read_text(entry.name) == text)
+      .map(entry => "{top}/{entry.name}")
+  })
+}
+
+// What the office does to a private file while it's out.
+type Meanwhile =
+  | renames_folder
+  | deletes_folder
+  | deletes_file
+  | opens_up
+  | starts_again
+  | gives_away
+
+test "whatever the office does meanwhile, nobody new can read a file that was lent" with scenarios {
+  set_time_limit(120s)
+  with_office(() => {
+    main_host().edit_disk(disk => disk.ignores_modes = true)  // as for root
+    (path, pay) = ("2026/staff/pay", "office/acme/2026/staff/pay")
+    write_file(pay, "salaries")
+    guard = each("office/acme", "office/acme/2026", "office/acme/2026/staff", pay)
+    (mode, group) = each((0o700, staff), (0o750, staff), (0o705, staff), (0o770, payroll_team))
+    on_disk(top => file_details.set_metadata(top, guard, mode: mode, user: ann, group: group))
+    allowed = audience(pay)
+    _ = succeed(ann_checks_out)
+    _ = succeed(each("status", "revoke acme 1", "checkin ann/acme"))
+    write_file("ann/acme/{path}", "a raise")
+
+    meanwhile = each(Meanwhile.all)
+    match meanwhile {
+      :renames_folder => move("office/acme/2026", "office/acme/hr")
+      :deletes_folder | :starts_again => on_disk(top => top.remove_tree("office/acme/2026"))
+      :deletes_file => remove_file(pay)
+      :opens_up => set_mode(guard, 0o755)
+      :gives_away => {
+        // Whoever gets it is in the group of the client's own folder.
+        owner = if guard == "office/acme" and group == payroll_team { carol } else { bob }
+        on_disk(top => file_details.set_metadata(top, guard, user: owner))
+      }
+    }
+
+    if meanwhile is :opens_up | :starts_again | :gives_away { write_file(pay, "the office's") }
+    review = ann_comes_back()
+    expect_readers(
+      allowed,
+      is_exact: meanwhile is :renames_folder | :deletes_folder | :deletes_file,
+    )
+
+    is_left_first = each(false, true)
+    if is_left_first {
+      expect run_command("adopt {review} --by Carol").exit_code == 4
+      expect_readers(allowed, is_exact: false)
+    }
+
+    _ = succeed(
+      "adopt {if is_left_first { "office/{left}" } else { review }} --by Carol --take {path}"
+    )
+    expect places_of("a raise", "office/acme") == [Text(pay)]
+    expect_readers(allowed, is_exact: meanwhile is :renames_folder and not is_left_first)
+  })
+}
+
+// If it `is_exact`, nobody who could read the returned version has been shut out either.
+fn expect_readers(allowed: [Person], is_exact: Bool) {
+  places = places_of("a raise", "office")
+  expect not places.is_empty()
+  for place in places {
+    expect audience(place).all(person => allowed.has(person))
+    if is_exact { expect audience(place) == allowed }
+  }
+}
+
+test "a new file in a private folder that the office has renamed is private too" with scenarios {
+  with_office(() => {
+    set_mode("office/acme/2026", 0o700)
+    _ = succeed(ann_checks_out)
+    move("office/acme/2026", "office/acme/hr")
+    write_file("ann/acme/2026/bonus", "a raise")
+    if each(true, false) {
+      _ = succeed("revoke acme 1")
+      review = ann_comes_back()
+      expect_readers([], is_exact: true)
+      _ = succeed("adopt {review} --by Carol")
+    } else {
+      _ = succeed("checkin ann/acme")
+    }
+
+    expect_readers([], is_exact: true)
+  })
+}
+
+test "wherever its check-in is killed, a private file is left open to nobody" with scenarios {
+  set_time_limit(120s)
+  with_office(() => {
+    set_mode("office/acme/{each("2026", "2026/vat")}", 0o700)
+    _ = succeed(ann_checks_out)
+    write_file("ann/acme/2026/vat", "a raise")
+    on_disk(top => top.remove_tree("office/acme/2026"))
+    if each(true, false) { write_file("office/acme/2026/vat", "the office's") }
+    _ = interrupt("checkin ann/acme", () => main_host().kill())
+    expect places_of("a raise", "office").all(place => audience(place).is_empty())
   })
 }

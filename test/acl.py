@@ -48,3 +48,31 @@ shutil.rmtree("office/birch/payroll")
 books("adopt", glob.glob("office/_reviews/*")[0], "--by", "Carol", code=4)
 left = "office/_reviews/birch-claim-2-left/conflicting/returned/payroll/pay"
 assert os.stat(left).st_mode & 0o077 == 0
+
+# The first review and the adopted file get that folder's ACL from when it was lent.
+ACCESS_ACL = "system.posix_acl_access"
+os.makedirs("office/cedar/payroll")
+pathlib.Path("office/cedar/payroll/pay").write_text("first")
+pathlib.Path("office/cedar/bonus").write_text("first")
+for path in ["payroll", "bonus"]:
+    os.setxattr(f"office/cedar/{path}", ACCESS_ACL, acl)
+books("checkout", "cedar", "--by", "Ann", "--into", "ann")
+os.rename("office/cedar/payroll", "office/cedar/hr")
+os.remove("office/cedar/bonus")
+for path in ["payroll/pay", "bonus"]:
+    pathlib.Path(f"ann/cedar/{path}").write_text("Ann")
+books("checkin", "ann/cedar", code=4)
+[review] = glob.glob("office/_reviews/cedar-*")
+for path in ["payroll", "bonus"]:
+    assert os.getxattr(f"{review}/conflicting/returned/{path}", ACCESS_ACL) == acl
+books("adopt", review, "--by", "Carol", "--take", "payroll/pay", "--take", "bonus")
+for path in ["payroll", "bonus"]:
+    assert os.getxattr(f"office/cedar/{path}", ACCESS_ACL) == acl
+
+# Closing a folder changes its ACL, but not who can read it. So its files aren't made any stricter.
+books("checkout", "cedar", "--by", "Ann", "--into", "ann", "--replace")
+os.chmod("office/cedar/payroll", 0o550)
+pathlib.Path("ann/cedar/payroll/pay").write_text("too late")
+books("checkin", "ann/cedar", code=4)
+[kept] = glob.glob("office/_reviews/cedar-*/conflicting/returned/payroll/pay")
+assert os.stat(kept).st_mode == os.stat("office/cedar/payroll/pay").st_mode
