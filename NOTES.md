@@ -23,6 +23,8 @@
 13. Even after a crash, a checkout's DIR/CLIENT is never a mix of the old copy and the new one.
 14. Once a copy's work has been adopted, undoing it on either side is treated as if that work had
     been checked in.
+15. A file that was private when it was lent is no more readable in a review, or once it's adopted
+    from one.
 
 An adoption is a claim and its check-in, so every rule here about those applies to it too.
 
@@ -106,6 +108,14 @@ An adoption is a claim and its check-in, so every rule here about those applies 
 - A check-in keeps the permissions of the office's files and folders, though whatever it makes anew
   belongs to whoever ran it. New files, and the tool's records, are as open as the office's folder.
   A review folder is as open as the client's, and its subfolders shut out whoever the office's do.
+- A file is private if it, or a folder above it, shuts out someone whom the office's folder lets in.
+  Whoever owns it in the office later is taken to be in the group of the client's folder. Claims
+  from an earlier release have no record of what was private.
+- A private file or folder that the office no longer has is made again with the permissions that it
+  was lent with, even by a check-in that only adds a file to it. If this user can't give it that
+  group, it's for her alone.
+- Where the office has opened one up, a file in a review or an adoption loses the access that it
+  gained, even if it's new in that folder. If modes can't do just that, it's for its owner alone.
 - The names of private files aren't secret. A review's report and the tool's records list them.
 - A review lists its open files in its `.books-review.json`, so it can be renamed within `_reviews`.
   One without that file counts as made before `adopt`, even if a later check-in has reused it.
@@ -120,8 +130,8 @@ An adoption is a claim and its check-in, so every rule here about those applies 
 - An adoption stops, and changes nothing, if a file that it's about to replace or delete is edited
   while it runs. One that's undone, by that or a crash, gives its claim's number back.
 - An adoption leaves a stray ticket where it is in the office copy.
-- An adopted file gets its permissions as in a check-in, and not from the review. A returned version
-  in a `-left` review also shuts out whoever the earlier review did.
+- An adopted file gets its permissions as in a check-in, within rule 15, and not from the review. A
+  returned version in a `-left` review also shuts out whoever the earlier review did.
 - An adopted review becomes a rescued one, with exit code 4, if its place in `_replaced` is taken or
   can't be reached. If it can't be renamed either, it stays as it is.
 - If a `-left` review's name is taken, it gets a random suffix.

@@ -103,6 +103,15 @@ conflicting, even for root, unless the office made the same change. Its empty fo
 are. **Other permissions protect nothing:** a check-in replaces a read-only file, or one in a folder
 that only a colleague can write to. The client's own folder can't be closed.
 
+### Private files
+A file in a review shuts out whoever the office's version does. It also shuts out whoever it did
+when it was lent, even if the office has since moved it, deleted it or opened it up, and it stays
+that way when it's adopted. So it takes someone who can read it to adopt that review.
+
+**A private file that's renamed within a copy can't be told from a new one,** and becomes as open as
+any new file in its folder. So does a copy of it, such as an editor's backup, and so does a private
+folder that's renamed. Rename those in the office instead.
+
 ### Getting a file back
 A check-in keeps each office file that it replaces or deletes, at the same path under
 `_replaced/CLIENT/claim-N` in the office, and says so. A program that still has one open goes on
@@ -241,7 +250,9 @@ hashing the files, passing the right versions in, writing the result to disk, an
 - An adopted review is kept whole. What it held is no more readable there, or in the review that's
   left, going by modes and groups, and in one case with an ACL.
 - A file in a check-in's review, or a kept one, can be read by just those who could read it in the
-  office, going by modes.
+  office, going by modes, if those haven't changed since the checkout.
+- A file that was private when it was lent can be read by nobody new in a review, or once it's
+  adopted, going by modes, groups and owners, and in a few cases with an ACL.
 - No copy is made inside a checked-out one, and one that has another inside it isn't checked in.
 - `status` lists the other clients and the reviews when some clients' records are damaged, lost or
   unreadable.

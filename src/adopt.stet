@@ -47,7 +47,7 @@ pub fn carry_out(office: Office, path: Path, holder: Str, choices: Choices) -> O
   heading = "{shown(client)}, claim {number}: {shown(holder)}, adopted from claim {origin}"
   listing = adoption.listing()
   office_copy = desk.office_copy()
-  files = adoption.left()
+  (files, secrets) = (adoption.left(), desk.secrets(origin))
   left = Review {
     name: review.left_name(client, number),
     report: review.report_of([heading], listing),
@@ -57,7 +57,8 @@ pub fn carry_out(office: Office, path: Path, holder: Str, choices: Choices) -> O
     office_copy,
     source,
     is_from_review: true,
-    access: :as_in_office(office.root, client),
+    root: office.root,
+    secrets,
   }
 
   adopting = Adopting { token, review: found.name }

@@ -69,6 +69,7 @@ pub fn check_in(office: Office, path: Path) -> Outcome {
   work = waiting_work(comparison, are_applied: is_current)
   report = review.report_on(preface, comparison)
   source = Source { folder: returned_copy }
+  secrets = desk.secrets(ticket.number)
   prepared = Review {
     name: review.name_for(desk.client, ticket.number, report, comparison.sides),
     report,
@@ -84,7 +85,8 @@ pub fn check_in(office: Office, path: Path) -> Outcome {
     returned: comparison.sides.returned.files,
     office_copy,
     source,
-    access: :as_in_office(office.root, ticket.client),
+    root: office.root,
+    secrets,
   }
 
   if is_current {

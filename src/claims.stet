@@ -53,15 +53,17 @@ pub fn Ledger.find(self, number: Number, token: Str) -> Record? {
 
 // Returns the claims that adopted this one's reviews, or what was left of those, oldest first.
 pub fn Ledger.adoptions_from(self, number: Number) -> List<Claim> {
-  @records
-    .map(record => record.made)
-    .filter(made => { made.number != number and @lent_under(made).number == number })
+  @records.map(record => record.made).filter(made => {
+    made.number != number and @lent_under(made.number).number == number
+  })
 }
 
 // Returns the checkout whose copy's work a claim is about. That's the claim itself, unless it's an
 // adoption.
-pub fn Ledger.lent_under(self, made: Claim) -> Claim {
-  var found = copy made
+pub fn Ledger.lent_under(self, number: Number) -> Claim {
+  require number <= @records.size
+
+  var found = copy @records[number - 1].made
   while found.adopted_from is some(earlier) and earlier < found.number {
     found = @records[earlier - 1].made
   }

@@ -3,6 +3,7 @@
 import codec
 import io
 import json
+import ./as_lent { AsLent, Secrets }
 import ./claims { Claim, Ending, Ledger, Number, Refusal }
 import ./contents { Contents, Work }
 import ./office { Office, claim_file, create_record, ending_file, read_record, records_folder }
@@ -118,31 +119,48 @@ pub fn Desk.withdraw(edit self, token: Str) {
 pub type ListKind = taken | returned | reviewed
 
 pub fn Desk.has_list(self, made: Claim, kind: ListKind) -> Bool {
-  @office.records.exists(@list_file(made, kind.name))
+  @office.records.exists(@list_file(made.token, kind.name))
 }
 
 pub fn Desk.list(self, made: Claim, kind: ListKind) -> Contents {
-  read_record<Contents>(@office.records, @list_file(made, kind.name))
+  read_record<Contents>(@office.records, @list_file(made.token, kind.name))
 }
 
 pub fn Desk.save_list(self, made: Claim, kind: ListKind, held: Contents) {
-  @office.records.save(@list_file(made, kind.name), json.encode(held))
+  @office.records.save(@list_file(made.token, kind.name), json.encode(held))
 }
 
 // Returns what an adoption brought in. One that an earlier release made has no record of it.
 pub fn Desk.adopted_work(self, adoption: Claim) -> Work {
-  path = @list_file(adoption, "adopted")
+  path = @list_file(adoption.token, "adopted")
   if @office.records.exists(path) { read_record<Work>(@office.records, path) } else { Work {} }
 }
 
 pub fn Desk.save_adopted_work(self, adoption: Claim, work: Work) {
-  @office.records.save(@list_file(adoption, "adopted"), json.encode(work))
+  @office.records.save(@list_file(adoption.token, "adopted"), json.encode(work))
+}
+
+pub fn Desk.save_as_lent(self, token: Str, lent: AsLent) {
+  if lent.private.is_empty() { return }
+  @office.records.save(@list_file(token, "private"), json.encode(lent))
+}
+
+// Returns what was private in the copy whose work this claim is about.
+pub fn Desk.secrets(self, number: Number) -> Secrets {
+  path = @list_file(@ledger.lent_under(number).token, "private")
+  lent = if @office.records.exists(path) {
+    read_record<AsLent>(@office.records, path)
+  } else {
+    AsLent {}
+  }
+
+  Secrets.new(lent, @office_copy())
 }
 
 // A list is named by the token, so that a run that fails to make its claim can't overwrite
 // another's.
-fn Desk.list_file(self, made: Claim, kind: Str) -> Text {
-  "{records_folder(@client)}/lists/{made.token}.{kind}.json"
+fn Desk.list_file(self, token: Str, kind: Str) -> Text {
+  "{records_folder(@client)}/lists/{token}.{kind}.json"
 }
 
 // Makes a folder among the records that's as private as the client's own, has `fill` fill it, syncs

@@ -3,6 +3,7 @@ import codec
 import file_details
 import io
 import unix { Process }
+import ./as_lent
 import ./claims { Claim, Number, Refusal }
 import ./desk { Desk }
 import ./messages { Refused }
@@ -72,7 +73,9 @@ fn draft_and_claim(edit desk: Desk, delivery: Delivery, holder: Str) -> Claim {
   ticket = Ticket { client: desk.client, number: desk.ledger.next_number(), token }
   taken = delivery.draft(draft => {
     ticket.save_in(draft)
-    trees.copy_all(desk.office_copy(), draft, :as_source)
+    (copied, lent) = as_lent.copy_out(desk.office.folder, desk.client, draft)
+    desk.save_as_lent(token, lent)
+    copied
   })
 
   // Where locks don't work, another checkout may have won while this one was copying.
@@ -113,7 +116,7 @@ pub fn copy_read_only(office: Office, client: Str, into: Path) -> Text {
   desk = Desk.open(office, client)
   delivery = Delivery.open(office, into, "{client}-read-only")
   delivery.require_free()
-  _ = delivery.draft(draft => trees.copy_all(desk.office_copy(), draft, :read_only))
+  _ = delivery.draft(draft => trees.copy_all(desk.office_copy(), draft, :read_only, (_, _) => {}))
   delivery.finish()
   delivery.into.name_of(delivery.name)
 }

@@ -123,8 +123,8 @@ fn prepare(
 ) {
   records = desk.office.records
   prepared = desk.fill_scratch(scratch => {
-    keeps_tickets = adopting is not none  // An adoption changes nothing but open files.
-    staging.build(desk, comparison, review.source, "{scratch}/tree", keeps_tickets)
+    is_adoption = adopting is not none
+    staging.build(desk, comparison, review.source, review.secrets, "{scratch}/tree", is_adoption)
     if not review.conflicts().is_empty() {
       trees.make_folder_like(review.office_copy, records, "{scratch}/review")
       review.write(records.subfolder("{scratch}/review"))

@@ -10,11 +10,13 @@ import file_details
 import io
 import json
 import sha256
+import ./as_lent { Secrets }
 import ./compare { Comparison, Sides, Verdict, change }
 import ./contents { Contents, Digest, parents }
 import ./manifest { Manifest, OpenFile, manifest_name }
 import ./messages { shown }
 import ./privacy
+import ./root { Root }
 import ./trees { Source }
 
 const safe_part = "safe-to-adopt"
@@ -32,7 +34,8 @@ pub data Review {
   office_copy: read io.Folder,
   source: read Source,  // of the returned versions
   is_from_review: Bool = false,
-  access: trees.Access,
+  root: read Root,
+  secrets: read Secrets,
 }
 
 // The same findings get the same name, so bringing a copy back twice makes one review.
@@ -123,20 +126,27 @@ fn Review.keep(
   for path in paths {
     version = held.get(path) else continue
     for folder in parents(path) { @mirror_folder(folder, to) }
-    from.copy_version(path, version, to, @access)
+    from.copy_version(path, version, to, :as_in_office(@root, @manifest.client, @secrets))
   }
 }
 
 // A file may be private only because of a folder above it, so a review's folders shut out whoever
 // the office's do. But a read-only one mustn't stop colleagues from removing the review.
 fn Review.mirror_folder(self, path: Str, to: io.Folder) {
-  if not @office.folders.has(path) or to.exists(path) { return }
-  model = @office_copy.subfolder(path)
-  trees.make_folder_like(model, to, path) catch io.Error { reason: :denied, .. } {
-    // This user isn't in the folder's group, so others get only what everyone has in the office.
-    bits = file_details.metadata_of(model).mode
-    everyone = bits & (bits >> 3) & 0o7
-    file_details.set_metadata(to, path, mode: 0o700 | (everyone << 3) | everyone)
+  if to.exists(path) { return }
+  if @office.folders.has(path) {
+    model = @office_copy.subfolder(path)
+    trees.make_folder_like(model, to, path) catch io.Error { reason: :denied, .. } {
+      // This user isn't in the folder's group, so others get only what everyone has in the office.
+      bits = file_details.metadata_of(model).mode
+      everyone = bits & (bits >> 3) & 0o7
+      file_details.set_metadata(to, path, mode: 0o700 | (everyone << 3) | everyone)
+    }
+  } else {
+    to.make_folders(path, durable: false)
+
+    // A left review's files are narrowed instead.
+    if not @is_from_review { @secrets.restore_folder(to, path) }
   }
 
   mode = file_details.metadata_of(to.subfolder(path)).mode & 0o7777

@@ -78,11 +78,12 @@ pub fn Root.link(self, file: Str, at: Str) {
   file_details.make_hard_link_in(@folder, file, "{records_name}/{at}")
 }
 
+pub fn Root.has_file(self, path: Str) -> Bool { @folder.stat(path)?.kind == :file }
+
 // Creates a file in `to` with an office file's permissions, or a new file's if there's no such
 // file.
 pub fn Root.create_like(self, model: Str, to: io.Folder, path: Str) -> io.File {
-  is_file = @folder.stat(model)?.kind == :file
-  to.create_new(path, if is_file { model } else { none }, replacing_in: @folder)
+  to.create_new(path, if @has_file(model) { model } else { none }, replacing_in: @folder)
 }
 
 // Makes the folder `tree` in `pending`, which is among the records, the client's office copy.

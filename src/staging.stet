@@ -1,13 +1,21 @@
 // Builds the next office copy beside the present one.
 import file_details
 import io
+import ./as_lent { Secrets }
 import ./compare { Comparison }
 import ./desk { Desk }
 import ./root { Root }
 import ./trees { Source }
 
 // Makes the folder `tree` among the records, with the two copies' merge in it. It isn't synced.
-pub fn build(desk: Desk, comparison: Comparison, returned: Source, tree: Str, keeps_tickets: Bool) {
+pub fn build(
+  desk: Desk,
+  comparison: Comparison,
+  returned: Source,
+  secrets: Secrets,
+  tree: Str,
+  is_adoption: Bool,
+) {
   (records, office_copy) = (desk.office.records, desk.office_copy())
   (before, merged) = (comparison.sides.office, comparison.merged())
   trees.make_folder_like(office_copy, records, tree)
@@ -19,22 +27,25 @@ pub fn build(desk: Desk, comparison: Comparison, returned: Source, tree: Str, ke
       trees.make_folder_like(office_copy.subfolder(path), next, path)
     } else {
       next.make_folders(path, durable: false)
+      secrets.restore_folder(next, path)
     }
   }
 
-  access = trees.Access.as_in_office(desk.office.root, desk.client)
+  access = trees.Access.as_in_office(desk.office.root, desk.client, none)
+  adopted = trees.Access.as_in_office(desk.office.root, desk.client, secrets)
   unchanged = Source { folder: office_copy }
   for path, version in merged.files {
     if before.files.get(path) != version {
-      returned.copy_version(path, version, next, access)
+      returned.copy_version(path, version, next, if is_adoption { adopted } else { access })
     } else if not try_to_link(desk.office.root, "{desk.client}/{path}", "{tree}/{path}") {
       unchanged.copy_version(path, version, next, access)
     }
   }
 
-  // A ticket isn't one of the client's files, but nothing may leave a closed folder.
+  // A ticket isn't one of the client's files, but nothing may leave a closed folder, and an
+  // adoption changes nothing but open files.
   for path in folders.map(folder => "{folder}/{trees.ticket_name}") + [Text(trees.ticket_name)] {
-    stays = keeps_tickets or comparison.sides.is_in_closed_folder(path)
+    stays = is_adoption or comparison.sides.is_in_closed_folder(path)
     if not stays or office_copy.stat(path)?.kind != :file { continue }
     if not try_to_link(desk.office.root, "{desk.client}/{path}", "{tree}/{path}") {
       unchanged.copy_version(path, trees.digest_of(office_copy, path), next, access)

@@ -6,7 +6,9 @@ import io
 import sha256
 import system
 import unix { FileControl, FileInfo }
+import ./as_lent { Secrets }
 import ./contents { Contents, Digest }
+import ./privacy { access_acl }
 import ./root { Root }
 
 // A checked-out copy names its claim in this file, which isn't one of the client's.
@@ -16,7 +18,8 @@ pub const ticket_name = ".books-ticket.json"
 pub type Access =
   | as_source
   | read_only
-  | as_in_office(root: read Root, client: Str)  // like that client's file of the same name
+  // like that client's file of the same name, and no more open than any `secrets` allow
+  | as_in_office(root: read Root, client: Str, secrets: read Secrets?)
 
 // Hashes every file, whatever its size and times say.
 pub fn scan(folder: io.Folder) -> Contents { scan_entries(folder, folder.walk(enter: _ => true)) }
@@ -31,9 +34,19 @@ pub fn digest_of(folder: io.Folder, path: Str) -> Digest {
 }
 
 // Copies a whole tree into an empty folder, without syncing it, and returns what it wrote there.
-pub fn copy_all(from: io.Folder, to: io.Folder, access: Access) -> Contents {
-  copied =
-    survey(from, from.walk(enter: _ => true), path => copy_file(from.open(path), to, path, access))
+// `look` is shown each file that it reads.
+pub fn copy_all(
+  from: io.Folder,
+  to: io.Folder,
+  access: Access,
+  look: fn(Str, io.File) fails io.Error,
+) -> Contents {
+  copied = survey(from, from.walk(enter: _ => true), path => {
+    file = from.open(path)
+    look(path, file)
+    copy_file(file, to, path, access)
+  })
+
   for path in copied.folders { to.make_folders(path, durable: false) }
   copied
 }
@@ -57,7 +70,15 @@ fn copy_file(source: io.File, to: io.Folder, path: Str, access: Access) -> Diges
   target = match access {
     :as_source => to.create_new(path, none, details.mode & 0o777)
     :read_only => to.create_new(path, none, details.mode & 0o555)
-    :as_in_office(root, client) => root.create_like("{client}/{path}", to, path)
+    :as_in_office(root, client, _) => root.create_like("{client}/{path}", to, path)
+  }
+
+  if access is :as_in_office(root, client, some(secrets)) {
+    if secrets.has_file(path) and not root.has_file("{client}/{path}") {
+      secrets.restore_file(target, to, path)
+    }
+
+    secrets.narrow(target, to, path)
   }
 
   digest = read_hashing(source, chunk => target.add(chunk))
@@ -97,6 +118,15 @@ fn attribute_names(folder: io.Folder) -> List<Text> {
 fn set_attribute(folder: io.Folder, name: Str, value: [u8]) {
   if FileControl.set_attribute(folder.handle, name, value) is :failed(reason) {
     fail folder.error("", reason)
+  }
+}
+
+// An empty `acl` removes any that was inherited. `top` and `path` name it in a failure.
+pub fn set_access_acl(made: system.OpenFile, top: io.Folder, path: Str, acl: [u8]) {
+  match FileControl.set_attribute(made, access_acl, if acl.is_empty() { empty_acl } else { acl }) {
+    :done => {}
+    :failed(:unsupported) if acl.is_empty() => {}
+    :failed(reason) => fail top.error(path, reason)
   }
 }
 

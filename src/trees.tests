@@ -21,7 +21,8 @@ test "a scan has every file's digest and every folder, but not the ticket" {
 
 test "a copy holds the same, and a read-only one can't be written" (is_read_only: Bool) {
   (from, to) = (sample(), io.Folder.open_or_create("to"))
-  expect copy_all(from, to, if is_read_only { :read_only } else { :as_source }) == scan(from)
+  expect copy_all(from, to, if is_read_only { :read_only } else { :as_source }, (_, _) => {})
+    == scan(from)
   expect scan(to) == scan(from)
   expect file_details.metadata_in(to, "2026/vat.csv")?.mode
     == if is_read_only { 0o440 } else { 0o640 }
