@@ -1,8 +1,8 @@
 // These tests run the real main as someone whose own group isn't the staff's.
 import file_details
-import server/scenarios { write_file }
-import ./adopt { on_disk }
-import ./main { ann_checks_out, succeed, with_office }
+import server/scenarios { main_host, remove_file, run_command, write_file }
+import ./adopt { ann_comes_back, on_disk }
+import ./main { ann_checks_out, move, race, succeed, with_office }
 
 const staff = 5000
 
@@ -49,6 +49,71 @@ test "the records of an office that has no setgid bit are the staff's" with scen
     start_afresh()
     share_office()
     _ = succeed("init")
+    expect misfits() == []
+  })
+}
+
+// Between them, these make every kind of file and folder that the program does.
+const history: List<Text> = [
+  "init",
+  ann_checks_out,
+  "checkin ann/acme",
+  "checkin ann/acme",
+  "adopt office/_reviews/late --by Carol",
+]
+
+// Runs the commands before this one, and makes the edits that it's to find.
+fn lead_up_to(step: Int) {
+  start_afresh()
+  share_office()
+  for at in 0..=step {
+    if at == 2 {
+      for path in ["ledger", "2026/vat", "2027/01/vat"] { write_file("ann/acme/{path}", "Ann's") }
+      write_file("office/acme/2026/vat", "the office's")
+    } else if at == 3 {
+      for path in ["ledger", "2028/01/vat"] { write_file("ann/acme/{path}", "an afterthought") }
+      remove_file("ann/acme/notes")
+    }
+
+    if at == 3 and at < step {
+      move(ann_comes_back(), "office/_reviews/late")
+    } else if at < step {
+      expect run_command(history[at]).exit_code is 0 | 4
+    }
+  }
+}
+
+test "all that any command makes in the office is the staff's" with scenarios {
+  with_office(() => {
+    main_host().edit_disk(disk => disk.supports_links = each(true, false))
+    step = each(0..history.size)
+    lead_up_to(step)
+    result = run_command(history[step])
+    expect result.exit_code is 0 | 4 and result.stderr == ""
+    expect misfits() == []
+  })
+}
+
+test "whatever cuts a command off, it leaves nothing in the staff's way" with scenarios {
+  set_time_limit(120s)
+  with_office(() => {
+    step = each(0..history.size)
+    lead_up_to(step)
+    on_disk(top => top.sync_tree())
+    _ = simulate(() => run_command(history[step]))
+    if each(true, false) { main_host().power_loss() }
+
+    // No command reads a draft, or what's in the scratch folder.
+    expect misfits().filter(path => not path.contains(".draft") and not path.contains("/scratch/"))
+      == []
+  })
+}
+
+test "two first checkouts at once have one winner, and records that are the staff's"
+    with scenarios {
+  with_office(() => {
+    lead_up_to(1)
+    expect race(ann_checks_out, "checkout acme --by Bob --into bob").sorted() == [0, 1]
     expect misfits() == []
   })
 }
