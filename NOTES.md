@@ -108,6 +108,8 @@ An adoption is a claim and its check-in, so every rule here about those applies 
 - A check-in keeps the permissions of the office's files and folders, though whatever it makes anew
   belongs to whoever ran it. New files, and the tool's records, are as open as the office's folder.
   A review folder is as open as the client's, and its subfolders shut out whoever the office's do.
+- Whatever is new in the office gets the group of the folder that it's in, with or without the setgid
+  bit. Without it, that takes a user who's in that group. A crash may leave a hidden `.draft`.
 - A file is private if it, or a folder above it, shuts out someone whom the office's folder lets in.
   Whoever owns it in the office later is taken to be in the group of the client's folder. Claims
   from an earlier release have no record of what was private.

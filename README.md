@@ -9,6 +9,10 @@ The office is a folder that the staff's group can write to, with a subfolder for
 have to be able to write to those too, and to every folder below. If it's on a network share, that
 has to pass file locks between machines.
 
+The setgid bit is only for what people make there by hand. What this program makes gets its folder's
+group either way, if you're in that group. If an earlier release left something with a bookkeeper's
+own group, she can put that right with `chgrp`.
+
 ```sh
 umask 007                                    # so that the group can write to what's made here
 mkdir -m 2770 office && mkdir office/acme ann bob
@@ -253,6 +257,8 @@ hashing the files, passing the right versions in, writing the result to disk, an
   office, going by modes, if those haven't changed since the checkout.
 - A file that was private when it was lent can be read by nobody new in a review, or once it's
   adopted, going by modes, groups and owners, and in a few cases with an ACL.
+- What the program makes in the office has the same group and access without the setgid bit as with
+  it. A kill, a power cut or a disk error leaves only drafts and scratch work with another group.
 - No copy is made inside a checked-out one, and one that has another inside it isn't checked in.
 - `status` lists the other clients and the reviews when some clients' records are damaged, lost or
   unreadable.

@@ -9,6 +9,7 @@ import ./contents { Contents, Work }
 import ./office { Office, claim_file, create_record, ending_file, read_record, records_folder }
 import ./replacing
 import ./review { rescue_name }
+import ./staff
 import ./trees
 
 // `reviews` names the review folders that were published in this turn, and `kept_for` the claim
@@ -33,11 +34,11 @@ pub fn Desk.open(office: Office, client: Str) -> Desk {
 
   office.require_client(client)
   records = records_folder(client)
-  office.records.make_folders(records)
-  office.records.make_folders("{records}/lists")
+  staff.make_folders(office.records, records)
+  staff.make_folders(office.records, "{records}/lists")
 
   // This is a file because a lock on a folder wouldn't keep out other machines on a shared disk.
-  lock = office.records.open_to_write("{records}/lock")
+  lock = staff.open_to_write(office.records, "{records}/lock")
   lock.lock()
 
   // A run that was killed may have left a record unsynced, and this one is about to rely on it.
@@ -127,7 +128,7 @@ pub fn Desk.list(self, made: Claim, kind: ListKind) -> Contents {
 }
 
 pub fn Desk.save_list(self, made: Claim, kind: ListKind, held: Contents) {
-  @office.records.save(@list_file(made.token, kind.name), json.encode(held))
+  staff.save(@office.records, @list_file(made.token, kind.name), json.encode(held))
 }
 
 // Returns what an adoption brought in. One that an earlier release made has no record of it.
@@ -137,12 +138,12 @@ pub fn Desk.adopted_work(self, adoption: Claim) -> Work {
 }
 
 pub fn Desk.save_adopted_work(self, adoption: Claim, work: Work) {
-  @office.records.save(@list_file(adoption.token, "adopted"), json.encode(work))
+  staff.save(@office.records, @list_file(adoption.token, "adopted"), json.encode(work))
 }
 
 pub fn Desk.save_as_lent(self, token: Str, lent: AsLent) {
   if lent.private.is_empty() { return }
-  @office.records.save(@list_file(token, "private"), json.encode(lent))
+  staff.save(@office.records, @list_file(token, "private"), json.encode(lent))
 }
 
 // Returns what was private in the copy whose work this claim is about.
@@ -211,7 +212,7 @@ pub fn Desk.retire_review(edit self, name: Str, number: Number) {
 }
 
 fn Desk.new_scratch_path(self) -> Text {
-  @office.records.make_folders(@scratch_folder())
+  staff.make_folders(@office.records, @scratch_folder())
   "{@scratch_folder()}/{codec.hex(Random.bytes(8))}"
 }
 

@@ -14,6 +14,7 @@ import ./messages { Damaged, Refused, holding, shown }
 import ./office { Office }
 import ./replacing
 import ./root { Root }
+import ./staff
 import ./status
 import ./ticket { Ticket }
 
@@ -37,6 +38,7 @@ claim never uses files except [
   io.Folder.save,
   io.Folder.save_new,
   io.Folder.open_to_write,
+  io.Folder.rename,
   io.Folder.rename_new,
   io.Folder.swap,
   io.Folder.remove,
@@ -60,13 +62,22 @@ claim never uses replacing.exchange except [replacing.replace_office_copy, repla
 claim never uses io.Folder.swap except [Root.exchange]
 claim never uses Root.put_back except [replacing.settle]
 
-// No claim or ending is overwritten. Besides the exchange, these are the only two calls above that
-// can change what an existing file holds. The second also keeps hard links to office files safe.
+// No claim or ending is overwritten. Besides the exchange, these are the only three calls above
+// that can change what an existing file holds. The last also keeps hard links to office files safe.
 claim before io.Folder.save(_, path, _, _, _) {
   not path.ends_with(".claim.json") and not path.ends_with(".ended.json")
 }
 
+claim before io.Folder.rename(_, _, path, _, _) {
+  not path.ends_with(".claim.json") and not path.ends_with(".ended.json")
+}
+
 claim before io.Folder.open_to_write(_, path, _, _, _) { path.ends_with("/lock") }
+
+// What's saved in the office gets the staff's group.
+claim never uses io.Folder.save except [staff.save, staff.open_to_write]
+claim never uses io.Folder.rename except [staff.save]
+claim never uses io.Folder.open_to_write except [staff.open_to_write]
 
 // Claims and endings are saved by the two methods that put them through the ledger's rules.
 claim never uses office.create_record except [office.set_up, Desk.check_out, Desk.end]

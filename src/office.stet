@@ -8,13 +8,13 @@
 //
 // Those records are created once and never changed, so they can be read without a lock. Only the
 // claim of an adoption that's undone is taken away again, while that's still pending.
-import codec
 import io
 import json { Json }
 import unix
 import ./claims { Claim, Ending, Ledger }
 import ./messages { Damaged, Refused }
 import ./root { Root, records_name, replaced_name, reviews_name }
+import ./staff
 import ./trees
 
 // These paths, and the others that this module gives, are relative to .books.
@@ -39,7 +39,7 @@ pub fn set_up(path: Path) {
   top.make_records()
   top.make_reviews()
   records = top.records()
-  records.make_folders(clients_folder)
+  staff.make_folders(records, clients_folder)
   setup = Setup { accountant_user_id: unix.Process.user() }
   create_record(records, setup_file, json.encode(setup)) catch io.Error { reason: :exists, .. } {
     fail Refused { message: "{io.Folder.open_to_read(path).name} is already an office" }
@@ -73,9 +73,9 @@ pub fn create_record(folder: io.Folder, path: Str, text: Str) {
     }
   }
 
-  beside = if path.cut_last('/') is (parent, some(_)) { "{parent}/" } else { "" }
-  draft = "{beside}.{codec.hex(Random.bytes(16))}.draft"
+  draft = staff.draft_for(path)
   folder.save_new(draft, text, durable: false)
+  staff.share(folder, draft)
   folder.rename_new(draft, path) catch failure {
     trees.tidy(folder, draft)
     fail failure

@@ -226,7 +226,7 @@ test "wherever its check-in is killed, a private file is left open to nobody" wi
     write_file("ann/acme/2026/vat", "a raise")
     on_disk(top => top.remove_tree("office/acme/2026"))
     if each(true, false) { write_file("office/acme/2026/vat", "the office's") }
-    _ = interrupt("checkin ann/acme", () => main_host().kill())
+    _ = interrupt("checkin ann/acme", () => main_host().kill(), most: 900)
     expect places_of("a raise", "office").all(place => audience(place).is_empty())
   })
 }

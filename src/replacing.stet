@@ -20,6 +20,7 @@ import ./office { pending_folder, read_record }
 import ./replaced
 import ./review { Review, rescue_name, spare_left_name }
 import ./root { Root, replaced_folder }
+import ./staff
 import ./staging
 import ./ticket { Ticket }
 import ./trees
@@ -139,7 +140,7 @@ fn prepare(
       adopting,
     }
 
-    records.save("{scratch}/plan.json", json.encode(plan), durable: false)
+    staff.save(records, "{scratch}/plan.json", json.encode(plan), durable: false)
   })
 
   records.rename_new(prepared, pending_folder(desk.client))

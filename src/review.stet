@@ -17,6 +17,7 @@ import ./manifest { Manifest, OpenFile, manifest_name }
 import ./messages { shown }
 import ./privacy
 import ./root { Root }
+import ./staff
 import ./trees { Source }
 
 const safe_part = "safe-to-adopt"
@@ -95,8 +96,8 @@ pub fn Review.conflicts(self) -> List<Text> {
 // Fills an empty folder, without syncing it.
 pub fn Review.write(self, folder: io.Folder) {
   conflicts = @conflicts()
-  folder.save("REPORT.txt", @report, durable: false)
-  folder.save(manifest_name, json.encode(@manifest), durable: false)
+  staff.save(folder, "REPORT.txt", @report, durable: false)
+  staff.save(folder, manifest_name, json.encode(@manifest), durable: false)
   @keep(conflicts, Source { folder: @office_copy }, @office.files, folder, "conflicting/office")
   @keep(conflicts, @source, @returned, folder, returned_part)
   @keep(@safe_files, @source, @returned, folder, safe_part)
@@ -121,7 +122,7 @@ fn Review.keep(
   part: Str,
 ) {
   if paths.is_empty() { return }
-  review.make_folders(part, durable: false)
+  staff.make_folders(review, part, durable: false)
   to = review.subfolder(part)
   for path in paths {
     version = held.get(path) else continue
@@ -143,7 +144,7 @@ fn Review.mirror_folder(self, path: Str, to: io.Folder) {
       file_details.set_metadata(to, path, mode: 0o700 | (everyone << 3) | everyone)
     }
   } else {
-    to.make_folders(path, durable: false)
+    staff.make_folders(to, path, durable: false)
 
     // A left review's files are narrowed instead.
     if not @is_from_review { @secrets.restore_folder(to, path) }

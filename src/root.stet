@@ -3,6 +3,7 @@
 import file_details
 import io
 import ./privacy
+import ./staff
 
 pub const records_name = ".books"
 pub const reviews_name = "_reviews"
@@ -18,10 +19,10 @@ pub fn Root.open(path: Path) -> Root {
   Root { folder }
 }
 
-pub fn Root.make_records(self) { @folder.make_folders(records_name) }
+pub fn Root.make_records(self) { staff.make_folders(@folder, records_name) }
 pub fn Root.records(self) -> io.Folder { @folder.subfolder(records_name) }
 
-pub fn Root.make_reviews(self) { @folder.make_folders(reviews_name) }
+pub fn Root.make_reviews(self) { staff.make_folders(@folder, reviews_name) }
 pub fn Root.reviews(self) -> io.Folder { @folder.subfolder(reviews_name) }
 
 pub fn Root.sync(self, path: Str = "") { @folder.sync(path) }
@@ -34,10 +35,10 @@ pub fn replaced_folder(client: Str, number: Int) -> Text {
 // Moves a synced folder from the records to a claim's `replaced_folder`. It returns false if that's
 // taken or shut off. That folder isn't lent out, so no later command can remove what's in it.
 pub fn Root.keep_replaced(self, draft: Str, client: Str, number: Int) -> Bool {
-  claim never uses files except [io.Folder.make_folders, io.Folder.rename_new]
+  claim never uses files except [staff.make_folders, io.Folder.rename_new]
 
   has_way(() => {
-    @folder.make_folders("{replaced_name}/{client}")
+    staff.make_folders(@folder, "{replaced_name}/{client}")
     @folder.rename_new("{records_name}/{draft}", replaced_folder(client, number))
   })
 }
@@ -46,13 +47,13 @@ pub fn Root.keep_replaced(self, draft: Str, client: Str, number: Int) -> Bool {
 pub fn Root.keep_review(self, name: Str, client: Str, number: Int) -> Bool {
   claim never uses files except [
     files.read,
-    io.Folder.make_folders,
+    staff.make_folders,
     io.Folder.rename_new,
     file_details.set_metadata,
   ]
 
   has_way(() => {
-    @folder.make_folders("{replaced_name}/{client}")
+    staff.make_folders(@folder, "{replaced_name}/{client}")
     above = privacy.barriers(@folder, "{replaced_name}/{client}")
     privacy.restrict(@reviews(), name, above, privacy.barriers(@folder, reviews_name))
     @folder.rename_new("{reviews_name}/{name}", "{replaced_folder(client, number)}-review")
@@ -83,7 +84,10 @@ pub fn Root.has_file(self, path: Str) -> Bool { @folder.stat(path)?.kind == :fil
 // Creates a file in `to` with an office file's permissions, or a new file's if there's no such
 // file.
 pub fn Root.create_like(self, model: Str, to: io.Folder, path: Str) -> io.File {
-  to.create_new(path, if @has_file(model) { model } else { none }, replacing_in: @folder)
+  if @has_file(model) { return to.create_new(path, model, replacing_in: @folder) }
+  file = to.create_new(path, none)
+  staff.share(to, path)
+  file
 }
 
 // Makes the folder `tree` in `pending`, which is among the records, the client's office copy.

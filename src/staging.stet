@@ -5,6 +5,7 @@ import ./as_lent { Secrets }
 import ./compare { Comparison }
 import ./desk { Desk }
 import ./root { Root }
+import ./staff
 import ./trees { Source }
 
 // Makes the folder `tree` among the records, with the two copies' merge in it. It isn't synced.
@@ -26,7 +27,7 @@ pub fn build(
     if before.folders.has(path) {
       trees.make_folder_like(office_copy.subfolder(path), next, path)
     } else {
-      next.make_folders(path, durable: false)
+      staff.make_folders(next, path, durable: false)
       secrets.restore_folder(next, path)
     }
   }
