@@ -72,8 +72,13 @@ An adoption is a claim and its check-in, so every rule here about those applies 
 - A file conflicts if the other side has a file in the place of one of its folders, or has files in
   a folder of its name. Empty folders are lent and checked in, but aren't shown in a review.
 - A file that would take the place of a closed folder, or of one above it, conflicts even if that
-  folder is empty. If a folder is closed while a check-in runs, that fails and has to be run again,
-  unless it's so late that the closing is undone.
+  folder is empty. If a folder is closed by `chmod` while a check-in runs, that fails and has to be
+  run again, unless it's so late that the closing is undone.
+- Only the accountant can `close` or `reopen`, and neither makes a claim. Doing it twice is harmless.
+  Reopening lets the folder's owner write, and those who can both read it and write to the client's
+  folder. It doesn't reopen a closed folder above or below it.
+- Until the next check-in or adoption, the closing or reopening of a colleague's folder outranks its
+  mode, and goes by its path. So if it's renamed in that time, close it again.
 - A check-in changes the files in a colleague's subfolder that the bookkeeper can't write to, unless
   it's closed. The old folder may stay in .books, with warnings, until its owner runs a command on
   that client. If it's the client's own folder, or one whose group she isn't in, she can check the

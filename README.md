@@ -101,11 +101,24 @@ If `adopt` is cut off, run it again. If it then says that the review isn't among
 adoption had gone through, and `status` lists whatever it left.
 
 ### Closing a year
-A subfolder of an office copy is closed if its mode lets nobody write, as after
-`chmod a-w office/acme/2025`. Adding, changing or deleting a file anywhere below it is then
+```sh
+books close acme 2026
+books reopen acme 2025
+```
+
+The accountant can run these on any subfolder of an office copy, whoever checked in last, and even
+while the client is out. Adding, changing or deleting a file anywhere below a closed folder is
 conflicting, even for root, unless the office made the same change. Its empty folders stay as they
-are. **Other permissions protect nothing:** a check-in replaces a read-only file, or one in a folder
-that only a colleague can write to. The client's own folder can't be closed.
+are. The client's own folder can't be closed.
+
+Closing takes the write bits from the folder's mode, so `chmod a-w` closes one too. But only its
+owner can do that, and a client's folders belong to whoever checked it in last. If that's a
+colleague, these commands hold for check-ins and adoptions at once, and the next of those changes
+the mode. Until then, people who work directly in the office have the access that they had. To hurry
+that, check the client out and in.
+
+**Other permissions protect nothing:** a check-in replaces a read-only file, or one in a folder that
+only a colleague can write to.
 
 ### Private files
 A file in a review shuts out whoever the office's version does. It also shuts out whoever it did
@@ -178,9 +191,10 @@ hashing the files, passing the right versions in, writing the result to disk, an
   checks that their destination is outside the office. It's only tested that it checks against the
   right office, and that a destination above the office does it no harm.
 - The other is src/root.stet, which is short enough to check by reading. It replaces an office copy,
-  or puts the old one back after a check-in was cut off. It lets the rest of the program change only
-  .books and _reviews, and that limit is enforced as the program runs. That office files keep their
-  modes when they're hard-linked into .books is only tested.
+  puts the old one back after a check-in was cut off, or sets a folder's mode to close or reopen it.
+  It lets the rest of the program change only .books and _reviews, apart from making those and
+  _replaced, and that limit is enforced as the program runs. That office files keep their modes when
+  they're hard-linked into .books is only tested.
 
 **Verdicts and the merge**
 - A file is untouched exactly when the copy didn't change it.
@@ -193,6 +207,8 @@ hashing the files, passing the right versions in, writing the result to disk, an
   is either in it or listed as conflicting.
 - The merge adds, changes and deletes no file in a closed folder, and keeps that folder and those in
   it. Finding the closed folders, and which other empty folders it has, are only tested.
+- `close` and `reopen` do nothing unless the accountant runs them. The mode that they choose lets
+  nobody write just if the folder is to be closed, and differs only in its write bits.
 - If the office's files didn't change and a current claim's copy left the closed folders alone,
   nothing conflicts and the merge has exactly the copy's files.
 - The merge never puts a file below another, and it has every folder that its files need.
@@ -260,6 +276,8 @@ hashing the files, passing the right versions in, writing the result to disk, an
 - What the program makes in the office has the same group and access without the setgid bit as with
   it. A kill, a power cut or a disk error leaves only drafts and scratch work with another group.
 - No copy is made inside a checked-out one, and one that has another inside it isn't checked in.
+- A folder is as the accountant last closed or reopened it, whoever owns it, and whatever races with
+  or cuts off the closing or the next check-in.
 - `status` lists the other clients and the reviews when some clients' records are damaged, lost or
   unreadable.
 - With locks that keep nobody out: two checkouts still have one winner, and the first ending of a
@@ -272,5 +290,6 @@ hashing the files, passing the right versions in, writing the result to disk, an
   with 100,000 files and 2.3 GB took 12 s to check out and 21 s to check in, in 90 MB of memory.
   Adopting a review of 50,000 files, of which half conflicted, took 8 s. Replacing a copy of 100,000
   files and 1 GB took 17 s, where a plain checkout took 6 s.
-- Not tried: a real network share, or several real user accounts. test/colleague.sh stands in for
-  the accounts, if it's run as root, by giving files another owner.
+- Not tried: a real network share, or several real user accounts. test/colleague.sh, test/closing.sh
+  and test/setgid.sh stand in for the accounts, if they're run as root, by giving files another
+  owner or group.

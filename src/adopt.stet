@@ -4,6 +4,7 @@ import io
 import ./adoption { Adoption, Facts }
 import ./checkin { Outcome, kept_line }
 import ./claims { Refusal }
+import ./closing
 import ./contents { Digest }
 import ./desk { Desk }
 import ./manifest { Manifest, manifest_name }
@@ -113,14 +114,13 @@ fn Found.weigh(self, desk: Desk, choices: Choices) -> Adoption {
   }
 
   returned = @scan_returned()
-  office_copy = desk.office_copy()
-  in_office = trees.scan(office_copy)
+  in_office = trees.scan(desk.office_copy())
   Adoption.new(Facts {
     open: @manifest.files,
     returned,
     work: @manifest.work,
     office: in_office,
-    closed: trees.closed_folders(office_copy, in_office),
+    closed: closing.closed_folders(desk, in_office),
     to_take: Set.of(choices.to_take),
     to_keep: Set.of(choices.to_keep),
   })

@@ -1,6 +1,7 @@
 // Takes a copy back. It's only ever read, so whatever happens here, the bookkeeper still has it.
 import io
 import ./claims { Record }
+import ./closing
 import ./compare { Comparison, Sides }
 import ./contents { Contents }
 import ./desk { Desk }
@@ -59,7 +60,7 @@ pub fn check_in(office: Office, path: Path) -> Outcome {
   office_copy = desk.office_copy()
   base = if was_checked_in { desk.list(record.made, :taken) } else { recorded }
   in_office = trees.scan(office_copy)
-  closed = trees.closed_folders(office_copy, in_office)
+  closed = closing.closed_folders(desk, in_office)
   var sides = Sides { base, office: in_office, returned, closed }
   if was_checked_in or has_late_work { sides = sides.after_check_in(handed_in) }
   comparison = Comparison.new(sides)

@@ -1,8 +1,12 @@
 // These tests run the real main on clients that have a closed folder.
+import file_details
+import system
+import unix { FileControl, FileInfo }
 import server/scenarios { main_host, read_file, run_command, write_file }
+import ./adopt { on_disk, revoked_review }
 import ./main {
-  ann_checks_out, files_in, interrupt, mode_of, review_files, reviews, set_mode, succeed,
-  with_office,
+  ann_checks_out, files_in, interrupt, mode_of, race, refused, review_files, reviews, set_mode,
+  succeed, with_office, with_office_running,
 }
 
 test "a check-in doesn't change a closed year, even for root" with scenarios {
@@ -78,5 +82,137 @@ test "a folder that's closed during a check-in isn't left closed with a change i
     if mode_of("office/acme/2026") == 0o555 {
       expect read_file("office/acme/2026/vat") == as_closed
     }
+  })
+}
+
+test "only the accountant can close or reopen, and only a subfolder" with scenarios {
+  with_office(() => {
+    command = each("close", "reopen")
+    for path in ["2019", "ledger", "ledger/below", "", ".", "../birch", "/2026"] {
+      expect run_command("{command} acme '{path}'") == refused("acme has no subfolder named {path}")
+    }
+
+    expect run_command("{command} cedar 2026") == refused("there's no client named cedar")
+    write_file("office/.books/office.json", `{"accountant_user_id":4242}`)
+    expect run_command("{command} acme 2026")
+      == refused("only the accountant can close or reopen a folder")
+  })
+}
+
+test "the accountant's own folder gets its mode at once, and is opened to nobody new"
+    with scenarios {
+  with_office(() => {
+    set_mode("office/acme", 0o770)
+    (open, closed) = each((0o770, 0o550), (0o700, 0o500), (0o2775, 0o2555))
+    set_mode("office/acme/2026", open)
+    expect succeed("close acme 2026/") == "acme/2026 is closed.\n"
+    expect mode_of("office/acme/2026") == closed
+    expect succeed("reopen acme 2026") == "acme/2026 is open.\n"
+    expect mode_of("office/acme/2026") == open
+  })
+}
+
+// Refuses to change the mode of what a colleague owns, which the fake disk allows.
+data OwnersOnly {}
+
+OwnersOnly is FileControl {
+  fn chmod_in(self, at: system.OpenFile, name: [u8], mode: Int) -> FileControl.chmod_in {
+    is_colleagues =
+      FileInfo.stat(:below(at.id(), name), false) is :ok(found) and found.user == colleague
+    if is_colleagues { :failed(:denied) } else { FileControl.chmod_in(at, name, mode) }
+  }
+
+  forward reopen, check_write_access_in, open_append, append, set_crash_log, set_crash_file
+  forward make_pipe_in, remove_in, remove_folder_in, rename_new_in, swap_in, link_in, symlink_in
+  forward any_link_in, flock, chown_in, set_times_in, sync_filesystem, send_to_drive
+  forward set_attribute, clone_file
+}
+
+const colleague = 4242
+
+fn with_owners(scene: fn()) {
+  with_office_running(() => with FileControl = OwnersOnly {} { main.main() }, scene)
+}
+
+// After this the program isn't root, so what it makes is its own.
+fn give_year_away() {
+  main_host().edit_disk(disk => disk.user = 0)
+  on_disk(top => file_details.set_metadata(top, "office/acme/2026", user: colleague))
+  main_host().edit_disk(disk => disk.user = 1000)
+}
+
+const its_mode_waits = "It's a colleague's folder, so its mode will change at the next check-in.\n"
+
+type Event = close | reopen | changes_hands | check_in | late_check_in
+
+test "a year is as the accountant last left it, whoever owns it" (events: List<Event>)
+    with scenarios {
+  set_time_limit(120s)
+  with_owners(() => {
+    give_year_away()
+    var is_closed = false, number = 0
+    for event in events + [Event.check_in] {
+      if event is :changes_hands {
+        give_year_away()
+      } else if event is :close | :reopen {
+        _ = succeed("{event.name} acme 2026")
+        is_closed = event is :close
+      } else {
+        number += 1
+        _ = succeed("{ann_checks_out} --replace")
+        write_file("ann/acme/2026/vat", "vat {number}")
+        if event is :late_check_in { _ = succeed("revoke acme {number}") }
+        expect run_command("checkin ann/acme").stdout.contains("(in a closed folder)") == is_closed
+        if event is :late_check_in { continue }
+        expect (read_file("office/acme/2026/vat") == "vat {number}") == not is_closed
+        expect mode_of("office/acme/2026") == if is_closed { 0o555 } else { 0o755 }
+      }
+    }
+  })
+}
+
+test "an adoption keeps to the closing of a colleague's folder, and gives it its mode"
+    with scenarios {
+  with_owners(() => {
+    review = revoked_review()
+    give_year_away()
+    expect succeed("close acme 2026") == "acme/2026 is closed.\n{its_mode_waits}"
+    expect run_command("adopt {review} --by Carol").stdout.contains("2026/vat (in a closed folder)")
+    expect read_file("office/acme/2026/vat") == "vat 0" and mode_of("office/acme/2026") == 0o555
+
+    // After that it goes by its mode again.
+    set_mode("office/acme/2026", 0o755)
+    _ = succeed("adopt office/_reviews/acme-claim-2-left --by Carol --take 2026/vat --keep ledger")
+    expect read_file("office/acme/2026/vat") == "vat ann"
+  })
+}
+
+test "whatever cuts off a closing or the next check-in, the year stays closed" with scenarios {
+  set_time_limit(120s)
+  with_owners(() => {
+    _ = succeed(ann_checks_out)
+    write_file("ann/acme/2026/vat", "vat ann")
+    if each(true, false) { give_year_away() }
+    on_disk(top => top.sync_tree())
+    commands = ["close acme 2026", "checkin ann/acme"]
+    victim = each(commands)
+    for command in commands {
+      code = if command == victim { simulate(() => run_command(command)).exit_code } else { 3 }
+      if code is not 0 | 4 { expect run_command(command).exit_code is 0 | 4 }
+      main_host().power_loss()
+    }
+
+    expect files_in("office/acme/2026") == ["vat: vat 0"] and mode_of("office/acme/2026") == 0o555
+  })
+}
+
+test "a closing during a check-in is never undone" with scenarios {
+  with_owners(() => {
+    _ = succeed(ann_checks_out)
+    write_file("ann/acme/2026/vat", "vat ann")
+    if each(true, false) { give_year_away() }
+    codes = race("close acme 2026", "checkin ann/acme")
+    expect codes == [0, if read_file("office/acme/2026/vat") == "vat 0" { 4 } else { 0 }]
+    expect mode_of("office/acme/2026") == 0o555
   })
 }

@@ -24,7 +24,7 @@ pub data Sides {
   base: Contents,  // what the copy held when it left the office, or else a `base_after_check_in`
   office: Contents,
   returned: Contents,
-  closed: Set<Text> = Set(),        // the office copy's subfolders whose mode lets nobody write
+  closed: Set<Text> = Set(),        // the office copy's closed subfolders
   changed_back: Set<Text> = Set(),  // as `after_check_in` finds
 }
 

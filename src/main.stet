@@ -8,6 +8,7 @@ import unix { FileControl, Process }
 import ./adopt { Choices }
 import ./checkin
 import ./claims
+import ./closing
 import ./desk { Desk }
 import ./lending
 import ./messages { Damaged, Refused, holding, shown }
@@ -61,6 +62,7 @@ claim never uses Root.exchange except [replacing.exchange]
 claim never uses replacing.exchange except [replacing.replace_office_copy, replacing.adopt]
 claim never uses io.Folder.swap except [Root.exchange]
 claim never uses Root.put_back except [replacing.settle]
+claim never uses Root.set_mode except [closing.set_closed]
 
 // No claim or ending is overwritten. Besides the exchange, these are the only three calls above
 // that can change what an existing file holds. The last also keeps hard links to office files safe.
@@ -100,6 +102,9 @@ type Command =
   | read_only(client: Text, ReadOnly)  // take a read-only copy, even of a client that's out
   // end a claim without its copy (accountant only)
   | revoke(client: Text, number: claims.Number, Revoke)
+  // keep check-ins from changing a subfolder, such as a year's (accountant only)
+  | close(client: Text, folder: Text)
+  | reopen(client: Text, folder: Text)  // let them change it again (accountant only)
 
 type Name = Text where not it.is_blank(), "can't be blank"
 
@@ -180,9 +185,21 @@ fn run(office_path: Path, command: Command) -> Exit {
       lending.revoke(Office.open(office_path), client, number, options.reason)
       Console.print("Claim {number} is revoked, and {shown(client)} can be checked out again.")
     }
+    :close(client, folder) => set_closed(Office.open(office_path), client, folder, is_closed: true)
+    :reopen(client, folder) =>
+      set_closed(Office.open(office_path), client, folder, is_closed: false)
   }
 
   :done
+}
+
+fn set_closed(opened: Office, client: Str, folder: Str, is_closed: Bool) {
+  path = folder.trim_suffix("/")
+  has_mode = closing.set_closed(opened, client, path, is_closed)
+  Console.print("{shown(client)}/{shown(path)} is {if is_closed { "closed" } else { "open" }}.")
+  if not has_mode {
+    Console.print("It's a colleague's folder, so its mode will change at the next check-in.")
+  }
 }
 
 fn print_outcome(opened: Office, outcome: checkin.Outcome) -> Exit {

@@ -19,7 +19,7 @@ const first_files: [(Str, [u8])] = [
 
 pub fn with_office(scene: fn()) { with_office_running(main, scene) }
 
-fn with_office_running(program: concurrent fn() -> u8, scene: fn()) {
+pub fn with_office_running(program: concurrent fn() -> u8, scene: fn()) {
   scenarios.run(
     program,
     autostart: false,

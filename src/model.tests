@@ -563,10 +563,14 @@ fn World.run(edit self, step: Step) {
     :close(client, place) | :reopen(client, place) => {
       edit books = @clients[Int(client)]
       if not books.office.folders.has(place.path) { return }
-      set_mode(
-        "office/{client.name}/{place.path}",
-        if step is :close(_, _) { 0o555 } else { 0o755 },
-      )
+
+      // One client's folders are closed by the commands, and the other's by chmod.
+      (command, mode) = if step is :close(_, _) { ("close", 0o555) } else { ("reopen", 0o755) }
+      match client {
+        :acme => _ = succeed("{command} acme {place.path}")
+        :birch => set_mode("office/birch/{place.path}", mode)
+      }
+
       if step is :close(_, _) {
         books.closed.add(place.path)
       } else {

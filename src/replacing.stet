@@ -12,6 +12,7 @@ import io
 import json { Json }
 import ./adoption { Adoption }
 import ./claims { Number }
+import ./closing
 import ./compare { Comparison }
 import ./contents { Contents, Digest }
 import ./desk { Desk }
@@ -122,10 +123,10 @@ fn prepare(
   review: Review,
   adopting: Adopting?,
 ) {
-  records = desk.office.records
+  (records, orders) = (desk.office.records, closing.Orders.of(desk))
   prepared = desk.fill_scratch(scratch => {
     is_adoption = adopting is not none
-    staging.build(desk, comparison, review.source, review.secrets, "{scratch}/tree", is_adoption)
+    staging.build(desk, comparison, review, orders, "{scratch}/tree", is_adoption)
     if not review.conflicts().is_empty() {
       trees.make_folder_like(review.office_copy, records, "{scratch}/review")
       review.write(records.subfolder("{scratch}/review"))
@@ -162,6 +163,7 @@ pub fn settle(edit desk: Desk) {
   records.sync(pending)
   has_landed = desk.office.folder.stat(desk.client)?.inode == plan.next_inode
   if has_landed {
+    closing.forget_orders(desk)  // The new copy's folders have those modes.
     if records.exists("{pending}/review") {
       // Only a check-in's review is named after its findings.
       is_taken = plan.adopting is not none and desk.office.has_review(plan.review_name)

@@ -74,6 +74,16 @@ pub fn Root.sync_replaced(self, client: Str, number: Int) {
   } catch io.Error { reason: :not_folder | :link | :denied, .. } {}
 }
 
+// Sets the mode of a folder in an office copy. It returns false if that's a colleague's.
+pub fn Root.set_mode(self, folder: Str, mode: Int) -> Bool {
+  file_details.set_metadata(@folder, folder, mode: mode) catch io.Error { reason: :denied, .. } {
+    return false
+  }
+
+  @folder.sync(folder)
+  true
+}
+
 // Gives an office file a second name, among the records.
 pub fn Root.link(self, file: Str, at: Str) {
   file_details.make_hard_link_in(@folder, file, "{records_name}/{at}")

@@ -1,9 +1,10 @@
 // Builds the next office copy beside the present one.
 import file_details
 import io
-import ./as_lent { Secrets }
+import ./closing { Orders }
 import ./compare { Comparison }
 import ./desk { Desk }
+import ./review { Review }
 import ./root { Root }
 import ./staff
 import ./trees { Source }
@@ -12,8 +13,8 @@ import ./trees { Source }
 pub fn build(
   desk: Desk,
   comparison: Comparison,
-  returned: Source,
-  secrets: Secrets,
+  review: Review,
+  orders: Orders,
   tree: Str,
   is_adoption: Bool,
 ) {
@@ -28,16 +29,16 @@ pub fn build(
       trees.make_folder_like(office_copy.subfolder(path), next, path)
     } else {
       staff.make_folders(next, path, durable: false)
-      secrets.restore_folder(next, path)
+      review.secrets.restore_folder(next, path)
     }
   }
 
   access = trees.Access.as_in_office(desk.office.root, desk.client, none)
-  adopted = trees.Access.as_in_office(desk.office.root, desk.client, secrets)
+  adopted = trees.Access.as_in_office(desk.office.root, desk.client, review.secrets)
   unchanged = Source { folder: office_copy }
   for path, version in merged.files {
     if before.files.get(path) != version {
-      returned.copy_version(path, version, next, if is_adoption { adopted } else { access })
+      review.source.copy_version(path, version, next, if is_adoption { adopted } else { access })
     } else if not try_to_link(desk.office.root, "{desk.client}/{path}", "{tree}/{path}") {
       unchanged.copy_version(path, version, next, access)
     }
@@ -54,17 +55,18 @@ pub fn build(
   }
 
   // A read-only folder, such as a closed year's, could only be filled while it was writable.
+  top_mode = file_details.metadata_of(office_copy).mode & 0o7777
   for path in reverse folders {
     if not before.folders.has(path) { continue }
-    mode = file_details.metadata_of(office_copy.subfolder(path)).mode & 0o7777
+    found = file_details.metadata_of(office_copy.subfolder(path)).mode & 0o7777
+    mode = orders.mode_for(path, found, top_mode)
     was_just_closed = mode & 0o222 == 0 and not comparison.sides.closed.has(path)
     if was_just_closed { fail office_copy.error(path, :changed) }
-    if mode & 0o700 != 0o700 { file_details.set_metadata(next, path, mode: mode) }
+    if mode != found | 0o700 { file_details.set_metadata(next, path, mode: mode) }
   }
 
   // The top folder has to be writable for the exchange. But if nobody may write to the old one,
   // only root can exchange it anyway.
-  top_mode = file_details.metadata_of(office_copy).mode & 0o7777
   if top_mode & 0o222 == 0 { file_details.set_metadata(next, mode: top_mode) }
 }
 

@@ -148,11 +148,6 @@ pub fn is_read_only(folder: io.Folder, path: Str) -> Bool {
   found.mode & 0o222 == 0
 }
 
-// Returns the subfolders, among those that a scan `found`, whose mode lets nobody write.
-pub fn closed_folders(top: io.Folder, found: Contents) -> Set<Text> {
-  found.folders.filter(folder => is_read_only(top, folder))
-}
-
 // Lets files be removed from a tree's read-only folders, as far as those are this user's.
 pub fn make_writable(top: io.Folder) {
   for entry in top.walk(enter: _ => true) {

@@ -4,17 +4,13 @@
 set -eu
 
 fail() { echo "$*"; exit 1; }
-plainly() { setpriv --bounding-set=-all --inh-caps=-all "$@"; }
-books() { plainly "$PROGRAM" "$@"; }
+books() { setpriv --bounding-set=-all --inh-caps=-all "$PROGRAM" "$@"; }
 
 touch probe
 if ! { chown 4242 probe && books --help; } > log 2>&1; then
   echo "this needs root and setpriv" > "$SKIP_FILE"
   exit 0
 fi
-
-close_year() { plainly chmod a-w "office/acme/$1"; }
-reopen_year() { plainly chmod ug+w "office/acme/$1"; }
 
 export BOOKS_OFFICE=office
 umask 007
@@ -38,8 +34,8 @@ try_with() (
   if [ "$2" = out ]; then lend; fi
 
   give_folders_to "$1"
-  close_year 2026
-  reopen_year 2025
+  books close acme 2026
+  books reopen acme 2025
   give_folders_to "$3"
   chown 0 office/acme/payroll
 
