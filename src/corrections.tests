@@ -119,6 +119,23 @@ test "a copy's correction of its adopted work isn't thrown away" with scenarios 
   })
 }
 
+test "another review of the same work doesn't reverse a correction either" with scenarios {
+  with_office(() => {
+    first = review_of_mistakes()
+    write_file("ann/acme/reminder", "ring the bank")
+    second = ann_comes_back()
+    (adopted, waiting) = each((first, second), (second, first))
+    _ = succeed("adopt {adopted} --by Carol")
+    put_right("office")
+    output = needing_review("adopt {waiting} --by Carol")
+    for path in ["invoice", "ledger"] {
+      expect output.contains("conflicting    {path} (changed in the office since the review)")
+    }
+
+    expect files_in("office/acme") == first_acme + ["reminder: ring the bank"]
+  })
+}
+
 fn put(path: Str, version: Str?) {
   on_disk(top => top.remove(path))
   if version is some(text) { write_file(path, text) }

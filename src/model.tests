@@ -240,7 +240,13 @@ fn explained(output: Str, explanation: Str) -> List<Text> {
 }
 
 // One of a review's open files, with the office's text and the returned one.
-data Open { path: Text, compared: Text?, returned: Text?, is_conflict: Bool }
+data Open {
+  path: Text,
+  compared: Text?,
+  returned: Text?,
+  is_conflict: Bool,
+  is_overtaken: Bool = false,  // by another review of the same copy
+}
 
 // `work` has each file that the review lists, as it was in the copy that's at `copy_at`.
 data Waiting {
@@ -270,7 +276,7 @@ fn Tree.adopt(
       "kept           {path}"
     } else if is_in_any(path, closed) {
       "conflicting    {path} (in a closed folder)"
-    } else if now != file.compared {
+    } else if now != file.compared or file.is_overtaken {
       "conflicting    {path} (changed in the office since the review)"
     } else if file.is_conflict and choices[path] is :leave {
       "conflicting    {path} (not decided)"
@@ -382,13 +388,15 @@ fn World.check_in(edit self, client: Client, which: u8) {
       is_conflict: found.conflicts.has(path),
     })
 
+    // A review that's reused stays as it stands.
+    earlier = copy books.waiting.first_where(waiting => waiting.review == review)
     books.waiting.retain(waiting => waiting.review != review)
     paths = found.conflicts + if is_current { [] } else { found.safe }
     work = Map.of(paths, path => (path, copy lent.now.files.get(path)))
     books.waiting.push(Waiting {
       review,
       claim_number: lent.number,
-      files: open,
+      files: earlier?.files else open,
       copy_at: at,
       work,
     })
@@ -497,11 +505,19 @@ fn World.adopt(edit self, client: Client, which: u8, wishes: [Choice]) {
       none => after.files.get(path) == version
     }
 
-    if is_in_office { books.copies[waiting.copy_at].adopt(path, version) }
+    if not is_in_office { continue }
+    books.copies[waiting.copy_at].adopt(path, version)
+    for edit other in books.waiting {
+      for edit file in other.files {
+        if other.copy_at == waiting.copy_at and file.path == path and file.compared != version {
+          file.is_overtaken = true
+        }
+      }
+    }
   }
 
   left = waiting.files.filter(file => fates[file.path].starts_with("conflicting")).map(file => {
-    Open { ..file, compared: after.files.get(file.path), is_conflict: true }
+    Open { ..file, compared: after.files.get(file.path), is_conflict: true, is_overtaken: false }
   })
 
   if not left.is_empty() {
@@ -816,4 +832,26 @@ test "any rounds of edits, reviews and adoptions of one file agree with the mode
   }
 
   play(steps + [Step.replace(:birch, 0), :check_in(:birch, 0)])
+}
+
+test "every way for two reviews of one file to be adopted agrees with the model" with scenarios {
+  set_time_limit(120s)
+  items = [Item.draft, :final, :nothing]
+  play([
+    :edit_office(:birch, Edit { place: :vat, item: each(Item.draft, :nothing) }),
+    :check_out(:birch),
+    :revoke(:birch, 0),
+    :edit_copy(:birch, 0, [Edit { place: :vat, item: :final }]),
+    :check_in(:birch, 0),
+    :edit_copy(:birch, 0, [
+      Edit { place: :vat, item: each(items) },
+      Edit { place: :notes, item: :draft },
+    ]),
+    :check_in(:birch, 0),
+    :adopt(:birch, each(u8(0), u8(1)), [each(Choice.leave, :keep)]),
+    :edit_office(:birch, Edit { place: :vat, item: each(items) }),
+    :adopt(:birch, 0, [each(Choice.leave, :accept)]),
+    :adopt(:birch, 0, [:accept]),
+    :replace(:birch, 0),
+  ])
 }
