@@ -92,6 +92,8 @@ An adoption is a claim and its check-in, so every rule here about those applies 
 - A file's work counts as adopted if `adopt` lists it as adopted or already there, or if the review
   found it alike on both sides and it still is. Work that's kept out, or left over, doesn't. What
   counts as checked in is the copy's own version, even if another was merged into it in the review.
+- Duplicates of a copy share that record. So if one's change back is adopted, another that still
+  has the work offers it as safe.
 - An earlier release's adoptions aren't remembered. In its reviews, a merged version is taken for
   the copy's own.
 - Bringing an ended claim's copy back again with the same findings reuses its review folder as it

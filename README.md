@@ -80,7 +80,7 @@ that fits:
 | `already there` | The office has that version now |
 | `kept` | `--keep` names it, so the office's version stays |
 | `conflicting (in a closed folder)` | See below |
-| `conflicting (changed in the office since the review)` | Its contents have, even with `--take` |
+| `conflicting (changed in the office since the review)` | Its contents have, or it's been adopted from another review of that copy, even with `--take` |
 | `conflicting (not decided)` | The review calls it conflicting, and `--take` doesn't name it |
 | `conflicting (one side has a file where the other has a folder)` | A check-in would find that |
 | `adopted` | None of those |
@@ -224,7 +224,8 @@ hashing the files, passing the right versions in, writing the result to disk, an
 - Each open file gets the first line of the table above that fits. The merge has the returned
   version of just the adopted files, and the office's version of every other.
 - So the merge only replaces or deletes the very version that the review was compared with, whatever
-  is taken. It changes no file that's kept, in a closed folder, or conflicting and not taken.
+  is taken. It changes no file that's kept, in a closed folder, conflicting and not taken, or
+  adopted since from another review of that copy. Finding those last is only tested.
 - Each open file that isn't kept has its returned version in the merge, or is open in the review
   that's left.
 - An adoption records the copy's version of just the files that are adopted or already there, and

@@ -52,7 +52,14 @@ pub fn carry_out(office: Office, path: Path, holder: Str, choices: Choices) -> O
   left = Review {
     name: review.left_name(client, number),
     report: review.report_of([heading], listing),
-    manifest: Manifest { client, number, token, files, work: adoption.facts.work_in(files.keys()) },
+    manifest: Manifest {
+      client,
+      number,
+      token,
+      files,
+      newest_claim: number,
+      work: adoption.facts.work_in(files.keys()),
+    },
     office: adoption.facts.office,
     returned: adoption.facts.returned,
     office_copy,
@@ -120,10 +127,25 @@ fn Found.weigh(self, desk: Desk, choices: Choices) -> Adoption {
     returned,
     work: @manifest.work,
     office: in_office,
+    overtaken: @overtaken(desk),
     closed: closing.closed_folders(desk, in_office),
     to_take: Set.of(choices.to_take),
     to_keep: Set.of(choices.to_keep),
   })
+}
+
+// Returns the open files that have since been adopted from another review of the same copy. If the
+// office has the compared version of one again, that's a correction.
+fn Found.overtaken(self, desk: Desk) -> Set<Text> {
+  var paths = Set<Text>()
+  for made in desk.ledger.adoptions_from(desk.ledger.lent_under(@manifest.number).number) {
+    if made.number <= @manifest.newest_claim { continue }
+    for path, version in desk.adopted_work(made).versions {
+      if @manifest.files.get(path) is some(file) and file.compared != version { paths.add(path) }
+    }
+  }
+
+  paths
 }
 
 // Hashes the returned versions as they now stand, since people may have merged other work into

@@ -21,6 +21,7 @@ pub data Facts {
   returned: Map<Text, Digest>,  // as they now stand in the review, which has none for a deletion
   work: Work = Work {},         // as the copy had them
   office: Contents,
+  overtaken: Set<Text> = Set(),  // changed in the office by adopting another review of this copy
   closed: Set<Text> = Set(),
   to_take: Set<Text> = Set(),
   to_keep: Set<Text> = Set(),
@@ -35,6 +36,7 @@ spec fn Facts.allows(self, path: Str) -> Bool {
   @open.get(path) is some(file)
     and @office.files.get(path) != @returned.get(path)
     and @office.files.get(path) == file.compared
+    and not @overtaken.has(path)
     and not @to_keep.has(path)
     and not @is_closed_off(path)
     and (@to_take.has(path) or not file.is_conflicting)
@@ -44,7 +46,8 @@ spec fn Facts.offered_version(self, path: Str) -> Digest? {
   if @allows(path) { @returned.get(path) } else { @office.files.get(path) }
 }
 
-// An earlier release's review has no record of that, so there it's the version in the review.
+// Returns the copy's own version of a file. An earlier release's review has no record of that, so
+// there it's the version in the review.
 fn Facts.version_in_copy(self, path: Str) -> Digest? {
   if @work.versions.has(path) { @work.versions[path] } else { @returned.get(path) }
 }
@@ -60,7 +63,7 @@ fn Facts.fate(self, path: Str) -> Fate {
   if in_office == @returned.get(path) { return :already_there }
   if @to_keep.has(path) { return :kept }
   if parents(path).any(folder => @closed.has(folder)) { return :closed_off }
-  if in_office != file.compared { return :stale }
+  if in_office != file.compared or @overtaken.has(path) { return :stale }
   if file.is_conflicting and not @to_take.has(path) { :undecided } else { :adopted }
 }
 
@@ -111,7 +114,7 @@ pub fn Adoption.fate(self, path: Str) -> Fate {
       Fate.kept
     } else if @facts.is_closed_off(path) {
       Fate.closed_off
-    } else if in_office != @facts.open[path].compared {
+    } else if in_office != @facts.open[path].compared or @facts.overtaken.has(path) {
       Fate.stale
     } else if @facts.open[path].is_conflicting and not @facts.to_take.has(path) {
       Fate.undecided
@@ -211,6 +214,7 @@ pub proof fn later_work_is_safe(reviewed: Comparison, are_applied: Bool, facts: 
   spec now = facts.office.files.get(path)
   claim if Adoption.new(facts).comparison.merged().files.get(path) != now {
     now == reviewed.sides.office.files.get(path)
+      and not facts.overtaken.has(path)
       and not facts.to_keep.has(path)
       and not facts.is_closed_off(path)
       and (facts.to_take.has(path) or reviewed.verdict(path) is :safe_to_adopt)

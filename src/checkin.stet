@@ -79,6 +79,7 @@ pub fn check_in(office: Office, path: Path) -> Outcome {
       number: ticket.number,
       token: ticket.token,
       files,
+      newest_claim: desk.ledger.records.size,
       work,
     },
     safe_files: if is_current { [] } else { comparison.paths(:safe_to_adopt) },

@@ -18,7 +18,8 @@ pub data Manifest {
   number: Number,
   token: Text,
   files: Map<Text, OpenFile>,
-  work: Work = Work {},  // as the copy had it, whatever people have merged into the review since
+  newest_claim: Int = 0,  // the client's, when the review was made
+  work: Work = Work {},   // as the copy had it, whatever people have merged into the review since
 }
 
 pub Manifest is Json { is_saved = true }
