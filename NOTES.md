@@ -74,9 +74,9 @@ An adoption is a claim and its check-in, so every rule here about those applies 
 - A file that would take the place of a closed folder, or of one above it, conflicts even if that
   folder is empty. If a folder is closed by `chmod` while a check-in runs, that fails and has to be
   run again, unless it's so late that the closing is undone.
-- Only the accountant can `close` or `reopen`, and neither makes a claim. Doing it twice is harmless.
-  Reopening lets the folder's owner write, and those who can both read it and write to the client's
-  folder. It doesn't reopen a closed folder above or below it.
+- Only the accountant can `close` or `reopen`, and neither makes a claim. Doing it twice is
+  harmless. Reopening lets the folder's owner write, and those who can both read it and write to the
+  client's folder. It doesn't reopen a closed folder above or below it.
 - Until the next check-in or adoption, the closing or reopening of a colleague's folder outranks its
   mode, and goes by its path. So if it's renamed in that time, close it again.
 - A check-in changes the files in a colleague's subfolder that the bookkeeper can't write to, unless
@@ -115,8 +115,9 @@ An adoption is a claim and its check-in, so every rule here about those applies 
 - A check-in keeps the permissions of the office's files and folders, though whatever it makes anew
   belongs to whoever ran it. New files, and the tool's records, are as open as the office's folder.
   A review folder is as open as the client's, and its subfolders shut out whoever the office's do.
-- Whatever is new in the office gets the group of the folder that it's in, with or without the setgid
-  bit. Without it, that takes a user who's in that group. A crash may leave a hidden `.draft`.
+- Whatever is new in the office gets the group of the folder that it's in, with or without the
+  setgid bit. Without it, that takes a user who's in that group. A crash may leave a hidden
+  `.draft`.
 - A file is private if it, or a folder above it, shuts out someone whom the office's folder lets in.
   Whoever owns it in the office later is taken to be in the group of the client's folder. Claims
   from an earlier release have no record of what was private.

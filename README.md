@@ -240,8 +240,8 @@ hashing the files, passing the right versions in, writing the result to disk, an
   all three of these: what its claim checked in (or took, if it was revoked), what last went to a
   review, and the office's. Adopted work takes the place of the first. It takes the place of the
   second too, if that review found the file unchanged.
-- A check-in would list each such file. A copy that's just as it was checked in or last reviewed
-  has none.
+- A check-in would list each such file. A copy that's just as it was checked in or last reviewed,
+  counting any work that's been adopted since, has none.
 - The step that moves an old copy aside only runs with `--replace`, and after a check has found no
   such work. The step that discards it only runs after a second check. That nothing else moves or
   removes a copy, and that one without such work does get replaced, are only tested.
