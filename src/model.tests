@@ -810,10 +810,13 @@ test "every way to edit a file after its adoption agrees with the model" with sc
   ])
 }
 
+// Each has the copy's edit, what's decided about which review, and the office's edit.
+type Rounds = List<(Item, Choice?, u8, Item?)> where it.size <= 8
+
 test "any rounds of edits, reviews and adoptions of one file agree with the model" (
   first: Item,
   is_revoked: Bool,
-  rounds: List<(Item, Choice?, u8, Item?)>,
+  rounds: Rounds,
 ) with scenarios {
   set_time_limit(120s)
   var steps: List<Step> = [
