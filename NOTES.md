@@ -96,8 +96,8 @@ An adoption is a claim and its check-in, so every rule here about those applies 
   has the work offers it as safe.
 - An earlier release's adoptions aren't remembered. In its reviews, a merged version is taken for
   the copy's own.
-- Bringing an ended claim's copy back again with the same findings reuses its review folder as it
-  stands. Remove the folder to have it made afresh.
+- Bringing an ended claim's copy back again reuses its review folder as it stands, unless something
+  has changed (see "Known limits" in README.md). Remove the folder to have it made afresh.
 - A copy that's just as it was checked in, counting any work that's been adopted since, isn't
   compared again. The command lists the reviews that its claim still has, and exits with 4 if there
   are any. It doesn't remake one that was removed. A revoked copy is always compared.

@@ -163,6 +163,21 @@ books checkin carol/acme
 If `status` can't read one client, it prints `birch: can't be read` in its place, says why on
 standard error, lists the rest and exits with 3.
 
+### Known limits
+- Running a command again doesn't clear exit 3 for a link or a pipe in a copy, so remove that first.
+  Nor does it for a check-in or an adoption that's run from inside the office copy, so leave that
+  folder first.
+- A shell that's in the office copy during a check-in ends up in `_replaced`, or in a deleted folder
+  if nothing was kept. What it writes there doesn't reach the office copy, so `cd` there again.
+- A copy that's brought back twice gets a second review if, in between, the client went out or came
+  back, or any file changed in the office copy or in that copy. Adopting the second review can
+  override a `--keep` in the first, so remove the one that you don't need.
+- `--replace` over an old copy that can't be moved, such as a colleague's in a sticky folder, exits
+  with 3 and leaves the client out under a new claim. Have the old copy moved away and run the
+  command again, or revoke that claim.
+- A new copy has the path of the one that it replaced. If an editor still shows last week's file and
+  saves it there, that's a change like any other, and a check-in applies it.
+
 NOTES.md has the finer rules.
 
 ## What's proved
