@@ -1,37 +1,9 @@
 // These tests run the real main, and adopt reviews.
 import file_details
-import io
-import server/scenarios {
-  CommandResult, main_host, read_file, remove_file, run_command, write_file,
-}
-import ./main {
-  ann_checks_out, files_in, move, refused, review_files, reviews, succeed, with_office,
-}
-
-// Checks in Ann's copy, and returns the review that it makes.
-pub fn ann_comes_back() -> Text {
-  result = run_command("checkin ann/acme")
-  expect result.exit_code == 4
-  Text(result.stdout.lines().last()?.strip_prefix("To review: ") else panic("no review"))
-}
-
-// Returns a review in which ledger conflicts, and it's safe to change 2026/vat, add 2027/vat and
-// delete notes.
-pub fn revoked_review() -> Text {
-  _ = succeed(ann_checks_out)
-  write_file("ann/acme/ledger", "ledger ann")
-  write_file("ann/acme/2026/vat", "vat ann")
-  write_file("ann/acme/2027/vat", "vat new")
-  remove_file("ann/acme/notes")
-  write_file("office/acme/ledger", "ledger office")
-  _ = succeed("revoke acme 1")
-  ann_comes_back()
-}
-
-pub fn on_disk<T: Owned>(work: fn(io.Folder) -> T fails io.Error) -> T {
-  main_host().run_function(() => {
-    work(io.Folder.open_to_edit(".")) catch failure { panic("{failure}") }
-  })
+import server/scenarios { main_host, read_file, remove_file, run_command, write_file }
+import ./helpers {
+  ann_comes_back, files_in, move, on_disk, refused, review_files, reviews, revoked_review, succeed,
+  with_office,
 }
 
 test "a preview lists the open files and changes nothing, even while the client is out"

@@ -1,9 +1,9 @@
 // These tests run the real main, and cut an adoption off or have others act during it.
 import tasks
 import server/scenarios { main_host, read_file, run_command, write_file }
-import ./adopt { on_disk, revoked_review }
-import ./main {
-  files_in, interrupt, is_folder, race, review_files, reviews, succeed, with_office, without_locks,
+import ./helpers {
+  files_in, interrupt, is_folder, on_disk, race, review_files, reviews, revoked_review, succeed,
+  with_office, without_locks,
 }
 
 const old_acme: List<Text> = ["2026/vat: vat 0", "ledger: ledger office", "notes: notes 0"]

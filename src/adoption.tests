@@ -1,4 +1,4 @@
-import ./compare { compared, holding }
+import ./helpers { compared, holding }
 import ./manifest { open_files }
 
 // The facts of a revoked copy's review, once the office has come to hold `now`.

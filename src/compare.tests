@@ -1,22 +1,4 @@
-// Each word is a file and its digest, as in a/b=1, or a folder, as in a/.
-pub fn holding(words: Str) -> Contents {
-  var held = Contents {}
-  for word in words.words() {
-    (path, digest) = word.cut('=')
-    held.folders.extend(parents(path))
-    if digest is some(given) { held.files[path] = given }
-  }
-
-  held
-}
-
-pub fn compared(base: Str, office: Str, returned: Str) -> Comparison {
-  Comparison.new(Sides {
-    base: holding(base),
-    office: holding(office),
-    returned: holding(returned),
-  })
-}
+import ./helpers { compared, holding }
 
 test "each way that two sides can change a file" {
   comparison = compared(

@@ -1,10 +1,9 @@
 // These tests run the real main, and undo work that was adopted from a review.
 import server/scenarios { main_host, read_file, remove_file, run_command, write_file }
-import ./adopt { ann_comes_back, on_disk }
-import ./main { ann_checks_out, files_in, first_acme, succeed, with_office }
-import ./next_week { Earlier, fill }
-import ./old_copy { ann_replaces, expect_refused, expect_replaced, unreturned_work }
-import ./stale { needing_review }
+import ./helpers {
+  Earlier, ann_checks_out, ann_comes_back, ann_replaces, expect_refused, expect_replaced, files_in,
+  fill, first_acme, needing_review, on_disk, succeed, unreturned_work, with_office,
+}
 
 const opening: [(Str, Str)] = [("ledger.csv", "opening balance\n")]
 

@@ -1,39 +1,13 @@
 // These tests run the real main on a simulated machine.
 import sim
 import tasks
-import unix { FileControl }
 import server/scenarios {
-  CommandResult, check_concurrent, main_host, read_file, remove_file, run_command, start_command,
-  write_file,
+  CommandResult, main_host, read_file, remove_file, run_command, start_command, write_file,
 }
-import ./contents
-
-const first_files: [(Str, [u8])] = [
-  ("office/acme/ledger", "ledger 0"),
-  ("office/acme/notes", "notes 0"),
-  ("office/acme/2026/vat", "vat 0"),
-  ("office/birch/ledger", "birch 0"),
-  ("ann/diary", ""),
-  ("bob/diary", ""),
-]
-
-pub fn with_office(scene: fn()) { with_office_running(main, scene) }
-
-pub fn with_office_running(program: concurrent fn() -> u8, scene: fn()) {
-  scenarios.run(
-    program,
-    autostart: false,
-    settings: ["BOOKS_OFFICE=office"],
-    files: first_files,
-    () => {
-      expect run_command("init").exit_code == 0
-      scene()
-    },
-  )
-}
-
-pub fn refused(message: Str) -> CommandResult {
-  CommandResult { exit_code: 1, stderr: "books: {message}\n" }
+import ./helpers {
+  ann_checks_out, bob_checks_out, diverge, diverged_review, files_in, findings, first_acme,
+  interrupt, is_folder, merged_acme, mode_of, move, race, readers, refused, review_files, reviews,
+  set_mode, succeed, with_office, without_locks,
 }
 
 test "an office is set up once, and its visible folders are its clients" with scenarios {
@@ -57,35 +31,6 @@ test "a folder that wasn't set up isn't taken for an office" with scenarios {
     expect run_command("BOOKS_OFFICE= status").exit_code == 2
   })
 }
-
-pub const ann_checks_out = "checkout acme --by Ann --into ann"
-const bob_checks_out = "checkout acme --by Bob --into bob"
-
-pub fn succeed(command: Str) -> Text {
-  result = run_command(command)
-  expect (result.exit_code, result.stderr) == (0, "")
-  result.stdout
-}
-
-// Returns a line for each file below a folder, with its text, leaving out a copy's ticket. It walks
-// the folder, because the fake disk's own map has a hard-linked file under only one of its names.
-pub fn files_in(path: Str) -> List<Text> {
-  main_host().run_function(() => {
-    {
-      folder = io.Folder.open_to_read(".").subfolder(path)
-      folder
-        .walk(enter: _ => true)
-        .filter(entry => entry.stat.kind is :file and entry.name != ".books-ticket.json")
-        .map(entry => "{entry.name}: {folder.read_text(entry.name)}")
-    } catch failure {
-      panic("{failure}")
-    }
-  })
-}
-
-pub fn is_folder(path: Str) -> Bool { main_host().edit_disk(disk => disk.is_folder(path)) }
-
-pub const first_acme: List<Text> = ["2026/vat: vat 0", "ledger: ledger 0", "notes: notes 0"]
 
 test "a checkout copies the client, and keeps everyone else out" with scenarios {
   with_office(() => {
@@ -195,38 +140,6 @@ test "only the accountant can revoke" with scenarios {
   })
 }
 
-// Ann and the office each change acme, and both change its ledger.
-fn diverge() {
-  _ = succeed(ann_checks_out)
-  write_file("ann/acme/ledger", "ledger ann")
-  write_file("ann/acme/2027/vat", "vat ann")
-  remove_file("ann/acme/notes")
-  write_file("office/acme/ledger", "ledger office")
-  write_file("office/acme/letter", "letter office")
-}
-
-// Returns the path of each review folder.
-pub fn reviews() -> List<Text> {
-  succeed("status").lines().filter_map(line => Text(try line.strip_prefix("To review: ")))
-}
-
-pub fn review_files(review: Str) -> List<Text> {
-  files_in(review).filter(line => line.cut(':').0 is not "REPORT.txt" | ".books-review.json")
-}
-
-const findings: List<Text> = [
-  "conflicting    ledger (changed in the copy, changed in the office)",
-  "safe to adopt  2027/vat (added)",
-  "safe to adopt  notes (deleted)",
-  "1 untouched, 2 safe to adopt, 1 conflicting",
-]
-
-const revoked_review: List<Text> = [
-  "conflicting/office/ledger: ledger office",
-  "conflicting/returned/ledger: ledger ann",
-  "safe-to-adopt/2027/vat: vat ann",
-]
-
 test "a revoked copy is sorted into one review, and changes nothing else" with scenarios {
   with_office(() => {
     diverge()
@@ -238,7 +151,7 @@ test "a revoked copy is sorted into one review, and changes nothing else" with s
     [review] = reviews() else panic("expected one review")
     expect result.exit_code == 4
     expect result.stdout.ends_with("{findings.join("\n")}\nTo review: {review}\n")
-    expect review_files(review) == revoked_review
+    expect review_files(review) == diverged_review
     expect read_file("{review}/REPORT.txt")?.contains("untouched      2026/vat\n") == true
     expect (files_in("office/acme"), files_in("ann"), succeed("status acme")) == before
   })
@@ -278,21 +191,14 @@ test "whatever cuts a review off, it's whole or absent, and a retry makes it" wi
     _ = succeed("revoke acme 1")
     before = files_in("office/acme")
     first = simulate(() => run_command("checkin ann/acme"))
-    expect reviews().all(review => review_files(review) == revoked_review)
+    expect reviews().all(review => review_files(review) == diverged_review)
     if first.exit_code != 4 { expect run_command("checkin ann/acme").exit_code == 4 }
 
     main_host().power_loss()
-    expect reviews().map(review => review_files(review)) == [revoked_review]
+    expect reviews().map(review => review_files(review)) == [diverged_review]
     expect files_in("office/acme") == before
   })
 }
-
-const merged_acme: List<Text> = [
-  "2026/vat: vat 0",
-  "2027/vat: vat ann",
-  "ledger: ledger office",
-  "letter: letter office",
-]
 
 test "the current claim replaces the office copy, once" with scenarios {
   with_office(() => {
@@ -329,7 +235,7 @@ test "a check-in keeps both versions of a file that the office changed too" with
     kept = "Replaced files are kept in office/_replaced/acme/claim-1"
     expect result.stdout.ends_with("{findings.join("\n")}\n{kept}\nTo review: {review}\n")
     expect files_in("office/acme") == merged_acme
-    expect review_files(review) == revoked_review[..2]
+    expect review_files(review) == diverged_review[..2]
   })
 }
 
@@ -358,26 +264,13 @@ test "whatever cuts a check-in off, it happened entirely or not at all" with sce
     main_host().power_loss()
     expect succeed("status").starts_with("acme: in the office")
     expect files_in("office/acme") == merged_acme
-    expect reviews().map(review => review_files(review)) == [revoked_review[..2]]
+    expect reviews().map(review => review_files(review)) == [diverged_review[..2]]
     expect files_in("office/_replaced") == ["acme/claim-1/notes: notes 0"]
 
     // Whoever settled it, the bookkeeper who runs it again hears of the conflict.
     again = run_command("checkin ann/acme")
     expect again.exit_code == 4 and again.stdout.ends_with("To review: {reviews()[0]}\n")
   })
-}
-
-// Runs `command`, and calls `meddle` before one of its file operations, for each of them in turn.
-pub fn interrupt<T: Owned>(
-  command: Str,
-  meddle: concurrent fn() -> T,
-  most: Int = 600,
-) -> (CommandResult, T) {
-  operation = each(1..=most)
-  (result, meddled) =
-    sim.pause_at_file_operation(operation, 1m, () => run_command(command), _ => meddle())
-  if operation == most { expect meddled is none }  // So no operation was left out.
-  (result, meddled else meddle())
 }
 
 test "an edit made in the office during a check-in is never lost" with scenarios {
@@ -436,7 +329,7 @@ test "whatever cuts off the settling of a killed check-in, nothing is lost" with
     expect files_in("office/acme") == merged_acme
     [conflicts, rescued] =
       reviews().sorted_by(name => name.contains("rescued")) else panic("expected two")
-    expect review_files(conflicts) == revoked_review[..2]
+    expect review_files(conflicts) == diverged_review[..2]
     expect files_in(rescued) == ["late: late edit"]
     expect files_in("office/_replaced") == ["acme/claim-1/notes: notes 0"]
     again = run_command("checkin ann/acme")
@@ -486,12 +379,6 @@ test "an edit made in the office during a checkout isn't undone by the check-in"
     expect succeed("checkin ann/acme").ends_with(" 0 safe to adopt, 0 conflicting\n")
     expect read_file("office/acme/{path}") == "late edit"
   })
-}
-
-// Runs two commands at once, in many orders, and returns their exit codes.
-pub fn race(first: Str, second: Str) -> List<Int> {
-  commands = [first, second]
-  simulate(only: [], () => tasks.map_index(2, at => run_command(commands[at]).exit_code))
 }
 
 test "of a check-in and a revocation at once, only one ends the claim" with scenarios {
@@ -544,29 +431,6 @@ test "of two duplicates of a copy, one is checked in and the other reviewed" wit
 
     expect reviews().map(review => review_files(review)) == [expected.sorted()]
   })
-}
-
-// Grants every lock at once, as a share does whose locks only hold on each machine.
-data BrokenLocks {}
-
-BrokenLocks is FileControl {
-  fn flock(self, _file: system.OpenFile, _mode: system.Lock) -> FileControl.flock { :done }
-
-  forward reopen, check_write_access_in, open_append, append, set_crash_log, set_crash_file
-  forward make_pipe_in, remove_in, remove_folder_in, rename_new_in, swap_in, link_in, symlink_in
-  forward any_link_in, chmod_in, chown_in, set_times_in, sync_filesystem, send_to_drive
-  forward set_attribute, clone_file
-}
-
-// NFS, where that's likeliest, also has no rename that refuses to replace.
-pub fn without_locks(scene: fn()) {
-  with_office_running(
-    () => with FileControl = BrokenLocks {} { main() },
-    () => {
-      main_host().edit_disk(disk => disk.supports_new_renames = each(true, false))
-      scene()
-    },
-  )
 }
 
 // Takes the exit codes of Ann's checkout and Bob's.
@@ -642,7 +506,7 @@ test "removing the folder of reviews stops nothing" with scenarios {
     expect reviews().is_empty()
     expect run_command("checkin ann/acme").exit_code == if has_conflict { 4 } else { 0 }
     expect reviews().map(review => review_files(review))
-      == if has_conflict { [revoked_review[..2]] } else { [] }
+      == if has_conflict { [diverged_review[..2]] } else { [] }
     _ = succeed(bob_checks_out)
   })
 }
@@ -692,21 +556,6 @@ test "a copy that's been moved into the office can't be checked in" with scenari
   })
 }
 
-pub fn set_mode(path: Str, mode: Int) {
-  main_host().run_function(() => {
-    file_details.set_metadata(io.Folder.open_to_edit("."), path, mode: mode) catch failure {
-      panic("{failure}")
-    }
-  })
-}
-
-pub fn mode_of(path: Str) -> Int {
-  main_host().run_function(() => {
-    found = file_details.metadata_in(io.Folder.open_to_read("."), path) catch _ { none }
-    found?.mode else panic("can't find {path}")
-  })
-}
-
 test "a conflict in a private subfolder stays private in the review" with scenarios {
   with_office(() => {
     set_mode("office/acme/2026", 0o700)
@@ -719,14 +568,6 @@ test "a conflict in a private subfolder stays private in the review" with scenar
     expect mode_of("{review}/conflicting/office/2026") == 0o700
     expect mode_of("{review}/conflicting/returned/2026") == 0o700
   })
-}
-
-// Returns, as a mode's bits, whether the group and others can get from `top` to a file and read it.
-pub fn readers(top: Str, path: Str) -> Int {
-  folders = [Text(top)] + contents.parents(path).map(folder => "{top}/{folder}")
-  var bits = mode_of("{top}/{path}") & 0o044
-  for folder in folders { bits &= (mode_of(folder) & 0o011) << 2 }
-  bits
 }
 
 test "a reviewed file can be read by just those who can read it in the office" with scenarios {
@@ -814,7 +655,7 @@ test "a conflict doesn't jam a client that has a very long name" with scenarios 
     write_file("ann/{client}/ledger", "ledger ann")
     write_file("office/{client}/ledger", "ledger office")
     expect run_command("checkin ann/{client}").exit_code == 4
-    expect reviews().map(review => review_files(review)) == [revoked_review[..2]]
+    expect reviews().map(review => review_files(review)) == [diverged_review[..2]]
     expect run_command("checkin ann/{client}").exit_code == 4
   })
 }
@@ -916,12 +757,6 @@ test "one client's books aren't filed under another" with scenarios {
     expect run_command("checkin ann/acme")
       == refused("ann/acme/birch is another checked-out copy. Move it out of this one first")
     expect files_in("office/acme") == first_acme
-  })
-}
-
-pub fn move(from: Str, to: Str) {
-  main_host().run_function(() => {
-    io.Folder.open_to_edit(".").rename_new(from, to) catch failure { panic("{failure}") }
   })
 }
 

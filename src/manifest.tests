@@ -1,4 +1,4 @@
-import ./compare { compared }
+import ./helpers { compared }
 
 test "a review's open files are its conflicts, and the safe changes that the office lacks" {
   comparison = compared(

@@ -5,7 +5,7 @@ import file_details
 import io
 import system
 import server/scenarios { CommandResult, main_host, run_command, write_file }
-import ./main {
+import ./helpers {
   files_in, is_folder, mode_of, review_files, reviews, set_mode, succeed, with_office,
 }
 

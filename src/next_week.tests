@@ -1,12 +1,9 @@
 // Ann's folder is used again, on records that an earlier release wrote.
-import codec
-import json
-import sha256
-import server/scenarios { run_command, write_file }
-import ./adopt { on_disk }
-import ./contents { Contents }
-import ./main { ann_checks_out, files_in, succeed, with_office }
-import ./old_copy { ann_replaces, expect_refused, expect_replaced, names_in }
+import server/scenarios
+import ./helpers {
+  Earlier, ann_checks_out, ann_replaces, expect_refused, expect_replaced, files_in, fill, names_in,
+  succeed, with_office,
+}
 
 const january = ("2026/jan.csv", "January\n")
 const at_first: [(Str, Str)] = [january, ("ledger.csv", "opening\n"), ("old.txt", "old\n")]
@@ -18,46 +15,7 @@ const in_april: [(Str, Str)] = [
   ("vat.txt", "VAT due\n"),
 ]
 
-pub fn fill(top: Str, files: [(Str, Str)]) {
-  on_disk(folder => folder.remove_tree(top))
-  for (path, text) in files { write_file("{top}/{path}", text) }
-}
-
 fn listing(files: [(Str, Str)]) -> List<Text> { files.map(((path, text)) => "{path}: {text}") }
-
-pub data Earlier { client: Text = "acme", number: Int = 1, holder: Text = "Ann" }
-
-fn Earlier.token(self) -> Text { codec.hex(sha256.sha256("{@client} {@number}")[..16]) }
-
-fn Earlier.record(self, name: Str, text: Str) {
-  write_file("office/.books/clients/{@client}/{name}.json", text)
-}
-
-fn Earlier.list(self, kind: Str, files: [(Str, Str)]) {
-  digests = Map.of(files, ((path, text)) => (Text(path), codec.hex(sha256.sha256(text))))
-  @record("lists/{@token()}.{kind}", json.encode(Contents { files: digests }))
-}
-
-pub fn Earlier.took(self, files: [(Str, Str)]) {
-  fields = "\"number\":{@number},\"token\":\"{@token()}\",\"holder\":\"{@holder}\""
-  @record("{@number}.claim", "\{{fields},\"since\":\"2027-01-04T09:00:00Z\"}")
-  @list("taken", files)
-}
-
-pub fn Earlier.checked_in(self, files: [(Str, Str)]) {
-  @list("returned", files)
-  @record("{@number}.ended", `{"checked_in":"2027-01-04T17:00:00Z"}`)
-}
-
-pub fn Earlier.was_revoked(self) {
-  @record("{@number}.ended", `{"revoked":["2027-01-04T17:00:00Z",""]}`)
-}
-
-pub fn Earlier.left_copy(self, top: Str, files: [(Str, Str)]) {
-  fill(top, files)
-  fields = "\"client\":\"{@client}\",\"number\":{@number},\"token\":\"{@token()}\""
-  write_file("{top}/.books-ticket.json", "\{{fields}}")
-}
 
 const ann = Earlier {}
 const bob = Earlier { number: 2, holder: "Bob" }

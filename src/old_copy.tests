@@ -1,26 +1,9 @@
 // These tests run the real main, and check a client out over its old copy.
 import server/scenarios { main_host, read_file, remove_file, run_command, write_file }
-import ./adopt { ann_comes_back, on_disk, revoked_review }
-import ./main {
-  ann_checks_out, files_in, first_acme, move, refused, review_files, reviews, set_mode, succeed,
-  with_office,
-}
-
-pub const ann_replaces = "checkout acme --by Ann --into ann --replace"
-
-pub fn names_in(path: Str) -> List<Text> { on_disk(top => top.list_names(path)) }
-
-pub fn expect_replaced(output: Str, holder: Str, number: Int, earlier: Int) {
-  [first, second] = output.lines() else panic("expected two lines, but got {output}")
-  expect first.starts_with("acme is out to {holder} since ")
-  expect first.ends_with(" UTC (claim {number}).")
-  expect second == "Replaced the copy from claim {earlier}."
-}
-
-pub fn expect_refused(message: Str, command: Str = ann_replaces) {
-  before = (names_in("ann"), files_in("ann"), succeed("status acme"))
-  expect run_command(command) == refused(message)
-  expect (names_in("ann"), files_in("ann"), succeed("status acme")) == before
+import ./helpers {
+  ann_checks_out, ann_comes_back, ann_replaces, expect_refused, expect_replaced, files_in,
+  first_acme, move, names_in, on_disk, refused, review_files, reviews, revoked_review, set_mode,
+  succeed, unreturned_work, with_office,
 }
 
 // Leaves Ann with the copy from claim 1, which has been checked in or revoked.
@@ -115,10 +98,6 @@ test "nothing else is taken for an earlier copy" with scenarios {
 
     expect_refused("ann/acme isn't an earlier copy of acme")
   })
-}
-
-pub fn unreturned_work(path: Str) -> Text {
-  "ann/acme has work that was never checked in, such as {path}. Check it in first"
 }
 
 test "work that never came back isn't replaced, unless the office has it too" with scenarios {

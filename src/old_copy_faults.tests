@@ -1,12 +1,11 @@
 // These tests run the real main, and cut a `checkout --replace` off or have others act during it.
 import tasks
 import server/scenarios { main_host, read_file, run_command, write_file }
-import ./adopt { on_disk }
-import ./main {
-  ann_checks_out, files_in, first_acme, interrupt, is_folder, move, race, refused, review_files,
-  reviews, succeed, with_office, without_locks,
+import ./helpers {
+  ann_checks_out, ann_replaces, expect_replaced, files_in, first_acme, interrupt, is_folder, move,
+  names_in, on_disk, race, refused, review_files, reviews, succeed, unreturned_work, with_office,
+  without_locks,
 }
-import ./old_copy { ann_replaces, expect_replaced, names_in, unreturned_work }
 
 const new_acme: List<Text> = ["2026/vat: vat 0", "ledger: ledger 1", "letter: letter 1"]
 const its_claim = "office/.books/clients/acme/2.claim.json"

@@ -1,8 +1,10 @@
 // These tests run the real main, and look at who can read what a review holds, or held.
 import server/scenarios { main_host, remove_file, run_command, write_file }
-import ./adopt { ann_comes_back, on_disk, revoked_review }
 import ./contents
-import ./main { ann_checks_out, interrupt, mode_of, move, readers, set_mode, succeed, with_office }
+import ./helpers {
+  ann_checks_out, ann_comes_back, interrupt, mode_of, move, on_disk, readers, revoked_review,
+  set_mode, succeed, with_office,
+}
 
 const left = "_reviews/acme-claim-2-left"
 const kept = "_replaced/acme/claim-2-review"

@@ -1,7 +1,7 @@
 // These tests run the real main, and look at what a check-in keeps of the office's files.
 import io
 import server/scenarios { main_host, read_file, remove_file, run_command, write_file }
-import ./main {
+import ./helpers {
   ann_checks_out, files_in, first_acme, interrupt, is_folder, readers, refused, reviews, set_mode,
   succeed, with_office,
 }

@@ -1,8 +1,7 @@
 // One review that goes stale, from its making to its last adoption, on records that an earlier
 // release wrote.
 import server/scenarios { run_command, write_file }
-import ./adopt { on_disk }
-import ./main { files_in, refused, review_files, succeed, with_office }
+import ./helpers { files_in, needing_review, on_disk, refused, review_files, succeed, with_office }
 
 // Ann's claim has been revoked, and Bob has acme.
 fn write_office() {
@@ -129,10 +128,4 @@ test "a review that has gone stale doesn't overwrite a colleague's work" with sc
     expect review_files("office/_replaced/acme/claim-4-review")
       .has("conflicting/returned/notes.txt: call the bank on Friday\n")
   })
-}
-
-pub fn needing_review(command: Str) -> Text {
-  result = run_command(command)
-  expect (result.exit_code, result.stderr) == (4, "")
-  result.stdout
 }

@@ -1,6 +1,6 @@
 // These tests run the real main.
 import server/scenarios { main_host, remove_file, run_command, write_file }
-import ./main { ann_checks_out, succeed, with_office }
+import ./helpers { ann_checks_out, succeed, with_office }
 
 test "one damaged record doesn't hide the other clients" with scenarios {
   with_office(() => {
