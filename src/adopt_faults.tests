@@ -2,8 +2,8 @@
 import tasks
 import server/scenarios { main_host, read_file, run_command, write_file }
 import ./helpers {
-  files_in, interrupt, is_folder, on_disk, race, review_files, reviews, revoked_review, succeed,
-  with_office, without_locks,
+  files_in, interrupt, is_folder, kill_at, on_disk, race, review_files, reviews, revoked_review,
+  succeed, with_office, without_locks,
 }
 
 const old_acme: List<Text> = ["2026/vat: vat 0", "ledger: ledger office", "notes: notes 0"]
@@ -76,14 +76,6 @@ test "wherever an adoption is killed, running it again is enough" with scenarios
   })
 }
 
-// Kills an adoption as soon as it has made this file.
-fn Before.kill_at(self, path: Str) {
-  _ = scenarios.start_command(@command())
-  while read_file(path) is none { _ = tasks.sleep(1ms) }
-  main_host().kill()
-  on_disk(top => top.sync_tree("office"))
-}
-
 const its_claim = "office/.books/clients/acme/2.claim.json"
 
 test "whatever cuts off the settling of a killed adoption, it's finished or undone" with scenarios {
@@ -92,7 +84,8 @@ test "whatever cuts off the settling of a killed adoption, it's finished or undo
     main_host().edit_disk(disk => disk.supports_new_renames = each(true, false))
     before = Before.new()
     has_landed = each(true, false)
-    before.kill_at(if has_landed { "office/acme/2027/vat" } else { its_claim })
+    kill_at(before.command(), if has_landed { "office/acme/2027/vat" } else { its_claim })
+    on_disk(top => top.sync_tree("office"))
     _ = simulate(() => run_command("status"))
     if each(true, false) { main_host().power_loss() }
     _ = succeed("status")
@@ -124,7 +117,8 @@ test "without locks, two checkouts after a killed adoption still have one winner
   set_time_limit(120s)
   without_locks(() => {
     before = Before.new()
-    before.kill_at(its_claim)
+    kill_at(before.command(), its_claim)
+    on_disk(top => top.sync_tree("office"))
     write_file("carol/diary", "")
     (carol, bob) = interrupt(
       "checkout acme --by Carol --into carol",

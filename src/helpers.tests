@@ -9,7 +9,9 @@ import sim
 import system
 import tasks
 import unix { FileControl }
-import server/scenarios { CommandResult, main_host, remove_file, run_command, write_file }
+import server/scenarios {
+  CommandResult, main_host, read_file, remove_file, run_command, start_command, write_file,
+}
 import ./contents { Contents, parents }
 import ./compare { Comparison, Sides }
 import ./main
@@ -78,16 +80,12 @@ pub fn on_disk<T: Owned>(work: fn(io.Folder) -> T fails io.Error) -> T {
 // Returns a line for each file below a folder, with its text, leaving out a copy's ticket. It walks
 // the folder, because the fake disk's own map has a hard-linked file under only one of its names.
 pub fn files_in(path: Str) -> List<Text> {
-  main_host().run_function(() => {
-    {
-      folder = io.Folder.open_to_read(".").subfolder(path)
-      folder
-        .walk(enter: _ => true)
-        .filter(entry => entry.stat.kind is :file and entry.name != ".books-ticket.json")
-        .map(entry => "{entry.name}: {folder.read_text(entry.name)}")
-    } catch failure {
-      panic("{failure}")
-    }
+  on_disk(top => {
+    folder = top.subfolder(path)
+    folder
+      .walk(enter: _ => true)
+      .filter(entry => entry.stat.kind is :file and entry.name != ".books-ticket.json")
+      .map(entry => "{entry.name}: {folder.read_text(entry.name)}")
   })
 }
 
@@ -104,25 +102,14 @@ pub fn fill(top: Str, files: [(Str, Str)]) {
   for (path, text) in files { write_file("{top}/{path}", text) }
 }
 
-pub fn move(from: Str, to: Str) {
-  main_host().run_function(() => {
-    io.Folder.open_to_edit(".").rename_new(from, to) catch failure { panic("{failure}") }
-  })
-}
+pub fn move(from: Str, to: Str) { on_disk(top => top.rename_new(from, to)) }
 
 pub fn set_mode(path: Str, mode: Int) {
-  main_host().run_function(() => {
-    file_details.set_metadata(io.Folder.open_to_edit("."), path, mode: mode) catch failure {
-      panic("{failure}")
-    }
-  })
+  on_disk(top => file_details.set_metadata(top, path, mode: mode))
 }
 
 pub fn mode_of(path: Str) -> Int {
-  main_host().run_function(() => {
-    found = file_details.metadata_in(io.Folder.open_to_read("."), path) catch _ { none }
-    found?.mode else panic("can't find {path}")
-  })
+  on_disk(top => file_details.metadata_in(top, path)?.mode) else panic("can't find {path}")
 }
 
 // Returns, as a mode's bits, whether the group and others can get from `top` to a file and read it.
@@ -146,6 +133,13 @@ pub fn interrupt<T: Owned>(
     sim.pause_at_file_operation(operation, 1m, () => run_command(command), _ => meddle())
   if operation == most { expect meddled is none }  // So no operation was left out.
   (result, meddled else meddle())
+}
+
+// Runs `command`, and kills it as soon as there's a file at `path`.
+pub fn kill_at(command: Str, path: Str) {
+  _ = start_command(command)
+  while read_file(path) is none { _ = tasks.sleep(1ms) }
+  main_host().kill()
 }
 
 // Runs two commands at once, in many orders, and returns their exit codes.

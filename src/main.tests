@@ -2,12 +2,12 @@
 import sim
 import tasks
 import server/scenarios {
-  CommandResult, main_host, read_file, remove_file, run_command, start_command, write_file,
+  CommandResult, main_host, read_file, remove_file, run_command, write_file,
 }
 import ./helpers {
   ann_checks_out, bob_checks_out, diverge, diverged_review, files_in, findings, first_acme,
-  interrupt, is_folder, merged_acme, mode_of, move, race, readers, refused, review_files, reviews,
-  set_mode, succeed, with_office, without_locks,
+  interrupt, is_folder, kill_at, merged_acme, mode_of, move, on_disk, race, readers, refused,
+  review_files, reviews, set_mode, succeed, with_office, without_locks,
 }
 
 test "an office is set up once, and its visible folders are its clients" with scenarios {
@@ -315,12 +315,10 @@ test "whatever cuts off the settling of a killed check-in, nothing is lost" with
     diverge()
 
     // The check-in is killed just after its exchange, and the old copy has a late edit.
-    _ = start_command("checkin ann/acme")
-    while read_file("office/acme/2027/vat") is none { _ = tasks.sleep(1ms) }
-    main_host().kill()
+    kill_at("checkin ann/acme", "office/acme/2027/vat")
     expect read_file("office/.books/clients/acme/1.ended.json") is none
     write_file("office/.books/clients/acme/pending/{old_copy}/late", "late edit")
-    main_host().run_function(() => io.sync_tree("office") catch _ { panic("couldn't sync") })
+    on_disk(top => top.sync_tree("office"))
 
     _ = simulate(() => run_command("status"))
     if each(true, false) { main_host().power_loss() }
@@ -502,7 +500,7 @@ test "removing the folder of reviews stops nothing" with scenarios {
   with_office(() => {
     has_conflict = each(true, false)
     if has_conflict { diverge() } else { _ = succeed(ann_checks_out) }
-    main_host().run_function(() => io.remove_tree("office/_reviews") catch _ { panic("no folder") })
+    on_disk(top => top.remove_tree("office/_reviews"))
     expect reviews().is_empty()
     expect run_command("checkin ann/acme").exit_code == if has_conflict { 4 } else { 0 }
     expect reviews().map(review => review_files(review))
@@ -607,7 +605,7 @@ test "a repeated check-in names its review until that's removed" with scenarios 
     expect run_command("checkin ann/acme")
       == CommandResult { exit_code: 4, stdout: "{done}To review: {review}\n" }
 
-    main_host().run_function(() => io.remove_tree("office/_reviews") catch _ { panic("no folder") })
+    on_disk(top => top.remove_tree("office/_reviews"))
     expect succeed("checkin ann/acme") == done
   })
 }
@@ -726,12 +724,7 @@ test "a folder in another group is reviewed, and opened to nobody new" with scen
   with_office(() => {
     (in_office, in_review) = each((0o775, 0o755), (0o770, 0o700), (0o705, 0o700))
     set_mode("office/acme/2026", in_office)
-    main_host().run_function(() => {
-      file_details.set_metadata(io.Folder.open_to_edit("office"), "acme/2026", group: 77) catch _ {
-        panic("root can choose any group")
-      }
-    })
-
+    on_disk(top => file_details.set_metadata(top, "office/acme/2026", group: 77))
     _ = succeed(ann_checks_out)
     _ = succeed("revoke acme 1")
     write_file("ann/acme/2026/vat", "vat ann")
@@ -764,14 +757,9 @@ test "no copy is made anywhere in another, whoever has it and however it's named
   with_office(() => {
     _ = succeed(ann_checks_out)
     write_file("ann/acme/2026/staff/pay", "")
-    main_host().run_function(() => {
-      {
-        top = io.Folder.open_to_edit(".")
-        file_details.make_symlink_below(top, "shortcut", "ann/acme/2026")
-        file_details.set_metadata(top, "ann/acme/.books-ticket.json", user: each(0, 4242))
-      } catch failure {
-        panic("{failure}")
-      }
+    on_disk(top => {
+      file_details.make_symlink_below(top, "shortcut", "ann/acme/2026")
+      file_details.set_metadata(top, "ann/acme/.books-ticket.json", user: each(0, 4242))
     })
 
     before = (files_in("ann"), succeed("status"))

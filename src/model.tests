@@ -6,7 +6,7 @@ import io
 import system
 import server/scenarios { CommandResult, main_host, run_command, write_file }
 import ./helpers {
-  files_in, is_folder, mode_of, review_files, reviews, set_mode, succeed, with_office,
+  files_in, is_folder, mode_of, on_disk, review_files, reviews, set_mode, succeed, with_office,
 }
 
 type Client = acme | birch
@@ -77,7 +77,7 @@ fn Tree.change(edit self, top: Str, change: Edit) {
     :nothing => {}
   }
 
-  on_disk(top, folder => {
+  in_folder(top, folder => {
     if not is_kept { folder.remove_tree(gone) }
     for above in folders_above(path) { folder.make_folders(above) }
     if item is :folder { folder.make_folders(path) }
@@ -92,19 +92,16 @@ fn Tree.change(edit self, top: Str, change: Edit) {
   })
 }
 
-fn on_disk<T: Owned>(top: Str, work: fn(io.Folder) -> T fails io.Error) -> T {
+fn in_folder<T: Owned>(top: Str, work: fn(io.Folder) -> T fails io.Error) -> T {
   // People can get into a closed folder if they mean to.
   main_host().edit_disk(disk => disk.ignores_modes = true)
-  answer = main_host().run_function(() => {
-    work(io.Folder.open_to_edit(".").subfolder(top)) catch failure { panic("{failure}") }
-  })
-
+  answer = on_disk(disk => work(disk.subfolder(top)))
   main_host().edit_disk(disk => disk.ignores_modes = false)
   answer
 }
 
 fn tree_at(top: Str) -> Tree {
-  on_disk(top, folder => {
+  in_folder(top, folder => {
     var tree = Tree {}
     for entry in folder.walk(enter: _ => true) {
       if entry.stat.kind is :folder {
@@ -432,7 +429,7 @@ fn World.replace(edit self, client: Client, which: u8) {
   earlier = copy books.copies[at]
   desk = earlier.path.cut('/').0
   result = run_command("checkout {client.name} --by Bob --into {desk} --replace")
-  expect on_disk(desk, folder => folder.list_names()) == [client.name, "diary"]
+  expect in_folder(desk, folder => folder.list_names()) == [client.name, "diary"]
   if books.is_out or earlier.has_new_work(books.office) {
     expect result.exit_code == 1 and tree_at(earlier.path) == earlier.now
     return

@@ -2,9 +2,9 @@
 import tasks
 import server/scenarios { main_host, read_file, run_command, write_file }
 import ./helpers {
-  ann_checks_out, ann_replaces, expect_replaced, files_in, first_acme, interrupt, is_folder, move,
-  names_in, on_disk, race, refused, review_files, reviews, succeed, unreturned_work, with_office,
-  without_locks,
+  ann_checks_out, ann_replaces, expect_replaced, files_in, first_acme, interrupt, is_folder,
+  kill_at, move, names_in, on_disk, race, refused, review_files, reviews, succeed, unreturned_work,
+  with_office, without_locks,
 }
 
 const new_acme: List<Text> = ["2026/vat: vat 0", "ledger: ledger 1", "letter: letter 1"]
@@ -110,19 +110,12 @@ test "whatever cuts a replacement off, the copies aren't mixed, and a retry fini
   })
 }
 
-// Kills a replacement as soon as it has made this file.
-fn kill_at(path: Str) {
-  _ = scenarios.start_command(ann_replaces)
-  while read_file(path) is none { _ = tasks.sleep(1ms) }
-  main_host().kill()
-}
-
 test "whatever cuts off the retry of a killed replacement, nothing is mixed or left over"
     with scenarios {
   set_time_limit(120s)
   with_office(() => {
     fall_behind()
-    kill_at(each(its_claim, "{aside}/notes", "ann/acme/letter", "{trash}/notes"))
+    kill_at(ann_replaces, each(its_claim, "{aside}/notes", "ann/acme/letter", "{trash}/notes"))
     _ = simulate(() => run_command(ann_replaces))
     main_host().power_loss()
     expect_no_mix()
@@ -135,7 +128,7 @@ test "a retry names the old copy's claim, and a later replacement clears up inst
     with scenarios {
   with_office(() => {
     fall_behind()
-    kill_at(each(its_claim, "{aside}/notes", "ann/acme/letter"))
+    kill_at(ann_replaces, each(its_claim, "{aside}/notes", "ann/acme/letter"))
     expect run_command("checkout acme --by Bob --into ann --replace").exit_code == 1
     is_retried = each(true, false)
     if is_retried {
@@ -154,7 +147,7 @@ test "work that's done in the old copy after a crash outlasts the retry" with sc
   with_office(() => {
     fall_behind()
     is_moved = each(true, false)
-    kill_at(if is_moved { "ann/acme/letter" } else { its_claim })
+    kill_at(ann_replaces, if is_moved { "ann/acme/letter" } else { its_claim })
     write_file("{if is_moved { aside } else { "ann/acme" }}/notes", "late edit")
     expect run_command(ann_replaces).exit_code == if is_moved { 0 } else { 1 }
     expect run_command("checkin ann/{names_in("ann")[1]}").exit_code == 4

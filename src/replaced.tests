@@ -1,9 +1,8 @@
 // These tests run the real main, and look at what a check-in keeps of the office's files.
-import io
 import server/scenarios { main_host, read_file, remove_file, run_command, write_file }
 import ./helpers {
-  ann_checks_out, files_in, first_acme, interrupt, is_folder, readers, refused, reviews, set_mode,
-  succeed, with_office,
+  ann_checks_out, files_in, first_acme, interrupt, is_folder, on_disk, readers, refused, reviews,
+  set_mode, succeed, with_office,
 }
 
 const kept = "office/_replaced/acme/claim-1"
@@ -64,7 +63,7 @@ test "whatever happens to a check-in, the office still has all that it held" wit
 
     // A ticket in the office copy is rescued to a review, just as a late edit is.
     if has_late_edit { write_file("office/acme/2026/.books-ticket.json", "stray") }
-    main_host().run_function(() => io.sync_tree("office") catch _ { panic("couldn't sync") })
+    on_disk(top => top.sync_tree("office"))
     _ = simulate(() => run_command("checkin ann/acme"))
     if each(true, false) { main_host().power_loss() }
     _ = succeed("status acme")
@@ -76,9 +75,7 @@ test "whatever happens to a check-in, the office still has all that it held" wit
   })
 }
 
-fn inode_of(path: Str) -> Int? {
-  main_host().run_function(() => (io.Folder.open_to_read(".").stat(path) catch _ { none })?.inode)
-}
+fn inode_of(path: Str) -> Int? { on_disk(top => top.stat(path)?.inode) }
 
 // Checks in, and edits the office's ledger at each moment before the exchange in turn.
 fn check_in_with_late_edit() {
@@ -113,7 +110,7 @@ test "a kept file can be read by just those who could read it in the office" wit
     set_mode("office/acme/{path}", each(0o644, 0o640))
     before = readers("office", "acme/{path}")
     _ = succeed(ann_checks_out)
-    main_host().run_function(() => io.remove_tree("ann/acme/2026") catch _ { panic("no folder") })
+    on_disk(top => top.remove_tree("ann/acme/2026"))
     has_late_edit = each(true, false)
     if has_late_edit { write_file("office/acme/.books-ticket.json", "stray") }
     expect run_command("checkin ann/acme").exit_code == if has_late_edit { 4 } else { 0 }
@@ -137,8 +134,7 @@ test "removing the replaced files stops nothing" with scenarios {
   with_office(() => {
     change_acme()
     _ = succeed("checkin ann/acme")
-    main_host()
-      .run_function(() => io.remove_tree("office/_replaced") catch _ { panic("none kept") })
+    on_disk(top => top.remove_tree("office/_replaced"))
     _ = succeed("checkout acme --by Bob --into bob")
     write_file("bob/acme/ledger", "ledger bob")
     _ = succeed("checkin bob/acme")
