@@ -2,8 +2,8 @@
 import file_details
 import server/scenarios { main_host, read_file, remove_file, run_command, write_file }
 import ./helpers {
-  ann_comes_back, files_in, move, on_disk, refused, review_files, reviews, revoked_review, succeed,
-  with_office,
+  Earlier, ann_comes_back, files_in, fill, move, needing_review, on_disk, refused, review_files,
+  reviews, revoked_review, succeed, with_office,
 }
 
 test "a preview lists the open files and changes nothing, even while the client is out"
@@ -206,5 +206,113 @@ test "an adoption leaves a stray ticket in the office copy" with scenarios {
     write_file(path, "a ticket")
     _ = succeed("adopt {review} --by Carol --take ledger")
     expect on_disk(top => top.read_text(path)) == "a ticket"
+  })
+}
+
+// On an earlier release's records, Ann's claim has been revoked, and Bob has acme.
+fn lend_to_ann_then_bob() {
+  (ann, bob) = (Earlier {}, Earlier { number: 2, holder: "Bob", since: "2027-01-05T09:00:00Z" })
+  bank = ("bank.csv", "100\n")
+  ledger = ("ledger.csv", "opening\n")
+  done = ("notes.txt", "call the bank\ndone\n")
+  note = ("old.txt", "note\n")
+  rates = ("rates.txt", "20%\n")
+
+  ann.took([bank, ledger, ("notes.txt", "call the bank\n"), note])
+  ann.was_revoked()
+  ann.left_copy("ann/acme", [
+    bank,
+    ("ledger.csv", "opening\nMarch\n"),
+    ("notes.txt", "call the bank on Friday\n"),
+    rates,
+    ("vat.txt", "VAT due\n"),
+  ])
+
+  on_disk(top => top.remove_tree("office/birch"))
+  fill("office/acme", [bank, ledger, done, note])
+  bob.took([bank, ledger, done, note])
+  bob.left_copy("bob/acme", [bank, ("ledger.csv", "opening\nApril\n"), done, note, rates])
+}
+
+test "a review that has gone stale doesn't overwrite a colleague's work" with scenarios {
+  with_office(() => {
+    lend_to_ann_then_bob()
+    review = "office/_reviews/acme-claim-1-aafe5f971423"
+    left = "office/_reviews/acme-claim-3-left"
+    expect needing_review("checkin ann/acme") == """
+      acme, claim 1: Ann, taken 2027-01-04 09:00 UTC, revoked 2027-01-04 17:00 UTC
+      That claim has ended, so the office copy was left as it is.
+      The client is now out to Bob since 2027-01-05 09:00 UTC (claim 2), and that copy's changes weren't compared.
+      conflicting    notes.txt (changed in the copy, changed in the office)
+      safe to adopt  ledger.csv (changed)
+      safe to adopt  old.txt (deleted)
+      safe to adopt  rates.txt (added)
+      safe to adopt  vat.txt (added)
+      1 untouched, 4 safe to adopt, 1 conflicting
+      To review: office/_reviews/acme-claim-1-aafe5f971423
+
+      """
+
+    expect run_command("adopt {review} --by Carol")
+      == refused("that client is out to Bob since 2027-01-05 09:00 UTC (claim 2)")
+
+    expect succeed("adopt {review}/ --by Carol --take notes.txt --keep old.txt --preview") == """
+      adopted        ledger.csv (changed)
+      adopted        notes.txt (changed)
+      kept           old.txt
+      adopted        rates.txt (added)
+      adopted        vat.txt (added)
+      4 adopted, 0 already there, 1 kept, 0 conflicting
+
+      """
+
+    expect succeed("checkin bob/acme") == """
+      acme, claim 2: Bob, checked in
+      The office copy now has every change that was safe to adopt.
+      safe to adopt  ledger.csv (changed)
+      safe to adopt  rates.txt (added)
+      3 untouched, 2 safe to adopt, 0 conflicting
+      Replaced files are kept in office/_replaced/acme/claim-2
+
+      """
+
+    expect needing_review("adopt {review} --by Carol --take ledger.csv") == """
+      acme, claim 3: Carol, adopted from claim 1
+      conflicting    ledger.csv (changed in the office since the review)
+      conflicting    notes.txt (not decided)
+      adopted        old.txt (deleted)
+      already there  rates.txt
+      adopted        vat.txt (added)
+      2 adopted, 1 already there, 0 kept, 2 conflicting
+      Replaced files are kept in office/_replaced/acme/claim-3
+      To review: office/_reviews/acme-claim-3-left
+
+      """
+
+    expect run_command("adopt {left} --by Carol --take ledger.csv --take vat.txt")
+      == refused("vat.txt isn't one of that review's open files")
+
+    expect succeed("adopt {left} --by Carol --take ledger.csv --keep notes.txt") == """
+      acme, claim 4: Carol, adopted from claim 3
+      adopted        ledger.csv (changed)
+      kept           notes.txt
+      1 adopted, 0 already there, 1 kept, 0 conflicting
+      Replaced files are kept in office/_replaced/acme/claim-4
+
+      """
+
+    expect succeed("status") == "acme: in the office\n"
+
+    expect files_in("office/acme") == [
+      "bank.csv: 100\n",
+      "ledger.csv: opening\nMarch\n",
+      "notes.txt: call the bank\ndone\n",
+      "rates.txt: 20%\n",
+      "vat.txt: VAT due\n",
+    ]
+
+    expect files_in("office/_replaced/acme/claim-4") == ["ledger.csv: opening\nApril\n"]
+    expect review_files("office/_replaced/acme/claim-4-review")
+      .has("conflicting/returned/notes.txt: call the bank on Friday\n")
   })
 }

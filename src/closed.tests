@@ -3,11 +3,11 @@ import file_details
 import system
 import unix { FileControl, FileInfo }
 import server/scenarios { main_host, read_file, run_command, write_file }
-import ./main
 import ./helpers {
   ann_checks_out, files_in, interrupt, mode_of, on_disk, race, refused, review_files, reviews,
   revoked_review, set_mode, succeed, with_office, with_office_running,
 }
+import ./main
 
 test "a check-in doesn't change a closed year, even for root" with scenarios {
   with_office(() => {

@@ -3,7 +3,6 @@
 import codec
 import file_details
 import io
-import json
 import sha256
 import sim
 import system
@@ -12,8 +11,8 @@ import unix { FileControl }
 import server/scenarios {
   CommandResult, main_host, read_file, remove_file, run_command, start_command, write_file,
 }
-import ./contents { Contents, parents }
 import ./compare { Comparison, Sides }
+import ./contents { Contents, parents }
 import ./main
 
 // Setting an office up, and running commands there
@@ -97,6 +96,7 @@ pub fn names_in(path: Str) -> List<Text> { on_disk(top => top.list_names(path)) 
 
 pub fn is_folder(path: Str) -> Bool { main_host().edit_disk(disk => disk.is_folder(path)) }
 
+// Leaves the folder `top` with just these files, each given by its path and its text.
 pub fn fill(top: Str, files: [(Str, Str)]) {
   on_disk(folder => folder.remove_tree(top))
   for (path, text) in files { write_file("{top}/{path}", text) }
@@ -244,7 +244,14 @@ pub fn unreturned_work(path: Str) -> Text {
 
 // An earlier release's records
 
-pub data Earlier { client: Text = "acme", number: Int = 1, holder: Text = "Ann" }
+// One claim. Its records are spelled out here, and not encoded by the program, so that the tests
+// notice if those of an existing office can no longer be read.
+pub data Earlier {
+  client: Text = "acme",
+  number: Int = 1,
+  holder: Text = "Ann",
+  since: Text = "2027-01-04T09:00:00Z",
+}
 
 fn Earlier.token(self) -> Text { codec.hex(sha256.sha256("{@client} {@number}")[..16]) }
 
@@ -253,13 +260,15 @@ fn Earlier.record(self, name: Str, text: Str) {
 }
 
 fn Earlier.list(self, kind: Str, files: [(Str, Str)]) {
-  digests = Map.of(files, ((path, text)) => (Text(path), codec.hex(sha256.sha256(text))))
-  @record("lists/{@token()}.{kind}", json.encode(Contents { files: digests }))
+  digests = files.map(((path, text)) => "\"{path}\":\"{codec.hex(sha256.sha256(text))}\"")
+  folders = Set.of(files.flat_map(((path, _)) => parents(path))).map(path => "\"{path}\"")
+  fields = "\"files\":\{{digests.join(",")}},\"folders\":[{folders.join(",")}]"
+  @record("lists/{@token()}.{kind}", "\{{fields}}")
 }
 
 pub fn Earlier.took(self, files: [(Str, Str)]) {
   fields = "\"number\":{@number},\"token\":\"{@token()}\",\"holder\":\"{@holder}\""
-  @record("{@number}.claim", "\{{fields},\"since\":\"2027-01-04T09:00:00Z\"}")
+  @record("{@number}.claim", "\{{fields},\"since\":\"{@since}\"}")
   @list("taken", files)
 }
 
