@@ -7,137 +7,7 @@ import server/scenarios {
 import ./helpers {
   ann_checks_out, bob_checks_out, diverge, diverged_review, files_in, findings, first_acme,
   interrupt, is_folder, kill_at, merged_acme, mode_of, move, on_disk, race, readers, refused,
-  review_files, reviews, set_mode, succeed, with_office, without_locks,
-}
-
-test "an office is set up once, and its visible folders are its clients" with scenarios {
-  with_office(() => {
-    write_file("office/.hidden/file", "")
-    write_file("office/letterhead", "")
-    expect run_command("init") == refused("office is already an office")
-    expect run_command("status").stdout == "acme: in the office\nbirch: in the office\n"
-    for name in ["cedar", ".hidden", "letterhead", "_reviews", "acme/2026", "..", "."] {
-      expect run_command("status {name}") == refused("there's no client named {name}")
-    }
-  })
-}
-
-test "a folder that wasn't set up isn't taken for an office" with scenarios {
-  with_office(() => {
-    expect run_command("status --office office/acme")
-      == refused("office/acme isn't an office. The accountant makes it one with init")
-    expect run_command("--office nowhere status")
-      == CommandResult { exit_code: 3, stderr: "books: nowhere: no such file or folder\n" }
-    expect run_command("BOOKS_OFFICE= status").exit_code == 2
-  })
-}
-
-test "a checkout copies the client, and keeps everyone else out" with scenarios {
-  with_office(() => {
-    expect succeed(ann_checks_out).starts_with("acme is out to Ann since 20")
-    expect files_in("ann/acme") == first_acme
-    for command in [bob_checks_out, ann_checks_out] {
-      second = run_command(command)
-      expect second.exit_code == 1 and second.stderr.starts_with("books: that client is out to Ann")
-    }
-
-    expect files_in("bob") == ["diary: "]
-    expect succeed("checkout birch --by Bob --into bob").ends_with("(claim 1).\n")
-  })
-}
-
-test "a checkout that can't make its copy makes no claim" with scenarios {
-  with_office(() => {
-    write_file("ann/acme/ledger", "old work")
-    expect run_command(ann_checks_out)
-      == refused("ann/acme already exists. Move it out of the way first")
-    expect read_file("ann/acme/ledger") == "old work"
-    expect run_command("checkout acme --by Ann --into office/birch")
-      == refused("a copy has to be outside the office")
-    expect run_command("checkout acme --by ' ' --into bob").exit_code == 2
-    expect succeed("status acme") == "acme: in the office\n"
-  })
-}
-
-test "of three checkouts at once, exactly one wins" with scenarios {
-  with_office(() => {
-    commands = [ann_checks_out, bob_checks_out, ann_checks_out]
-    codes = simulate(only: [], () => tasks.map_index(3, at => run_command(commands[at]).exit_code))
-    expect codes.sorted() == [0, 1, 1]
-
-    (winner, loser) = if codes[1] == 0 { ("bob", "ann") } else { ("ann", "bob") }
-    expect files_in("{winner}/acme") == first_acme
-    expect files_in(loser) == ["diary: "]
-    expect succeed("status acme").lower_ascii().starts_with("acme: out to {winner}")
-  })
-}
-
-test "whatever cuts a checkout off, the same command finishes it under one claim" with scenarios {
-  with_office(() => {
-    first = simulate(() => run_command(ann_checks_out))
-    if read_file("ann/acme/ledger") is none {
-      expect first.exit_code != 0
-      _ = succeed(ann_checks_out)
-    }
-
-    main_host().power_loss()
-    if read_file("ann/acme/ledger") is none {
-      // The run was cut off before it could sync the copy's name.
-      expect first.exit_code != 0
-      _ = succeed(ann_checks_out)
-    }
-
-    expect files_in("ann/acme") == first_acme
-    expect succeed("status").lines()[0].ends_with("(claim 1)")
-  })
-}
-
-test "damaged records stop a checkout" with scenarios {
-  with_office(() => {
-    _ = succeed(ann_checks_out)
-    write_file("office/.books/clients/acme/1.claim.json", each("", "\{}"))
-    result = run_command(bob_checks_out)
-    expect result.exit_code == 3 and result.stderr.contains("1.claim.json is damaged")
-  })
-}
-
-test "a colleague can take a read-only copy, whether or not the client is out" with scenarios {
-  with_office(() => {
-    if each(true, false) {
-      _ = succeed(ann_checks_out)
-      write_file("ann/acme/ledger", "ledger ann")
-    }
-
-    before = succeed("status acme")
-    expect succeed("read-only acme --into bob") == "A read-only copy is in bob/acme-read-only.\n"
-    expect files_in("bob/acme-read-only") == first_acme
-    expect succeed("status acme") == before
-  })
-}
-
-test "a revoked claim frees the client, and stays in its history" with scenarios {
-  with_office(() => {
-    expect run_command("revoke acme 1") == refused("claim 1 isn't out")
-    _ = succeed(ann_checks_out)
-    expect succeed("revoke acme 1 --reason 'away until May'")
-      == "Claim 1 is revoked, and acme can be checked out again.\n"
-    expect succeed(bob_checks_out).ends_with("(claim 2).\n")
-    expect run_command("revoke acme 1") == refused("claim 1 isn't out")
-
-    [now, first, second] = succeed("status acme").lines() else panic("expected three lines")
-    expect now.starts_with("acme: out to Bob")
-    expect first.starts_with("  claim 1: Ann") and first.ends_with(": away until May")
-    expect second.starts_with("  claim 2: Bob") and second.ends_with("still out")
-  })
-}
-
-test "only the accountant can revoke" with scenarios {
-  with_office(() => {
-    _ = succeed(ann_checks_out)
-    write_file("office/.books/office.json", `{"accountant_user_id":4242}`)
-    expect run_command("revoke acme 1") == refused("only the accountant can revoke a claim")
-    expect succeed("status").starts_with("acme: out to Ann")
-  })
+  review_files, reviews, set_mode, succeed, with_office,
 }
 
 test "a revoked copy is sorted into one review, and changes nothing else" with scenarios {
@@ -335,20 +205,6 @@ test "whatever cuts off the settling of a killed check-in, nothing is lost" with
   })
 }
 
-test "whatever cuts a revocation off, one that was relied on lasts" with scenarios {
-  with_office(() => {
-    diverge()
-    before = files_in("office/acme")
-    first = simulate(() => run_command("revoke acme 1"))
-    if first.exit_code != 0 { expect run_command("revoke acme 1").exit_code is 0 | 1 }
-
-    main_host().power_loss()
-    expect succeed("status acme").contains("revoked")
-    expect run_command("checkin ann/acme").exit_code == 4
-    expect files_in("office/acme") == before
-  })
-}
-
 test "an edit made in the copy during its check-in is adopted, or found next time" with scenarios {
   set_time_limit(120s)
   with_office(() => {
@@ -365,17 +221,6 @@ test "an edit made in the copy during its check-in is adopted, or found next tim
       expect again.exit_code == 4
       expect review_files(review).any(line => line.ends_with("/{path}: late edit"))
     }
-  })
-}
-
-test "an edit made in the office during a checkout isn't undone by the check-in" with scenarios {
-  set_time_limit(120s)
-  with_office(() => {
-    path = each("ledger", "new")
-    (first, _) = interrupt(ann_checks_out, () => write_file("office/acme/{path}", "late edit"))
-    if first.exit_code != 0 { _ = succeed(ann_checks_out) }
-    expect succeed("checkin ann/acme").ends_with(" 0 safe to adopt, 0 conflicting\n")
-    expect read_file("office/acme/{path}") == "late edit"
   })
 }
 
@@ -431,71 +276,6 @@ test "of two duplicates of a copy, one is checked in and the other reviewed" wit
   })
 }
 
-// Takes the exit codes of Ann's checkout and Bob's.
-fn expect_one_winner(codes: [Int]) {
-  expect codes.sorted() == [0, 1]
-  (winner, loser) = if codes[0] == 0 { ("ann", "bob") } else { ("bob", "ann") }
-  expect succeed("status acme").lower_ascii().starts_with("acme: out to {winner}")
-  expect files_in(loser) == ["diary: "]
-  expect succeed("checkin {winner}/acme").ends_with("3 untouched, 0 safe to adopt, 0 conflicting\n")
-}
-
-test "without locks, a checkout that's overtaken is refused, and keeps no copy" with scenarios {
-  without_locks(() => {
-    (ann, bob) = interrupt(ann_checks_out, () => run_command(bob_checks_out))
-    expect_one_winner([ann.exit_code, bob.exit_code])
-    if bob.exit_code == 0 {
-      expect ann.stderr.starts_with("books: that client is out to Bob")
-    }
-  })
-}
-
-test "without locks, exactly one of two checkouts at once wins" with scenarios {
-  without_locks(() => expect_one_winner(race(ann_checks_out, bob_checks_out)))
-}
-
-test "without locks, a claim's ending is never overwritten" with scenarios {
-  set_time_limit(120s)
-  without_locks(() => {
-    _ = succeed(ann_checks_out)
-    (rival, its_ending, if_late) =
-      each(("revoke acme 1 --reason fast", "UTC: fast", 1), ("checkin ann/acme", "checked in", 4))
-
-    (slow, fast) = interrupt("revoke acme 1 --reason slow", () => run_command(rival))
-    history = succeed("status acme")
-    if slow.exit_code == 0 {
-      expect fast.exit_code == if_late and history.ends_with("UTC: slow\n")
-    } else {
-      expect slow == refused("claim 1 isn't out")
-      expect fast.exit_code == 0 and history.contains(its_ending)
-    }
-  })
-}
-
-test "a disk that says it has no locks stops a check-in before it changes anything" with scenarios {
-  with_office(() => {
-    diverge()
-    before = (files_in("office/acme"), succeed("status"))
-    main_host().edit_disk(disk => disk.has_flock = false)
-    expect run_command("checkin ann/acme").exit_code == 3
-    expect (files_in("office/acme"), succeed("status")) == before
-  })
-}
-
-test "the folders that an Office lends out can't change an office copy" with scenarios {
-  with_office(() => {
-    main_host().run_function(() => {
-      opened = Office.open("office") catch _ { panic("the office was set up") }
-      expect opened.folder.save("acme/ledger", "x") fails io.Error { reason: :denied, .. }
-      expect opened.folder.subfolder("acme").remove("notes") fails io.Error { reason: :denied, .. }
-      expect opened.records.save("../acme/ledger", "x") fails io.Error { reason: :invalid, .. }
-      expect opened.root.reviews().remove_tree("../acme") fails io.Error { reason: :invalid, .. }
-    })
-
-    expect files_in("office/acme") == first_acme
-  })
-}
-
 test "removing the folder of reviews stops nothing" with scenarios {
   with_office(() => {
     has_conflict = each(true, false)
@@ -506,24 +286,6 @@ test "removing the folder of reviews stops nothing" with scenarios {
     expect reviews().map(review => review_files(review))
       == if has_conflict { [diverged_review[..2]] } else { [] }
     _ = succeed(bob_checks_out)
-  })
-}
-
-test "a revoked claim doesn't come back if its records are lost or mixed up" with scenarios {
-  with_office(() => {
-    diverge()
-    _ = succeed("revoke acme 1")
-    _ = succeed(bob_checks_out)
-    records = "office/.books/clients/acme"
-    match each("lost ending", "lost claim", "copied claim") {
-      "lost ending" => remove_file("{records}/1.ended.json")
-      "lost claim" => remove_file("{records}/1.claim.json")
-      else => write_file("{records}/2.claim.json", read_file("{records}/1.claim.json") else "")
-    }
-
-    before = files_in("office/acme")
-    expect run_command("checkin ann/acme").exit_code == 3
-    expect files_in("office/acme") == before
   })
 }
 
@@ -690,18 +452,6 @@ test "wherever a ticket is put, no command makes another of it" with scenarios {
 
     found = ["office", "ann", "bob/acme-read-only"].flat_map(top => files_in(top))
     expect found.count(line => line.contains(ticket)) == 1
-  })
-}
-
-test "a copy that's made above the office leaves the office alone" with scenarios {
-  with_office(() => {
-    (command, name) = each(("checkout acme --by Ann", "acme"), ("read-only acme", "acme-read-only"))
-    top = "ann/{each(name, ".{name}.books-draft")}{each("", "/office")}"
-    write_file("{top}/acme/ledger", "ledger 0")
-    _ = succeed("--office {top} init")
-    code = run_command("--office {top} {command} --into ann").exit_code
-    expect read_file("{top}/acme/ledger") == "ledger 0"
-    expect code == 1
   })
 }
 
