@@ -1,8 +1,9 @@
-// These tests run the real main, and undo work that was adopted from a review.
+// These tests run the real main, and undo work that was checked in, or adopted from a review.
 import server/scenarios { main_host, read_file, remove_file, run_command, write_file }
 import ./helpers {
-  Earlier, ann_checks_out, ann_comes_back, ann_replaces, expect_refused, expect_replaced, files_in,
-  fill, first_acme, needing_review, on_disk, succeed, unreturned_work, with_office,
+  Earlier, ann_checks_out, ann_comes_back, ann_replaces, bob_checks_out, expect_refused,
+  expect_replaced, files_in, fill, first_acme, needing_review, on_disk, review_files, reviews,
+  succeed, unreturned_work, with_office,
 }
 
 const opening: [(Str, Str)] = [("ledger.csv", "opening balance\n")]
@@ -225,5 +226,40 @@ test "whatever cuts an adoption off, its work counts as checked in just if it la
     has_landed = succeed("status acme").contains("adopted from")
     write_file("office/acme/ledger", "ledger 0")
     expect needing_review("checkin ann/acme").contains("safe to adopt  ledger") == not has_landed
+  })
+}
+
+test "an afterthought doesn't offer again what a colleague has since undone" with scenarios {
+  with_office(() => {
+    _ = succeed(ann_checks_out)
+    write_file("ann/acme/ledger", "a mistake")
+    _ = succeed("checkin ann/acme")
+    _ = succeed(bob_checks_out)
+    write_file("bob/acme/ledger", "ledger 0")
+    _ = succeed("checkin bob/acme")
+
+    write_file("ann/acme/notes", "an afterthought")
+    expect run_command("checkin ann/acme").exit_code == 4
+    expect reviews().map(review => review_files(review))
+      == [["safe-to-adopt/notes: an afterthought"]]
+  })
+}
+
+test "a mistake that's put right after its check-in reaches a review" with scenarios {
+  with_office(() => {
+    _ = succeed(ann_checks_out)
+    write_file("ann/acme/ledger", "a mistake")
+    _ = succeed("checkin ann/acme")
+    write_file("ann/acme/ledger", "ledger 0")
+    result = run_command("checkin ann/acme")
+    expect result.exit_code == 4
+    expect result.stdout.lines()[2..4] == [
+      "conflicting    ledger (changed back after its check-in)",
+      "2 untouched, 0 safe to adopt, 1 conflicting",
+    ]
+
+    expect reviews().map(review => review_files(review))
+      == [["conflicting/office/ledger: a mistake", "conflicting/returned/ledger: ledger 0"]]
+    expect read_file("office/acme/ledger") == "a mistake"
   })
 }

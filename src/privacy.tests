@@ -2,8 +2,8 @@
 import server/scenarios { main_host, remove_file, run_command, write_file }
 import ./contents
 import ./helpers {
-  ann_checks_out, ann_comes_back, interrupt, mode_of, move, on_disk, readers, revoked_review,
-  set_mode, succeed, with_office,
+  ann_checks_out, ann_comes_back, interrupt, mode_of, move, on_disk, readers, reviews,
+  revoked_review, set_mode, succeed, with_office,
 }
 
 const left = "_reviews/acme-claim-2-left"
@@ -230,5 +230,61 @@ test "wherever its check-in is killed, a private file is left open to nobody" wi
     if each(true, false) { write_file("office/acme/2026/vat", "the office's") }
     _ = interrupt("checkin ann/acme", () => main_host().kill(), most: 900)
     expect places_of("a raise", "office").all(place => audience(place).is_empty())
+  })
+}
+
+test "a conflict in a private subfolder stays private in the review" with scenarios {
+  with_office(() => {
+    set_mode("office/acme/2026", 0o700)
+    _ = succeed(ann_checks_out)
+    write_file("ann/acme/2026/vat", "vat ann")
+    write_file("office/acme/2026/vat", "vat office")
+    expect run_command("checkin ann/acme").exit_code == 4
+
+    [review] = reviews() else panic("expected one review")
+    expect mode_of("{review}/conflicting/office/2026") == 0o700
+    expect mode_of("{review}/conflicting/returned/2026") == 0o700
+  })
+}
+
+test "a reviewed file can be read by just those who can read it in the office" with scenarios {
+  with_office(() => {
+    (conflicting, safe) = ("2026/staff/pay", "2026/staff/rates")
+    for path in [conflicting, safe] { write_file("office/acme/{path}", "first") }
+    for folder in ["acme", "acme/2026", "acme/2026/staff"] {
+      set_mode("office/{folder}", each(0o755, 0o750, 0o700))
+    }
+
+    set_mode("office/acme/{conflicting}", each(0o644, 0o640))
+    _ = succeed(ann_checks_out)
+    for path in [conflicting, safe] { write_file("ann/acme/{path}", "ann") }
+    write_file("office/acme/{conflicting}", "office")
+    is_revoked = each(true, false)
+    if is_revoked { _ = succeed("revoke acme 1") }
+    expect run_command("checkin ann/acme").exit_code == 4
+
+    [review] = reviews() else panic("expected one review")
+    for side in ["office", "returned"] {
+      expect readers(review, "conflicting/{side}/{conflicting}")
+        == readers("office/acme", conflicting)
+    }
+
+    if is_revoked {
+      expect readers(review, "safe-to-adopt/{safe}") == readers("office/acme", safe)
+    }
+  })
+}
+
+test "a folder in another group is reviewed, and opened to nobody new" with scenarios {
+  with_office(() => {
+    (in_office, in_review) = each((0o775, 0o755), (0o770, 0o700), (0o705, 0o700))
+    set_mode("office/acme/2026", in_office)
+    on_disk(top => file_details.set_metadata(top, "office/acme/2026", group: 77))
+    _ = succeed(ann_checks_out)
+    _ = succeed("revoke acme 1")
+    write_file("ann/acme/2026/vat", "vat ann")
+    main_host().edit_disk(disk => disk.user = 1000)
+    expect run_command("checkin ann/acme").exit_code == 4
+    expect mode_of("{reviews()[0]}/safe-to-adopt/2026") == in_review
   })
 }
