@@ -1,50 +1,8 @@
-// These tests run the real main on a simulated machine.
-import sim
-import tasks
-import server/scenarios { main_host, read_file, remove_file, run_command, write_file }
+// These tests run the real main, and cut a check-in off or have others act during it.
+import server/scenarios { main_host, read_file, run_command, write_file }
 import ./helpers {
-  ann_checks_out, diverge, diverged_review, files_in, findings, first_acme, interrupt, is_folder,
-  kill_at, merged_acme, mode_of, on_disk, race, review_files, reviews, set_mode, succeed,
-  with_office,
-}
-
-test "the current claim replaces the office copy, once" with scenarios {
-  with_office(() => {
-    _ = succeed(ann_checks_out)
-    write_file("ann/acme/ledger", "ledger ann")
-    remove_file("ann/acme/notes")
-    expect succeed("checkin ann/acme") == """
-      acme, claim 1: Ann, checked in
-      The office copy now has every change that was safe to adopt.
-      safe to adopt  ledger (changed)
-      safe to adopt  notes (deleted)
-      1 untouched, 2 safe to adopt, 0 conflicting
-      Replaced files are kept in office/_replaced/acme/claim-1
-
-      """
-    expect files_in("office/acme") == files_in("ann/acme")
-    expect succeed("status") == "acme: in the office\nbirch: in the office\n"
-    expect succeed("checkin ann/acme")
-      == "Claim 1 is already checked in, and this copy has nothing new.\n"
-
-    write_file("ann/acme/2026/vat", "an afterthought")
-    expect run_command("checkin ann/acme").exit_code == 4
-    expect read_file("office/acme/2026/vat") == "vat 0"
-  })
-}
-
-test "a check-in keeps both versions of a file that the office changed too" with scenarios {
-  with_office(() => {
-    main_host().edit_disk(disk => disk.supports_links = each(true, false))
-    diverge()
-    result = run_command("checkin ann/acme")
-    [review] = reviews() else panic("expected one review")
-    expect result.exit_code == 4
-    kept = "Replaced files are kept in office/_replaced/acme/claim-1"
-    expect result.stdout.ends_with("{findings.join("\n")}\n{kept}\nTo review: {review}\n")
-    expect files_in("office/acme") == merged_acme
-    expect review_files(review) == diverged_review[..2]
-  })
+  ann_checks_out, diverge, diverged_review, files_in, first_acme, interrupt, is_folder, kill_at,
+  merged_acme, on_disk, race, review_files, reviews, succeed, with_office,
 }
 
 test "whatever cuts a check-in off, it happened entirely or not at all" with scenarios {
@@ -81,40 +39,6 @@ test "whatever cuts a check-in off, it happened entirely or not at all" with sce
   })
 }
 
-test "an edit made in the office during a check-in is never lost" with scenarios {
-  set_time_limit(120s)
-  with_office(() => {
-    _ = succeed(ann_checks_out)
-    write_file("ann/acme/ledger", "ledger ann")
-    path = each("ledger", "notes", "new")
-    (result, _) = interrupt("checkin ann/acme", () => write_file("office/acme/{path}", "late edit"))
-
-    if read_file("office/acme/{path}") != "late edit" {
-      expect result.exit_code == 4
-      expect reviews().map(review => files_in(review)) == [["{path}: late edit"]]
-    }
-
-    // The check-in stops if a file changes as it's read, and then the claim is still out.
-    if result.exit_code == 3 { expect succeed("status").starts_with("acme: out to Ann") }
-    expect read_file("ann/acme/ledger") == "ledger ann"
-  })
-}
-
-test "a folder made in the client's place after a crash doesn't cost the old copy" with scenarios {
-  with_office(() => {
-    main_host().edit_disk(disk => disk.supports_swaps = false)
-    _ = succeed(ann_checks_out)
-    _ = interrupt("checkin ann/acme", () => {
-      if read_file("office/.books/clients/acme/pending/displaced/ledger") is none { return }
-      main_host().kill()
-      write_file("office/acme/new", "a fresh start")
-    })
-
-    kept = reviews().map(review => files_in(review)) + [files_in("office/acme")]
-    expect kept.any(files => Set.of(files).has_all(Set.of(first_acme)))
-  })
-}
-
 test "whatever cuts off the settling of a killed check-in, nothing is lost" with scenarios {
   set_time_limit(120s)
   with_office(() => {
@@ -140,6 +64,40 @@ test "whatever cuts off the settling of a killed check-in, nothing is lost" with
     expect files_in("office/_replaced") == ["acme/claim-1/notes: notes 0"]
     again = run_command("checkin ann/acme")
     expect again.exit_code == 4 and [conflicts, rescued].all(name => again.stdout.contains(name))
+  })
+}
+
+test "a folder made in the client's place after a crash doesn't cost the old copy" with scenarios {
+  with_office(() => {
+    main_host().edit_disk(disk => disk.supports_swaps = false)
+    _ = succeed(ann_checks_out)
+    _ = interrupt("checkin ann/acme", () => {
+      if read_file("office/.books/clients/acme/pending/displaced/ledger") is none { return }
+      main_host().kill()
+      write_file("office/acme/new", "a fresh start")
+    })
+
+    kept = reviews().map(review => files_in(review)) + [files_in("office/acme")]
+    expect kept.any(files => Set.of(files).has_all(Set.of(first_acme)))
+  })
+}
+
+test "an edit made in the office during a check-in is never lost" with scenarios {
+  set_time_limit(120s)
+  with_office(() => {
+    _ = succeed(ann_checks_out)
+    write_file("ann/acme/ledger", "ledger ann")
+    path = each("ledger", "notes", "new")
+    (result, _) = interrupt("checkin ann/acme", () => write_file("office/acme/{path}", "late edit"))
+
+    if read_file("office/acme/{path}") != "late edit" {
+      expect result.exit_code == 4
+      expect reviews().map(review => files_in(review)) == [["{path}: late edit"]]
+    }
+
+    // The check-in stops if a file changes as it's read, and then the claim is still out.
+    if result.exit_code == 3 { expect succeed("status").starts_with("acme: out to Ann") }
+    expect read_file("ann/acme/ledger") == "ledger ann"
   })
 }
 
@@ -211,20 +169,5 @@ test "of two duplicates of a copy, one is checked in and the other reviewed" wit
     }
 
     expect reviews().map(review => review_files(review)) == [expected.sorted()]
-  })
-}
-
-test "a check-in keeps each folder's mode, even the client's own" with scenarios {
-  with_office(() => {
-    main_host().edit_disk(disk => disk.ignores_modes = true)  // as for root
-    modes = [0o2770, 0o750, 0o555, 0o2550]
-    (top, below) = (each(modes), each(modes))
-    set_mode("office/acme", top)
-    set_mode("office/acme/2026", below)
-    _ = succeed(ann_checks_out)
-    write_file("ann/acme/2026/vat", "vat ann")
-    result = run_command("checkin ann/acme")
-    expect (result.exit_code, result.stderr) == (if below & 0o222 == 0 { 4 } else { 0 }, "")
-    expect (mode_of("office/acme"), mode_of("office/acme/2026")) == (top, below)
   })
 }
