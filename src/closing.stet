@@ -9,7 +9,7 @@ import unix { Process }
 import ./contents { Contents }
 import ./desk { Desk }
 import ./messages { Refused }
-import ./office { Office, read_record, records_folder }
+import ./office { Office, find_record, records_folder }
 import ./staff
 import ./trees
 
@@ -21,8 +21,7 @@ Orders is Json { is_saved = true }
 fn orders_file(client: Str) -> Text { "{records_folder(client)}/closing.json" }
 
 pub fn Orders.of(desk: Desk) -> Orders {
-  (records, path) = (desk.office.records, orders_file(desk.client))
-  if records.exists(path) { read_record<Orders>(records, path) } else { Orders {} }
+  find_record<Orders>(desk.office.records, orders_file(desk.client)) else Orders {}
 }
 
 pub fn forget_orders(desk: Desk) {

@@ -6,7 +6,9 @@ import json
 import ./as_lent { AsLent, Secrets }
 import ./claims { Claim, Ending, Ledger, Number, Refusal }
 import ./contents { Contents, Work }
-import ./office { Office, claim_file, create_record, ending_file, read_record, records_folder }
+import ./office {
+  Office, claim_file, create_record, ending_file, find_record, read_record, records_folder,
+}
 import ./replacing
 import ./review { rescue_name }
 import ./staff
@@ -114,54 +116,55 @@ pub fn Desk.withdraw(edit self, token: Str) {
   }
 }
 
-// A list records what a claim's copy held when it was taken, when it was checked in, or when it
-// last went to a review after the claim had ended. That one is filed under the latest adoption of
-// the copy's work, if there has been one, which shows whether it came before or after.
-pub type ListKind = taken | returned | reviewed
+// The lists that a claim may have. A case's name is part of its file's.
+pub type ListKind =
+  | taken     // what its copy held at the checkout
+  | returned  // what that held at the check-in
+  // what that held when it last went to a review, after the claim had ended. It's filed under the
+  // latest adoption of the copy's work, if there has been one, which shows which came first.
+  | reviewed
+  | adopted  // the work that it brought in, if it's an adoption
+  | private  // what was private at the checkout, if anything was
 
-pub fn Desk.has_list(self, made: Claim, kind: ListKind) -> Bool {
-  @office.records.exists(@list_file(made.token, kind.name))
+// Those that list all of a copy's contents.
+pub type ContentsKind = ListKind where it is :taken | :returned | :reviewed
+
+pub fn Desk.list(self, made: Claim, kind: ContentsKind) -> Contents {
+  read_record<Contents>(@office.records, @list_file(made.token, kind))
 }
 
-pub fn Desk.list(self, made: Claim, kind: ListKind) -> Contents {
-  read_record<Contents>(@office.records, @list_file(made.token, kind.name))
+pub fn Desk.find_list(self, made: Claim, kind: ContentsKind) -> Contents? {
+  find_record<Contents>(@office.records, @list_file(made.token, kind))
 }
 
-pub fn Desk.save_list(self, made: Claim, kind: ListKind, held: Contents) {
-  staff.save(@office.records, @list_file(made.token, kind.name), json.encode(held))
+pub fn Desk.save_list(self, made: Claim, kind: ContentsKind, held: Contents) {
+  staff.save(@office.records, @list_file(made.token, kind), json.encode(held))
 }
 
 // Returns what an adoption brought in. One that an earlier release made has no record of it.
 pub fn Desk.adopted_work(self, adoption: Claim) -> Work {
-  path = @list_file(adoption.token, "adopted")
-  if @office.records.exists(path) { read_record<Work>(@office.records, path) } else { Work {} }
+  find_record<Work>(@office.records, @list_file(adoption.token, :adopted)) else Work {}
 }
 
 pub fn Desk.save_adopted_work(self, adoption: Claim, work: Work) {
-  staff.save(@office.records, @list_file(adoption.token, "adopted"), json.encode(work))
+  staff.save(@office.records, @list_file(adoption.token, :adopted), json.encode(work))
 }
 
 pub fn Desk.save_as_lent(self, token: Str, lent: AsLent) {
   if lent.private.is_empty() { return }
-  staff.save(@office.records, @list_file(token, "private"), json.encode(lent))
+  staff.save(@office.records, @list_file(token, :private), json.encode(lent))
 }
 
 // Returns what was private in the copy whose work this claim is about.
 pub fn Desk.secrets(self, number: Number) -> Secrets {
-  path = @list_file(@ledger.lent_under(number).token, "private")
-  lent = if @office.records.exists(path) {
-    read_record<AsLent>(@office.records, path)
-  } else {
-    AsLent {}
-  }
-
-  Secrets.new(lent, @office_copy())
+  path = @list_file(@ledger.lent_under(number).token, :private)
+  Secrets.new(find_record<AsLent>(@office.records, path) else AsLent {}, @office_copy())
 }
 
 // A list is named by the token, so that a run that fails to make its claim can't overwrite
 // another's.
-fn Desk.list_file(self, token: Str, kind: Str) -> Text {
-  "{records_folder(@client)}/lists/{token}.{kind}.json"
+fn Desk.list_file(self, token: Str, kind: ListKind) -> Text {
+  "{records_folder(@client)}/lists/{token}.{kind.name}.json"
 }
 
 // Makes a folder among the records that's as private as the client's own, has `fill` fill it, syncs

@@ -64,6 +64,11 @@ pub fn read_record<T: Json + Owned>(folder: io.Folder, path: Str) -> T {
   }
 }
 
+// Returns none only if there's no such file. One that can't be read or understood is a failure.
+pub fn find_record<T: Json + Owned>(folder: io.Folder, path: Str) -> T? {
+  if folder.exists(path) { read_record<T>(folder, path) } else { none }
+}
+
 // Fails with :exists if the name is taken. `save_new` alone won't do, since it drafts under a fixed
 // name that only a lock protects. Where locks don't work, one run could publish another's draft.
 pub fn create_record(folder: io.Folder, path: Str, text: Str) {

@@ -31,7 +31,7 @@ pub fn inspect(desk: Desk, into: io.Folder, name: Str) -> Number {
 
   for made in [record.made] + desk.ledger.adoptions_from(record.made.number) {
     known = known.after(desk.adopted_work(made))
-    if desk.has_list(made, :reviewed) { known.reviewed = desk.list(made, :reviewed) }
+    if desk.find_list(made, :reviewed) is some(reviewed) { known.reviewed = reviewed }
   }
 
   // Most old copies are as they were recorded, and then the office copy needn't be read.

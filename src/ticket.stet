@@ -2,7 +2,7 @@
 import io
 import json { Json }
 import ./claims { Number }
-import ./office { read_record }
+import ./office { find_record }
 import ./trees { ticket_name }
 
 pub data Ticket { client: Text, number: Number, token: Text }
@@ -13,6 +13,4 @@ pub fn Ticket.save_in(self, folder: io.Folder) {
   folder.save_new(ticket_name, json.encode(self), mode: 0o444)
 }
 
-pub fn Ticket.found_in(folder: io.Folder) -> Ticket? {
-  if folder.exists(ticket_name) { read_record<Ticket>(folder, ticket_name) } else { none }
-}
+pub fn Ticket.found_in(folder: io.Folder) -> Ticket? { find_record<Ticket>(folder, ticket_name) }
