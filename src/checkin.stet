@@ -4,6 +4,7 @@ import ./claims { Record }
 import ./closing
 import ./compare { Comparison, Sides }
 import ./contents { Contents }
+import ./copy_history { CopyHistory }
 import ./desk { Desk }
 import ./manifest { Manifest, open_files, waiting_work }
 import ./messages { Refused, history_line, holding, shown }
@@ -40,16 +41,8 @@ pub fn check_in(office: Office, path: Path) -> Outcome {
   }
 
   returned = scan_returned(returned_copy)
-  adoptions = desk.ledger.adoptions_from(ticket.number)
-  was_checked_in = record.ending is some(:checked_in(_))
-  recorded = desk.list(record.made, if was_checked_in { :returned } else { :taken })
-  var handed_in = copy recorded
-  for adoption in adoptions { handed_in.apply(desk.adopted_work(adoption)) }
-
-  // Only files are adopted, so after that the list of folders is out of date.
-  has_late_work = handed_in.files != recorded.files
-  is_same = if has_late_work { handed_in.files == returned.files } else { recorded == returned }
-  if was_checked_in and is_same {
+  history = CopyHistory.of(desk, record, with_reviews: false)
+  if history.has_nothing_new(returned) {
     line = "Claim {ticket.number} is already checked in, and this copy has nothing new."
     return Outcome {
       lines: [line] + kept_line(desk, ticket.number),
@@ -57,13 +50,8 @@ pub fn check_in(office: Office, path: Path) -> Outcome {
     }
   }
 
+  comparison = Comparison.new(history.sides(desk, returned))
   office_copy = desk.office_copy()
-  base = if was_checked_in { desk.list(record.made, :taken) } else { recorded }
-  in_office = trees.scan(office_copy)
-  closed = closing.closed_folders(desk, in_office)
-  var sides = Sides { base, office: in_office, returned, closed }
-  if was_checked_in or has_late_work { sides = sides.after_check_in(handed_in) }
-  comparison = Comparison.new(sides)
   is_current = record.ending is none
   preface = if is_current { checked_in_preface(desk, record) } else { ended_preface(desk, record) }
   files = open_files(comparison, are_applied: is_current)
@@ -97,7 +85,7 @@ pub fn check_in(office: Office, path: Path) -> Outcome {
   } else {
     // The list lets this copy be replaced, so it has to wait until the review is there.
     set_aside(edit desk, prepared)
-    desk.save_list(adoptions.last() else record.made, :reviewed, comparison.sides.returned)
+    copy_history.note_review(desk, record.made, comparison.sides.returned)
   }
 
   changes = review.listing(comparison, [:conflicting, :safe_to_adopt])

@@ -8,6 +8,7 @@ import io
 import system
 import ./checkin
 import ./claims { Claim, Number, Record }
+import ./copy_history { CopyHistory }
 import ./desk { Desk }
 import ./messages { Damaged, Refused }
 import ./review { rescue_name }
@@ -24,17 +25,9 @@ pub fn inspect(desk: Desk, into: io.Folder, name: Str) -> Number {
     else fail Refused { message: "{into.name_of(name)} isn't an earlier copy of {desk.client}" }
 
   held = checkin.scan_returned(into.subfolder(name))
-  was_checked_in = record.ending is some(:checked_in(_))
-  var known = Known {
-    recorded: desk.list(record.made, if was_checked_in { :returned } else { :taken }),
-  }
+  var known = CopyHistory.of(desk, record, with_reviews: true).known
 
-  for made in [record.made] + desk.ledger.adoptions_from(record.made.number) {
-    known = known.after(desk.adopted_work(made))
-    if desk.find_list(made, :reviewed) is some(reviewed) { known.reviewed = reviewed }
-  }
-
-  // Most old copies are as they were recorded, and then the office copy needn't be read.
+  // Most old copies are as they were handed in, and then the office copy needn't be read.
   if not known.unreturned(held).is_empty() { known.office = trees.scan(desk.office_copy()) }
   if known.unreturned(held).first() is some(path) {
     problem = "has work that was never checked in, such as {path}"

@@ -10,16 +10,16 @@ const versions: [Str?] = [none, "a", "b"]
 test "a version is unreturned unless it was recorded or reviewed, or the office has it" {
   held = each(versions)
   (recorded, reviewed, office) = (each(versions), each(versions), each(versions))
-  known = Known { recorded: folder(recorded), reviewed: folder(reviewed), office: folder(office) }
+  known = Known { handed_in: folder(recorded), reviewed: folder(reviewed), office: folder(office) }
   expect known.unreturned(folder(held))
     == if held == recorded or held == reviewed or held == office { [] } else { ["ledger"] }
 }
 
 test "an office copy that hasn't been looked at doesn't excuse a deletion" {
-  expect Known { recorded: folder("a") }.unreturned(folder(none)) == ["ledger"]
+  expect Known { handed_in: folder("a") }.unreturned(folder(none)) == ["ledger"]
 }
 
 test "an empty folder isn't work" {
   held = Contents { ..folder("a"), folders: Set.of(["2027"]) }
-  expect Known { recorded: folder("a") }.unreturned(held).is_empty()
+  expect Known { handed_in: folder("a") }.unreturned(held).is_empty()
 }
