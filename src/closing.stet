@@ -6,11 +6,11 @@ import file_details
 import io
 import json { Json }
 import unix { Process }
+import ./access/staff
 import ./contents { Contents }
 import ./desk { Desk }
 import ./messages { Refused }
 import ./office { Office, find_record, records_folder }
-import ./staff
 import ./trees
 
 // Says for each folder's path whether it's to be closed, or open.

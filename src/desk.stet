@@ -3,7 +3,9 @@
 import codec
 import io
 import json
-import ./as_lent { AsLent, Secrets }
+import ./access/permissions
+import ./access/privacy { PrivateList, Secrets }
+import ./access/staff
 import ./claims { Claim, Ending, Ledger, Number, Refusal }
 import ./contents { Contents, Work }
 import ./office {
@@ -11,7 +13,6 @@ import ./office {
 }
 import ./replacing
 import ./review { rescue_name }
-import ./staff
 import ./trees
 
 // `reviews` names the review folders that were published in this turn, and `kept_for` the claim
@@ -150,7 +151,7 @@ pub fn Desk.save_adopted_work(self, adoption: Claim, work: Work) {
   staff.save(@office.records, @list_file(adoption.token, :adopted), json.encode(work))
 }
 
-pub fn Desk.save_as_lent(self, token: Str, lent: AsLent) {
+pub fn Desk.save_private_list(self, token: Str, lent: PrivateList) {
   if lent.private.is_empty() { return }
   staff.save(@office.records, @list_file(token, :private), json.encode(lent))
 }
@@ -158,7 +159,7 @@ pub fn Desk.save_as_lent(self, token: Str, lent: AsLent) {
 // Returns what was private in the copy whose work this claim is about.
 pub fn Desk.secrets(self, number: Number) -> Secrets {
   path = @list_file(@ledger.lent_under(number).token, :private)
-  Secrets.new(find_record<AsLent>(@office.records, path) else AsLent {}, @office_copy())
+  Secrets.new(find_record<PrivateList>(@office.records, path) else PrivateList {}, @office_copy())
 }
 
 // A list is named by the token, so that a run that fails to make its claim can't overwrite
@@ -172,7 +173,7 @@ fn Desk.list_file(self, token: Str, kind: ListKind) -> Text {
 pub fn Desk.fill_scratch(self, fill: fn(Str) fails io.Error) -> Text {
   scratch = @new_scratch_path()
   {
-    trees.make_folder_like(@office_copy(), @office.records, scratch)
+    permissions.make_folder_like(@office_copy(), @office.records, scratch)
     fill(scratch)
     @office.records.sync_tree(scratch)
   } catch failure {

@@ -3,7 +3,7 @@ import codec
 import file_details
 import io
 import unix { Process }
-import ./as_lent
+import ./access/privacy
 import ./claims { Claim, Number, Refusal }
 import ./desk { Desk }
 import ./messages { Refused }
@@ -73,8 +73,8 @@ fn draft_and_claim(edit desk: Desk, delivery: Delivery, holder: Str) -> Claim {
   ticket = Ticket { client: desk.client, number: desk.ledger.next_number(), token }
   taken = delivery.draft(draft => {
     ticket.save_in(draft)
-    (copied, lent) = as_lent.copy_out(desk.office.folder, desk.client, draft)
-    desk.save_as_lent(token, lent)
+    (copied, lent) = privacy.copy_out(desk.office.folder, desk.client, draft)
+    desk.save_private_list(token, lent)
     copied
   })
 

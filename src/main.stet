@@ -5,6 +5,7 @@ import io
 import settings
 import system
 import unix { FileControl, Process }
+import ./access/staff
 import ./adopt { Choices }
 import ./checkin
 import ./claims
@@ -15,7 +16,6 @@ import ./messages { Damaged, Refused, holding, shown }
 import ./office { Office }
 import ./replacing
 import ./root { Root }
-import ./staff
 import ./status
 import ./ticket { Ticket }
 

@@ -11,10 +11,10 @@
 import io
 import json { Json }
 import unix
+import ./access/staff
 import ./claims { Claim, Ending, Ledger }
 import ./messages { Damaged, Refused }
 import ./root { Root, records_name, replaced_name, reviews_name }
-import ./staff
 import ./trees
 
 // These paths, and the others that this module gives, are relative to .books.

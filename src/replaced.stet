@@ -2,11 +2,11 @@
 // so a program that has one open goes on writing to it.
 import file_details
 import io
+import ./access/permissions
 import ./claims { Number }
 import ./contents { parents }
 import ./desk { Desk }
 import ./late_edits { Remains }
-import ./trees
 
 // Takes the replaced files out of the sifted old copy at `path`, which is among the records. If it
 // has nothing else, it goes as it is, and so its folders shut out the same people as before.
@@ -40,7 +40,7 @@ fn Draft.of(desk: Desk, old_copy: Str, files: [Text]) -> Draft? {
     folders = Set.of(files.flat_map(file => parents(file)))
     for folder in folders {
       model = records.subfolder("{old_copy}/{folder}")
-      trees.make_folder_like(model, records, "{scratch}/{folder}")
+      permissions.make_folder_like(model, records, "{scratch}/{folder}")
     }
 
     for file in files {

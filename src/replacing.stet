@@ -10,6 +10,8 @@
 // the check-in or forget it. An adoption is a check-in too.
 import io
 import json { Json }
+import ./access/permissions
+import ./access/staff
 import ./adoption { Adoption }
 import ./claims { Number }
 import ./closing
@@ -21,7 +23,6 @@ import ./office { pending_folder, read_record }
 import ./replaced
 import ./review { Review, rescue_name, spare_left_name }
 import ./root { Root, replaced_folder }
-import ./staff
 import ./staging
 import ./ticket { Ticket }
 import ./trees
@@ -128,7 +129,7 @@ fn prepare(
     is_adoption = adopting is not none
     staging.build(desk, comparison, review, orders, "{scratch}/tree", is_adoption)
     if not review.conflicts().is_empty() {
-      trees.make_folder_like(review.office_copy, records, "{scratch}/review")
+      permissions.make_folder_like(review.office_copy, records, "{scratch}/review")
       review.write(records.subfolder("{scratch}/review"))
     }
 

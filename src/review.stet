@@ -10,14 +10,14 @@ import file_details
 import io
 import json
 import sha256
-import ./as_lent { Secrets }
+import ./access/permissions
+import ./access/privacy { Secrets }
+import ./access/staff
 import ./compare { Comparison, Sides, Verdict, change }
 import ./contents { Contents, Digest, parents }
 import ./manifest { Manifest, OpenFile, manifest_name }
 import ./messages { shown }
-import ./privacy
 import ./root { Root }
-import ./staff
 import ./trees { Source }
 
 const safe_part = "safe-to-adopt"
@@ -107,8 +107,13 @@ pub fn Review.write(self, folder: io.Folder) {
   for path in conflicts {
     if not @returned.has(path) { continue }
     place = "{returned_part}/{path}"
-    above = privacy.barriers(folder, place.cut_last('/').0)
-    privacy.restrict(folder, place, above, privacy.barriers(@source.folder, @source.places[path]))
+    above = permissions.barriers(folder, place.cut_last('/').0)
+    permissions.restrict(
+      folder,
+      place,
+      above,
+      permissions.barriers(@source.folder, @source.places[path]),
+    )
   }
 }
 
@@ -137,7 +142,7 @@ fn Review.mirror_folder(self, path: Str, to: io.Folder) {
   if to.exists(path) { return }
   if @office.folders.has(path) {
     model = @office_copy.subfolder(path)
-    trees.make_folder_like(model, to, path) catch io.Error { reason: :denied, .. } {
+    permissions.make_folder_like(model, to, path) catch io.Error { reason: :denied, .. } {
       // This user isn't in the folder's group, so others get only what everyone has in the office.
       bits = file_details.metadata_of(model).mode
       everyone = bits & (bits >> 3) & 0o7

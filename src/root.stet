@@ -2,8 +2,8 @@
 // lead out of an open folder, so the two subfolders that it does lend can't reach an office copy.
 import file_details
 import io
-import ./privacy
-import ./staff
+import ./access/permissions
+import ./access/staff
 
 pub const records_name = ".books"
 pub const reviews_name = "_reviews"
@@ -54,8 +54,8 @@ pub fn Root.keep_review(self, name: Str, client: Str, number: Int) -> Bool {
 
   has_way(() => {
     staff.make_folders(@folder, "{replaced_name}/{client}")
-    above = privacy.barriers(@folder, "{replaced_name}/{client}")
-    privacy.restrict(@reviews(), name, above, privacy.barriers(@folder, reviews_name))
+    above = permissions.barriers(@folder, "{replaced_name}/{client}")
+    permissions.restrict(@reviews(), name, above, permissions.barriers(@folder, reviews_name))
     @folder.rename_new("{reviews_name}/{name}", "{replaced_folder(client, number)}-review")
   })
 }

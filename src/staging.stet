@@ -1,12 +1,13 @@
 // Builds the next office copy beside the present one.
 import file_details
 import io
+import ./access/permissions
+import ./access/staff
 import ./closing { Orders }
 import ./compare { Comparison }
 import ./desk { Desk }
 import ./review { Review }
 import ./root { Root }
-import ./staff
 import ./trees { Source }
 
 // Makes the folder `tree` among the records, with the two copies' merge in it. It isn't synced.
@@ -20,13 +21,13 @@ pub fn build(
 ) {
   (records, office_copy) = (desk.office.records, desk.office_copy())
   (before, merged) = (comparison.sides.office, comparison.merged())
-  trees.make_folder_like(office_copy, records, tree)
+  permissions.make_folder_like(office_copy, records, tree)
   next = records.subfolder(tree)
 
   folders = merged.folders.keys().sorted()
   for path in folders {
     if before.folders.has(path) {
-      trees.make_folder_like(office_copy.subfolder(path), next, path)
+      permissions.make_folder_like(office_copy.subfolder(path), next, path)
     } else {
       staff.make_folders(next, path, durable: false)
       review.secrets.restore_folder(next, path)

@@ -5,10 +5,8 @@ import file_details
 import io
 import sha256
 import system
-import unix { FileControl, FileInfo }
-import ./as_lent { Secrets }
+import ./access/privacy { Secrets }
 import ./contents { Contents, Digest }
-import ./privacy { access_acl }
 import ./root { Root }
 
 // A checked-out copy names its claim in this file, which isn't one of the client's.
@@ -85,49 +83,6 @@ fn copy_file(source: io.File, to: io.Folder, path: Str, access: Access) -> Diges
   file_details.set_metadata(target, modified: details.modified)
   target.close()
   digest
-}
-
-// Makes a folder with the group, mode, ACLs and user attributes of `model`, except that its owner
-// can always fill it.
-pub fn make_folder_like(model: io.Folder, parent: io.Folder, path: Str) {
-  parent.make_folders(path, durable: false)
-  made = parent.subfolder(path)
-  if not file_details.copy_permissions(model, made) { fail model.error("", :denied) }
-  file_details.set_metadata(made, mode: (file_details.metadata_of(model).mode & 0o7777) | 0o700)
-
-  // `copy_permissions` leaves out the default ACL, which decides who may use the folder's new
-  // files. Setting an empty one removes any that was inherited.
-  if attribute_names(made).has(default_acl) { set_attribute(made, default_acl, empty_acl) }
-  for name in attribute_names(model) {
-    if name != default_acl and not name.starts_with("user.") { continue }
-    match FileInfo.get_attribute(model.handle, name) {
-      :ok(value) => set_attribute(made, name, value)
-      :failed(reason) => fail model.error("", reason)
-    }
-  }
-}
-
-const default_acl = "system.posix_acl_default"
-const empty_acl: [u8; 4] = [2, 0, 0, 0]
-
-fn attribute_names(folder: io.Folder) -> List<Text> {
-  names = file_details.attributes(folder) catch io.Error { reason: :unsupported, .. } { [] }
-  names.map(name => system.decode_file_name(name))
-}
-
-fn set_attribute(folder: io.Folder, name: Str, value: [u8]) {
-  if FileControl.set_attribute(folder.handle, name, value) is :failed(reason) {
-    fail folder.error("", reason)
-  }
-}
-
-// An empty `acl` removes any that was inherited. `top` and `path` name it in a failure.
-pub fn set_access_acl(made: system.OpenFile, top: io.Folder, path: Str, acl: [u8]) {
-  match FileControl.set_attribute(made, access_acl, if acl.is_empty() { empty_acl } else { acl }) {
-    :done => {}
-    :failed(:unsupported) if acl.is_empty() => {}
-    :failed(reason) => fail top.error(path, reason)
-  }
 }
 
 // Removes scratch work. What's left does no harm, so a failure is only reported.

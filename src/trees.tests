@@ -1,4 +1,5 @@
 import system { FakeDisk }
+import unix { FileControl, FileInfo }
 
 with Fs, Disk, FileInfo, FileControl = FakeDisk.new()
 
@@ -43,19 +44,6 @@ test "a link is refused, and not followed" {
   folder = sample()
   file_details.make_symlink_below(folder, "shortcut", "2026/vat.csv")
   expect scan(folder) fails io.Error { reason: :link, path: "from/shortcut", .. }
-}
-
-// The fake disk has no default ACLs, so test/acl.py tries those.
-test "a folder that's made like another has its mode and attributes" {
-  root = sample()
-  model = root.subfolder("2026")
-  file_details.set_metadata(model, mode: 0o2750)
-  set_attribute(model, "user.tag", "closed")
-
-  make_folder_like(model, root, "made")
-  made = root.subfolder("made")
-  expect file_details.metadata_of(made).mode == 0o2750
-  expect FileInfo.get_attribute(made.handle, "user.tag") == :ok(copy "closed".bytes)
 }
 
 test "tidying removes read-only folders too" {

@@ -1,7 +1,7 @@
 // These tests run the real main, and look at who can read what a review holds, or held.
 import server/scenarios { main_host, remove_file, run_command, write_file }
-import ./contents
-import ./helpers {
+import ../contents
+import ../helpers {
   ann_checks_out, ann_comes_back, interrupt, mode_of, move, on_disk, readers, reviews,
   revoked_review, set_mode, succeed, with_office,
 }

@@ -5,7 +5,7 @@ import codec
 import file_details
 import io
 import unix { Process }
-import ./contents { parents }
+import ../contents { parents }
 
 // Returns the group that something new at `path` should have, unless it gets that by itself.
 fn group_for(top: io.Folder, path: Str) -> Int? {

@@ -1,11 +1,14 @@
-// A file may be private only because of a folder above it. This keeps it so when it goes elsewhere.
-import file_details
+// Reads, compares and sets the owners, modes and ACLs of files and folders. Which ones a client's
+// files should get is decided in privacy.stet.
+import file_details { Opened }
 import io
 import system
-import unix { FileInfo }
-import ./contents { parents }
+import unix { FileControl, FileInfo }
+import ../contents { parents }
 
-pub const access_acl = "system.posix_acl_access"
+const access_acl = "system.posix_acl_access"
+const default_acl = "system.posix_acl_default"
+const empty_acl: [u8; 4] = [2, 0, 0, 0]
 
 type Id = Int where 0 <= it < 0xffff_ffff
 type Mode = Int where 0 <= it <= 0o7777
@@ -84,7 +87,8 @@ pub fn Permissions.narrowed_for(self, others: [Permissions]) -> Int {
   mode
 }
 
-// Returns the barriers on the way from `top` to a file or a folder, ending with its own.
+// A file may be private only because of a folder above it. This returns the barriers on the way
+// from `top` to a file or a folder, ending with its own.
 pub fn barriers(top: io.Folder, path: Str) -> List<Permissions> {
   [Permissions.at(top, "")] + (parents(path) + [path]).map(step => Permissions.at(top, step))
 }
@@ -95,4 +99,59 @@ pub fn restrict(top: io.Folder, path: Str, above: [Permissions], former: [Permis
   own = Permissions.at(top, path)
   mode = own.narrowed_for(former.filter(was => not above.any(now => now.covers(was))))
   if mode != own.mode { file_details.set_metadata(top, path, mode: mode) }
+}
+
+// Gives these permissions, but with `mode`, to something that was just made. If this user can't
+// give it their group, only its owner gets in. `top` and `path` name it in a failure.
+pub fn Permissions.give_to(self, made: system.OpenFile, top: io.Folder, path: Str, mode: Int) {
+  file_details.set_metadata(made, mode: mode & 0o700)
+  file_details.set_metadata(made, group: @group) catch io.Error { reason: :denied, .. } { return }
+  set_access_acl(made, top, path, @acl)
+  file_details.set_metadata(made, mode: mode)
+  @give_owner_to(made)
+}
+
+// Only root can give a file away, so for anyone else this does nothing.
+pub fn Permissions.give_owner_to(self, made: any Opened) {
+  _ = file_details.set_metadata(made, user: @user) catch io.Error { reason: :denied, .. } {}
+}
+
+// An empty `acl` removes any that was inherited.
+fn set_access_acl(made: system.OpenFile, top: io.Folder, path: Str, acl: [u8]) {
+  match FileControl.set_attribute(made, access_acl, if acl.is_empty() { empty_acl } else { acl }) {
+    :done => {}
+    :failed(:unsupported) if acl.is_empty() => {}
+    :failed(reason) => fail top.error(path, reason)
+  }
+}
+
+// Makes a folder with the group, mode, ACLs and user attributes of `model`, except that its owner
+// can always fill it.
+pub fn make_folder_like(model: io.Folder, parent: io.Folder, path: Str) {
+  parent.make_folders(path, durable: false)
+  made = parent.subfolder(path)
+  if not file_details.copy_permissions(model, made) { fail model.error("", :denied) }
+  file_details.set_metadata(made, mode: (file_details.metadata_of(model).mode & 0o7777) | 0o700)
+
+  // `copy_permissions` leaves out the default ACL, which decides who may use the folder's new
+  // files. Setting an empty one removes any that was inherited.
+  if attribute_names(made).has(default_acl) { set_attribute(made, default_acl, empty_acl) }
+  for name in attribute_names(model) {
+    if name != default_acl and not name.starts_with("user.") { continue }
+    match FileInfo.get_attribute(model.handle, name) {
+      :ok(value) => set_attribute(made, name, value)
+      :failed(reason) => fail model.error("", reason)
+    }
+  }
+}
+
+fn attribute_names(folder: io.Folder) -> List<Text> {
+  names = file_details.attributes(folder) catch io.Error { reason: :unsupported, .. } { [] }
+  names.map(name => system.decode_file_name(name))
+}
+
+fn set_attribute(folder: io.Folder, name: Str, value: [u8]) {
+  if FileControl.set_attribute(folder.handle, name, value) is :failed(reason) {
+    fail folder.error("", reason)
+  }
 }

@@ -1,7 +1,7 @@
 // These tests run the real main as someone whose own group isn't the staff's.
 import file_details
 import server/scenarios { main_host, remove_file, run_command, write_file }
-import ./helpers { ann_checks_out, ann_comes_back, move, on_disk, race, succeed, with_office }
+import ../helpers { ann_checks_out, ann_comes_back, move, on_disk, race, succeed, with_office }
 
 const staff = 5000
 

@@ -1,26 +1,25 @@
 // Remembers what was private when a client was lent. By the time that the copy comes back, the
 // office may have moved it, deleted it or opened it up.
-import file_details { Opened }
+import file_details
 import io
 import json { Json }
-import system
 import unix { Process }
-import ./contents { Contents, parents }
-import ./privacy { Permissions }
-import ./trees
+import ../contents { Contents, parents }
+import ../trees
+import ./permissions { Permissions }
 
 // Has the files and folders that shut someone out, by their paths. The client's own folder is "".
-pub data AsLent { private: Map<Text, Permissions> = Map() }
+pub data PrivateList { private: Map<Text, Permissions> = Map() }
 
-pub AsLent is Json { is_saved = true }
+pub PrivateList is Json { is_saved = true }
 
 // Copies a client into an empty folder, and returns what it wrote there and which of it is private.
 // What only shuts out those whom the office's folder does isn't.
-pub fn copy_out(office: io.Folder, client: Str, to: io.Folder) -> (Contents, AsLent) {
+pub fn copy_out(office: io.Folder, client: Str, to: io.Folder) -> (Contents, PrivateList) {
   office_copy = office.subfolder(client)
   (outer, top) = (Permissions.at(office, ""), Permissions.at(office_copy, ""))
   above = [outer, top]
-  var lent = AsLent {}
+  var lent = PrivateList {}
   if not outer.covers(top) { lent.private[""] = top }
   taken = trees.copy_all(office_copy, to, :as_source, (path, file) => {
     lent.note(path, Permissions.of(file.handle, office_copy, path), above)
@@ -30,7 +29,7 @@ pub fn copy_out(office: io.Folder, client: Str, to: io.Folder) -> (Contents, AsL
   (taken, lent)
 }
 
-fn AsLent.note(edit self, path: Str, found: Permissions, above: [Permissions]) {
+fn PrivateList.note(edit self, path: Str, found: Permissions, above: [Permissions]) {
   if not above.any(barrier => barrier.covers(found)) { @private[path] = found }
 }
 
@@ -39,7 +38,7 @@ fn AsLent.note(edit self, path: Str, found: Permissions, above: [Permissions]) {
 pub type Secrets { private: Map<Text, Permissions>, staff: Int }
 
 // Leaves out what the client's folder now sees to, since a review's folder is like that one.
-pub fn Secrets.new(take lent: AsLent, office_copy: io.Folder) -> Secrets {
+pub fn Secrets.new(take lent: PrivateList, office_copy: io.Folder) -> Secrets {
   top = Permissions.at(office_copy, "")
   lent.private.retain((_, former) => not stands_in_for(top, former, top.group))
   Secrets { private: lent.private, staff: top.group }
@@ -55,7 +54,7 @@ fn stands_in_for(now: Permissions, former: Permissions, staff: Int) -> Bool {
 // Gives a new, empty folder the permissions that it was lent with, if it was private.
 pub fn Secrets.restore_folder(self, top: io.Folder, path: Str) {
   if @private.get(path) is some(former) and not former.is_file {
-    restore(top.subfolder(path).handle, top, path, former, former.mode | 0o700)
+    former.give_to(top.subfolder(path).handle, top, path, former.mode | 0o700)
   }
 }
 
@@ -65,23 +64,7 @@ pub fn Secrets.has_file(self, path: Str) -> Bool { @private.get(path)?.is_file =
 pub fn Secrets.restore_file(self, file: io.File, top: io.Folder, path: Str) {
   require @has_file(path)
 
-  restore(file.handle, top, path, @private[path], @private[path].mode & 0o777)
-}
-
-// If this user can't give it its former group, only its owner gets in.
-fn restore(made: system.OpenFile, top: io.Folder, path: Str, former: Permissions, mode: Int) {
-  file_details.set_metadata(made, mode: mode & 0o700)
-  file_details.set_metadata(made, group: former.group) catch io.Error { reason: :denied, .. } {
-    return
-  }
-
-  trees.set_access_acl(made, top, path, former.acl)
-  file_details.set_metadata(made, mode: mode)
-  give_back(made, former)
-}
-
-fn give_back(made: any Opened, former: Permissions) {
-  _ = file_details.set_metadata(made, user: former.user) catch io.Error { reason: :denied, .. } {}
+  @private[path].give_to(file.handle, top, path, @private[path].mode & 0o777)
 }
 
 // Narrows a file that's still empty, so that with its folders it shuts out whoever it did.
@@ -95,5 +78,5 @@ pub fn Secrets.narrow(self, file: io.File, top: io.Folder, path: Str) {
   lost = former.filter(was => not present.any(now => stands_in_for(now, was, @staff)))
   innermost = lost.last() else return
   file_details.set_metadata(file, mode: own.narrowed_for(lost))
-  give_back(file, innermost)
+  innermost.give_owner_to(file)
 }
