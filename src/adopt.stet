@@ -1,6 +1,7 @@
 // Adopts the work in a review.
 import codec
 import io
+import ./access/privacy { Privacy }
 import ./adoption { Adoption, Facts }
 import ./checkin { Outcome, kept_line }
 import ./claims { Refusal }
@@ -48,7 +49,7 @@ pub fn carry_out(office: Office, path: Path, holder: Str, choices: Choices) -> O
   heading = "{shown(client)}, claim {number}: {shown(holder)}, adopted from claim {origin}"
   listing = adoption.listing()
   office_copy = desk.office_copy()
-  (files, secrets) = (adoption.left(), desk.secrets(origin))
+  files = adoption.left()
   left = Review {
     name: review.left_name(client, number),
     report: review.report_of([heading], listing),
@@ -65,8 +66,7 @@ pub fn carry_out(office: Office, path: Path, holder: Str, choices: Choices) -> O
     office_copy,
     source,
     is_from_review: true,
-    root: office.root,
-    secrets,
+    privacy: Privacy.new(office.root, desk.client, desk.office_copy(), desk.private_list(origin)),
   }
 
   adopting = Adopting { token, review: found.name }

@@ -1,5 +1,6 @@
 // Takes a copy back. It's only ever read, so whatever happens here, the bookkeeper still has it.
 import io
+import ./access/privacy { Privacy }
 import ./claims { Record }
 import ./closing
 import ./compare { Comparison, Sides }
@@ -58,7 +59,6 @@ pub fn check_in(office: Office, path: Path) -> Outcome {
   work = waiting_work(comparison, are_applied: is_current)
   report = review.report_on(preface, comparison)
   source = Source { folder: returned_copy }
-  secrets = desk.secrets(ticket.number)
   prepared = Review {
     name: review.name_for(desk.client, ticket.number, report, comparison.sides),
     report,
@@ -75,8 +75,12 @@ pub fn check_in(office: Office, path: Path) -> Outcome {
     returned: comparison.sides.returned.files,
     office_copy,
     source,
-    root: office.root,
-    secrets,
+    privacy: Privacy.new(
+      office.root,
+      desk.client,
+      desk.office_copy(),
+      desk.private_list(ticket.number),
+    ),
   }
 
   if is_current {

@@ -4,7 +4,7 @@ import codec
 import io
 import json
 import ./access/permissions
-import ./access/privacy { PrivateList, Secrets }
+import ./access/privacy { PrivateList }
 import ./access/staff
 import ./claims { Claim, Ending, Ledger, Number, Refusal }
 import ./contents { Contents, Work }
@@ -151,15 +151,15 @@ pub fn Desk.save_adopted_work(self, adoption: Claim, work: Work) {
   staff.save(@office.records, @list_file(adoption.token, :adopted), json.encode(work))
 }
 
-pub fn Desk.save_private_list(self, token: Str, lent: PrivateList) {
-  if lent.private.is_empty() { return }
-  staff.save(@office.records, @list_file(token, :private), json.encode(lent))
+pub fn Desk.save_private_list(self, token: Str, list: PrivateList) {
+  if list.private.is_empty() { return }
+  staff.save(@office.records, @list_file(token, :private), json.encode(list))
 }
 
 // Returns what was private in the copy whose work this claim is about.
-pub fn Desk.secrets(self, number: Number) -> Secrets {
+pub fn Desk.private_list(self, number: Number) -> PrivateList {
   path = @list_file(@ledger.lent_under(number).token, :private)
-  Secrets.new(find_record<PrivateList>(@office.records, path) else PrivateList {}, @office_copy())
+  find_record<PrivateList>(@office.records, path) else PrivateList {}
 }
 
 // A list is named by the token, so that a run that fails to make its claim can't overwrite

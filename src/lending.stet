@@ -73,8 +73,8 @@ fn draft_and_claim(edit desk: Desk, delivery: Delivery, holder: Str) -> Claim {
   ticket = Ticket { client: desk.client, number: desk.ledger.next_number(), token }
   taken = delivery.draft(draft => {
     ticket.save_in(draft)
-    (copied, lent) = privacy.copy_out(desk.office.folder, desk.client, draft)
-    desk.save_private_list(token, lent)
+    (copied, private) = privacy.copy_out(desk.office.folder, desk.client, draft)
+    desk.save_private_list(token, private)
     copied
   })
 
@@ -116,7 +116,7 @@ pub fn copy_read_only(office: Office, client: Str, into: Path) -> Text {
   desk = Desk.open(office, client)
   delivery = Delivery.open(office, into, "{client}-read-only")
   delivery.require_free()
-  _ = delivery.draft(draft => trees.copy_all(desk.office_copy(), draft, :read_only, (_, _) => {}))
+  _ = delivery.draft(draft => privacy.copy_read_only(desk.office_copy(), draft))
   delivery.finish()
   delivery.into.name_of(delivery.name)
 }

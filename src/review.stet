@@ -11,13 +11,12 @@ import io
 import json
 import sha256
 import ./access/permissions
-import ./access/privacy { Secrets }
+import ./access/privacy { Privacy }
 import ./access/staff
 import ./compare { Comparison, Sides, Verdict, change }
 import ./contents { Contents, Digest, parents }
 import ./manifest { Manifest, OpenFile, manifest_name }
 import ./messages { shown }
-import ./root { Root }
 import ./trees { Source }
 
 const safe_part = "safe-to-adopt"
@@ -35,8 +34,7 @@ pub data Review {
   office_copy: read io.Folder,
   source: read Source,  // of the returned versions
   is_from_review: Bool = false,
-  root: read Root,
-  secrets: read Secrets,
+  privacy: Privacy,
 }
 
 // The same findings get the same name, so bringing a copy back twice makes one review.
@@ -132,7 +130,7 @@ fn Review.keep(
   for path in paths {
     version = held.get(path) else continue
     for folder in parents(path) { @mirror_folder(folder, to) }
-    from.copy_version(path, version, to, :as_in_office(@root, @manifest.client, @secrets))
+    @privacy.copy_as_private(from, path, version, to)
   }
 }
 
@@ -152,7 +150,7 @@ fn Review.mirror_folder(self, path: Str, to: io.Folder) {
     staff.make_folders(to, path, durable: false)
 
     // A left review's files are narrowed instead.
-    if not @is_from_review { @secrets.restore_folder(to, path) }
+    if not @is_from_review { @privacy.restore_folder(to, path) }
   }
 
   mode = file_details.metadata_of(to.subfolder(path)).mode & 0o7777

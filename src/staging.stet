@@ -30,18 +30,20 @@ pub fn build(
       permissions.make_folder_like(office_copy.subfolder(path), next, path)
     } else {
       staff.make_folders(next, path, durable: false)
-      review.secrets.restore_folder(next, path)
+      review.privacy.restore_folder(next, path)
     }
   }
 
-  access = trees.Access.as_in_office(desk.office.root, desk.client, none)
-  adopted = trees.Access.as_in_office(desk.office.root, desk.client, review.secrets)
   unchanged = Source { folder: office_copy }
   for path, version in merged.files {
     if before.files.get(path) != version {
-      review.source.copy_version(path, version, next, if is_adoption { adopted } else { access })
+      if is_adoption {
+        review.privacy.copy_as_private(review.source, path, version, next)
+      } else {
+        review.privacy.copy_as_in_office(review.source, path, version, next)
+      }
     } else if not try_to_link(desk.office.root, "{desk.client}/{path}", "{tree}/{path}") {
-      unchanged.copy_version(path, version, next, access)
+      review.privacy.copy_as_in_office(unchanged, path, version, next)
     }
   }
 
@@ -51,7 +53,7 @@ pub fn build(
     stays = is_adoption or comparison.sides.is_in_closed_folder(path)
     if not stays or office_copy.stat(path)?.kind != :file { continue }
     if not try_to_link(desk.office.root, "{desk.client}/{path}", "{tree}/{path}") {
-      unchanged.copy_version(path, trees.digest_of(office_copy, path), next, access)
+      review.privacy.copy_as_in_office(unchanged, path, trees.digest_of(office_copy, path), next)
     }
   }
 

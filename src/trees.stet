@@ -1,23 +1,14 @@
 // Reads and copies folders of files. Everything goes through an open folder, so no link is
-// followed.
+// followed. Whoever asks for a copy creates its file, and so decides who may read it.
 import codec
 import file_details
 import io
 import sha256
 import system
-import ./access/privacy { Secrets }
 import ./contents { Contents, Digest }
-import ./root { Root }
 
 // A checked-out copy names its claim in this file, which isn't one of the client's.
 pub const ticket_name = ".books-ticket.json"
-
-// Who may use a file that `copy_file` makes.
-pub type Access =
-  | as_source
-  | read_only
-  // like that client's file of the same name, and no more open than any `secrets` allow
-  | as_in_office(root: read Root, client: Str, secrets: read Secrets?)
 
 // Hashes every file, whatever its size and times say.
 pub fn scan(folder: io.Folder) -> Contents { scan_entries(folder, folder.walk(enter: _ => true)) }
@@ -32,17 +23,15 @@ pub fn digest_of(folder: io.Folder, path: Str) -> Digest {
 }
 
 // Copies a whole tree into an empty folder, without syncing it, and returns what it wrote there.
-// `look` is shown each file that it reads.
+// `create` makes each file there, given its path, the original and that one's mode.
 pub fn copy_all(
   from: io.Folder,
   to: io.Folder,
-  access: Access,
-  look: fn(Str, io.File) fails io.Error,
+  create: fn(Str, io.File, Int) -> io.File fails io.Error,
 ) -> Contents {
   copied = survey(from, from.walk(enter: _ => true), path => {
     file = from.open(path)
-    look(path, file)
-    copy_file(file, to, path, access)
+    copy_file(file, to, path, mode => create(path, file, mode))
   })
 
   for path in copied.folders { to.make_folders(path, durable: false) }
@@ -53,32 +42,30 @@ pub fn copy_all(
 pub data Source { folder: read io.Folder, places: Map<Text, Text> = Map() }
 
 // Like `copy_file`, but fails if the file is no longer the one that was compared.
-pub fn Source.copy_version(self, path: Str, version: Digest, to: io.Folder, access: Access) {
+pub fn Source.copy_version(
+  self,
+  path: Str,
+  version: Digest,
+  to: io.Folder,
+  create: fn() -> io.File fails io.Error,
+) {
   place = @places.get(path) else path
-  if copy_file(@folder.open(place), to, path, access) != version {
+  if copy_file(@folder.open(place), to, path, _ => create()) != version {
     fail @folder.error(place, :changed)
   }
 }
 
 // Copies a file to a path in another folder, without syncing it, and returns the digest of the
 // bytes that it wrote. The modification time is kept for people to see.
-fn copy_file(source: io.File, to: io.Folder, path: Str, access: Access) -> Digest {
+fn copy_file(
+  source: io.File,
+  to: io.Folder,
+  path: Str,
+  create: fn(Int) -> io.File fails io.Error,
+) -> Digest {
   details = file_details.metadata_of(source)
   if path.cut_last('/') is (parent, some(_)) { to.make_folders(parent, durable: false) }
-  target = match access {
-    :as_source => to.create_new(path, none, details.mode & 0o777)
-    :read_only => to.create_new(path, none, details.mode & 0o555)
-    :as_in_office(root, client, _) => root.create_like("{client}/{path}", to, path)
-  }
-
-  if access is :as_in_office(root, client, some(secrets)) {
-    if secrets.has_file(path) and not root.has_file("{client}/{path}") {
-      secrets.restore_file(target, to, path)
-    }
-
-    secrets.narrow(target, to, path)
-  }
-
+  target = create(details.mode)
   digest = read_hashing(source, chunk => target.add(chunk))
   file_details.set_metadata(target, modified: details.modified)
   target.close()

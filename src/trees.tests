@@ -1,5 +1,6 @@
 import system { FakeDisk }
 import unix { FileControl, FileInfo }
+import ./access/privacy
 
 with Fs, Disk, FileInfo, FileControl = FakeDisk.new()
 
@@ -22,8 +23,13 @@ test "a scan has every file's digest and every folder, but not the ticket" {
 
 test "a copy holds the same, and a read-only one can't be written" (is_read_only: Bool) {
   (from, to) = (sample(), io.Folder.open_or_create("to"))
-  expect copy_all(from, to, if is_read_only { :read_only } else { :as_source }, (_, _) => {})
-    == scan(from)
+  copied = if is_read_only {
+    privacy.copy_read_only(from, to)
+  } else {
+    privacy.copy_out(io.Folder.open_to_read("."), "from", to).0
+  }
+
+  expect copied == scan(from)
   expect scan(to) == scan(from)
   expect file_details.metadata_in(to, "2026/vat.csv")?.mode
     == if is_read_only { 0o440 } else { 0o640 }
@@ -36,7 +42,7 @@ test "a file that changed after it was compared isn't passed off as that version
     "2026/vat.csv",
     digest_of_abc,
     to,
-    :as_source,
+    () => to.create_new("2026/vat.csv", none),
   ) fails io.Error { reason: :changed, .. }
 }
 
