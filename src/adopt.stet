@@ -1,17 +1,17 @@
 // Adopts the work in a review.
 import codec
 import io
-import ./access/privacy { Privacy }
 import ./adoption { Adoption, Facts }
 import ./checkin { Outcome, kept_line }
 import ./claims { Refusal }
 import ./closing
 import ./contents { Digest }
 import ./desk { Desk }
+import ./incoming { Incoming }
 import ./manifest { Manifest, manifest_name }
 import ./messages { Refused, shown }
 import ./office { Office, read_record }
-import ./replacing { Adopting }
+import ./replacing
 import ./review { Review }
 import ./root { Root }
 import ./trees { Source }
@@ -39,16 +39,15 @@ pub fn carry_out(office: Office, path: Path, holder: Str, choices: Choices) -> O
     fail Refused { message: "that review is about to be moved. Run adopt from outside it" }
   }
 
-  source = found.source()
-  for file, _ in adoption.facts.returned {
-    checkin.require_not_open(found.folder, source.places[file])
+  incoming = found.incoming(adoption.facts.returned)
+  for file, _ in incoming.versions {
+    checkin.require_not_open(found.folder, incoming.source.places[file])
   }
 
   (client, number, origin) = (copy desk.client, desk.ledger.next_number(), found.manifest.number)
   token = codec.hex(Random.bytes(16))
   heading = "{shown(client)}, claim {number}: {shown(holder)}, adopted from claim {origin}"
   listing = adoption.listing()
-  office_copy = desk.office_copy()
   files = adoption.left()
   left = Review {
     name: review.left_name(client, number),
@@ -62,15 +61,9 @@ pub fn carry_out(office: Office, path: Path, holder: Str, choices: Choices) -> O
       work: adoption.facts.work_in(files.keys()),
     },
     office: adoption.facts.office,
-    returned: adoption.facts.returned,
-    office_copy,
-    source,
-    is_from_review: true,
-    privacy: Privacy.new(office.root, desk.client, desk.office_copy(), desk.private_list(origin)),
   }
 
-  adopting = Adopting { token, review: found.name }
-  replacing.adopt(edit desk, holder, origin, adopting, adoption, left)
+  replacing.adopt(edit desk, holder, token, adoption, incoming, left)
   Outcome { lines: [heading] + listing + kept_line(desk, number), reviews: desk.reviews }
 }
 
@@ -107,10 +100,11 @@ fn Found.at(office: Office, path: Path) -> Found {
   Found { name, folder, manifest }
 }
 
-fn Found.source(self) -> Source {
+fn Found.incoming(self, versions: Map<Text, Digest>) -> Incoming {
   places =
     Map.of_pairs(@manifest.files.map((path, file) => (Text(path), review.place_of(path, file))))
-  Source { folder: @folder, places }
+  source = Source { folder: @folder, places }
+  Incoming { number: @manifest.number, source, versions, adopted_review: @name }
 }
 
 fn Found.weigh(self, desk: Desk, choices: Choices) -> Adoption {

@@ -1,12 +1,12 @@
 // Takes a copy back. It's only ever read, so whatever happens here, the bookkeeper still has it.
 import io
-import ./access/privacy { Privacy }
 import ./claims { Record }
 import ./closing
 import ./compare { Comparison, Sides }
 import ./contents { Contents }
 import ./copy_history { CopyHistory }
 import ./desk { Desk }
+import ./incoming { Incoming }
 import ./manifest { Manifest, open_files, waiting_work }
 import ./messages { Refused, history_line, holding, shown }
 import ./office { Office }
@@ -22,7 +22,7 @@ pub data Outcome { lines: List<Text>, reviews: List<Text> }
 pub fn check_in(office: Office, path: Path) -> Outcome {
   // The ticket that replaces the office copy is the one that came back, and not one from the
   // ledger.
-  claim before replacing.replace_office_copy(_, shown_ticket, _, _) {
+  claim before replacing.replace_office_copy(_, shown_ticket, _, _, _) {
     last Ticket.found_in returned some(found) and found == shown_ticket
   }
 
@@ -52,13 +52,17 @@ pub fn check_in(office: Office, path: Path) -> Outcome {
   }
 
   comparison = Comparison.new(history.sides(desk, returned))
-  office_copy = desk.office_copy()
   is_current = record.ending is none
   preface = if is_current { checked_in_preface(desk, record) } else { ended_preface(desk, record) }
   files = open_files(comparison, are_applied: is_current)
   work = waiting_work(comparison, are_applied: is_current)
   report = review.report_on(preface, comparison)
-  source = Source { folder: returned_copy }
+  incoming = Incoming {
+    number: ticket.number,
+    source: Source { folder: returned_copy },
+    versions: comparison.sides.returned.files,
+  }
+
   prepared = Review {
     name: review.name_for(desk.client, ticket.number, report, comparison.sides),
     report,
@@ -72,23 +76,14 @@ pub fn check_in(office: Office, path: Path) -> Outcome {
     },
     safe_files: if is_current { [] } else { comparison.paths(:safe_to_adopt) },
     office: comparison.sides.office,
-    returned: comparison.sides.returned.files,
-    office_copy,
-    source,
-    privacy: Privacy.new(
-      office.root,
-      desk.client,
-      desk.office_copy(),
-      desk.private_list(ticket.number),
-    ),
   }
 
   if is_current {
     desk.save_list(record.made, :returned, comparison.sides.returned)
-    replacing.replace_office_copy(edit desk, ticket, comparison, prepared)
+    replacing.replace_office_copy(edit desk, ticket, comparison, incoming, prepared)
   } else {
     // The list lets this copy be replaced, so it has to wait until the review is there.
-    set_aside(edit desk, prepared)
+    set_aside(edit desk, incoming, prepared)
     copy_history.note_review(desk, record.made, comparison.sides.returned)
   }
 
@@ -133,8 +128,12 @@ pub fn require_not_open(folder: io.Folder, path: Str) {
   }
 }
 
-fn set_aside(edit desk: Desk, prepared: Review) {
-  scratch = desk.fill_scratch(path => prepared.write(desk.office.records.subfolder(path)))
+fn set_aside(edit desk: Desk, incoming: Incoming, prepared: Review) {
+  privacy = desk.privacy_of(incoming)
+  scratch = desk.fill_scratch(path => {
+    prepared.write(desk.office.records.subfolder(path), desk.office_copy(), incoming, privacy)
+  })
+
   desk.publish_review(scratch, prepared.name)
 }
 

@@ -4,10 +4,11 @@ import codec
 import io
 import json
 import ./access/permissions
-import ./access/privacy { PrivateList }
+import ./access/privacy { Privacy, PrivateList }
 import ./access/staff
 import ./claims { Claim, Ending, Ledger, Number, Refusal }
 import ./contents { Contents, Work }
+import ./incoming { Incoming }
 import ./office {
   Office, claim_file, create_record, ending_file, find_record, read_record, records_folder,
 }
@@ -156,10 +157,12 @@ pub fn Desk.save_private_list(self, token: Str, list: PrivateList) {
   staff.save(@office.records, @list_file(token, :private), json.encode(list))
 }
 
-// Returns what was private in the copy whose work this claim is about.
-pub fn Desk.private_list(self, number: Number) -> PrivateList {
-  path = @list_file(@ledger.lent_under(number).token, :private)
-  find_record<PrivateList>(@office.records, path) else PrivateList {}
+// Goes by what was private in the copy that this work was first done in.
+pub fn Desk.privacy_of(self, incoming: Incoming) -> Privacy {
+  path = @list_file(@ledger.lent_under(incoming.number).token, :private)
+  list = find_record<PrivateList>(@office.records, path) else PrivateList {}
+  office_copy = @office_copy()
+  Privacy.new(@office.root, @client, office_copy, list)
 }
 
 // A list is named by the token, so that a run that fails to make its claim can't overwrite

@@ -18,6 +18,7 @@ import ./closing
 import ./compare { Comparison }
 import ./contents { Contents, Digest }
 import ./desk { Desk }
+import ./incoming { Incoming }
 import ./late_edits { Sieve }
 import ./office { pending_folder, read_record }
 import ./replaced
@@ -28,7 +29,7 @@ import ./ticket { Ticket }
 import ./trees
 
 // The token of an adoption's claim, and the name of the review that it adopts.
-pub data Adopting { token: Text, review: Text }
+data Adopting { token: Text, review: Text }
 
 // A folder keeps its inode when it's moved, so that's what shows where the next office copy is.
 data Plan {
@@ -41,17 +42,20 @@ data Plan {
 
 Plan is Json { is_saved = true }
 
+fn Plan.is_adoption(self) -> Bool { @adopting is not none }
+
 // Applies the changes that are safe to adopt, publishes the conflicts and ends the claim.
 pub fn replace_office_copy(
   edit desk: Desk,
   ticket: Ticket,
   comparison: Comparison,
+  incoming: Incoming,
   review: Review,
 ) {
   proved require is_current(desk, ticket)
   claim before exchange(_, shown_ticket) { shown_ticket == ticket and prepare returned _ }
 
-  prepare(desk, ticket.number, comparison, review, none)
+  prepare(desk, ticket, comparison, incoming, review)
   exchange(edit desk, ticket)
 }
 
@@ -60,19 +64,20 @@ pub fn replace_office_copy(
 pub fn adopt(
   edit desk: Desk,
   holder: Str,
-  adopted_from: Number,
-  adopting: Adopting,
+  token: Str,
   adoption: Adoption,
+  incoming: Incoming,
   left: Review,
 ) {
   claim before Desk.check_out(_, _, _, _, _) { prepare returned _ }
   claim before exchange(_, _) { Desk.check_out returned _ and require_unedited returned _ }
   claim before exchange(_, _) { Desk.save_adopted_work returned _ }
 
-  (number, comparison) = (desk.ledger.next_number(), adoption.comparison)
-  prepare(desk, number, comparison, left, adopting)
+  ticket = Ticket { client: desk.client, number: desk.ledger.next_number(), token }
+  comparison = adoption.comparison
+  prepare(desk, ticket, comparison, incoming, left)
   {
-    made = desk.check_out(adopting.token, holder, comparison.sides.office, adopted_from)
+    made = desk.check_out(token, holder, comparison.sides.office, adopted_from: incoming.number)
     desk.save_adopted_work(made, adoption.accepted_work())
     require_unedited(desk.office_copy(), comparison)
   } catch failure {
@@ -80,7 +85,7 @@ pub fn adopt(
     fail failure
   }
 
-  exchange(edit desk, Ticket { client: desk.client, number, token: adopting.token })
+  exchange(edit desk, ticket)
 }
 
 // Preparing takes a while, and an adoption may only replace the versions that were compared.
@@ -117,29 +122,24 @@ pub fn exchange(edit desk: Desk, ticket: Ticket) {
   }
 }
 
-fn prepare(
-  desk: Desk,
-  number: Number,
-  comparison: Comparison,
-  review: Review,
-  adopting: Adopting?,
-) {
-  (records, orders) = (desk.office.records, closing.Orders.of(desk))
+fn prepare(desk: Desk, ticket: Ticket, comparison: Comparison, incoming: Incoming, review: Review) {
+  (records, privacy) = (desk.office.records, desk.privacy_of(incoming))
+  orders = closing.Orders.of(desk)
   prepared = desk.fill_scratch(scratch => {
-    is_adoption = adopting is not none
-    staging.build(desk, comparison, review, orders, "{scratch}/tree", is_adoption)
+    staging.build(desk, comparison, incoming, privacy, orders, "{scratch}/tree")
     if not review.conflicts().is_empty() {
-      permissions.make_folder_like(review.office_copy, records, "{scratch}/review")
-      review.write(records.subfolder("{scratch}/review"))
+      office_copy = desk.office_copy()
+      permissions.make_folder_like(office_copy, records, "{scratch}/review")
+      review.write(records.subfolder("{scratch}/review"), office_copy, incoming, privacy)
     }
 
     plan = Plan {
-      number,
+      number: ticket.number,
       next_inode: records.subfolder("{scratch}/tree").stat()?.inode
         else panic("an open folder has a stat"),
       replaced: comparison.sides.office,
       review_name: review.name,
-      adopting,
+      adopting: incoming.adopted_review.map(name => Adopting { token: ticket.token, review: name }),
     }
 
     staff.save(records, "{scratch}/plan.json", json.encode(plan), durable: false)
@@ -167,7 +167,7 @@ pub fn settle(edit desk: Desk) {
     closing.forget_orders(desk)  // The new copy's folders have those modes.
     if records.exists("{pending}/review") {
       // Only a check-in's review is named after its findings.
-      is_taken = plan.adopting is not none and desk.office.has_review(plan.review_name)
+      is_taken = plan.is_adoption() and desk.office.has_review(plan.review_name)
       name = if is_taken { spare_left_name(desk.client, plan.number) } else { plan.review_name }
       desk.publish_review("{pending}/review", name)
     }

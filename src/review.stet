@@ -15,11 +15,13 @@ import ./access/privacy { Privacy }
 import ./access/staff
 import ./compare { Comparison, Sides, Verdict, change }
 import ./contents { Contents, Digest, parents }
+import ./incoming { Incoming }
 import ./manifest { Manifest, OpenFile, manifest_name }
 import ./messages { shown }
 import ./trees { Source }
 
 const safe_part = "safe-to-adopt"
+const office_part = "conflicting/office"
 const returned_part = "conflicting/returned"
 const id_bytes = 6
 const max_name_bytes = 255  // Linux allows no more in one name.
@@ -29,12 +31,7 @@ pub data Review {
   report: Text,
   manifest: Manifest,
   safe_files: List<Text> = [],
-  office: read Contents,
-  returned: read Map<Text, Digest>,
-  office_copy: read io.Folder,
-  source: read Source,  // of the returned versions
-  is_from_review: Bool = false,
-  privacy: Privacy,
+  office: read Contents,  // what the work was compared with
 }
 
 // The same findings get the same name, so bringing a copy back twice makes one review.
@@ -92,41 +89,50 @@ pub fn Review.conflicts(self) -> List<Text> {
 }
 
 // Fills an empty folder, without syncing it.
-pub fn Review.write(self, folder: io.Folder) {
+pub fn Review.write(
+  self,
+  folder: io.Folder,
+  office_copy: io.Folder,
+  incoming: Incoming,
+  privacy: Privacy,
+) {
   conflicts = @conflicts()
   staff.save(folder, "REPORT.txt", @report, durable: false)
   staff.save(folder, manifest_name, json.encode(@manifest), durable: false)
-  @keep(conflicts, Source { folder: @office_copy }, @office.files, folder, "conflicting/office")
-  @keep(conflicts, @source, @returned, folder, returned_part)
-  @keep(@safe_files, @source, @returned, folder, safe_part)
-  if not @is_from_review { return }
+  parts = Parts { review: folder, office: @office, office_copy, incoming, privacy }
+  parts.fill(office_part, conflicts, Source { folder: office_copy }, @office.files)
+  parts.fill(returned_part, conflicts, incoming.source, incoming.versions)
+  parts.fill(safe_part, @safe_files, incoming.source, incoming.versions)
+  if not incoming.is_adoption() { return }
 
   // The earlier review may be more private than the office now is.
   for path in conflicts {
-    if not @returned.has(path) { continue }
+    if not incoming.versions.has(path) { continue }
     place = "{returned_part}/{path}"
     above = permissions.barriers(folder, place.cut_last('/').0)
     permissions.restrict(
       folder,
       place,
       above,
-      permissions.barriers(@source.folder, @source.places[path]),
+      permissions.barriers(incoming.source.folder, incoming.source.places[path]),
     )
   }
 }
 
+// Fills the subfolders of a review.
+data Parts {
+  review: read io.Folder,
+  office: read Contents,
+  office_copy: read io.Folder,
+  incoming: read Incoming,
+  privacy: read Privacy,
+}
+
 // Copies one side's versions of these files. It has none for a file that it deleted.
-fn Review.keep(
-  self,
-  paths: [Text],
-  from: Source,
-  held: Map<Text, Digest>,
-  review: io.Folder,
-  part: Str,
-) {
+fn Parts.fill(self, part: Str, paths: [Text], from: Source, held: Map<Text, Digest>) {
   if paths.is_empty() { return }
-  staff.make_folders(review, part, durable: false)
-  to = review.subfolder(part)
+  staff.make_folders(@review, part, durable: false)
+  to = @review.subfolder(part)
   for path in paths {
     version = held.get(path) else continue
     for folder in parents(path) { @mirror_folder(folder, to) }
@@ -136,7 +142,7 @@ fn Review.keep(
 
 // A file may be private only because of a folder above it, so a review's folders shut out whoever
 // the office's do. But a read-only one mustn't stop colleagues from removing the review.
-fn Review.mirror_folder(self, path: Str, to: io.Folder) {
+fn Parts.mirror_folder(self, path: Str, to: io.Folder) {
   if to.exists(path) { return }
   if @office.folders.has(path) {
     model = @office_copy.subfolder(path)
@@ -150,7 +156,7 @@ fn Review.mirror_folder(self, path: Str, to: io.Folder) {
     staff.make_folders(to, path, durable: false)
 
     // A left review's files are narrowed instead.
-    if not @is_from_review { @privacy.restore_folder(to, path) }
+    if not @incoming.is_adoption() { @privacy.restore_folder(to, path) }
   }
 
   mode = file_details.metadata_of(to.subfolder(path)).mode & 0o7777

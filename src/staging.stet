@@ -2,11 +2,12 @@
 import file_details
 import io
 import ./access/permissions
+import ./access/privacy { Privacy }
 import ./access/staff
 import ./closing { Orders }
 import ./compare { Comparison }
 import ./desk { Desk }
-import ./review { Review }
+import ./incoming { Incoming }
 import ./root { Root }
 import ./trees { Source }
 
@@ -14,10 +15,10 @@ import ./trees { Source }
 pub fn build(
   desk: Desk,
   comparison: Comparison,
-  review: Review,
+  incoming: Incoming,
+  privacy: Privacy,
   orders: Orders,
   tree: Str,
-  is_adoption: Bool,
 ) {
   (records, office_copy) = (desk.office.records, desk.office_copy())
   (before, merged) = (comparison.sides.office, comparison.merged())
@@ -30,30 +31,30 @@ pub fn build(
       permissions.make_folder_like(office_copy.subfolder(path), next, path)
     } else {
       staff.make_folders(next, path, durable: false)
-      review.privacy.restore_folder(next, path)
+      privacy.restore_folder(next, path)
     }
   }
 
   unchanged = Source { folder: office_copy }
   for path, version in merged.files {
     if before.files.get(path) != version {
-      if is_adoption {
-        review.privacy.copy_as_private(review.source, path, version, next)
+      if incoming.is_adoption() {
+        privacy.copy_as_private(incoming.source, path, version, next)
       } else {
-        review.privacy.copy_as_in_office(review.source, path, version, next)
+        privacy.copy_as_in_office(incoming.source, path, version, next)
       }
     } else if not try_to_link(desk.office.root, "{desk.client}/{path}", "{tree}/{path}") {
-      review.privacy.copy_as_in_office(unchanged, path, version, next)
+      privacy.copy_as_in_office(unchanged, path, version, next)
     }
   }
 
   // A ticket isn't one of the client's files, but nothing may leave a closed folder, and an
   // adoption changes nothing but open files.
   for path in folders.map(folder => "{folder}/{trees.ticket_name}") + [Text(trees.ticket_name)] {
-    stays = is_adoption or comparison.sides.is_in_closed_folder(path)
+    stays = incoming.is_adoption() or comparison.sides.is_in_closed_folder(path)
     if not stays or office_copy.stat(path)?.kind != :file { continue }
     if not try_to_link(desk.office.root, "{desk.client}/{path}", "{tree}/{path}") {
-      review.privacy.copy_as_in_office(unchanged, path, trees.digest_of(office_copy, path), next)
+      privacy.copy_as_in_office(unchanged, path, trees.digest_of(office_copy, path), next)
     }
   }
 
