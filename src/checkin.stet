@@ -129,7 +129,7 @@ pub fn require_not_open(folder: io.Folder, path: Str) {
 }
 
 fn set_aside(edit desk: Desk, incoming: Incoming, prepared: Review) {
-  privacy = desk.privacy_of(incoming)
+  privacy = desk.privacy_of(incoming, prepared.office)
   scratch = desk.fill_scratch(path => {
     prepared.write(desk.office.records.subfolder(path), desk.office_copy(), incoming, privacy)
   })

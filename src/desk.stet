@@ -157,12 +157,12 @@ pub fn Desk.save_private_list(self, token: Str, list: PrivateList) {
   staff.save(@office.records, @list_file(token, :private), json.encode(list))
 }
 
-// Goes by what was private in the copy that this work was first done in.
-pub fn Desk.privacy_of(self, incoming: Incoming) -> Privacy {
+// Goes by what was private in the copy that this work was first done in. `office` is what a
+// scan found in the office copy.
+pub fn Desk.privacy_of(self, incoming: Incoming, office: Contents) -> Privacy {
   path = @list_file(@ledger.lent_under(incoming.number).token, :private)
   list = find_record<PrivateList>(@office.records, path) else PrivateList {}
-  office_copy = @office_copy()
-  Privacy.new(@office.root, @client, office_copy, list)
+  Privacy.new(@office.root, @client, @office_copy(), office, incoming, list)
 }
 
 // A list is named by the token, so that a run that fails to make its claim can't overwrite

@@ -123,8 +123,8 @@ pub fn exchange(edit desk: Desk, ticket: Ticket) {
 }
 
 fn prepare(desk: Desk, ticket: Ticket, comparison: Comparison, incoming: Incoming, review: Review) {
-  (records, privacy) = (desk.office.records, desk.privacy_of(incoming))
-  orders = closing.Orders.of(desk)
+  privacy = desk.privacy_of(incoming, comparison.sides.office)
+  (records, orders) = (desk.office.records, closing.Orders.of(desk))
   prepared = desk.fill_scratch(scratch => {
     staging.build(desk, comparison, incoming, privacy, orders, "{scratch}/tree")
     if not review.conflicts().is_empty() {

@@ -6,15 +6,13 @@
 //     conflicting/office/        the office's version of each conflicting file
 //     conflicting/returned/      the returned copy's
 import codec
-import file_details
 import io
 import json
 import sha256
-import ./access/permissions
 import ./access/privacy { Privacy }
 import ./access/staff
 import ./compare { Comparison, Sides, Verdict, change }
-import ./contents { Contents, Digest, parents }
+import ./contents { Contents, Digest }
 import ./incoming { Incoming }
 import ./manifest { Manifest, OpenFile, manifest_name }
 import ./messages { shown }
@@ -99,69 +97,26 @@ pub fn Review.write(
   conflicts = @conflicts()
   staff.save(folder, "REPORT.txt", @report, durable: false)
   staff.save(folder, manifest_name, json.encode(@manifest), durable: false)
-  parts = Parts { review: folder, office: @office, office_copy, incoming, privacy }
-  parts.fill(office_part, conflicts, Source { folder: office_copy }, @office.files)
-  parts.fill(returned_part, conflicts, incoming.source, incoming.versions)
-  parts.fill(safe_part, @safe_files, incoming.source, incoming.versions)
-  if not incoming.is_adoption() { return }
-
-  // The earlier review may be more private than the office now is.
-  for path in conflicts {
-    if not incoming.versions.has(path) { continue }
-    place = "{returned_part}/{path}"
-    above = permissions.barriers(folder, place.cut_last('/').0)
-    permissions.restrict(
-      folder,
-      place,
-      above,
-      permissions.barriers(incoming.source.folder, incoming.source.places[path]),
-    )
-  }
-}
-
-// Fills the subfolders of a review.
-data Parts {
-  review: read io.Folder,
-  office: read Contents,
-  office_copy: read io.Folder,
-  incoming: read Incoming,
-  privacy: read Privacy,
+  fill(folder, office_part, conflicts, Source { folder: office_copy }, @office.files, privacy)
+  fill(folder, returned_part, conflicts, incoming.source, incoming.versions, privacy)
+  fill(folder, safe_part, @safe_files, incoming.source, incoming.versions, privacy)
+  privacy.match_adopted_review(folder, returned_part, conflicts)
 }
 
 // Copies one side's versions of these files. It has none for a file that it deleted.
-fn Parts.fill(self, part: Str, paths: [Text], from: Source, held: Map<Text, Digest>) {
+fn fill(
+  review: io.Folder,
+  part: Str,
+  paths: [Text],
+  from: Source,
+  held: Map<Text, Digest>,
+  privacy: Privacy,
+) {
   if paths.is_empty() { return }
-  staff.make_folders(@review, part, durable: false)
-  to = @review.subfolder(part)
+  staff.make_folders(review, part, durable: false)
+  to = review.subfolder(part)
   for path in paths {
-    version = held.get(path) else continue
-    for folder in parents(path) { @mirror_folder(folder, to) }
-    @privacy.copy_as_private(from, path, version, to)
-  }
-}
-
-// A file may be private only because of a folder above it, so a review's folders shut out whoever
-// the office's do. But a read-only one mustn't stop colleagues from removing the review.
-fn Parts.mirror_folder(self, path: Str, to: io.Folder) {
-  if to.exists(path) { return }
-  if @office.folders.has(path) {
-    model = @office_copy.subfolder(path)
-    permissions.make_folder_like(model, to, path) catch io.Error { reason: :denied, .. } {
-      // This user isn't in the folder's group, so others get only what everyone has in the office.
-      bits = file_details.metadata_of(model).mode
-      everyone = bits & (bits >> 3) & 0o7
-      file_details.set_metadata(to, path, mode: 0o700 | (everyone << 3) | everyone)
-    }
-  } else {
-    staff.make_folders(to, path, durable: false)
-
-    // A left review's files are narrowed instead.
-    if not @incoming.is_adoption() { @privacy.restore_folder(to, path) }
-  }
-
-  mode = file_details.metadata_of(to.subfolder(path)).mode & 0o7777
-  if mode & 0o050 == 0o050 {
-    file_details.set_metadata(to, path, mode: mode | (file_details.metadata_of(to).mode & 0o020))
+    if held.get(path) is some(version) { privacy.copy_to_review(from, path, version, to) }
   }
 }
 

@@ -3,7 +3,6 @@ import file_details
 import io
 import ./access/permissions
 import ./access/privacy { Privacy }
-import ./access/staff
 import ./closing { Orders }
 import ./compare { Comparison }
 import ./desk { Desk }
@@ -26,23 +25,12 @@ pub fn build(
   next = records.subfolder(tree)
 
   folders = merged.folders.keys().sorted()
-  for path in folders {
-    if before.folders.has(path) {
-      permissions.make_folder_like(office_copy.subfolder(path), next, path)
-    } else {
-      staff.make_folders(next, path, durable: false)
-      privacy.restore_folder(next, path)
-    }
-  }
+  for path in folders { privacy.make_office_folder(next, path) }
 
   unchanged = Source { folder: office_copy }
   for path, version in merged.files {
     if before.files.get(path) != version {
-      if incoming.is_adoption() {
-        privacy.copy_as_private(incoming.source, path, version, next)
-      } else {
-        privacy.copy_as_in_office(incoming.source, path, version, next)
-      }
+      privacy.copy_to_office(path, version, next)
     } else if not try_to_link(desk.office.root, "{desk.client}/{path}", "{tree}/{path}") {
       privacy.copy_as_in_office(unchanged, path, version, next)
     }

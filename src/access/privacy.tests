@@ -93,7 +93,7 @@ test "a private file that the office deletes while it's out is adopted as privat
   })
 }
 
-const staff = 0
+const staff_group = 0
 const payroll_team = 77
 const ann = 4241
 const bob = 4242
@@ -103,12 +103,12 @@ data Person { user: Int = 1, groups: List<Int> = [] }
 
 const people: List<Person> = [
   Person {},
-  Person { groups: [staff] },
+  Person { groups: [staff_group] },
   Person { groups: [payroll_team] },
-  Person { groups: [staff, payroll_team] },
-  Person { user: ann, groups: [staff] },
-  Person { user: bob, groups: [staff] },
-  Person { user: carol, groups: [staff, payroll_team] },
+  Person { groups: [staff_group, payroll_team] },
+  Person { user: ann, groups: [staff_group] },
+  Person { user: bob, groups: [staff_group] },
+  Person { user: carol, groups: [staff_group, payroll_team] },
 ]
 
 // Returns those who can read a file, as Linux decides that without ACLs.
@@ -150,7 +150,8 @@ test "whatever the office does meanwhile, nobody new can read a file that was le
     (path, pay) = ("2026/staff/pay", "office/acme/2026/staff/pay")
     write_file(pay, "salaries")
     guard = each("office/acme", "office/acme/2026", "office/acme/2026/staff", pay)
-    (mode, group) = each((0o700, staff), (0o750, staff), (0o705, staff), (0o770, payroll_team))
+    (mode, group) =
+      each((0o700, staff_group), (0o750, staff_group), (0o705, staff_group), (0o770, payroll_team))
     on_disk(top => file_details.set_metadata(top, guard, mode: mode, user: ann, group: group))
     allowed = audience(pay)
     _ = succeed(ann_checks_out)
