@@ -14,6 +14,7 @@ import ./office { Office, read_record }
 import ./replacing
 import ./review { Review }
 import ./root { Root }
+import ./ticket { Ticket }
 import ./trees { Source }
 
 // The open files that a person has decided about.
@@ -44,25 +45,12 @@ pub fn carry_out(office: Office, path: Path, holder: Str, choices: Choices) -> O
     checkin.require_not_open(found.folder, incoming.source.places[file])
   }
 
-  (client, number, origin) = (copy desk.client, desk.ledger.next_number(), found.manifest.number)
-  token = codec.hex(Random.bytes(16))
-  heading = "{shown(client)}, claim {number}: {shown(holder)}, adopted from claim {origin}"
+  (number, token) = (desk.ledger.next_number(), codec.hex(Random.bytes(16)))
+  ticket = Ticket { client: desk.client, number, token }
+  origin = "adopted from claim {incoming.number}"
+  heading = "{shown(desk.client)}, claim {number}: {shown(holder)}, {origin}"
   listing = adoption.listing()
-  files = adoption.left()
-  left = Review {
-    name: review.left_name(client, number),
-    report: review.report_of([heading], listing),
-    manifest: Manifest {
-      client,
-      number,
-      token,
-      files,
-      newest_claim: number,
-      work: adoption.facts.work_in(files.keys()),
-    },
-    office: adoption.facts.office,
-  }
-
+  left = Review.left_by(adoption, ticket, heading, listing)
   replacing.adopt(edit desk, holder, token, adoption, incoming, left)
   Outcome { lines: [heading] + listing + kept_line(desk, number), reviews: desk.reviews }
 }

@@ -1,5 +1,4 @@
 // These tests run the real main, and cut an adoption off or have others act during it.
-import tasks
 import server/scenarios { main_host, read_file, run_command, write_file }
 import ./helpers {
   files_in, interrupt, is_folder, kill_at, on_disk, race, review_files, reviews, revoked_review,

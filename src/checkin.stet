@@ -1,13 +1,11 @@
 // Takes a copy back. It's only ever read, so whatever happens here, the bookkeeper still has it.
 import io
 import ./claims { Record }
-import ./closing
-import ./compare { Comparison, Sides }
+import ./compare { Comparison }
 import ./contents { Contents }
 import ./copy_history { CopyHistory }
 import ./desk { Desk }
 import ./incoming { Incoming }
-import ./manifest { Manifest, open_files, waiting_work }
 import ./messages { Refused, history_line, holding, shown }
 import ./office { Office }
 import ./replacing
@@ -43,41 +41,15 @@ pub fn check_in(office: Office, path: Path) -> Outcome {
 
   returned = scan_returned(returned_copy)
   history = CopyHistory.of(desk, record, with_reviews: false)
-  if history.has_nothing_new(returned) {
-    line = "Claim {ticket.number} is already checked in, and this copy has nothing new."
-    return Outcome {
-      lines: [line] + kept_line(desk, ticket.number),
-      reviews: open_reviews(desk, ticket.number),
-    }
-  }
+  if history.has_nothing_new(returned) { return nothing_new(desk, ticket.number) }
 
   comparison = Comparison.new(history.sides(desk, returned))
+  source = Source { folder: returned_copy }
+  incoming = Incoming { number: ticket.number, source, versions: comparison.sides.returned.files }
   is_current = record.ending is none
   preface = if is_current { checked_in_preface(desk, record) } else { ended_preface(desk, record) }
-  files = open_files(comparison, are_applied: is_current)
-  work = waiting_work(comparison, are_applied: is_current)
-  report = review.report_on(preface, comparison)
-  incoming = Incoming {
-    number: ticket.number,
-    source: Source { folder: returned_copy },
-    versions: comparison.sides.returned.files,
-  }
-
-  prepared = Review {
-    name: review.name_for(desk.client, ticket.number, report, comparison.sides),
-    report,
-    manifest: Manifest {
-      client: ticket.client,
-      number: ticket.number,
-      token: ticket.token,
-      files,
-      newest_claim: desk.ledger.records.size,
-      work,
-    },
-    safe_files: if is_current { [] } else { comparison.paths(:safe_to_adopt) },
-    office: comparison.sides.office,
-  }
-
+  newest_claim = desk.ledger.records.size
+  prepared = Review.of_check_in(ticket, newest_claim, preface, comparison, are_applied: is_current)
   if is_current {
     desk.save_list(record.made, :returned, comparison.sides.returned)
     replacing.replace_office_copy(edit desk, ticket, comparison, incoming, prepared)
@@ -99,11 +71,15 @@ pub fn kept_line(desk: Desk, number: Int) -> List<Text> {
   ["Replaced files are kept in {shown(path)}"]
 }
 
-// The run that published a claim's review may have been cut off before it could say so.
-fn open_reviews(desk: Desk, number: Int) -> List<Text> {
-  desk.office.reviews().filter(name => {
+// The run that published a claim's review may have been cut off before it could say so, so this
+// lists the reviews again.
+fn nothing_new(desk: Desk, number: Int) -> Outcome {
+  line = "Claim {number} is already checked in, and this copy has nothing new."
+  reviews = desk.office.reviews().filter(name => {
     desk.reviews.has(name) or review.is_for_claim(name, desk.client, number)
   })
+
+  Outcome { lines: [line] + kept_line(desk, number), reviews }
 }
 
 pub fn scan_returned(folder: io.Folder) -> Contents {

@@ -1,8 +1,8 @@
 // These tests run the real main, and check all that each command prints. The other files of tests
 // each go into one subject.
-import server/scenarios { run_command, write_file }
+import server/scenarios { run_command }
 import ./helpers {
-  Earlier, files_in, fill, names_in, needing_review, on_disk, refused, succeed, with_office,
+  Earlier, files_in, fill, names_in, needing_review, refused, succeed, with_office,
 }
 
 const acme: [(Str, Str)] = [("2026/vat.csv", "Q4,1200\n"), ("ledger.csv", "opening balance\n")]

@@ -11,11 +11,13 @@ import json
 import sha256
 import ./access/privacy { Privacy }
 import ./access/staff
+import ./adoption { Adoption }
 import ./compare { Comparison, Sides, Verdict, change }
 import ./contents { Contents, Digest }
 import ./incoming { Incoming }
-import ./manifest { Manifest, OpenFile, manifest_name }
+import ./manifest { Manifest, OpenFile, manifest_name, open_files, waiting_work }
 import ./messages { shown }
+import ./ticket { Ticket }
 import ./trees { Source }
 
 const safe_part = "safe-to-adopt"
@@ -24,16 +26,55 @@ const returned_part = "conflicting/returned"
 const id_bytes = 6
 const max_name_bytes = 255  // Linux allows no more in one name.
 
-pub data Review {
-  name: Text,
+pub type Review {
+  pub readonly name: Text,
   report: Text,
   manifest: Manifest,
-  safe_files: List<Text> = [],
-  office: read Contents,  // what the work was compared with
+  safe_files: List<Text>,
+  pub readonly office: read Contents,  // what the work was compared with
+}
+
+// Returns the review of a copy's check-in. `preface` says whose copy it is and what was done with
+// it. The safe changes are left out if they `are_applied` to the office copy.
+pub fn Review.of_check_in(
+  ticket: Ticket,
+  newest_claim: Int,
+  preface: [Text],
+  comparison: Comparison,
+  are_applied: Bool,
+) -> Review {
+  from comparison
+
+  Ticket { client, number, token } = ticket
+  report = report_of(preface, listing(comparison, Verdict.all.reversed()) + [tally(comparison)])
+  (files, work) = (open_files(comparison, are_applied), waiting_work(comparison, are_applied))
+  Review {
+    name: name_for(client, number, report, comparison.sides),
+    report,
+    manifest: Manifest { client, number, token, files, newest_claim, work },
+    safe_files: if are_applied { [] } else { comparison.paths(:safe_to_adopt) },
+    office: comparison.sides.office,
+  }
+}
+
+// Returns the review of the conflicts that an adoption leaves. `ticket` names the adoption's claim.
+pub fn Review.left_by(adoption: Adoption, ticket: Ticket, heading: Text, fates: [Text]) -> Review {
+  from adoption
+
+  Ticket { client, number, token } = ticket
+  files = adoption.left()
+  work = adoption.facts.work_in(files.keys())
+  Review {
+    name: folder_name(client, number, "left"),
+    report: report_of([heading], fates),
+    manifest: Manifest { client, number, token, files, newest_claim: number, work },
+    safe_files: [],
+    office: adoption.facts.office,
+  }
 }
 
 // The same findings get the same name, so bringing a copy back twice makes one review.
-pub fn name_for(client: Str, number: Int, report: Str, sides: Sides) -> Text {
+fn name_for(client: Str, number: Int, report: Str, sides: Sides) -> Text {
   findings = concat([report, json.encode(sides.office), json.encode(sides.returned)])
   folder_name(client, number, codec.hex(sha256.sha256(findings)[..id_bytes]))
 }
@@ -43,10 +84,7 @@ pub fn rescue_name(client: Str, number: Int) -> Text {
   folder_name(client, number, "rescued-{codec.hex(Random.bytes(id_bytes))}")
 }
 
-// Names the review of the conflicts that an adoption leaves.
-pub fn left_name(client: Str, number: Int) -> Text { folder_name(client, number, "left") }
-
-// Returns a new name for that, for when the usual one is taken.
+// Returns a new name for the review that an adoption leaves, for when the usual one is taken.
 pub fn spare_left_name(client: Str, number: Int) -> Text {
   folder_name(client, number, "left-{codec.hex(Random.bytes(id_bytes))}")
 }
@@ -120,12 +158,7 @@ fn fill(
   }
 }
 
-// `preface` says whose copy this is and what was done with it.
-pub fn report_on(preface: [Text], comparison: Comparison) -> Text {
-  report_of(preface, listing(comparison, Verdict.all.reversed()) + [tally(comparison)])
-}
-
-pub fn report_of(preface: [Text], findings: [Text]) -> Text {
+fn report_of(preface: [Text], findings: [Text]) -> Text {
   (preface + [""] + findings).join("\n") + "\n"
 }
 

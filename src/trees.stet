@@ -4,7 +4,6 @@ import codec
 import file_details
 import io
 import sha256
-import system
 import ./contents { Contents, Digest }
 
 // A checked-out copy names its claim in this file, which isn't one of the client's.
