@@ -33,10 +33,7 @@ pub fn carry_out(office: Office, path: Path, holder: Str, choices: Choices) -> O
   var (desk, found) = open(office, path)
   if desk.ledger.current() is some(held) { fail Refusal.already_out(held) }
   adoption = found.weigh(desk, choices)
-
-  // The runtime doesn't let a program move its working folder.
-  is_inside = io.is_within(".", path) catch io.Error { reason: :missing | :denied, .. } { false }
-  if is_inside {
+  if trees.contains_working_folder(path) {
     fail Refused { message: "that review is about to be moved. Run adopt from outside it" }
   }
 

@@ -36,34 +36,72 @@ pub fn check_out(office: Office, client: Str, holder: Str, into: Path, may_repla
 
   var desk = Desk.open(office, client)
   delivery = Delivery.open(office, into, client)
-  unfinished = desk.ledger.current()
-  if unfinished is some(held) {
-    if held.holder != holder { fail Refusal.already_out(held) }
-    if may_replace and old_copy.is_left_by(held, desk, delivery.into) {
-      return Loan { made: held, replaced: clear_old_copy(desk, delivery, into) }
-    }
+  if may_replace { return replace_old_copy(edit desk, delivery, holder) }
+  Loan { made: lend(edit desk, delivery, holder), replaced: none }
+}
 
-    if delivery.drafted_ticket()?.token != held.token { fail Refusal.already_out(held) }
+// A plain checkout. If the client is out, it only goes on as a retry.
+fn lend(edit desk: Desk, delivery: Delivery, holder: Str) -> Claim {
+  if desk.ledger.current() is some(held) {
+    require_retry(delivery, held, holder)
+    delivery.finish()
+    return held
   }
 
-  is_replacing = may_replace and delivery.into.exists(client)
-  if is_replacing {
-    _ = old_copy.inspect(desk, delivery.into, client)
-    require_movable(office, "{into}/{client}")
-  } else if unfinished is none {
-    delivery.require_free()
-  }
-
-  // An older claim's run may have been cut off before it had cleared up.
-  if may_replace and (is_replacing or unfinished is none) {
-    _ = clear_old_copy(desk, delivery, into)
-  }
-
-  made = unfinished else draft_and_claim(edit desk, delivery, holder)
-  if is_replacing { old_copy.move_aside(delivery.into, client) }
+  delivery.require_free()
+  made = draft_and_claim(edit desk, delivery, holder)
   delivery.finish()
-  replaced = if may_replace { clear_old_copy(desk, delivery, into) } else { none }
-  Loan { made, replaced }
+  made
+}
+
+// A checkout with `--replace`. The old copy is only cleared away once the new one is in its place.
+fn replace_old_copy(edit desk: Desk, delivery: Delivery, holder: Str) -> Loan {
+  made = match desk.ledger.current() {
+    none => begin_replacement(edit desk, delivery, holder)
+    some(held) => resume_replacement(desk, delivery, held, holder)
+  }
+
+  Loan { made, replaced: clear_old_copy(desk, delivery) }
+}
+
+fn begin_replacement(edit desk: Desk, delivery: Delivery, holder: Str) -> Claim {
+  has_old_copy = delivery.is_taken()
+  prepare_place(desk, delivery, has_old_copy)
+  made = draft_and_claim(edit desk, delivery, holder)
+  if has_old_copy { old_copy.move_aside(delivery.into, delivery.name) }
+  delivery.finish()
+  made
+}
+
+// The run that made the claim `held` may have been cut off before or after any of its last steps.
+fn resume_replacement(desk: Desk, delivery: Delivery, held: Claim, holder: Str) -> Claim {
+  if held.holder == holder and old_copy.is_left_by(held, desk, delivery.into) { return held }
+  require_retry(delivery, held, holder)
+  if delivery.is_taken() {
+    prepare_place(desk, delivery, has_old_copy: true)
+    old_copy.move_aside(delivery.into, delivery.name)
+  }
+
+  delivery.finish()
+  held
+}
+
+// Refuses an old copy that has to stay. Then it frees the hidden names, since an older claim's run
+// may have been cut off before it had cleared up.
+fn prepare_place(desk: Desk, delivery: Delivery, has_old_copy: Bool) {
+  if has_old_copy {
+    _ = old_copy.inspect(desk, delivery.into, delivery.name)
+    require_movable(desk.office, "{delivery.path}/{delivery.name}")
+  }
+
+  _ = clear_old_copy(desk, delivery)
+}
+
+// Refuses a checkout of a client that's out, unless it's to this holder, and the copy is waiting.
+fn require_retry(delivery: Delivery, held: Claim, holder: Str) {
+  if held.holder != holder or delivery.drafted_ticket()?.token != held.token {
+    fail Refusal.already_out(held)
+  }
 }
 
 fn draft_and_claim(edit desk: Desk, delivery: Delivery, holder: Str) -> Claim {
@@ -85,9 +123,9 @@ fn draft_and_claim(edit desk: Desk, delivery: Delivery, holder: Str) -> Claim {
   }
 }
 
-fn clear_old_copy(desk: Desk, delivery: Delivery, into: Path) -> Number? {
+fn clear_old_copy(desk: Desk, delivery: Delivery) -> Number? {
   for name in old_copy.hidden_names(desk.client) {
-    require_no_office_in(desk.office, "{into}/{name}")
+    require_no_office_in(desk.office, "{delivery.path}/{name}")
   }
 
   old_copy.clear(desk, delivery.into)
@@ -95,10 +133,7 @@ fn clear_old_copy(desk: Desk, delivery: Delivery, into: Path) -> Number? {
 
 fn require_movable(office: Office, place: Path) {
   require_no_office_in(office, place)
-
-  // The runtime doesn't let a program move its working folder.
-  is_inside = io.is_within(".", place) catch io.Error { reason: :missing | :denied, .. } { false }
-  if is_inside {
+  if trees.contains_working_folder(place) {
     fail Refused { message: "that copy is about to be replaced. Run checkout from outside it" }
   }
 }
@@ -139,8 +174,9 @@ pub fn revoke(office: Office, client: Str, number: Number, reason: Str) {
   }
 }
 
-// A copy on its way to `name`. It's made under a hidden name, so nobody works in half of one.
-type Delivery { into: io.Folder, name: Text, lock: io.Lock }
+// A copy on its way to `name`, in the folder `into`, which is at `path`. It's made under a hidden
+// name, so nobody works in half of one.
+type Delivery { path: Path, into: io.Folder, name: Text, lock: io.Lock }
 
 fn Delivery.open(office: Office, path: Path, name: Str) -> Delivery {
   claim before io.Folder.open_to_edit(opened) { io.is_within(path: opened) returned false }
@@ -149,7 +185,7 @@ fn Delivery.open(office: Office, path: Path, name: Str) -> Delivery {
   into = io.Folder.open_to_edit(path)
   require_outside_copies(path)
   lock = into.lock()
-  delivery = Delivery { into, name, lock }
+  delivery = Delivery { path, into, name, lock }
 
   // Whatever has the draft's name is about to be removed.
   require_no_office_in(office, "{path}/{delivery.draft_name()}")
@@ -178,8 +214,10 @@ fn Delivery.drafted_ticket(self) -> Ticket? {
   if @into.exists(@draft_name()) { Ticket.found_in(@into.subfolder(@draft_name())) } else { none }
 }
 
+fn Delivery.is_taken(self) -> Bool { @into.exists(@name) }
+
 fn Delivery.require_free(self) {
-  if @into.exists(@name) {
+  if @is_taken() {
     fail Refused { message: "{@into.name_of(@name)} already exists. Move it out of the way first" }
   }
 }

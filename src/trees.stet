@@ -71,6 +71,11 @@ fn copy_file(
   digest
 }
 
+// The runtime doesn't let a program move a folder that has its working folder in it.
+pub fn contains_working_folder(place: Path) -> Bool {
+  io.is_within(".", place) catch io.Error { reason: :missing | :denied, .. } { false }
+}
+
 // Removes scratch work. What's left does no harm, so a failure is only reported.
 pub fn tidy(folder: io.Folder, path: Str) {
   {
