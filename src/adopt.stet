@@ -8,10 +8,10 @@ import ./closing
 import ./contents { Digest }
 import ./desk { Desk }
 import ./incoming { Incoming }
+import ./landing
 import ./manifest { Manifest, manifest_name }
 import ./messages { Refused, shown }
 import ./office { Office, read_record }
-import ./replacing
 import ./review { Review }
 import ./root { Root }
 import ./ticket { Ticket }
@@ -48,7 +48,7 @@ pub fn carry_out(office: Office, path: Path, holder: Str, choices: Choices) -> O
   heading = "{shown(desk.client)}, claim {number}: {shown(holder)}, {origin}"
   listing = adoption.listing()
   left = Review.left_by(adoption, ticket, heading, listing)
-  replacing.adopt(edit desk, holder, token, adoption, incoming, left)
+  landing.adopt(edit desk, holder, token, adoption, incoming, left)
   Outcome { lines: [heading] + listing + kept_line(desk, number), reviews: desk.reviews }
 }
 

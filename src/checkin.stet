@@ -6,9 +6,9 @@ import ./contents { Contents }
 import ./copy_history { CopyHistory }
 import ./desk { Desk }
 import ./incoming { Incoming }
+import ./landing
 import ./messages { Refused, history_line, holding, shown }
 import ./office { Office }
-import ./replacing
 import ./review { Review }
 import ./root { replaced_folder }
 import ./ticket { Ticket }
@@ -20,7 +20,7 @@ pub data Outcome { lines: List<Text>, reviews: List<Text> }
 pub fn check_in(office: Office, path: Path) -> Outcome {
   // The ticket that replaces the office copy is the one that came back, and not one from the
   // ledger.
-  claim before replacing.replace_office_copy(_, shown_ticket, _, _, _) {
+  claim before landing.replace_office_copy(_, shown_ticket, _, _, _) {
     last Ticket.found_in returned some(found) and found == shown_ticket
   }
 
@@ -52,7 +52,7 @@ pub fn check_in(office: Office, path: Path) -> Outcome {
   prepared = Review.of_check_in(ticket, newest_claim, preface, comparison, are_applied: is_current)
   if is_current {
     desk.save_list(record.made, :returned, comparison.sides.returned)
-    replacing.replace_office_copy(edit desk, ticket, comparison, incoming, prepared)
+    landing.replace_office_copy(edit desk, ticket, comparison, incoming, prepared)
   } else {
     // The list lets this copy be replaced, so it has to wait until the review is there.
     set_aside(edit desk, incoming, prepared)

@@ -42,14 +42,14 @@ test "whatever cuts a check-in off, it happened entirely or not at all" with sce
 test "whatever cuts off the settling of a killed check-in, nothing is lost" with scenarios {
   set_time_limit(120s)
   with_office(() => {
-    old_copy = each("tree", "displaced")
-    main_host().edit_disk(disk => disk.supports_swaps = old_copy == "tree")
+    outgoing = each("tree", "displaced")
+    main_host().edit_disk(disk => disk.supports_swaps = outgoing == "tree")
     diverge()
 
-    // The check-in is killed just after its exchange, and the old copy has a late edit.
+    // The check-in is killed just after its exchange, and the outgoing office copy has a late edit.
     kill_at("checkin ann/acme", "office/acme/2027/vat")
     expect read_file("office/.books/clients/acme/1.ended.json") is none
-    write_file("office/.books/clients/acme/pending/{old_copy}/late", "late edit")
+    write_file("office/.books/clients/acme/pending/{outgoing}/late", "late edit")
     on_disk(top => top.sync_tree("office"))
 
     _ = simulate(() => run_command("status"))

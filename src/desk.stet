@@ -9,10 +9,10 @@ import ./access/staff
 import ./claims { Claim, Ending, Ledger, Number, Refusal }
 import ./contents { Contents, Work }
 import ./incoming { Incoming }
+import ./landing
 import ./office {
   Office, claim_file, create_record, ending_file, find_record, read_record, records_folder,
 }
-import ./replacing
 import ./review { rescue_name }
 import ./trees
 
@@ -48,7 +48,7 @@ pub fn Desk.open(office: Office, client: Str) -> Desk {
   // A run that was killed may have left a record unsynced, and this one is about to rely on it.
   office.records.sync(records)
   var desk = Desk { office, client, ledger: office.ledger(client), lock }
-  replacing.settle(edit desk)
+  landing.settle(edit desk)
   desk.clear_scratch()
   desk
 }

@@ -11,10 +11,10 @@ import ./checkin
 import ./claims
 import ./closing
 import ./desk { Desk }
+import ./landing
 import ./lending
 import ./messages { Damaged, Refused, holding, shown }
 import ./office { Office }
-import ./replacing
 import ./root { Root }
 import ./status
 import ./ticket { Ticket }
@@ -58,10 +58,10 @@ claim never uses io.Folder.open_to_edit except [Root.open, lending.Delivery.open
 
 // Only the function that requires the current claim's ticket exchanges the office copy, and only
 // the one that settles a check-in puts an old one back.
-claim never uses Root.exchange except [replacing.exchange]
-claim never uses replacing.exchange except [replacing.replace_office_copy, replacing.adopt]
+claim never uses Root.exchange except [landing.exchange]
+claim never uses landing.exchange except [landing.replace_office_copy, landing.adopt]
 claim never uses io.Folder.swap except [Root.exchange]
-claim never uses Root.put_back except [replacing.settle]
+claim never uses Root.put_back except [landing.settle]
 claim never uses Root.set_mode except [closing.set_closed]
 
 // No claim or ending is overwritten. Besides the exchange, these are the only three calls above
@@ -84,8 +84,8 @@ claim never uses io.Folder.open_to_write except [staff.open_to_write]
 // Claims and endings are saved by the two methods that put them through the ledger's rules.
 claim never uses office.create_record except [office.set_up, Desk.check_out, Desk.end]
 claim never uses io.Folder.save_new except [office.create_record, Ticket.save_in]
-claim never uses Desk.end except [lending.revoke, replacing.settle]
-claim never uses Desk.withdraw except [replacing.settle]
+claim never uses Desk.end except [lending.revoke, landing.settle]
+claim never uses Desk.withdraw except [landing.settle]
 
 // Lends a client's folder to one bookkeeper at a time.
 data Options {

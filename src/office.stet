@@ -4,10 +4,18 @@
 //     _replaced/CLIENT/claim-N/    the files that a check-in replaced, until people remove them
 //       and claim-N-review/        the review that an adoption was made from
 //     .books/office.json           who the accountant is
-//     .books/clients/CLIENT/       N.claim.json for each claim, and N.ended.json once it's over
+//     .books/clients/CLIENT/
+//       N.claim.json               each claim
+//       N.ended.json               how it ended, once it has
+//       lists/TOKEN.KIND.json      a claim's lists of files, one for each desk.ListKind
+//       closing.json               the closings and reopenings that wait for a check-in
+//       lock                       whose turn it is at this client (desk.stet)
+//       pending/                   a check-in that's under way, or was cut off (landing.stet)
+//       scratch/                   work that's half made or half removed, which each turn clears
 //
-// Those records are created once and never changed, so they can be read without a lock. Only the
-// claim of an adoption that's undone is taken away again, while that's still pending.
+// office.json, the claims and the endings are created once and never changed, so they can be read
+// without a lock. Only the claim of an adoption that's undone is taken away again, while that's
+// still pending, by renaming it .TOKEN.undone. The rest is only changed in a client's turn.
 import io
 import json { Json }
 import unix

@@ -1,5 +1,5 @@
-// The copy that `checkout --replace` finds in the new one's place. It leaves that place whole, in
-// one step, so the two are never mixed. Then it has these names, beside the new one:
+// The bookkeeper's copy that `checkout --replace` finds in the new one's place. It leaves that
+// place whole, in one step, so the two are never mixed. Then it's beside the new one, named:
 //
 //     .CLIENT.books-old      while it's still whole, and may have work in it
 //     .CLIENT.books-trash    once it's known to have none

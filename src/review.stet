@@ -73,13 +73,15 @@ pub fn Review.left_by(adoption: Adoption, ticket: Ticket, heading: Text, fates: 
   }
 }
 
-// The same findings get the same name, so bringing a copy back twice makes one review.
+// A copy that comes back again reuses its review only if the report is the same, and so is all that
+// both sides hold. The report says who has the client, so a checkout in between makes a second
+// review, and so does a change to any file, even one that has nothing to do with the findings.
 fn name_for(client: Str, number: Int, report: Str, sides: Sides) -> Text {
   findings = concat([report, json.encode(sides.office), json.encode(sides.returned)])
   folder_name(client, number, codec.hex(sha256.sha256(findings)[..id_bytes]))
 }
 
-// Returns a new name for a folder of files that were rescued from an old office copy.
+// Returns a new name for a folder of files that were rescued from an outgoing office copy.
 pub fn rescue_name(client: Str, number: Int) -> Text {
   folder_name(client, number, "rescued-{codec.hex(Random.bytes(id_bytes))}")
 }

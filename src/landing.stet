@@ -1,9 +1,9 @@
-// Replaces the office copy in one step, by exchanging two folders. Everything that follows from
-// that step is first put in the client's folder `pending`:
+// Lands a check-in, which replaces the office copy in one step, by exchanging two folders.
+// Everything that follows from that step is first put in the client's folder `pending`:
 //
 //     plan.json     a Plan
-//     tree/         the next office copy, and after the exchange, the old one
-//     displaced/    the old one instead, on a disk that needs two renames
+//     tree/         the next office copy, and after the exchange, the outgoing one
+//     displaced/    the outgoing one instead, on a disk that needs two renames
 //     review/       both versions of each conflicting file, if there are any
 //
 // Whoever next has the client's turn can tell from there whether the exchange happened, and finish
@@ -19,9 +19,9 @@ import ./compare { Comparison }
 import ./contents { Contents, Digest }
 import ./desk { Desk }
 import ./incoming { Incoming }
+import ./kept_files
 import ./late_edits { Sieve }
 import ./office { pending_folder, read_record }
-import ./replaced
 import ./review { Review, rescue_name, spare_left_name }
 import ./root { Root, replaced_folder }
 import ./staging
@@ -166,7 +166,7 @@ pub fn settle(edit desk: Desk) {
   if has_landed {
     closing.forget_orders(desk)  // The new copy's folders have those modes.
     if records.exists("{pending}/review") {
-      // Only a check-in's review is named after its findings.
+      // Only a check-in's review is named after what's in it, so only that may be reused.
       is_taken = plan.is_adoption() and desk.office.has_review(plan.review_name)
       name = if is_taken { spare_left_name(desk.client, plan.number) } else { plan.review_name }
       desk.publish_review("{pending}/review", name)
@@ -191,9 +191,9 @@ pub fn settle(edit desk: Desk) {
   desk.discard(pending)
 }
 
-// If there's an old office copy at `path`, this keeps its replaced files, and publishes whatever
-// else would be lost with it. That's all of it if its replacement isn't in place, as when someone
-// has moved folders since a crash.
+// If there's an outgoing office copy at `path`, this keeps its replaced files, and publishes
+// whatever else would be lost with it. That's all of it if its replacement isn't in place, as when
+// someone has moved folders since a crash.
 fn rescue(edit desk: Desk, plan: Plan, path: Str, has_landed: Bool) {
   records = desk.office.records
   found = records.stat(path) else return
@@ -203,7 +203,7 @@ fn rescue(edit desk: Desk, plan: Plan, path: Str, has_landed: Bool) {
     sieve = Sieve { held: plan.replaced, office: desk.office.folder, office_copy: client, kept }
     var remains = sieve.sift(records.subfolder(path))
     if not remains.replaced.is_empty() {
-      replaced.keep(edit desk, plan.number, path, remains)
+      kept_files.keep(edit desk, plan.number, path, remains)
       if not records.exists(path) { return }
       remains = sieve.sift(records.subfolder(path))
     }
