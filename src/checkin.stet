@@ -40,7 +40,7 @@ pub fn check_in(office: Office, path: Path) -> Outcome {
   }
 
   returned = scan_returned(returned_copy)
-  history = CopyHistory.of(desk, record, with_reviews: false)
+  history = CopyHistory.of(desk, record)
   if history.has_nothing_new(returned) { return nothing_new(desk, ticket.number) }
 
   comparison = Comparison.new(history.sides(desk, returned))

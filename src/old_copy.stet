@@ -8,7 +8,7 @@ import io
 import system
 import ./checkin
 import ./claims { Claim, Number, Record }
-import ./copy_history { CopyHistory }
+import ./copy_history
 import ./desk { Desk }
 import ./messages { Damaged, Refused }
 import ./review { rescue_name }
@@ -25,7 +25,7 @@ pub fn inspect(desk: Desk, into: io.Folder, name: Str) -> Number {
     else fail Refused { message: "{into.name_of(name)} isn't an earlier copy of {desk.client}" }
 
   held = checkin.scan_returned(into.subfolder(name))
-  var known = CopyHistory.of(desk, record, with_reviews: true).known
+  var known = copy_history.known_versions(desk, record)
 
   // Most old copies are as they were handed in, and then the office copy needn't be read.
   if not known.unreturned(held).is_empty() { known.office = trees.scan(desk.office_copy()) }
