@@ -1,54 +1,62 @@
 # books
 
-Lends a client's folder to one bookkeeper for days at a time, and sorts out the work when a revoked
-copy comes back. It's a Linux command. Build it with `stet release -o out/books`, and put out/ on
-your PATH.
+`books` is a Linux command for an accountant whose staff take clients' folders away on laptops. It
+lends each folder to one bookkeeper at a time, for days if need be, and brings her work back into
+the office. If two people have changed the same file, it keeps both versions for someone to review.
+
+Build it with `stet release -o out/books`, and put out/ on your PATH.
 
 ## Using it
-The office is a folder that the staff's group can write to, with a subfolder for each client. They
-have to be able to write to those too, and to every folder below. If it's on a network share, that
-has to pass file locks between machines.
+The examples follow on from each other. You can run them in order, in one shell and an empty folder.
 
-The setgid bit is only for what people make there by hand. What this program makes gets its folder's
-group either way, if you're in that group. If an earlier release left something with a bookkeeper's
-own group, she can put that right with `chgrp`.
+### Setting up the office
+The *office* is a folder with a subfolder for each client, which is that client's *office copy*. All
+of the staff have to be able to write to it, and to every folder below. If it's on a network share,
+that has to pass file locks between machines.
+
+A new folder belongs to your own group, so you have to give the office to the staff's. Have your
+administrator put everyone in one group, you included, and set `STAFF` to its name. If you don't,
+the example uses your own group, which is only good for trying it alone.
 
 ```sh
-umask 007                                    # so that the group can write to what's made here
-mkdir -m 2770 office && mkdir office/acme ann bob
+mkdir office
+chgrp "${STAFF:-$(id -gn)}" office           # the staff's group
+chmod 2770 office                            # they can all write, and new files get their group
+umask 007                                    # they can also write to what you make
+mkdir -p office/acme/2026
 echo 'opening balance' > office/acme/ledger.csv
-export BOOKS_OFFICE=office                   # or pass --office DIR
 
+export BOOKS_OFFICE=office                   # or pass --office DIR to each command
 books init                                   # whoever runs this is the accountant
-books checkout acme --by Ann --into ann      # claim 1, with its copy in ann/acme
-books read-only acme --into bob              # bob/acme-read-only, for looking things up
-echo 'March' >> ann/acme/ledger.csv
-echo 'VAT due' > ann/acme/vat.txt
-
-books revoke acme 1 --reason 'off sick'
-books checkout acme --by Bob --into bob      # claim 2
-echo 'April' >> bob/acme/ledger.csv
-books checkin bob/acme                       # replaces the office copy
-
-books checkin ann/acme                       # leaves the office copy alone, and prepares a review
-books status                                 # `books status acme` lists its claims
 ```
 
-Ann's check-in ends like this, with another suffix on the folder's name:
+A folder that you move into the office keeps the group that it had, so give it the staff's with
+`chgrp -R`. The setgid bit, which is the 2 in 2770, is only for what people make by hand. What this
+program makes gets its folder's group either way, if you're in that group. If an earlier release
+left something with a bookkeeper's own group, she can put that right with `chgrp`.
 
-    conflicting    ledger.csv (changed in the copy, changed in the office)
-    safe to adopt  vat.txt (added)
-    0 untouched, 1 safe to adopt, 1 conflicting
-    To review: office/_reviews/acme-claim-1-…
+### Lending a client
+Checking a client out makes a numbered *claim* on it, and a copy to work in. Nobody else can check
+it out until that claim ends, but anyone can take a read-only copy. Checking in brings the changes
+into the office copy, and ends the claim.
 
-A review folder has REPORT.txt, safe-to-adopt/, conflicting/office/ and conflicting/returned/.
+```sh
+mkdir ann bob                                # these stand for two laptops
+books checkout acme --by Ann --into ann      # claim 1, with its copy in ann/acme
+books read-only acme --into bob              # bob/acme-read-only, for looking things up
+books status                                 # `books status acme` lists its claims
+echo 'March' >> ann/acme/ledger.csv
+books checkin ann/acme
+```
 
 ### Checking out over an old copy
-A check-in leaves the copy where it is. With `--replace`, the next checkout takes its place:
+A check-in leaves the copy where it is. With `--replace`, the next checkout takes its place.
 
-    $ books checkout acme --by Ann --into ann --replace
-    acme is out to Ann since 2027-01-11 09:30 UTC (claim 3).
-    Replaced the copy from claim 1.
+```sh
+books checkout acme --by Ann --into ann --replace   # claim 2
+echo 'April' >> ann/acme/ledger.csv
+books checkin ann/acme
+```
 
 What's there has to be a copy of that client from one of this office's earlier claims, whoever held
 it. If nothing is there, it's an ordinary checkout.
@@ -60,10 +68,41 @@ change that the office copy has too doesn't count.
 If it's cut off, run it again. Until then the copy may be missing, but it's never a mix of the two.
 If it then says that the client is out to you, it had finished.
 
+### When a revoked copy comes back
+The accountant can revoke the claim of someone who's away. If that copy comes back after all, its
+check-in leaves the office copy alone, and puts the work in a *review* folder.
+
+```sh
+books checkout acme --by Bob --into bob      # claim 3
+echo 'May' >> bob/acme/ledger.csv
+echo 'VAT due' > bob/acme/vat.txt
+books revoke acme 3 --reason 'off sick'
+
+books checkout acme --by Ann --into ann --replace   # claim 4
+echo 'June' >> ann/acme/ledger.csv
+books checkin ann/acme
+
+books checkin bob/acme                       # exits with 4, since there's a review to look at
+```
+
+Bob's check-in ends like this, with a suffix on the folder's name:
+
+    conflicting    ledger.csv (changed in the copy, changed in the office)
+    safe to adopt  vat.txt (added)
+    0 untouched, 1 safe to adopt, 1 conflicting
+    To review: office/_reviews/acme-claim-3-…
+
+A review folder has REPORT.txt, safe-to-adopt/, conflicting/office/ and conflicting/returned/.
+
+A copy that's edited after its check-in goes to a review in the same way. A current claim can have
+conflicts too, if someone has worked directly in the office. Its check-in still applies the safe
+changes and ends the claim. The office keeps its version of each conflicting file, and both versions
+go to a review.
+
 ### Adopting a review
 ```sh
-books adopt office/_reviews/acme-claim-1-* --by Carol --preview   # changes nothing
-books adopt office/_reviews/acme-claim-1-* --by Carol --take ledger.csv
+books adopt office/_reviews/acme-claim-3-* --by Carol --preview           # changes nothing
+books adopt office/_reviews/acme-claim-3-* --by Carol --take ledger.csv   # claim 5
 ```
 
 Anyone may adopt a review while its client is in the office, and preview it at any time. Adopting
@@ -103,7 +142,7 @@ adoption had gone through, and `status` lists whatever it left.
 ### Closing a year
 ```sh
 books close acme 2026
-books reopen acme 2025
+books reopen acme 2026
 ```
 
 The accountant can run these on any subfolder of an office copy, whoever checked in last, and even
@@ -137,7 +176,7 @@ review instead. To restore a file, check the client out, copy it in, and check i
 
 ```sh
 mkdir carol && books checkout acme --by Carol --into carol
-cp office/_replaced/acme/claim-2/ledger.csv carol/acme/
+cp office/_replaced/acme/claim-5/ledger.csv carol/acme/   # the one with June in it
 books checkin carol/acme
 ```
 
@@ -157,7 +196,7 @@ books checkin carol/acme
 | 0 | Done |
 | 1 | Refused, as when the client is already out |
 | 2 | A mistake on the command line |
-| 3 | A file couldn't be read or written. After this or a crash, run the same command again |
+| 3 | A file couldn't be read or written. After this or a crash, run the same command again, but see the limits below |
 | 4 | There's a review folder to look at |
 
 If `status` can't read one client, it prints `birch: can't be read` in its place, says why on
