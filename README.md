@@ -216,135 +216,58 @@ standard error, lists the rest and exits with 3.
   command again, or revoke that claim.
 - A new copy has the path of the one that it replaced. If an editor still shows last week's file and
   saves it there, that's a change like any other, and a check-in applies it.
+- What a program writes to an old copy during or after `--replace`'s last look at it may be lost. So
+  close its files first, and leave its folder.
+- Work has come back once it's gone to a review, even if someone then deletes it from there. So
+  `--replace` may remove the last copy of that work.
 
 NOTES.md has the finer rules.
 
 ## What's proved
-Here a *ledger* is the tool's list of a client's claims, and a *ticket* is the hidden file that ties
-a copy to its claim. The *merge* is the plan of what the office copy will hold next.
+The proofs are about what the program decides, once it knows what each file holds. It goes by a hash
+of the contents, and never by a timestamp.
 
-Files are compared by hashes of their contents, and never by timestamps. The proofs start from those
-hashes. **For every rule below, these are only tested:** reading the command line, finding and
-hashing the files, passing the right versions in, writing the result to disk, and what's printed.
-
-**Claims**
-- A client's ledger never has two claims out. It grants a checkout exactly when none is out, and it
-  never reopens a claim or rewrites how one ended. It recognizes exactly the tickets that it issued.
-- A checkout's new claim, or a claim's ending, is saved only once the ledger has allowed it, and
-  only under a name that's free. No command overwrites either file. That they load back as the same
-  ledger, and that none is removed but the claim of an adoption that's undone, are only tested.
-  Refusing a name that's taken is the disk's job.
-- No command revokes a claim unless it's run by the user who's recorded as the accountant. That the
-  accountant always can is only tested.
-
-**The office copy**
-- It's only replaced under the current claim, going by a ledger that was read after taking the
-  client's lock. Either the returned copy has that claim's ticket, or an adoption has just made that
-  claim. That the lock keeps other runs out is up to the disk.
-- Only two parts of the program can open a folder to change it. One delivers copies, and first
-  checks that their destination is outside the office. It's only tested that it checks against the
-  right office, and that a destination above the office does it no harm.
-- The other is src/root.stet, which is short enough to check by reading. It replaces an office copy,
-  puts the old one back after a check-in was cut off, or sets a folder's mode to close or reopen it.
-  It lets the rest of the program change only .books and _reviews, apart from making those and
-  _replaced, and that limit is enforced as the program runs. That office files keep their modes when
-  they're hard-linked into .books is only tested.
-
-**Verdicts and the merge**
-- A file is untouched exactly when the copy didn't change it.
-- A changed file conflicts if it has no room, because the office keeps a file above or below it, or
-  a closed folder in its way. It also conflicts if it differs from the office's and one of these is
-  so: the office changed it too, it's in a closed folder, or it was changed back after its check-in.
-  No other file conflicts.
-- The merge that a check-in builds from has the copy's version of each safe change, and the office's
-  version of every other file. So it undoes no change of the office's, and each change of the copy's
-  is either in it or listed as conflicting.
-- The merge adds, changes and deletes no file in a closed folder, and keeps that folder and those in
-  it. Finding the closed folders, and which other empty folders it has, are only tested.
-- `close` and `reopen` do nothing unless the accountant runs them. The mode that they choose lets
-  nobody write just if the folder is to be closed, and differs only in its write bits.
-- If the office's files didn't change and a current claim's copy left the closed folders alone,
-  nothing conflicts and the merge has exactly the copy's files.
-- The merge never puts a file below another, and it has every folder that its files need.
-- When a copy comes back after its claim was checked in, or its work adopted, a safe change only
-  replaces a version that's both the checkout's and the one that the copy last handed in. Every file
-  that differs from both that one and the office's is listed as safe or conflicting. It conflicts if
-  it's as it was at the checkout.
-- A review's name is never too long for a Linux folder.
-
-**Adopting**
-- A review's open files are exactly its conflicts, and the safe changes that the office hadn't got.
-  Each is listed with the office's version that it was compared with.
-- Each open file gets the first line of the table above that fits. The merge has the returned
-  version of just the adopted files, and the office's version of every other.
-- So the merge only replaces or deletes the very version that the review was compared with, whatever
-  is taken. It changes no file that's kept, in a closed folder, conflicting and not taken, or
-  adopted since from another review of that copy. Finding those last is only tested.
-- Each open file that isn't kept has its returned version in the merge, or is open in the review
-  that's left.
-- An adoption records the copy's version of just the files that are adopted or already there, and
-  of the review's other changes that the office has. It does so before it replaces the office copy.
-  If the office then goes back to the checkout's version, the copy's is untouched. If only the copy
-  does, that conflicts. Finding the records of a copy's adoptions, in order, is only tested.
-- A preview makes no claim and replaces no office copy.
-- Saving and reading the list of open files, and which folders stay, are only tested.
-
-**Replacing an old copy**
-- A file counts as work that never came back exactly when its version, or its deletion, differs from
-  all three of these: what its claim checked in (or took, if it was revoked), what last went to a
-  review, and the office's. Adopted work takes the place of the first. It takes the place of the
-  second too, if that review found the file unchanged.
-- A check-in would list each such file. A copy that's just as it was checked in or last reviewed,
-  counting any work that's been adopted since, has none.
-- The step that moves an old copy aside only runs with `--replace`, and after a check has found no
-  such work. The step that discards it only runs after a second check. That nothing else moves or
-  removes a copy, and that one without such work does get replaced, are only tested.
-- The copy isn't moved aside until the new claim is made, or a retry has found a new copy waiting.
-  That the waiting copy is the current claim's is only tested.
-- Recognizing an earlier copy is only tested. So is waiting until a copy's review is there before
-  recording it as reviewed.
-
-**What these rules leave out**
-- Work counts as having come back even if it has since been deleted from its review.
-- What's written to an old copy during or after the second check may be lost.
+- A client is never out under two claims. It can be claimed exactly when it isn't out, and a claim
+  that has ended stays ended. No command overwrites the record of a claim, or of its ending.
+- Only the current claim can replace the office copy.
+- Nobody but the accountant can run `revoke`, `close` or `reopen` to any effect.
+- A file is untouched exactly when the copy didn't change it. If the two sides changed it
+  differently, it conflicts. Otherwise it only conflicts if it would change a closed folder, if one
+  side has a file where the other has a folder, or if it was changed back after its check-in.
+- A check-in undoes no change to the office's files. Each of the copy's changes is either applied or
+  listed as conflicting.
+- No check-in or adoption adds, changes or deletes a file in a closed folder.
+- If work was checked in or adopted, and the office then goes back to the version that was lent, the
+  copy doesn't offer that work again. If only the copy goes back, the file conflicts.
+- An adoption follows the table above, and only replaces or deletes the very version that its review
+  was compared with. Each open file that isn't kept ends up in the office copy or in the review
+  that's left. A preview makes no claim and replaces no office copy.
+- `--replace` only moves an old copy aside after finding no work in it that never came back, and
+  only discards it after looking again. A file is such work exactly when it differs from the
+  office's version, from what the copy last handed in, and from what it last sent to a review.
 
 ## What's only tested
-- On a simulated machine, with working locks: simultaneous checkouts have one winner; a check-in
-  races safely with a revocation, a copy or another check-in; a kill, a power cut or a disk error
-  loses nothing during a checkout, a revocation, a check-in or the settling of one; a check-in
-  that's run again lists its reviews; and a file that's saved in the office or the copy while a
-  command runs is kept.
-- A check-in keeps the files that it replaces or deletes, whatever cuts it off, and later commands
-  leave them alone.
-- An adoption that's cut off by a kill, a power cut or a disk error is wholly done or wholly undone
-  after the next command, with the client in the office. It races safely with a checkout or another
-  adoption, and an office file that's saved while it runs stays there or is rescued.
-- A refused `--replace` leaves what was there, and uses no claim. One that's cut off by a kill, a
-  power cut or a disk error never mixes the copies, and a retry finishes it. It races safely with a
-  checkout or a check-in, and a file that's saved in the old copy before that's moved is kept.
-- An adopted review is kept whole. What it held is no more readable there, or in the review that's
-  left, going by modes and groups, and in one case with an ACL.
-- A file in a check-in's review, or a kept one, can be read by just those who could read it in the
-  office, going by modes, if those haven't changed since the checkout.
-- A file that was private when it was lent can be read by nobody new in a review, or once it's
-  adopted, going by modes, groups and owners, and in a few cases with an ACL.
-- What the program makes in the office has the same group and access without the setgid bit as with
-  it. A kill, a power cut or a disk error leaves only drafts and scratch work with another group.
-- No copy is made inside a checked-out one, and one that has another inside it isn't checked in.
-- A folder is as the accountant last closed or reopened it, whoever owns it, and whatever races with
-  or cuts off the closing or the next check-in.
-- `status` lists the other clients and the reviews when some clients' records are damaged, lost or
-  unreadable.
-- With locks that keep nobody out: two checkouts still have one winner, and the first ending of a
-  claim stands. test/no_locks.sh also tries the checkouts on a real disk, if strace can run there.
-- Generated histories agree with a plain model, in src/model.tests. They have two clients,
-  subfolders, empty folders, files in a folder's way, closed folders, read-only copies,
-  replaced copies, adoptions and misleading timestamps.
-- On a real disk: twenty checkouts at once, misleading timestamps, open files, pipes, modes and
-  ACLs, and killing the check-in, the adoption or the replacement of 10,000 files. By hand, a client
-  with 100,000 files and 2.3 GB took 12 s to check out and 21 s to check in, in 90 MB of memory.
-  Adopting a review of 50,000 files, of which half conflicted, took 8 s. Replacing a copy of 100,000
-  files and 1 GB took 17 s, where a plain checkout took 6 s.
-- Not tried: a real network share, or several real user accounts. test/colleague.sh, test/closing.sh
-  and test/setgid.sh stand in for the accounts, if they're run as root, by giving files another
-  owner or group.
+**The steps before and after each of those decisions are only tested.** They are reading the command
+line, finding and hashing the files, finding the closed folders, reading the right records, writing
+the result to disk, and printing it. The proofs also take it that the disk's locks work, and that it
+refuses to create a name that's taken.
+
+These are only tested too:
+
+- Of several checkouts at once, exactly one wins, even where locks don't work. Other commands can
+  safely run at the same time, given working locks.
+- A kill, a power cut or a disk error loses no work and never mixes two copies, and running the
+  command again finishes it.
+- A file that's saved while a command runs isn't lost, apart from the limits above. Replaced files
+  and adopted reviews are kept.
+- Private files stay private, and what the program makes in the office gets the staff's group.
+- A folder stays as the accountant last closed or reopened it, whoever owns it.
+- No copy is made inside the office or another copy, and one damaged client doesn't stop `status`.
+
+Most tests run the program on a simulated machine, and src/model.tests compares generated histories
+with a plain model. The scripts in test/ use a real disk, with up to 10,000 files, and run this
+page's examples. By hand, a client with 100,000 files and 2.3 GB took 12 s to check out and 21 s to
+check in.
+
+Nobody has tried a real network share, or several real user accounts. When they're run as root, the
+scripts stand in for those accounts by giving files another owner or group.
