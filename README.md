@@ -50,7 +50,8 @@ books checkin ann/acme
 ```
 
 ### Checking out over an old copy
-A check-in leaves the copy where it is. With `--replace`, the next checkout takes its place.
+A check-in leaves the copy as it is, and a plain checkout refuses to overwrite it. With `--replace`,
+the next checkout takes its place.
 
 ```sh
 books checkout acme --by Ann --into ann --replace   # claim 2
