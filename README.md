@@ -209,9 +209,10 @@ standard error, lists the rest and exits with 3.
   folder first.
 - A shell that's in the office copy during a check-in ends up in `_replaced`, or in a deleted folder
   if nothing was kept. What it writes there doesn't reach the office copy, so `cd` there again.
-- A copy that's brought back twice gets a second review if, in between, the client went out or came
-  back, or any file changed in the office copy or in that copy. Adopting the second review can
-  override a `--keep` in the first, so remove the one that you don't need.
+- A copy that's brought back twice gets a second review if the client went out in between and is
+  still out, or was out and has come back. It also does if any file changed, in the office copy or
+  in that copy. Adopting the second review can override a `--keep` in the first, so remove the one
+  that you don't need.
 - `--replace` over an old copy that can't be moved, such as a colleague's in a sticky folder, exits
   with 3 and leaves the client out under a new claim. Have the old copy moved away and run the
   command again, or revoke that claim.
@@ -245,7 +246,8 @@ of the contents, and never by a timestamp.
   that's left. A preview makes no claim and replaces no office copy.
 - `--replace` only moves an old copy aside after finding no work in it that never came back, and
   only discards it after looking again. A file is such work exactly when it differs from the
-  office's version, from what the copy last handed in, and from what it last sent to a review.
+  office's version, from what the copy last handed in, and from what it last sent to a review,
+  counting any work that's been adopted since.
 
 ## What's only tested
 **The steps before and after each of those decisions are only tested.** They are reading the command
@@ -255,13 +257,16 @@ refuses to create a name that's taken.
 
 These are only tested too:
 
-- Of several checkouts at once, exactly one wins, even where locks don't work. Other commands can
-  safely run at the same time, given working locks.
+- Of several checkouts at once, exactly one wins, even where locks don't work. Where they do, a
+  check-in, an adoption or a `--replace` is safe to run while a colleague runs another command.
+- The records of claims read back as they were written, and none is removed but that of an adoption
+  that's undone.
 - A kill, a power cut or a disk error loses no work and never mixes two copies, and running the
   command again finishes it.
 - A file that's saved while a command runs isn't lost, apart from the limits above. Replaced files
   and adopted reviews are kept.
-- Private files stay private, and what the program makes in the office gets the staff's group.
+- Private files stay as private as described above, and what the program makes in the office gets
+  the staff's group.
 - A folder stays as the accountant last closed or reopened it, whoever owns it.
 - No copy is made inside the office or another copy, and one damaged client doesn't stop `status`.
 

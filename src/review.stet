@@ -74,8 +74,8 @@ pub fn Review.left_by(adoption: Adoption, ticket: Ticket, heading: Text, fates: 
 }
 
 // A copy that comes back again reuses its review only if the report is the same, and so is all that
-// both sides hold. The report says who has the client, so a checkout in between makes a second
-// review, and so does a change to any file, even one that has nothing to do with the findings.
+// both sides hold. The report says who has the client, so it gets a second review if that has
+// changed, or if any file has, even one that has nothing to do with the findings.
 fn name_for(client: Str, number: Int, report: Str, sides: Sides) -> Text {
   findings = concat([report, json.encode(sides.office), json.encode(sides.returned)])
   folder_name(client, number, codec.hex(sha256.sha256(findings)[..id_bytes]))
